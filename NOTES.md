@@ -1,0 +1,24 @@
+# Notes
+
+## Open questions
+SPEC.md names no law or agreement, so these were decided here. Check them against the agreement that
+covers the ship.
+- **Is termination pay limited to the rest of the contract?** Here it isn't: the terms give a number
+  of days' wages, which is owed in full however few days were left.
+- **Does signing a shorter contract give up termination pay?** Here it does, if it was signed before
+  the last day of service. The statement points it out, since it may have been signed under pressure.
+- **Which deductions are proper?** Those for which the worker names a law or an agreement, apart from
+  costs that the Maritime Labour Convention puts on the shipowner. README.md lists them.
+- **What is a day's wage?** Here it's the monthly wage over the days in that calendar month. A day of
+  leave or of termination pay is a thirtieth of the monthly wage.
+- **Is guaranteed overtime needed?** Here only the hours that are entered are paid.
+
+## Rules that must always hold
+1. No contract, however late it was signed, puts my pay for a day beneath the minimum terms for the
+   rank that I served in.
+2. A paper that I sign today never lowers what I earned before today.
+3. Every day that I served is paid exactly once, even after my contract ran out.
+4. Money sent home counts as paid only as far as its receipt is confirmed.
+5. A deduction that nothing allows is claimed back in full.
+6. My claim's three parts add up exactly to my earnings, less proper deductions and confirmed
+   payments.

@@ -1,0 +1,28 @@
+// Ranks, and which one the seafarer served in on a day.
+import time { Date }
+import unicode
+
+// A rank as it was typed. Compare two with `matches`, which ignores case and surrounding spaces.
+pub type Rank { name: Text, key: Text }
+
+pub Rank is Shown, FromText {
+  misfit = "can't be blank"
+
+  fn text(self) -> Text { @name }
+
+  fn read(text: Str) -> Rank? {
+    name = unicode.trim(text)
+    if name.is_empty() { none } else { Rank { name, key: unicode.name_key(name) } }
+  }
+}
+
+pub fn Rank.matches(self, other: Rank) -> Bool { @key == other.key }
+
+// A change in the work that was really done, whether or not any paper shows it.
+pub data RankChange { from: Date, rank: Rank }
+
+pub fn rank_on(date: Date, joined_as: Rank, changes: [RankChange]) -> Rank {
+  latest = changes.filter(change => change.from <= date).max_by(change => change.from)
+    else return joined_as
+  latest.rank
+}

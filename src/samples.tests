@@ -1,7 +1,32 @@
 // Short ways to write the values that tests need.
 import time { Date }
+import ./contracts { Contract }
+import ./money { Amount }
 import ./ranks { Rank }
+import ./terms { Terms }
 
 pub fn day(text: Str) -> Date { Date.read(text) else panic("a test's date is valid") }
 
 pub fn rank(name: Str) -> Rank { Rank.read(name) else panic("a test's rank isn't blank") }
+
+pub fn wage(monthly_wage: Amount) -> Terms {
+  Terms { monthly_wage, overtime_rate: 5, leave_days: 2.5, termination_days: 60 }
+}
+
+// An ordinary seafarer's contract, which is signed on its first day unless `signed` is given.
+pub fn contract(
+  name: Str,
+  from: Str,
+  until: Str,
+  monthly_wage: Amount = 900,
+  signed: Str? = none,
+) -> Contract {
+  Contract {
+    name,
+    signed: day(signed else from),
+    from: day(from),
+    until: day(until),
+    rank: rank("OS"),
+    terms: wage(monthly_wage),
+  }
+}

@@ -1,0 +1,57 @@
+import ./samples { contract, day }
+
+fn names_on(date: Str, contracts: [Contract]) -> Text {
+  governing(contracts, day(date)).map(each => each.name).sorted().join(" ")
+}
+
+fn first() -> Contract { contract("first", "2026-01-01", "2026-06-30") }
+
+test "nothing governs a day before the first version starts" {
+  expect names_on("2025-12-31", [first()]) == ""
+  expect names_on("2026-01-01", []) == ""
+}
+
+test "a replacement governs from its first day, in whatever order the versions are listed" {
+  second = contract("second", "2026-03-10", "2026-06-30", signed: "2026-03-01")
+  for versions in [[first(), second], [second, first()]] {
+    expect names_on("2026-03-09", versions) == "first"
+    expect names_on("2026-03-10", versions) == "second"
+  }
+}
+
+test "a version that has run out governs until another starts" {
+  extension = contract("extension", "2026-07-15", "2026-09-30")
+  expect names_on("2026-07-14", [first(), extension]) == "first"
+  expect names_on("2026-07-15", [first(), extension]) == "extension"
+}
+
+test "a replaced version doesn't come back when a shorter one runs out" {
+  shorter = contract("shorter", "2026-03-01", "2026-04-30")
+  expect names_on("2026-05-10", [first(), shorter]) == "shorter"
+}
+
+test "an extension that was signed early is replaced only by a version that overlaps it" {
+  extension = contract("extension", "2026-07-01", "2026-09-30", signed: "2026-02-01")
+  raise = contract("raise", "2026-03-01", "2026-06-30")
+  longer = contract("longer", "2026-03-01", "2026-12-31")
+  expect names_on("2026-07-01", [first(), extension, raise]) == "extension"
+  expect names_on("2026-07-01", [first(), extension, longer]) == "longer"
+}
+
+test "a backdated version stands beside the old one until the day that it's signed" {
+  backdated = contract("backdated", "2026-02-01", "2026-06-30", signed: "2026-04-01")
+  expect names_on("2026-01-31", [first(), backdated]) == "first"
+  expect names_on("2026-03-31", [first(), backdated]) == "backdated first"
+  expect names_on("2026-04-01", [first(), backdated]) == "backdated"
+}
+
+test "a version that's wholly about the past replaces nothing" {
+  past = contract("past", "2026-02-01", "2026-02-28", signed: "2026-04-01")
+  expect names_on("2026-02-28", [first(), past]) == "first past"
+  expect names_on("2026-04-01", [first(), past]) == "first"
+}
+
+test "two versions that were signed on one day both govern" {
+  expect names_on("2026-02-01", [first(), contract("side", "2026-01-01", "2026-06-30")])
+    == "first side"
+}

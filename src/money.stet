@@ -1,0 +1,7 @@
+// Exact money, in the one currency that a case is kept in.
+
+pub type Money = Decimal(2)
+
+// A sum that's entered. The limit lets the overtime of every hour in the calendar add up without
+// overflow.
+pub type Amount = Money where 0 <= it <= 1_000_000_000

@@ -1,0 +1,37 @@
+// The terms of pay, which a contract and a minimum state in the same form.
+import ./money { Amount }
+
+pub type LeaveDays = Decimal(2) where 0 <= it <= 31
+pub type TerminationDays = Int where 0 <= it <= 3660
+
+pub data Terms {
+  monthly_wage: Amount,
+  overtime_rate: Amount,              // for each hour
+  leave_days: LeaveDays,              // earned in each month of service
+  termination_days: TerminationDays,  // of wages, if the employer ends the contract early
+}
+
+// Takes each term from whichever offer is best for the seafarer, so that a higher wage can't be
+// traded against a lower overtime rate or less leave.
+pub fn best_of(offers: [Terms]) -> Terms {
+  claim every offer in offers { result.is_at_least(offer) }
+
+  var best = Terms { monthly_wage: 0, overtime_rate: 0, leave_days: 0, termination_days: 0 }
+  for offer in offers {
+    best = Terms {
+      monthly_wage: max(best.monthly_wage, offer.monthly_wage),
+      overtime_rate: max(best.overtime_rate, offer.overtime_rate),
+      leave_days: max(best.leave_days, offer.leave_days),
+      termination_days: max(best.termination_days, offer.termination_days),
+    }
+  }
+
+  best
+}
+
+pub fn Terms.is_at_least(self, floor: Terms) -> Bool {
+  @monthly_wage >= floor.monthly_wage
+    and @overtime_rate >= floor.overtime_rate
+    and @leave_days >= floor.leave_days
+    and @termination_days >= floor.termination_days
+}

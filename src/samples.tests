@@ -1,8 +1,10 @@
 // Short ways to write the values that tests need.
 import time { Date }
 import ./contracts { Contract }
+import ./days { Minimum }
 import ./money { Amount }
 import ./ranks { Rank }
+import ./service { Ending, Service }
 import ./terms { Terms }
 
 pub fn day(text: Str) -> Date { Date.read(text) else panic("a test's date is valid") }
@@ -29,4 +31,17 @@ pub fn contract(
     rank: rank("OS"),
     terms: wage(monthly_wage),
   }
+}
+
+pub fn minimum(rank_name: Str, monthly_wage: Amount, from: Str = "2000-01-01") -> Minimum {
+  Minimum {
+    name: "{rank_name} scale",
+    rank: rank(rank_name),
+    from: day(from),
+    terms: wage(monthly_wage),
+  }
+}
+
+pub fn served(joined: Str, left: Str, ending: Ending = :completed) -> Service {
+  Service { joined: day(joined), left: day(left), ending, rank: rank("OS") }
 }

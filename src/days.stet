@@ -1,0 +1,76 @@
+// The terms that govern each day of service.
+import time { Date }
+import ./contracts { Contract, governing }
+import ./ranks { Rank, rank_on }
+import ./service { Service }
+import ./terms { Terms, best_of }
+
+// The least that a rank may be paid under a law or a collective agreement.
+pub data Minimum { name: Text, rank: Rank, from: Date, until: Date? = none, terms: Terms }
+  where from <= (until else from), "minimum terms can't end before they start"
+
+// Without a minimum there's no telling whether a day was underpaid, and the usual cause is a rank
+// that's spelled in two ways.
+pub data NoMinimum { rank: Rank, date: Date }
+
+NoMinimum is Shown {
+  fn text(self) -> Text { "no minimum terms cover the rank {@rank} on {@date}" }
+}
+
+pub type Cover = under_contract | contract_ran_out | no_contract
+
+// The terms of a day, and the names of the papers that they come from.
+pub data Basis {
+  rank: Rank,
+  cover: Cover,
+  contracts: List<Text>,
+  // Those that improve on the contracts.
+  raised_by: List<Text>,
+  terms: Terms,
+}
+
+pub data Day { date: Date, basis: Basis }
+
+// A run of days that have the same basis.
+pub data Period { from: Date, until: Date, basis: Basis }
+
+pub fn days_served(service: Service, contracts: [Contract], minimums: [Minimum]) -> List<Day> {
+  service.joined.through(service.left).map(date => {
+    rank = rank_on(date, service.rank, service.rank_changes)
+    Day { date, basis: basis_on(date, rank, contracts, minimums) }
+  })
+}
+
+pub fn periods(days: [Day]) -> List<Period> {
+  days.chunks_by(day => day.basis).map(run => {
+    Period { from: run[0].date, until: run[run.size - 1].date, basis: run[0].basis }
+  })
+}
+
+fn basis_on(date: Date, rank: Rank, contracts: [Contract], minimums: [Minimum]) -> Basis {
+  if not minimums.any(minimum => minimum.covers(rank, date)) { fail NoMinimum { rank, date } }
+
+  // A contract for a higher rank than was served still has to meet that rank's minimum.
+  versions = governing(contracts, date)
+  floors = minimums.filter(minimum => {
+    minimum.covers(rank, date) or versions.any(version => minimum.covers(version.rank, date))
+  })
+
+  agreed = best_of(versions.map(version => version.terms))
+  Basis {
+    rank,
+    cover: cover_on(date, versions),
+    contracts: versions.map(version => version.name),
+    raised_by: floors.filter(floor => not agreed.is_at_least(floor.terms)).map(floor => floor.name),
+    terms: best_of([agreed, best_of(floors.map(floor => floor.terms))]),
+  }
+}
+
+fn Minimum.covers(self, rank: Rank, date: Date) -> Bool {
+  @rank.matches(rank) and @from <= date <= (@until else date)
+}
+
+fn cover_on(date: Date, versions: [Contract]) -> Cover {
+  if versions.is_empty() { return :no_contract }
+  if versions.any(version => date <= version.until) { :under_contract } else { :contract_ran_out }
+}

@@ -14,17 +14,22 @@ pub fn governing(contracts: [Contract], date: Date) -> List<Contract> {
   in_force(contracts, date) + backdated
 }
 
-// Returns the last version to be signed, of those that have taken effect. There are several if they
-// were signed on the same day. A version outlasts its end date until another one starts.
-fn in_force(contracts: [Contract], date: Date) -> List<Contract> {
-  effective = contracts.filter(each => each.has_taken_effect(date))
-  newest_start = effective.map(each => each.from).max() else return []
-  current = effective.filter(each => each.until >= newest_start)
-  last_signed = current.map(each => each.signed).max() else return []
-  current.filter(each => each.signed == last_signed)
+// Returns the end date that the versions come to, once they've all started.
+pub fn agreed_end(contracts: [Contract]) -> Date? {
+  not_replaced(contracts).map(each => each.until).max()
 }
 
-// A version that was signed after its own end only speaks of the past, and replaces nothing.
-fn Contract.has_taken_effect(self, date: Date) -> Bool {
-  @from <= date and @signed <= date and @signed <= @until
+fn in_force(contracts: [Contract], date: Date) -> List<Contract> {
+  not_replaced(contracts.filter(each => each.from <= date and each.signed <= date))
+}
+
+// Returns the last version to be signed, or several if they were signed on the same day. A version
+// outlasts its end date until another one starts. One that was signed after its own end only speaks
+// of the past, and replaces nothing.
+fn not_replaced(contracts: [Contract]) -> List<Contract> {
+  effective = contracts.filter(each => each.signed <= each.until)
+  newest_start = effective.map(each => each.from).max() else return []
+  current = effective.filter(each => each.until >= newest_start)
+  last_signed = current.map(each => each.signed).max() else panic("the newest version is current")
+  current.filter(each => each.signed == last_signed)
 }

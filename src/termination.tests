@@ -1,0 +1,47 @@
+import ./samples { contract, day, served, wage }
+import ./service { Ending }
+
+fn first() -> Contract { contract("first", "2026-01-01", "2026-06-30", 900) }
+
+fn leaving(left: Str, contracts: [Contract], ending: Ending = :dismissed) -> Termination {
+  assess(served("2026-01-01", left, ending), contracts, wage(900))
+}
+
+test "an early end is paid for unless the seafarer chose or caused it" {
+  paid = Ending.all.filter(ending => leaving("2026-06-29", [first()], ending).pay == 1800)
+  unpaid = Ending.all.filter(ending => leaving("2026-06-29", [first()], ending).pay == 0)
+  expect paid == [:dismissed, :ship_sold, :ship_laid_up, :ship_lost, :abandoned]
+  expect unpaid == [:completed, :still_aboard, :resigned, :misconduct]
+}
+
+test "nothing is due once the contract has run its course, or if there's none" {
+  expect leaving(each("2026-06-30", "2026-08-01"), [first()]).pay == 0
+  expect leaving("2026-03-01", []).pay == 0
+}
+
+test "an extension moves the end, even before it starts" {
+  extension = contract("extension", "2026-07-01", "2026-09-30", signed: "2026-06-01")
+  expect leaving(each("2026-06-30", "2026-08-01"), [first(), extension])
+    == Termination { agreed_end: day("2026-09-30"), shortened_from: none, days_paid: 60, pay: 1800 }
+}
+
+test "a contract that was shortened beforehand ends on its new date, and that's pointed out" {
+  shorter = contract("shorter", "2026-03-01", "2026-03-31")
+  expect leaving("2026-03-31", [first(), shorter]) == Termination {
+    agreed_end: day("2026-03-31"),
+    shortened_from: day("2026-06-30"),
+    days_paid: 0,
+    pay: 0,
+  }
+}
+
+test "a paper signed on leaving or afterward takes nothing away" {
+  signed = each("2026-03-31", "2026-04-05")
+  waiver = contract("waiver", "2026-01-01", "2026-03-31", 100, signed)
+  expect assess(served("2026-01-01", "2026-03-31", :dismissed), [first(), waiver], wage(100))
+    == Termination { agreed_end: day("2026-06-30"), shortened_from: none, days_paid: 60, pay: 1800 }
+}
+
+test "the pay follows the last day's terms, where a minimum has raised them" {
+  expect assess(served("2026-01-01", "2026-03-31", :ship_sold), [first()], wage(1100)).pay == 2200
+}

@@ -1,6 +1,8 @@
 // Short ways to write the values that tests need.
 import time { Date }
+import unicode
 import ./contracts { Contract }
+import ./credits { Receipt, Transfer }
 import ./days { Minimum }
 import ./money { Amount }
 import ./ranks { Rank }
@@ -44,4 +46,12 @@ pub fn minimum(rank_name: Str, monthly_wage: Amount, from: Str = "2000-01-01") -
 
 pub fn served(joined: Str, left: Str, ending: Ending = :completed) -> Service {
   Service { joined: day(joined), left: day(left), ending, rank: rank("OS") }
+}
+
+pub fn transfer(reference: Str, amount: Amount, received: [Amount]) -> Transfer {
+  require not unicode.trim(reference).is_empty()
+
+  date = day("2026-01-31")
+  receipts = received.map(part => Receipt { date, amount: part, evidence: "bank statement" })
+  Transfer { reference, date, amount, receipts }
 }

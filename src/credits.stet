@@ -1,0 +1,59 @@
+// What the employer says it has paid or may keep, and how much of that counts.
+import time { Date }
+import unicode
+import ./money { Amount, Money }
+import ./service { Ending }
+
+// Text that something depends on, so that a blank can't pass for it.
+pub type Citation = Text where not unicode.trim(it).is_empty(), "can't be blank"
+
+pub type PaymentKind = cash_advance | wages | leave_pay | termination_pay
+
+// Money that's said to have been paid to the seafarer, who confirms it or doesn't.
+pub data Payment { date: Date, kind: PaymentKind, amount: Amount, confirmed: Bool }
+
+pub fn Payment.counted(self) -> Money {
+  if @confirmed { @amount } else { 0 }
+}
+
+pub type Chargeable = if_authorized | only_after_misconduct | not_at_all
+
+pub table DeductionKind | chargeable: Chargeable {
+  tax                   | :if_authorized
+  social_security       | :if_authorized
+  union_dues            | :if_authorized
+  purchases             | :if_authorized
+  other                 | :if_authorized
+  repatriation          | :only_after_misconduct
+  recruitment_fee       | :not_at_all
+  food                  | :not_at_all
+  medical_care          | :not_at_all
+  protective_equipment  | :not_at_all
+}
+
+// `authority` names the law or the agreement that allows the deduction.
+pub data Deduction { date: Date, kind: DeductionKind, amount: Amount, authority: Citation? = none }
+
+pub type Verdict = proper | no_authority | employers_cost
+
+pub fn Deduction.verdict(self, ending: Ending) -> Verdict {
+  judge(@kind.chargeable, @authority is not none, ending)
+}
+
+table judge(chargeable: Chargeable, has_authority: Bool, ending: Ending) -> Verdict {
+  :if_authorized         | true  | _           => :proper
+  :if_authorized         | false | _           => :no_authority
+  :only_after_misconduct | true  | :misconduct => :proper
+  :only_after_misconduct | false | :misconduct => :no_authority
+  _                      | _     | _           => :employers_cost
+}
+
+// Money that's said to have been sent home. It may arrive in parts, or not at all.
+pub data Transfer { reference: Citation, date: Date, amount: Amount, receipts: List<Receipt> = [] }
+
+// `evidence` says how the receipt was confirmed, such as by the family's bank statement.
+pub data Receipt { date: Date, amount: Amount, evidence: Citation }
+
+pub fn Transfer.received(self) -> Money { @receipts.sum(receipt => Money(receipt.amount)) }
+
+pub fn Transfer.missing(self) -> Money { Money(@amount) - @received() }

@@ -1,0 +1,74 @@
+// Everything that the welfare worker enters about one seafarer.
+import time { Date }
+import unicode
+import ./contracts { Contract }
+import ./credits { Deduction, Payment, Transfer }
+import ./days { Minimum }
+import ./overtime { Overtime }
+import ./service { Service }
+
+// Every amount is in `currency`, which is only a label. No list has to be in order.
+pub data Records {
+  seafarer: Text,
+  currency: Text,
+  service: Service,
+  contracts: List<Contract>,
+  minimums: List<Minimum>,
+  overtime: List<Overtime> = [],
+  payments: List<Payment> = [],
+  deductions: List<Deduction> = [],
+  transfers: List<Transfer> = [],
+}
+
+// Entries that can't all be true. Those about a transfer hold its reference.
+pub type Conflict =
+  | rank_change_outside_service(Date)
+  | two_ranks(Date)
+  | repeated_transfer(Text)
+  | received_before_sent(Text)
+  | received_more_than_sent(Text)
+
+Conflict is Shown {
+  fn text(self) -> Text {
+    match self {
+      :rank_change_outside_service(date) =>
+        "the rank changes on {date}, which isn't a day of service"
+      :two_ranks(date) => "the rank changes twice on {date}"
+      :repeated_transfer(reference) => "transfer {reference} is entered twice"
+      :received_before_sent(reference) =>
+        "transfer {reference} has a receipt from before it was sent"
+      :received_more_than_sent(reference) =>
+        "transfer {reference} has receipts for more than was sent"
+    }
+  }
+}
+
+pub fn Records.refuse_conflicts(self) {
+  check_rank_changes(@service)
+  check_transfers(@transfers)
+}
+
+fn check_rank_changes(service: Service) {
+  var dates = Set<Date>()
+  for change in service.rank_changes {
+    if change.from < service.joined or change.from > service.left {
+      fail Conflict.rank_change_outside_service(change.from)
+    }
+
+    if not dates.add(change.from) { fail Conflict.two_ranks(change.from) }
+  }
+}
+
+// A transfer that's entered twice, or a receipt that's in the family's own currency, would pass for
+// wages that were paid.
+fn check_transfers(transfers: [Transfer]) {
+  var seen = Set<Text>()
+  for transfer in transfers {
+    reference = transfer.reference
+    if not seen.add(unicode.name_key(reference)) { fail Conflict.repeated_transfer(reference) }
+    if transfer.missing() < 0 { fail Conflict.received_more_than_sent(reference) }
+    if transfer.receipts.any(receipt => receipt.date < transfer.date) {
+      fail Conflict.received_before_sent(reference)
+    }
+  }
+}

@@ -1,0 +1,57 @@
+// The library's entry point, which rebuilds a seafarer's wage account from the records.
+import ./credits { Deduction, Payment, Transfer, Verdict }
+import ./days { Period, days_served, periods }
+import ./earnings { Month, by_month }
+import ./money { Money }
+import ./overtime { hours_by_day }
+import ./records { Records }
+import ./service { Service }
+import ./settlement { Settlement, settle }
+import ./termination { Termination, assess }
+
+// The claim, with all that a reader needs to check it.
+pub data Account {
+  seafarer: Text,
+  currency: Text,
+  service: Service,
+  periods: List<Period>,
+  months: List<Month>,
+  termination: Termination,
+  payments: List<Payment>,
+  deductions: List<JudgedDeduction>,
+  transfers: List<TracedTransfer>,
+  settlement: Settlement,
+}
+
+pub data JudgedDeduction { entry: Deduction, verdict: Verdict }
+pub data TracedTransfer { entry: Transfer, received: Money, missing: Money }
+
+// Fails with a Conflict, a NoMinimum or an OvertimeProblem, each of which prints as a sentence.
+pub fn rebuild(records: Records) -> Account {
+  records.refuse_conflicts()
+
+  service = records.service
+  days = days_served(service, records.contracts, records.minimums)
+  months = by_month(days, hours_by_day(service, records.overtime))
+  last_day = days.last() else panic("service lasts at least a day")
+  termination = assess(service, records.contracts, last_day.basis.terms)
+  earned = months.sum(month => month.total()) + termination.pay
+  Account {
+    seafarer: records.seafarer,
+    currency: records.currency,
+    service,
+    periods: periods(days),
+    months,
+    termination,
+    payments: records.payments,
+    deductions: records.deductions.map(entry => {
+      JudgedDeduction { entry, verdict: entry.verdict(service.ending) }
+    }),
+    transfers: records.transfers.map(entry => {
+      TracedTransfer { entry, received: entry.received(), missing: entry.missing() }
+    }),
+    settlement: settle(
+      earned, service.ending, records.payments, records.deductions, records.transfers,
+    ),
+  }
+}

@@ -1,0 +1,48 @@
+import ./ranks { RankChange }
+import ./records { Conflict }
+import ./samples { contract, day, minimum, rank, served, transfer }
+import ./settlement { Claim }
+
+fn two_months() -> Records {
+  Records {
+    seafarer: "Ana",
+    currency: "USD",
+    service: served("2026-01-01", "2026-02-28", :ship_sold),
+    contracts: [contract("first", "2026-01-01", "2026-06-30", 900)],
+    minimums: [minimum("OS", 700), minimum("AB", 1200)],
+  }
+}
+
+test "a promotion, an early end and a short transfer all reach the claim" {
+  var records = two_months()
+  records.service.rank_changes = [RankChange { from: day("2026-02-01"), rank: rank("AB") }]
+  records.transfers = [transfer("a", 800, [650])]
+  account = rebuild(records)
+  expect account.months.map(month => month.total()) == [975, 1300]
+  expect account.termination.pay == 2400
+  expect account.settlement.owed
+    == Claim { underpayment: 3875, improper_deductions: 0, missing_transfers: 150 }
+}
+
+test "a rank change that can't be right is refused" {
+  var records = two_months()
+  outside = day(each("2025-12-31", "2026-03-01"))
+  records.service.rank_changes = [RankChange { from: outside, rank: rank("AB") }]
+  expect rebuild(records) fails Conflict.rank_change_outside_service(outside)
+
+  from = day("2026-02-01")
+  records.service.rank_changes = ["AB", "OS"].map(name => RankChange { from, rank: rank(name) })
+  expect rebuild(records) fails Conflict.two_ranks(from)
+}
+
+test "a transfer that can't be right is refused" {
+  var records = two_months()
+  records.transfers = [transfer("T1", 100, [100]), transfer("t1 ", 100, [100])]
+  expect rebuild(records) fails Conflict.repeated_transfer("t1 ")
+
+  records.transfers = [transfer("T1", 100, [60, 40.01])]
+  expect rebuild(records) fails Conflict.received_more_than_sent("T1")
+
+  records.transfers = [Transfer { ..transfer("T1", 100, [100]), date: day("2026-02-01") }]
+  expect rebuild(records) fails Conflict.received_before_sent("T1")
+}

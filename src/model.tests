@@ -1,0 +1,176 @@
+// Compares whole accounts with a slow model that's written from the rules in README.md. The model
+// counts days from 1 January 2028 and money in cents, and calls none of the library's logic.
+import time { Date }
+import ./contracts { Contract }
+import ./days { Minimum }
+import ./money { Money }
+import ./overtime { Hours, Overtime }
+import ./ranks { RankChange }
+import ./records { Records }
+import ./samples { day, rank }
+import ./service { Service }
+import ./terms { Terms }
+import ./wages { rebuild }
+
+// Dates fall on every fifth day, so that they often coincide.
+type Step = Int where 0 <= it <= 17
+type Job = os | ab
+type DayHours = Int where 0 <= it <= 2400
+data Paper { signed: Step, start: Step, end: Step, job: Job, terms: Terms }
+data Scale { start: Step, job: Job, terms: Terms }
+
+data Voyage {
+  start: Step,
+  end: Step,
+  promoted: Step,
+  is_dismissed: Bool,
+  overtime: DayHours,  // in hundredths, on every third day
+  papers: List<Paper>,
+  base: Terms,  // the minimum for both ranks throughout
+  scales: List<Scale>,
+}
+
+fn Paper.from(self) -> Int { 5 * min(@start, @end) }
+fn Paper.until(self) -> Int { 5 * max(@start, @end) }
+fn Paper.signed_on(self) -> Int { 5 * @signed }
+fn Voyage.joined(self) -> Int { 5 * min(@start, @end) }
+fn Voyage.left(self) -> Int { 5 * max(@start, @end) }
+
+fn Voyage.job_on(self, today: Int) -> Job {
+  if today >= 5 * @promoted { :ab } else { :os }
+}
+
+fn date(offset: Int) -> Date {
+  day("2028-01-01").plus_days(offset) else panic("it's in 2028")
+}
+
+fn Voyage.records(self) -> Records {
+  days = @days()
+  promotion = days.filter(today => today == 5 * @promoted)
+  scales = @scales + Job.all.map(job => Scale { start: 0, job, terms: @base })
+  Records {
+    seafarer: "Ana",
+    currency: "USD",
+    service: Service {
+      joined: date(@joined()),
+      left: date(@left()),
+      ending: if @is_dismissed { :dismissed } else { :resigned },
+      rank: rank(@job_on(@joined()).name),
+      rank_changes: promotion.map(today => RankChange { from: date(today), rank: rank("AB") }),
+    },
+    contracts: @papers.map(paper => Contract {
+      name: "paper",
+      signed: date(paper.signed_on()),
+      from: date(paper.from()),
+      until: date(paper.until()),
+      rank: rank(paper.job.name),
+      terms: paper.terms,
+    }),
+    minimums: scales.map(scale => {
+      Minimum {
+        name: "scale",
+        rank: rank(scale.job.name),
+        from: date(5 * scale.start),
+        terms: scale.terms,
+      }
+    }),
+    overtime: days.filter(today => today % 3 == 0).map(today => {
+      Overtime { date: date(today), hours: Hours.units(@overtime) }
+    }),
+  }
+}
+
+fn Voyage.days(self) -> List<Int> {
+  List.filled_by(@left() - @joined() + 1, at => @joined() + at)
+}
+
+fn standing(papers: [Paper]) -> List<Paper> {
+  timely = papers.filter(paper => paper.signed_on() <= paper.until())
+  live = timely.filter(paper => not timely.any(other => other.from() > paper.until()))
+  live.filter(paper => not live.any(other => other.signed > paper.signed))
+}
+
+fn papers_on(papers: [Paper], today: Int) -> List<Paper> {
+  started = papers.filter(paper => paper.from() <= today)
+  standing(started.filter(paper => paper.signed_on() <= today))
+    + started.filter(paper => paper.signed_on() > today and paper.until() >= today)
+}
+
+fn Voyage.offers_on(self, today: Int) -> List<Terms> {
+  papers = papers_on(@papers, today)
+  jobs = papers.map(paper => paper.job) + [@job_on(today)]
+  scales = @scales.filter(scale => 5 * scale.start <= today and jobs.has(scale.job))
+  papers.map(paper => paper.terms) + scales.map(scale => scale.terms) + [@base]
+}
+
+fn top(offers: [Terms], term: fn(Terms) -> Int) -> Int {
+  offers.map(term).max() else panic("there's always a minimum")
+}
+
+fn nearest(numerator: Int, denominator: Int) -> Int {
+  (2 * numerator + denominator) / (2 * denominator)
+}
+
+// Returns the cents of wages, overtime pay and leave pay, for each month that has a day of service.
+fn Voyage.months(self) -> List<(Int, Int, Int)> {
+  var months = List<(Int, Int, Int)>()
+  for (first, length) in [(0, 31), (31, 29), (60, 31)] {
+    days = @days().filter(today => first <= today < first + length)
+    if days.is_empty() { continue }
+    var wages = 0, overtime = 0, leave = 0
+    for today in days {
+      offers = @offers_on(today)
+      wage = top(offers, terms => terms.monthly_wage.units)
+      wages += wage
+      leave += wage * top(offers, terms => terms.leave_days.units)
+      if today % 3 == 0 {
+        overtime += @overtime * top(offers, terms => terms.overtime_rate.units)
+      }
+    }
+
+    months.push((nearest(wages, length), nearest(overtime, 100), nearest(leave, 3000 * length)))
+  }
+
+  months
+}
+
+fn Voyage.termination_pay(self) -> Int {
+  earlier = @papers.filter(paper => paper.signed_on() < @left())
+  is_early = (standing(earlier) + standing(@papers)).any(paper => paper.until() > @left())
+  if not (is_early and @is_dismissed) { return 0 }
+  offers = @offers_on(@left()) + papers_on(earlier, @left()).map(paper => paper.terms)
+  wage = top(offers, terms => terms.monthly_wage.units)
+  nearest(wage * top(offers, terms => terms.termination_days), 30)
+}
+
+test "earnings match the model" (voyage: Voyage) {
+  account = rebuild(voyage.records())
+  months = voyage.months()
+  expect account.months.map(
+    each => (each.wages.units, each.overtime_pay.units, each.leave_pay.units)
+  ) == months
+  expect account.termination.pay.units == voyage.termination_pay()
+  expect account.settlement.owed.total().units
+    == months.sum(month => month.0 + month.1 + month.2) + voyage.termination_pay()
+}
+
+test "the periods hold each day of service once" (voyage: Voyage) {
+  periods = rebuild(voyage.records()).periods
+  expect periods.flat_map(period => period.from.through(period.until)) == voyage.days().map(date)
+}
+
+fn earned(voyage: Voyage) -> Money { rebuild(voyage.records()).settlement.earned }
+
+test "no set of contracts earns less than the minimum terms alone" (voyage: Voyage) {
+  expect earned(voyage) >= earned(Voyage { ..voyage, papers: [] })
+}
+
+test "papers that are signed after leaving never lower earnings" (voyage: Voyage) {
+  earlier = voyage.papers.filter(paper => paper.signed_on() <= voyage.left())
+  expect earned(voyage) >= earned(Voyage { ..voyage, papers: earlier })
+}
+
+test "the order of the papers doesn't matter" (voyage: Voyage) {
+  reversed = Voyage { ..voyage, papers: voyage.papers.reversed(), scales: voyage.scales.reversed() }
+  expect earned(reversed) == earned(voyage)
+}

@@ -150,7 +150,7 @@ test "earnings match the model" (voyage: Voyage) {
     each => (each.wages.units, each.overtime_pay.units, each.leave_pay.units)
   ) == months
   expect account.termination.pay.units == voyage.termination_pay()
-  expect account.settlement.owed.total().units
+  expect account.settlement.owed.total.units
     == months.sum(month => month.0 + month.1 + month.2) + voyage.termination_pay()
 }
 

@@ -1,4 +1,5 @@
 // Everything that the welfare worker enters about one seafarer.
+import json { Json }
 import time { Date }
 import unicode
 import ./contracts { Contract }
@@ -19,6 +20,8 @@ pub data Records {
   deductions: List<Deduction> = [],
   transfers: List<Transfer> = [],
 }
+
+pub Records is Json
 
 // Entries that can't all be true. Those about a transfer hold its reference.
 pub type Conflict =

@@ -13,9 +13,12 @@ pub data Settlement {
 
 // Underpayment is what was earned and that no confirmed payment, deduction or transfer accounts
 // for. It's negative if those come to more than was earned, and then offsets the other two parts.
-pub data Claim { underpayment: Money, improper_deductions: Money, missing_transfers: Money }
-
-pub fn Claim.total(self) -> Money { @underpayment + @improper_deductions + @missing_transfers }
+pub data Claim {
+  underpayment: Money,
+  improper_deductions: Money,
+  missing_transfers: Money,
+  total: Money,
+}
 
 pub fn settle(
   earned: Money,
@@ -39,6 +42,7 @@ pub fn settle(
       underpayment: earned - paid - deducted - sent,
       improper_deductions: deducted - proper,
       missing_transfers: sent - received,
+      total: earned - proper - paid - received,
     },
   }
 }

@@ -18,12 +18,17 @@ test "the claim separates its three causes" {
     proper_deductions: 40,
     paid_to_seafarer: 200,
     received_at_home: 980,
-    owed: Claim { underpayment: 960, improper_deductions: 300, missing_transfers: 520 },
+    owed: Claim {
+      underpayment: 960,
+      improper_deductions: 300,
+      missing_transfers: 520,
+      total: 1780,
+    },
   }
 }
 
 test "nothing is claimed beyond what was earned, even if more was said to be sent" {
   owed = settle(1000, :completed, [], [], [transfer("a", 1200, [500])]).owed
-  expect owed == Claim { underpayment: -200, improper_deductions: 0, missing_transfers: 700 }
-  expect owed.total() == 500
+  expect owed
+    == Claim { underpayment: -200, improper_deductions: 0, missing_transfers: 700, total: 500 }
 }

@@ -1,4 +1,5 @@
 // The library's entry point, which rebuilds a seafarer's wage account from the records.
+import json { Json }
 import ./credits { Deduction, Payment, Transfer, Verdict }
 import ./days { Period, days_served, periods }
 import ./earnings { Month, by_month }
@@ -22,6 +23,8 @@ pub data Account {
   transfers: List<TracedTransfer>,
   settlement: Settlement,
 }
+
+pub Account is Json
 
 pub data JudgedDeduction { entry: Deduction, verdict: Verdict }
 pub data TracedTransfer { entry: Transfer, received: Money, missing: Money }

@@ -21,7 +21,7 @@ test "a promotion, an early end and a short transfer all reach the claim" {
   expect account.months.map(month => month.total()) == [975, 1300]
   expect account.termination.pay == 2400
   expect account.settlement.owed
-    == Claim { underpayment: 3875, improper_deductions: 0, missing_transfers: 150 }
+    == Claim { underpayment: 3875, improper_deductions: 0, missing_transfers: 150, total: 4025 }
 }
 
 test "a rank change that can't be right is refused" {

@@ -4,17 +4,21 @@ import io
 import json
 import system
 import ./records { Records }
+import ./statement
 import ./wages { rebuild }
 
 // Rebuilds a seafarer's wage account from a JSON file of records, or from standard input.
-data Options { file: cli.FileOrDash? }
+data Options {
+  file: cli.FileOrDash?,
+  as_json: Bool,  // print the account as JSON
+}
 
-Options is cli.Cli { file as "FILE" }
+Options is cli.Cli { file as "FILE", as_json as "--json" }
 
-fn respond(input: [u8]) -> Text {
+fn respond(input: [u8], as_json: Bool) -> Text {
   // A misspelled name is refused, since skipping it could drop a whole list of entries.
   account = rebuild(json.decode_strict<Records>(input))
-  json.pretty(json.encode(account)) + "\n"
+  if as_json { json.pretty(json.encode(account)) + "\n" } else { statement.render(account) }
 }
 
 fn report_error(exit_code: u8, message: Str) -> u8 {
@@ -27,7 +31,7 @@ fn main() -> u8 {
     return report_error(2, "{e}")
   }
 
-  output = respond(input) catch e { return report_error(1, "{e}") }
+  output = respond(input, options.as_json) catch e { return report_error(1, "{e}") }
   io.with_stdout(add => add(output)) catch e {
     return report_error(3, "the output is incomplete: {e}")
   }

@@ -3,6 +3,7 @@ import json
 import server/scenarios { CommandResult, run_command, start_command }
 
 const example: Str = embed "../examples/extended.json"
+const example_statement: Str = embed "../examples/extended.txt"
 
 fn with_tool(scene: fn()) {
   scenarios.run(main, autostart: false, files: [("in", example)], scene)
@@ -18,13 +19,19 @@ test "a reader that goes away ends the tool with 141" with scenarios {
 
 test "the example's claim, from a file or from standard input" with scenarios {
   with_tool(() => {
-    result = run_command("in")
+    result = run_command("in --json")
     expect result.exit_code == 0
     expect json.parse(result.stdout).at("settlement").at("owed").json().words().list().join("")
       == `{"underpayment":2747.58,"improper_deductions":250.00,"missing_transfers":680.00,`
         + `"total":3677.58}`
-    expect run_command("", input: example) == result
-    expect run_command("-", input: example) == result
+    expect run_command("--json", input: example) == result
+    expect run_command("--json -", input: example) == result
+  })
+}
+
+test "the example's statement" with scenarios {
+  with_tool(() => {
+    expect run_command("in") == CommandResult { stdout: example_statement }
   })
 }
 

@@ -24,9 +24,12 @@ print(json.dumps(dict(
 PYTHON
 
 # In billions: 600 of wages, 600 of leave pay, 438,312 of overtime and 122 of termination pay.
-"$PROGRAM" records.json > account.json
+"$PROGRAM" --json records.json > account.json
 grep -q '"total": 439634000000000.00' account.json
 grep -q '"missing_transfers": 600000000000.00' account.json
+
+"$PROGRAM" records.json > statement.txt
+grep -q 'Still owed  *439,634,000,000,000.00' statement.txt
 
 code=0
 echo '{' | "$PROGRAM" > out 2> err || code=$?

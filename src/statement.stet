@@ -1,0 +1,189 @@
+// The account as a statement that the worker can go through with the seafarer.
+import printf { replace_control_chars }
+import unicode { Align, format_table }
+import ./credits { Verdict }
+import ./days { Basis }
+import ./money { Money }
+import ./settlement { Settlement }
+import ./wages { Account }
+
+pub fn render(account: Account) -> Text {
+  sections = [
+    heading(account),
+    terms_section(account),
+    earnings_section(account),
+    termination_section(account),
+    payments_section(account),
+    deductions_section(account),
+    transfers_section(account),
+    claim_section(account.settlement),
+  ]
+
+  sections.filter(section => not section.is_empty()).join("\n")
+}
+
+fn heading(account: Account) -> Text {
+  service = account.service
+  replace_control_chars("Wage account of {account.seafarer}, in {account.currency}")
+    + "\nServed from {service.joined} to {service.left} ({in_words(service.ending.name)})\n"
+}
+
+fn terms_section(account: Account) -> Text {
+  section(
+    "TERMS",
+    ["From", "Until", "Rank", "Monthly", "Overtime", "Leave days", "Termination days", "Source"],
+    [:left, :left, :left, :right, :right, :right, :right],
+    account.periods.map(period => {
+      terms = period.basis.terms
+      [
+        "{period.from}",
+        "{period.until}",
+        "{period.basis.rank}",
+        figure(terms.monthly_wage),
+        figure(terms.overtime_rate),
+        "{terms.leave_days}",
+        "{terms.termination_days}",
+        source(period.basis),
+      ]
+    }),
+  )
+}
+
+fn source(basis: Basis) -> Text {
+  names = basis.contracts.join(" and ")
+  agreed = match basis.cover {
+    :under_contract => names
+    :contract_ran_out => "{names} (ran out)"
+    :no_contract => "No contract"
+  }
+
+  if basis.raised_by.is_empty() { return agreed }
+  "{agreed}, raised to meet {basis.raised_by.join(" and ")}"
+}
+
+fn earnings_section(account: Account) -> Text {
+  section(
+    "EARNINGS",
+    ["Month", "Days", "Wages", "Hours", "Overtime", "Leave pay", "Total"],
+    [:left, :right, :right, :right, :right, :right, :right],
+    account.months.map(month => [
+      "{month.month}",
+      "{month.days}",
+      figure(month.wages),
+      "{month.overtime_hours}",
+      figure(month.overtime_pay),
+      figure(month.leave_pay),
+      figure(month.total()),
+    ]),
+  )
+}
+
+fn termination_section(account: Account) -> Text {
+  termination = account.termination
+  end = termination.agreed_end else return ""
+  var text = "TERMINATION\nThe contract was to end on {end}.\n"
+  if termination.shortened_from is some(promised) {
+    text += "Another version ran to {promised}. Check that the shorter one was freely signed.\n"
+  }
+
+  if account.service.ending is :completed and account.service.left < end {
+    text += "The service is entered as completed, but it ended before then. Check why.\n"
+  }
+
+  if termination.days_paid == 0 { return text + "No termination pay is due.\n" }
+  text
+    + "Termination pay for {termination.days_paid.with_noun("day", "days")} is {figure(termination.pay)}.\n"
+}
+
+fn payments_section(account: Account) -> Text {
+  section(
+    "PAID TO THE SEAFARER",
+    ["Date", "Kind", "Amount", "Finding"],
+    [:left, :left, :right],
+    account.payments.map(payment => [
+      "{payment.date}",
+      in_words(payment.kind.name),
+      figure(payment.amount),
+      if payment.confirmed { "confirmed" } else { "not confirmed, so not counted" },
+    ]),
+  )
+}
+
+fn deductions_section(account: Account) -> Text {
+  section(
+    "DEDUCTIONS",
+    ["Date", "Kind", "Amount", "Finding", "Authority"],
+    [:left, :left, :right],
+    account.deductions.map(each => [
+      "{each.entry.date}",
+      in_words(each.entry.kind.name),
+      figure(each.entry.amount),
+      finding(each.verdict),
+      each.entry.authority else "none",
+    ]),
+  )
+}
+
+table finding(verdict: Verdict) -> Str {
+  :proper         => "proper"
+  :no_authority   => "improper: nothing allows it"
+  :employers_cost => "improper: the employer's cost"
+}
+
+fn transfers_section(account: Account) -> Text {
+  section(
+    "SENT HOME",
+    ["Date", "Reference", "Sent", "Received", "Missing", "Evidence"],
+    [:left, :left, :right, :right, :right],
+    account.transfers.map(each => [
+      "{each.entry.date}",
+      each.entry.reference,
+      figure(each.entry.amount),
+      figure(each.received),
+      figure(each.missing),
+      if each.entry.receipts.is_empty() {
+        "none"
+      } else {
+        each.entry.receipts.map(receipt => receipt.evidence).join("; ")
+      },
+    ]),
+  )
+}
+
+fn claim_section(settlement: Settlement) -> Text {
+  owed = settlement.owed
+  rows: List<List<Text>> = [
+    ["Earned", figure(settlement.earned)],
+    ["Less proper deductions", figure(settlement.proper_deductions)],
+    ["Less paid to the seafarer", figure(settlement.paid_to_seafarer)],
+    ["Less received at home", figure(settlement.received_at_home)],
+    ["Still owed", figure(owed.total)],
+    ["  Underpayment", figure(owed.underpayment)],
+    ["  Improper deductions", figure(owed.improper_deductions)],
+    ["  Transfers that never arrived", figure(owed.missing_transfers)],
+  ]
+
+  var text = "CLAIM\n" + format_table(rows, [:left, :right])
+  if owed.underpayment < 0 {
+    text += "Underpayment is negative because more was paid, deducted or sent than was earned.\n"
+  }
+
+  if owed.total <= 0 { text += "There is nothing to claim.\n" }
+  text
+}
+
+// A section that has no rows is left out.
+fn section(
+  title: Str,
+  take columns: List<Text>,
+  alignments: [Align],
+  take rows: List<List<Text>>,
+) -> Text {
+  if rows.is_empty() { return "" }
+  rows.insert(0, columns)
+  "{title}\n{format_table(rows, alignments)}"
+}
+
+fn figure(amount: Money) -> Text { amount.text().with_commas() }
+
+fn in_words(case_name: Str) -> Text { case_name.replace("_", " ") }

@@ -36,7 +36,15 @@ pub data Deduction { date: Date, kind: DeductionKind, amount: Amount, authority:
 
 pub type Verdict = proper | no_authority | employers_cost
 
+pub spec fn is_allowed(deduction: Deduction, ending: Ending) -> Bool {
+  deduction.authority is not none
+    and deduction.kind is not (:recruitment_fee | :food | :medical_care | :protective_equipment)
+    and (deduction.kind is not :repatriation or ending is :misconduct)
+}
+
 pub fn Deduction.verdict(self, ending: Ending) -> Verdict {
+  claim (result is :proper) == is_allowed(self, ending)
+
   judge(@kind.chargeable, @authority is not none, ending)
 }
 
@@ -54,6 +62,15 @@ pub data Transfer { reference: Citation, date: Date, amount: Amount, receipts: L
 // `evidence` says how the receipt was confirmed, such as by the family's bank statement.
 pub data Receipt { date: Date, amount: Amount, evidence: Citation }
 
-pub fn Transfer.received(self) -> Money { @receipts.sum(receipt => Money(receipt.amount)) }
+// The cents that a transfer has receipts for.
+pub spec fn receipted(transfer: Transfer) -> Int {
+  transfer.receipts.sum(receipt => receipt.amount.units)
+}
+
+pub fn Transfer.received(self) -> Money {
+  claim result.units == receipted(self)
+
+  @receipts.sum(receipt => Money(receipt.amount))
+}
 
 pub fn Transfer.missing(self) -> Money { Money(@amount) - @received() }

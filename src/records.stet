@@ -3,7 +3,7 @@ import json { Json }
 import time { Date }
 import unicode
 import ./contracts { Contract }
-import ./credits { Deduction, Payment, Transfer }
+import ./credits { Deduction, Payment, Transfer, receipted }
 import ./days { Minimum }
 import ./overtime { Overtime }
 import ./service { Service }
@@ -47,6 +47,10 @@ Conflict is Shown {
 }
 
 pub fn Records.refuse_conflicts(self) {
+  claim if succeeds {
+    every transfer in @transfers { receipted(transfer) <= transfer.amount.units }
+  }
+
   check_rank_changes(@service)
   check_transfers(@transfers)
 }

@@ -1,5 +1,5 @@
 // The claim: what's still owed, and why.
-import ./credits { Deduction, Payment, Transfer }
+import ./credits { Deduction, Payment, Transfer, is_allowed, receipted }
 import ./money { Money }
 import ./service { Ending }
 
@@ -20,6 +20,30 @@ pub data Claim {
   total: Money,
 }
 
+// What a settlement has to say, in terms of the entries alone. Sums are in cents.
+pub spec fn is_settled(
+  settlement: Settlement,
+  ending: Ending,
+  payments: [Payment],
+  deductions: [Deduction],
+  transfers: [Transfer],
+) -> Bool {
+  paid = payments.sum(payment => if payment.confirmed { payment.amount.units } else { 0 })
+  proper = deductions.sum(each => if is_allowed(each, ending) { each.amount.units } else { 0 })
+  improper = deductions.sum(each => if is_allowed(each, ending) { 0 } else { each.amount.units })
+  sent = transfers.sum(transfer => transfer.amount.units)
+  received = transfers.sum(transfer => receipted(transfer))
+  owed = settlement.owed
+  settlement.paid_to_seafarer.units == paid
+    and settlement.proper_deductions.units == proper
+    and settlement.received_at_home.units == received
+    and owed.improper_deductions.units == improper
+    and owed.missing_transfers.units == sent - received
+    and owed.total.units == settlement.earned.units - proper - paid - received
+    and owed.total.units
+      == owed.underpayment.units + owed.improper_deductions.units + owed.missing_transfers.units
+}
+
 pub fn settle(
   earned: Money,
   ending: Ending,
@@ -27,6 +51,8 @@ pub fn settle(
   deductions: [Deduction],
   transfers: [Transfer],
 ) -> Settlement {
+  claim result.earned == earned and is_settled(result, ending, payments, deductions, transfers)
+
   paid = payments.sum(payment => payment.counted())
   deducted = deductions.sum(deduction => Money(deduction.amount))
   proper =

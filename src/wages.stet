@@ -1,13 +1,13 @@
 // The library's entry point, which rebuilds a seafarer's wage account from the records.
 import json { Json }
-import ./credits { Deduction, Payment, Transfer, Verdict }
+import ./credits { Deduction, Payment, Transfer, Verdict, receipted }
 import ./days { Period, days_served, periods }
 import ./earnings { Month, by_month }
 import ./money { Money }
 import ./overtime { hours_by_day }
 import ./records { Records }
 import ./service { Service }
-import ./settlement { Settlement, settle }
+import ./settlement { Settlement, is_settled, settle }
 import ./termination { Termination, assess }
 
 // The claim, with all that a reader needs to check it.
@@ -31,6 +31,26 @@ pub data TracedTransfer { entry: Transfer, received: Money, missing: Money }
 
 // Fails with a Conflict, a NoMinimum or an OvertimeProblem, each of which prints as a sentence.
 pub fn rebuild(records: Records) -> Account {
+  claim if succeeds {
+    is_settled(
+      result.settlement, records.service.ending, records.payments, records.deductions,
+      records.transfers,
+    )
+  }
+
+  // No transfer counts for more than was sent.
+  claim if succeeds {
+    every transfer in records.transfers { receipted(transfer) <= transfer.amount.units }
+  }
+
+  // The earnings that are settled are those that the account shows.
+  claim if succeeds {
+    result.settlement.earned.units
+      == result.termination.pay.units + result.months.sum(
+        month => month.wages.units + month.overtime_pay.units + month.leave_pay.units
+      )
+  }
+
   records.refuse_conflicts()
 
   service = records.service

@@ -33,3 +33,15 @@ fn not_replaced(contracts: [Contract]) -> List<Contract> {
   last_signed = current.map(each => each.signed).max() else panic("the newest version is current")
   current.filter(each => each.signed == last_signed)
 }
+
+// A version that's signed after a day displaces none of those that governed it.
+pub proof fn later_paper_displaces_nothing(
+  earlier: [Contract],
+  all: [Contract],
+  later: Contract,
+  date: Date,
+) {
+  require all == earlier + [later] and date < later.signed
+
+  claim every version in governing(earlier, date) { governing(all, date).has(version) }
+}

@@ -3,7 +3,7 @@ import time { Date }
 import ./contracts { Contract, governing }
 import ./ranks { Rank, rank_on }
 import ./service { Service }
-import ./terms { Terms, best_of }
+import ./terms { Terms, best_of, meets }
 
 // The least that a rank may be paid under a law or a collective agreement.
 pub data Minimum { name: Text, rank: Rank, from: Date, until: Date? = none, terms: Terms }
@@ -34,7 +34,35 @@ pub data Day { date: Date, basis: Basis }
 // A run of days that have the same basis.
 pub data Period { from: Date, until: Date, basis: Basis }
 
+spec fn applies(minimum: Minimum, rank: Rank, date: Date) -> Bool {
+  minimum.rank.matches(rank)
+    and minimum.from <= date
+    and not (minimum.until is some(last) and last < date)
+}
+
+spec fn meets_minimums(day: Day, minimums: [Minimum]) -> Bool {
+  every minimum in minimums {
+    if applies(minimum, day.basis.rank, day.date) { meets(day.basis.terms, minimum.terms) }
+  }
+}
+
 pub fn days_served(service: Service, contracts: [Contract], minimums: [Minimum]) -> List<Day> {
+  // Each day from joining to leaving is there once, whatever the contracts say.
+  claim if succeeds {
+    result.size == service.left.day_number() - service.joined.day_number() + 1
+      and every at in 0..result.size {
+        result[at].date.day_number() == service.joined.day_number() + at
+      }
+  }
+
+  // No contract takes a day beneath a minimum for the rank that was served.
+  claim if succeeds {
+    every day in result {
+      day.basis.rank == rank_on(day.date, service.rank, service.rank_changes)
+        and meets_minimums(day, minimums)
+    }
+  }
+
   service.joined.through(service.left).map(date => {
     rank = rank_on(date, service.rank, service.rank_changes)
     Day { date, basis: basis_on(date, rank, contracts, minimums) }
@@ -48,6 +76,15 @@ pub fn periods(days: [Day]) -> List<Period> {
 }
 
 fn basis_on(date: Date, rank: Rank, contracts: [Contract], minimums: [Minimum]) -> Basis {
+  claim fails == not (any minimum in minimums { applies(minimum, rank, date) })
+  claim if succeeds {
+    result.rank == rank and meets_minimums(Day { date, basis: result }, minimums)
+  }
+
+  claim if succeeds {
+    every version in governing(contracts, date) { meets(result.terms, version.terms) }
+  }
+
   if not minimums.any(minimum => minimum.covers(rank, date)) { fail NoMinimum { rank, date } }
 
   // A contract for a higher rank than was served still has to meet that rank's minimum.

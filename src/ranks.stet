@@ -22,6 +22,16 @@ pub fn Rank.matches(self, other: Rank) -> Bool { @key == other.key }
 pub data RankChange { from: Date, rank: Rank }
 
 pub fn rank_on(date: Date, joined_as: Rank, changes: [RankChange]) -> Rank {
+  claim if changes.all(change => date < change.from) {
+    result == joined_as
+  } else {
+    any change in changes {
+      change.rank == result
+        and change.from <= date
+        and every other in changes { other.from <= change.from or date < other.from }
+    }
+  }
+
   latest = changes.filter(change => change.from <= date).max_by(change => change.from)
     else return joined_as
   latest.rank

@@ -11,10 +11,26 @@ pub data Terms {
   termination_days: TerminationDays,  // of wages, if the employer ends the contract early
 }
 
+pub spec fn meets(offer: Terms, floor: Terms) -> Bool {
+  floor.monthly_wage <= offer.monthly_wage
+    and floor.overtime_rate <= offer.overtime_rate
+    and floor.leave_days <= offer.leave_days
+    and floor.termination_days <= offer.termination_days
+}
+
 // Takes each term from whichever offer is best for the seafarer, so that a higher wage can't be
 // traded against a lower overtime rate or less leave.
 pub fn best_of(offers: [Terms]) -> Terms {
-  claim every offer in offers { result.is_at_least(offer) }
+  claim every offer in offers { meets(result, offer) }
+
+  // No term is made up.
+  claim result.monthly_wage == 0
+    or any offer in offers { offer.monthly_wage == result.monthly_wage }
+  claim result.overtime_rate == 0
+    or any offer in offers { offer.overtime_rate == result.overtime_rate }
+  claim result.leave_days == 0 or any offer in offers { offer.leave_days == result.leave_days }
+  claim result.termination_days == 0
+    or any offer in offers { offer.termination_days == result.termination_days }
 
   var best = Terms { monthly_wage: 0, overtime_rate: 0, leave_days: 0, termination_days: 0 }
   for offer in offers {

@@ -1,6 +1,6 @@
 // The terms that govern each day of service.
 import time { Date }
-import ./contracts { Contract, governing }
+import ./contracts { Contract, governing, later_paper_displaces_nothing }
 import ./ranks { Rank, rank_on }
 import ./service { Service }
 import ./terms { Terms, best_of, meets }
@@ -75,6 +75,21 @@ pub fn periods(days: [Day]) -> List<Period> {
   })
 }
 
+spec fn meets_all(
+  offer: Terms,
+  versions: [Contract],
+  minimums: [Minimum],
+  rank: Rank,
+  date: Date,
+) -> Bool {
+  (every version in versions { meets(offer, version.terms) }) and every minimum in minimums {
+    if applies(minimum, rank, date)
+        or (any version in versions { applies(minimum, version.rank, date) }) {
+      meets(offer, minimum.terms)
+    }
+  }
+}
+
 fn basis_on(date: Date, rank: Rank, contracts: [Contract], minimums: [Minimum]) -> Basis {
   claim fails == not (any minimum in minimums { applies(minimum, rank, date) })
   claim if succeeds {
@@ -82,7 +97,16 @@ fn basis_on(date: Date, rank: Rank, contracts: [Contract], minimums: [Minimum]) 
   }
 
   claim if succeeds {
-    every version in governing(contracts, date) { meets(result.terms, version.terms) }
+    meets_all(result.terms, governing(contracts, date), minimums, rank, date)
+  }
+
+  // The terms are no higher than the papers call for.
+  claim if succeeds {
+    every other: Terms {
+      if meets_all(other, governing(contracts, date), minimums, rank, date) {
+        meets(other, result.terms)
+      }
+    }
   }
 
   if not minimums.any(minimum => minimum.covers(rank, date)) { fail NoMinimum { rank, date } }
@@ -110,4 +134,31 @@ fn Minimum.covers(self, rank: Rank, date: Date) -> Bool {
 fn cover_on(date: Date, versions: [Contract]) -> Cover {
   if versions.is_empty() { return :no_contract }
   if versions.any(version => date <= version.until) { :under_contract } else { :contract_ran_out }
+}
+
+// A version that's signed after a day lowers none of that day's terms.
+pub proof fn later_paper_lowers_nothing(
+  earlier: [Contract],
+  all: [Contract],
+  later: Contract,
+  date: Date,
+  rank: Rank,
+  minimums: [Minimum],
+) {
+  require all == earlier + [later] and date < later.signed
+  require any minimum in minimums { applies(minimum, rank, date) }
+
+  claim meets(
+    basis_on(date, rank, all, minimums).terms,
+    basis_on(date, rank, earlier, minimums).terms,
+  )
+
+  later_paper_displaces_nothing(earlier, all, later, date)
+  prove meets_all(
+    basis_on(date, rank, all, minimums).terms,
+    governing(earlier, date),
+    minimums,
+    rank,
+    date,
+  )
 }

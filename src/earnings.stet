@@ -25,6 +25,8 @@ pub fn Month.total(self) -> Money { @wages + @overtime_pay + @leave_pay }
 pub fn by_month(days: [Day], overtime: [DailyHours]) -> List<Month> {
   require days.size == overtime.size
 
+  claim result.sum(month => month.days) == days.size
+
   worked = List.filled_by(days.size, at => {
     Worked {
       month: days[at].date.year_month(),
@@ -36,9 +38,28 @@ pub fn by_month(days: [Day], overtime: [DailyHours]) -> List<Month> {
   worked.chunks_by(day => day.month).map(run => pay_for(run[0].month, run))
 }
 
+spec fn is_nearest(cents: Int, numerator: Int, denominator: Int) -> Bool {
+  -denominator < 2 * (cents * denominator - numerator) <= denominator
+}
+
 // Each figure is added up exactly and then rounded once, so a whole month earns just the monthly
 // wage, and a change of contract costs nothing in rounding. Hours and leave days are in hundredths.
 fn pay_for(month: YearMonth, days: [Worked]) -> Month {
+  spec month_length = time.days_in_month(month.year, month.month)
+
+  claim result.days == days.size
+  claim is_nearest(result.wages.units, days.sum(day => day.terms.monthly_wage.units), month_length)
+  claim is_nearest(
+    result.overtime_pay.units,
+    days.sum(day => day.terms.overtime_rate.units * day.overtime.units),
+    100,
+  )
+  claim is_nearest(
+    result.leave_pay.units,
+    days.sum(day => day.terms.monthly_wage.units * day.terms.leave_days.units),
+    3000 * month_length,
+  )
+
   length = time.days_in_month(month.year, month.month)
   wages = days.sum(day => day.terms.monthly_wage.units)
   overtime_pay = days.sum(day => day.terms.overtime_rate.units * day.overtime.units)

@@ -136,7 +136,8 @@ fn Voyage.months(self) -> List<(Int, Int, Int)> {
 
 fn Voyage.termination_pay(self) -> Int {
   earlier = @papers.filter(paper => paper.signed_on() < @left())
-  is_early = (standing(earlier) + standing(@papers)).any(paper => paper.until() > @left())
+  relevant = @papers.filter(paper => paper.signed_on() <= @left() or paper.from() <= @left())
+  is_early = (standing(earlier) + standing(relevant)).any(paper => paper.until() > @left())
   if not (is_early and @is_dismissed) { return 0 }
   offers = @offers_on(@left()) + papers_on(earlier, @left()).map(paper => paper.terms)
   wage = top(offers, terms => terms.monthly_wage.units)

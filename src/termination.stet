@@ -18,7 +18,10 @@ pub data Termination {
 // take any away, either by its end date or by its terms.
 pub fn assess(service: Service, contracts: [Contract], last_day_terms: Terms) -> Termination {
   signed_before_leaving = contracts.filter(each => each.signed < service.left)
-  end = [agreed_end(signed_before_leaving), agreed_end(contracts)].filter_map(each => each).max()
+
+  // A contract that's both signed and started after leaving is for another voyage.
+  this_voyage = contracts.filter(each => min(each.signed, each.from) <= service.left)
+  end = [agreed_end(signed_before_leaving), agreed_end(this_voyage)].filter_map(each => each).max()
   promised = governing(signed_before_leaving, service.left).map(each => each.terms)
   best = best_of([last_day_terms, best_of(promised)])
 
@@ -32,7 +35,7 @@ pub fn assess(service: Service, contracts: [Contract], last_day_terms: Terms) ->
   reached = max(service.left, end else service.left)
   Termination {
     agreed_end: end,
-    shortened_from: contracts.map(each => each.until).filter(until => until > reached).max(),
+    shortened_from: this_voyage.map(each => each.until).filter(until => until > reached).max(),
     days_paid,
     pay: Money.units(best.monthly_wage.units * days_paid).div(days_in_wage_month, :half_up),
   }

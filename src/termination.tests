@@ -42,6 +42,12 @@ test "a paper signed on leaving or afterward takes nothing away" {
     == Termination { agreed_end: day("2026-06-30"), shortened_from: none, days_paid: 60, pay: 1800 }
 }
 
+test "a contract for the next voyage doesn't make this one end early" {
+  next = contract("next", "2026-10-01", "2027-03-31")
+  expect leaving("2026-08-01", [first(), next])
+    == Termination { agreed_end: day("2026-06-30"), shortened_from: none, days_paid: 0, pay: 0 }
+}
+
 test "the pay follows the last day's terms, where a minimum has raised them" {
   expect assess(served("2026-01-01", "2026-03-31", :ship_sold), [first()], wage(1100)).pay == 2200
 }

@@ -22,3 +22,19 @@ covers the ship.
 5. A deduction that nothing allows is claimed back in full.
 6. My claim's three parts add up exactly to my earnings, less proper deductions and confirmed
    payments.
+
+## Other rules
+- Ranks and transfer references are compared without regard to case or surrounding spaces.
+- A day before any contract starts is paid at the minimum. With no contract at all, there's no agreed
+  end, and so no termination pay.
+- A version that was signed after its own end date can raise the days that it covers, and replaces
+  nothing.
+- An extension that was signed in advance survives a later version that ends before it starts.
+- A contract that was both signed and started after leaving is for another voyage, and is ignored.
+- The statement asks for a check if the service is `completed` but ended before the contract did.
+- All leave is valued in money. Leave pay that was handed over is entered as a payment.
+- Payments, deductions and transfers count even if they're dated before joining or after leaving.
+- Half a cent rounds up. Hundredths of an hour that don't spread evenly go to the first days.
+- Records are refused for an unknown field, a rank change or overtime outside the service, two rank
+  changes on one day, over 24 hours of overtime on one day, a repeated transfer reference, a receipt
+  from before its transfer, or receipts for more than was sent.

@@ -92,7 +92,8 @@ Proved, for all records that are accepted:
 
 Only tested:
 - By examples and against a slow model: choosing the governing versions, that their order doesn't
-  matter, putting days and overtime in their months, and termination pay.
+  matter, passing each day's terms and overtime on to its month, grouping days into the periods that
+  are shown, and termination pay.
 - By examples: spreading overtime, matching the spellings of a rank, refusing repeated or impossible
   entries, reading the records, and printing the statement and the JSON.
 

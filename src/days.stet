@@ -24,7 +24,7 @@ pub data Basis {
   rank: Rank,
   cover: Cover,
   contracts: List<Text>,
-  // Those that improve on the contracts.
+  // The minimums that improve on the contracts.
   raised_by: List<Text>,
   terms: Terms,
 }
@@ -60,6 +60,13 @@ pub fn days_served(service: Service, contracts: [Contract], minimums: [Minimum])
     every day in result {
       day.basis.rank == rank_on(day.date, service.rank, service.rank_changes)
         and meets_minimums(day, minimums)
+    }
+  }
+
+  // So all that's proved of `basis_on` holds for each day.
+  claim if succeeds {
+    every day in result {
+      day.basis == basis_on(day.date, day.basis.rank, contracts, minimums)
     }
   }
 

@@ -97,7 +97,7 @@ spec fn meets_all(
   }
 }
 
-fn basis_on(date: Date, rank: Rank, contracts: [Contract], minimums: [Minimum]) -> Basis {
+pub fn basis_on(date: Date, rank: Rank, contracts: [Contract], minimums: [Minimum]) -> Basis {
   claim fails == not (any minimum in minimums { applies(minimum, rank, date) })
   claim if succeeds {
     result.rank == rank and meets_minimums(Day { date, basis: result }, minimums)

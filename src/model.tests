@@ -139,7 +139,7 @@ fn Voyage.termination_pay(self) -> Int {
   relevant = @papers.filter(paper => paper.signed_on() <= @left() or paper.from() <= @left())
   is_early = (standing(earlier) + standing(relevant)).any(paper => paper.until() > @left())
   if not (is_early and @is_dismissed) { return 0 }
-  offers = @offers_on(@left()) + papers_on(earlier, @left()).map(paper => paper.terms)
+  offers = @offers_on(@left()) + Voyage { ..self, papers: earlier }.offers_on(@left())
   wage = top(offers, terms => terms.monthly_wage.units)
   nearest(wage * top(offers, terms => terms.termination_days), 30)
 }
@@ -169,6 +169,12 @@ test "no set of contracts earns less than the minimum terms alone" (voyage: Voya
 test "papers that are signed after leaving never lower earnings" (voyage: Voyage) {
   earlier = voyage.papers.filter(paper => paper.signed_on() <= voyage.left())
   expect earned(voyage) >= earned(Voyage { ..voyage, papers: earlier })
+}
+
+test "papers that are signed on leaving or afterward never lower termination pay" (voyage: Voyage) {
+  earlier = voyage.papers.filter(paper => paper.signed_on() < voyage.left())
+  expect rebuild(voyage.records()).termination.pay
+    >= rebuild(Voyage { ..voyage, papers: earlier }.records()).termination.pay
 }
 
 test "the order of the papers doesn't matter" (voyage: Voyage) {

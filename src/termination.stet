@@ -1,10 +1,12 @@
 // What's owed when the service ends before the contract does.
 import time { Date }
-import ./contracts { Contract, agreed_end, governing }
+import ./contracts { Contract, agreed_end }
+import ./days { Minimum, basis_on }
 import ./earnings { days_in_wage_month }
 import ./money { Money }
+import ./ranks { rank_on }
 import ./service { Service }
-import ./terms { Terms, best_of }
+import ./terms { best_of }
 
 pub data Termination {
   agreed_end: Date?,
@@ -16,14 +18,17 @@ pub data Termination {
 
 // A paper that's signed on the way off the ship, or afterward, can add to termination pay but can't
 // take any away, either by its end date or by its terms.
-pub fn assess(service: Service, contracts: [Contract], last_day_terms: Terms) -> Termination {
+pub fn assess(service: Service, contracts: [Contract], minimums: [Minimum]) -> Termination {
   signed_before_leaving = contracts.filter(each => each.signed < service.left)
 
   // A contract that's both signed and started after leaving is for another voyage.
   this_voyage = contracts.filter(each => min(each.signed, each.from) <= service.left)
   end = [agreed_end(signed_before_leaving), agreed_end(this_voyage)].filter_map(each => each).max()
-  promised = governing(signed_before_leaving, service.left).map(each => each.terms)
-  best = best_of([last_day_terms, best_of(promised)])
+
+  // What was promised includes the minimum for the rank that the earlier papers name.
+  rank = rank_on(service.left, service.rank, service.rank_changes)
+  promised = basis_on(service.left, rank, signed_before_leaving, minimums).terms
+  best = best_of([promised, basis_on(service.left, rank, contracts, minimums).terms])
 
   is_early = end is some(date) and service.left < date
   days_paid = if is_early and service.ending.earns_termination_pay {

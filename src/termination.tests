@@ -1,10 +1,10 @@
-import ./samples { contract, day, served, wage }
+import ./samples { contract, day, minimum, served }
 import ./service { Ending }
 
 fn first() -> Contract { contract("first", "2026-01-01", "2026-06-30", 900) }
 
 fn leaving(left: Str, contracts: [Contract], ending: Ending = :dismissed) -> Termination {
-  assess(served("2026-01-01", left, ending), contracts, wage(900))
+  assess(served("2026-01-01", left, ending), contracts, [minimum("OS", 100)])
 }
 
 test "an early end is paid for unless the seafarer chose or caused it" {
@@ -38,7 +38,7 @@ test "a contract that was shortened beforehand ends on its new date, and that's 
 test "a paper signed on leaving or afterward takes nothing away" {
   signed = each("2026-03-31", "2026-04-05")
   waiver = contract("waiver", "2026-01-01", "2026-03-31", 100, signed)
-  expect assess(served("2026-01-01", "2026-03-31", :dismissed), [first(), waiver], wage(100))
+  expect leaving("2026-03-31", [first(), waiver])
     == Termination { agreed_end: day("2026-06-30"), shortened_from: none, days_paid: 60, pay: 1800 }
 }
 
@@ -49,5 +49,6 @@ test "a contract for the next voyage doesn't make this one end early" {
 }
 
 test "the pay follows the last day's terms, where a minimum has raised them" {
-  expect assess(served("2026-01-01", "2026-03-31", :ship_sold), [first()], wage(1100)).pay == 2200
+  service = served("2026-01-01", "2026-03-31", :ship_sold)
+  expect assess(service, [first()], [minimum("OS", 1100)]).pay == 2200
 }

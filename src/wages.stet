@@ -56,8 +56,7 @@ pub fn rebuild(records: Records) -> Account {
   service = records.service
   days = days_served(service, records.contracts, records.minimums)
   months = by_month(days, hours_by_day(service, records.overtime))
-  last_day = days.last() else panic("service lasts at least a day")
-  termination = assess(service, records.contracts, last_day.basis.terms)
+  termination = assess(service, records.contracts, records.minimums)
   earned = months.sum(month => month.total()) + termination.pay
   Account {
     seafarer: records.seafarer,

@@ -46,3 +46,12 @@ test "a transfer that can't be right is refused" {
   records.transfers = [Transfer { ..transfer("T1", 100, [100]), date: day("2026-02-01") }]
   expect rebuild(records) fails Conflict.received_before_sent("T1")
 }
+
+test "a paper signed on leaving can't take termination pay off the minimum for the rank agreed" {
+  var records = two_months()
+  records.contracts[0].rank = rank("AB")
+  expect rebuild(records).termination.pay == 2400
+
+  records.contracts.push(contract("waiver", "2026-02-28", "2026-02-28", 100))
+  expect rebuild(records).termination.pay == 2400
+}

@@ -49,6 +49,20 @@ test "days before and after the contract are paid too" {
   ]
 }
 
+test "a day that a backdated extension covers is under contract" {
+  contracts = [
+    contract("first", "2026-01-01", "2026-01-10"),
+    contract("extension", "2026-01-16", "2026-06-30", signed: "2026-01-21"),
+  ]
+
+  expect outline(served("2026-01-01", "2026-01-31"), contracts, [minimum("OS", 700)]) == [
+    "2026-01-01 2026-01-10 OS under_contract 900.00",
+    "2026-01-11 2026-01-15 OS contract_ran_out 900.00",
+    "2026-01-16 2026-01-20 OS under_contract 900.00",
+    "2026-01-21 2026-01-31 OS under_contract 900.00",
+  ]
+}
+
 test "a day that no minimum covers is refused" {
   service = served("2026-01-01", "2026-01-31")
   expect days_served(service, [], [minimum("Ordinary seafarer", 700)]) fails NoMinimum {

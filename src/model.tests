@@ -2,13 +2,13 @@
 // counts days from 1 January 2028 and money in cents, and calls none of the library's logic.
 import time { Date }
 import ./contracts { Contract }
-import ./days { Minimum }
+import ./days { Cover, Minimum, NoMinimum }
 import ./money { Money }
 import ./overtime { Hours, Overtime }
 import ./ranks { RankChange }
 import ./records { Records }
 import ./samples { day, rank }
-import ./service { Service }
+import ./service { Ending, Service }
 import ./terms { Terms }
 import ./wages { rebuild }
 
@@ -16,15 +16,17 @@ import ./wages { rebuild }
 type Step = Int where 0 <= it <= 17
 type Job = os | ab
 type DayHours = Int where 0 <= it <= 2400
+type Hundredths = Int where 0 <= it <= 99
 data Paper { signed: Step, start: Step, end: Step, job: Job, terms: Terms }
-data Scale { start: Step, job: Job, terms: Terms }
+data Scale { start: Step, end: Step?, job: Job, terms: Terms }
 
 data Voyage {
   start: Step,
   end: Step,
   promoted: Step,
-  is_dismissed: Bool,
+  ending: Ending,
   overtime: DayHours,  // in hundredths, on every third day
+  spread: Hundredths,  // more overtime, as a total for each pair of days between those
   papers: List<Paper>,
   base: Terms,  // the minimum for both ranks throughout
   scales: List<Scale>,
@@ -33,6 +35,9 @@ data Voyage {
 fn Paper.from(self) -> Int { 5 * min(@start, @end) }
 fn Paper.until(self) -> Int { 5 * max(@start, @end) }
 fn Paper.signed_on(self) -> Int { 5 * @signed }
+fn Scale.from(self) -> Int { 5 * min(@start, @end else @start) }
+fn Scale.until(self) -> Int? { @end.map(end => 5 * max(@start, end)) }
+fn Scale.holds_on(self, today: Int) -> Bool { @from() <= today <= (@until() else today) }
 fn Voyage.joined(self) -> Int { 5 * min(@start, @end) }
 fn Voyage.left(self) -> Int { 5 * max(@start, @end) }
 
@@ -47,16 +52,16 @@ fn date(offset: Int) -> Date {
 fn Voyage.records(self) -> Records {
   days = @days()
   promotion = days.filter(today => today == 5 * @promoted)
-  scales = @scales + Job.all.map(job => Scale { start: 0, job, terms: @base })
+  scales = @scales + Job.all.map(job => Scale { start: 0, end: none, job, terms: @base })
   Records {
     seafarer: "Ana",
     currency: "USD",
     service: Service {
       joined: date(@joined()),
       left: date(@left()),
-      ending: if @is_dismissed { :dismissed } else { :resigned },
+      ending: @ending,
       rank: rank(@job_on(@joined()).name),
-      rank_changes: promotion.map(today => RankChange { from: date(today), rank: rank("AB") }),
+      rank_changes: promotion.map(today => RankChange { from: date(today), rank: rank("ab") }),
     },
     contracts: @papers.map(paper => Contract {
       name: "paper",
@@ -69,19 +74,31 @@ fn Voyage.records(self) -> Records {
     minimums: scales.map(scale => {
       Minimum {
         name: "scale",
-        rank: rank(scale.job.name),
-        from: date(5 * scale.start),
+        rank: rank(scale.job.name.upper_ascii()),
+        from: date(scale.from()),
+        until: scale.until().map(date),
         terms: scale.terms,
       }
     }),
     overtime: days.filter(today => today % 3 == 0).map(today => {
       Overtime { date: date(today), hours: Hours.units(@overtime) }
-    }),
+    })
+      + days.filter(today => @starts_pair(today)).map(today => {
+        Overtime { date: date(today), until: date(today + 1), hours: Hours.units(@spread) }
+      }),
   }
 }
 
 fn Voyage.days(self) -> List<Int> {
   List.filled_by(@left() - @joined() + 1, at => @joined() + at)
+}
+
+fn Voyage.starts_pair(self, today: Int) -> Bool { today % 3 == 1 and @joined() <= today < @left() }
+
+fn Voyage.overtime_on(self, today: Int) -> Int {
+  if today % 3 == 0 { return @overtime }
+  if @starts_pair(today) { return @spread - @spread / 2 }
+  if @starts_pair(today - 1) { @spread / 2 } else { 0 }
 }
 
 fn standing(papers: [Paper]) -> List<Paper> {
@@ -99,7 +116,7 @@ fn papers_on(papers: [Paper], today: Int) -> List<Paper> {
 fn Voyage.offers_on(self, today: Int) -> List<Terms> {
   papers = papers_on(@papers, today)
   jobs = papers.map(paper => paper.job) + [@job_on(today)]
-  scales = @scales.filter(scale => 5 * scale.start <= today and jobs.has(scale.job))
+  scales = @scales.filter(scale => scale.holds_on(today) and jobs.has(scale.job))
   papers.map(paper => paper.terms) + scales.map(scale => scale.terms) + [@base]
 }
 
@@ -123,9 +140,7 @@ fn Voyage.months(self) -> List<(Int, Int, Int)> {
       wage = top(offers, terms => terms.monthly_wage.units)
       wages += wage
       leave += wage * top(offers, terms => terms.leave_days.units)
-      if today % 3 == 0 {
-        overtime += @overtime * top(offers, terms => terms.overtime_rate.units)
-      }
+      overtime += @overtime_on(today) * top(offers, terms => terms.overtime_rate.units)
     }
 
     months.push((nearest(wages, length), nearest(overtime, 100), nearest(leave, 3000 * length)))
@@ -138,7 +153,7 @@ fn Voyage.termination_pay(self) -> Int {
   earlier = @papers.filter(paper => paper.signed_on() < @left())
   relevant = @papers.filter(paper => paper.signed_on() <= @left() or paper.from() <= @left())
   is_early = (standing(earlier) + standing(relevant)).any(paper => paper.until() > @left())
-  if not (is_early and @is_dismissed) { return 0 }
+  if not is_early or @ending is :completed | :still_aboard | :resigned | :misconduct { return 0 }
   offers = @offers_on(@left()) + Voyage { ..self, papers: earlier }.offers_on(@left())
   wage = top(offers, terms => terms.monthly_wage.units)
   nearest(wage * top(offers, terms => terms.termination_days), 30)
@@ -150,6 +165,8 @@ test "earnings match the model" (voyage: Voyage) {
   expect account.months.map(
     each => (each.wages.units, each.overtime_pay.units, each.leave_pay.units)
   ) == months
+  expect account.months.sum(each => each.overtime_hours.units)
+    == voyage.days().sum(today => voyage.overtime_on(today))
   expect account.termination.pay.units == voyage.termination_pay()
   expect account.settlement.owed.total.units
     == months.sum(month => month.0 + month.1 + month.2) + voyage.termination_pay()
@@ -158,6 +175,42 @@ test "earnings match the model" (voyage: Voyage) {
 test "the periods hold each day of service once" (voyage: Voyage) {
   periods = rebuild(voyage.records()).periods
   expect periods.flat_map(period => period.from.through(period.until)) == voyage.days().map(date)
+}
+
+fn Voyage.cover_on(self, today: Int) -> Cover {
+  last = papers_on(@papers, today).map(paper => paper.until()).max() else return :no_contract
+  if last < today { :contract_ran_out } else { :under_contract }
+}
+
+test "the periods show the model's rank, cover and terms for each day" (voyage: Voyage) {
+  periods = rebuild(voyage.records()).periods
+  shown = periods.flat_map(period => period.from.through(period.until).map(_ => period.basis))
+  for at, today in voyage.days() {
+    basis = shown[at]
+    offers = voyage.offers_on(today)
+    expect basis.rank.matches(rank(voyage.job_on(today).name))
+    expect basis.cover == voyage.cover_on(today)
+    expect basis.contracts.size == papers_on(voyage.papers, today).size
+    expect basis.terms.monthly_wage.units == top(offers, terms => terms.monthly_wage.units)
+    expect basis.terms.overtime_rate.units == top(offers, terms => terms.overtime_rate.units)
+    expect basis.terms.leave_days.units == top(offers, terms => terms.leave_days.units)
+    expect basis.terms.termination_days == top(offers, terms => terms.termination_days)
+  }
+}
+
+test "without the base minimum, the first day that no scale covers is refused" (voyage: Voyage) {
+  var records = voyage.records()
+  records.minimums.truncate(voyage.scales.size)
+  uncovered = voyage.days().filter(today => {
+    not voyage.scales.any(scale => scale.job == voyage.job_on(today) and scale.holds_on(today))
+  })
+
+  if uncovered.first() is some(today) {
+    held = rank(voyage.job_on(today).name)
+    expect rebuild(records) fails NoMinimum { rank: held, date: date(today) }
+  } else {
+    expect rebuild(records) succeeds
+  }
 }
 
 fn earned(voyage: Voyage) -> Money { rebuild(voyage.records()).settlement.earned }

@@ -1,3 +1,4 @@
+import ./days { Minimum }
 import ./ranks { RankChange }
 import ./records { Conflict }
 import ./samples { contract, day, minimum, rank, served, transfer }
@@ -54,4 +55,12 @@ test "a paper signed on leaving can't take termination pay off the minimum for t
 
   records.contracts.push(contract("waiver", "2026-02-28", "2026-02-28", 100))
   expect rebuild(records).termination.pay == 2400
+}
+
+test "a minimum that ends raises its own days, and no others" {
+  var records = two_months()
+  records.minimums.push(Minimum { ..minimum("OS", 1200, "2026-01-01"), until: day("2026-01-31") })
+  account = rebuild(records)
+  expect account.periods.map(period => period.basis.terms.monthly_wage) == [1200, 900]
+  expect account.months.map(month => month.wages) == [1200, 900]
 }

@@ -63,6 +63,22 @@ test "a mistake in the records is refused, and named" with scenarios {
     expect_refusal("320", "3200", "transfer MAR has receipts for more than was sent")
     expect_refusal("APR", "MAR", "transfer MAR is entered twice")
     expect_refusal("6.5", "65", "overtime on 2026-04-20 comes to more than 24 hours")
+    expect_refusal(
+      "2026-04-20",
+      "2026-05-21",
+      "overtime is entered for 2026-05-21, which isn't a day of service",
+    )
+    expect_refusal(
+      "2026-03-01",
+      "2026-05-21",
+      "the rank changes on 2026-05-21, which isn't a day of service",
+    )
+    expect_refusal(
+      `"AB" }`,
+      `"AB" }, { "from": "2026-03-01", "rank": "OS" }`,
+      "the rank changes twice on 2026-03-01",
+    )
+    expect_refusal("2026-03-04", "2026-02-27", "transfer FEB has a receipt from before it was sent")
   })
 }
 

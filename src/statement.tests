@@ -1,5 +1,8 @@
+import ./credits { Citation, Deduction, Payment }
+import ./money { Amount }
 import ./records { Records }
-import ./samples { contract, minimum, served, transfer }
+import ./samples { contract, day, minimum, served, transfer }
+import ./service { Ending }
 import ./wages { rebuild }
 
 // Ana earns 975 in January, on a contract that runs to June.
@@ -39,6 +42,92 @@ test "service with no contract is paid at the minimum" {
 test "an overpayment isn't shown as a claim" {
   records = Records { ..january(), transfers: [transfer("a", 1000, [1000])] }
   expect shows(records, each("-25.00", "Underpayment is negative", "There is nothing to claim."))
+}
+
+test "right wages that never reached home are a claim" {
+  records = Records { ..january(), transfers: [transfer("a", 975, [each(0, 974.99)])] }
+  expect not shows(records, each("nothing to claim", "negative"))
+}
+
+test "there's nothing to claim once just what was earned has arrived" {
+  records = Records { ..january(), transfers: [transfer("a", 975, [975])] }
+  expect shows(records, "There is nothing to claim.")
+  expect not shows(records, "negative")
+}
+
+// Says whether the statement has this line, however its columns are spaced.
+fn has_line(statement: Str, line: Str) -> Bool {
+  statement.lines().any(each => each.words().list().join(" ") == line)
+}
+
+test "a deduction's finding agrees with the claim" {
+  (ending, authority, finding, proper, improper) = each<(Ending, Citation?, Str, Str, Str)>(
+    (:misconduct, "clause 9", "proper clause 9", "300.00", "0.00"),
+    (:misconduct, none, "improper: nothing allows it none", "0.00", "300.00"),
+    (:resigned, "clause 9", "improper: the employer's cost clause 9", "0.00", "300.00"),
+  )
+
+  var records = january()
+  records.service.ending = ending
+  records.deductions = [
+    Deduction { date: day("2026-01-31"), kind: :repatriation, amount: 300, authority },
+  ]
+
+  statement = render(rebuild(records))
+  expect has_line(statement, "2026-01-31 repatriation 300.00 {finding}")
+  expect has_line(statement, "Less proper deductions {proper}")
+  expect has_line(statement, "Improper deductions {improper}")
+}
+
+// Thirds of January's earnings, so that the entries often come to just what was earned.
+type Thirds = Int where 0 <= it <= 3
+
+fn thirds(count: Thirds) -> Amount { Money.units(32_500 * count) }
+
+test "the claim is printed with each figure on its own line, and the remarks that it calls for" (
+  paid: Thirds,
+  proper: Thirds,
+  improper: Thirds,
+  sent: Thirds,
+  receipted: Thirds,
+) {
+  date = day("2026-01-31")
+  arrived = min(sent, receipted)
+  records = Records {
+    ..january(),
+    payments: [Payment { date, kind: :wages, amount: thirds(paid), confirmed: true }],
+    deductions: [
+      Deduction { date, kind: :tax, amount: thirds(proper), authority: "Income Tax Act" },
+      Deduction { date, kind: :food, amount: thirds(improper) },
+    ],
+    transfers: [transfer("a", thirds(sent), [thirds(arrived)])],
+  }
+
+  owed = 3 - paid - proper - arrived
+  underpaid = 3 - paid - proper - improper - sent
+  statement = render(rebuild(records))
+  for (label, count) in [
+    ("Earned", 3),
+    ("Less proper deductions", proper),
+    ("Less paid to the seafarer", paid),
+    ("Less received at home", arrived),
+    ("Still owed", owed),
+    ("Underpayment", underpaid),
+    ("Improper deductions", improper),
+    ("Transfers that never arrived", sent - arrived),
+  ] {
+    expect has_line(statement, "{label} {(325 * count).with_commas()}.00")
+  }
+
+  expect statement.contains("There is nothing to claim.") == (owed <= 0)
+  expect statement.contains("Underpayment is negative") == (underpaid < 0)
+}
+
+test "a contract that ran its course raises no warning" {
+  var records = january()
+  records.service.ending = :completed
+  records.contracts[0].until = day("2026-01-31")
+  expect not shows(records, "Check")
 }
 
 test "a name can't add a line to the statement" {

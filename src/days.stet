@@ -1,6 +1,8 @@
 // The terms that govern each day of service.
 import time { Date }
-import ./contracts { Contract, governing, later_paper_displaces_nothing }
+import ./contracts {
+  Contract, governing, governs, later_papers_displace_nothing, only_adds_from, same_versions_govern,
+}
 import ./ranks { Rank, rank_on }
 import ./service { Service }
 import ./terms { Terms, best_of, meets }
@@ -34,15 +36,15 @@ pub data Day { date: Date, basis: Basis }
 // A run of days that have the same basis.
 pub data Period { from: Date, until: Date, basis: Basis }
 
-spec fn applies(minimum: Minimum, rank: Rank, date: Date) -> Bool {
+pub spec fn applies(minimum: Minimum, rank: Rank, date: Date) -> Bool {
   minimum.rank.matches(rank)
     and minimum.from <= date
     and not (minimum.until is some(last) and last < date)
 }
 
-spec fn meets_minimums(day: Day, minimums: [Minimum]) -> Bool {
+pub spec fn meets_minimums(offer: Terms, date: Date, rank: Rank, minimums: [Minimum]) -> Bool {
   every minimum in minimums {
-    if applies(minimum, day.basis.rank, day.date) { meets(day.basis.terms, minimum.terms) }
+    if applies(minimum, rank, date) { meets(offer, minimum.terms) }
   }
 }
 
@@ -59,7 +61,7 @@ pub fn days_served(service: Service, contracts: [Contract], minimums: [Minimum])
   claim if succeeds {
     every day in result {
       day.basis.rank == rank_on(day.date, service.rank, service.rank_changes)
-        and meets_minimums(day, minimums)
+        and meets_minimums(day.basis.terms, day.date, day.basis.rank, minimums)
     }
   }
 
@@ -82,17 +84,18 @@ pub fn periods(days: [Day]) -> List<Period> {
   })
 }
 
-spec fn meets_all(
+// The offer meets each version that governs the date, and each minimum for the rank that was served
+// or that one of those versions names.
+pub spec fn meets_all(
   offer: Terms,
-  versions: [Contract],
-  minimums: [Minimum],
-  rank: Rank,
   date: Date,
+  rank: Rank,
+  contracts: [Contract],
+  minimums: [Minimum],
 ) -> Bool {
-  (every version in versions { meets(offer, version.terms) }) and every minimum in minimums {
-    if applies(minimum, rank, date)
-        or (any version in versions { applies(minimum, version.rank, date) }) {
-      meets(offer, minimum.terms)
+  meets_minimums(offer, date, rank, minimums) and every version in contracts {
+    if governs(version, contracts, date) {
+      meets(offer, version.terms) and meets_minimums(offer, date, version.rank, minimums)
     }
   }
 }
@@ -100,20 +103,27 @@ spec fn meets_all(
 pub fn basis_on(date: Date, rank: Rank, contracts: [Contract], minimums: [Minimum]) -> Basis {
   claim fails == not (any minimum in minimums { applies(minimum, rank, date) })
   claim if succeeds {
-    result.rank == rank and meets_minimums(Day { date, basis: result }, minimums)
+    result.rank == rank and meets_minimums(result.terms, date, rank, minimums)
   }
 
-  claim if succeeds {
-    meets_all(result.terms, governing(contracts, date), minimums, rank, date)
-  }
+  claim if succeeds { meets_all(result.terms, date, rank, contracts, minimums) }
 
   // The terms are no higher than the papers call for.
   claim if succeeds {
     every other: Terms {
-      if meets_all(other, governing(contracts, date), minimums, rank, date) {
-        meets(other, result.terms)
-      }
+      if meets_all(other, date, rank, contracts, minimums) { meets(other, result.terms) }
     }
+  }
+
+  // A day is shown as under contract just when a version that governs it runs that far.
+  claim if succeeds {
+    (result.cover is :under_contract)
+      == any version in contracts { governs(version, contracts, date) and date <= version.until }
+  }
+
+  claim if succeeds {
+    (result.cover is :no_contract)
+      == every version in contracts { not governs(version, contracts, date) }
   }
 
   if not minimums.any(minimum => minimum.covers(rank, date)) { fail NoMinimum { rank, date } }
@@ -143,16 +153,16 @@ fn cover_on(date: Date, versions: [Contract]) -> Cover {
   if versions.any(version => date <= version.until) { :under_contract } else { :contract_ran_out }
 }
 
-// A version that's signed after a day lowers none of that day's terms.
-pub proof fn later_paper_lowers_nothing(
+// Versions that are signed after a day lower none of that day's terms, wherever they're listed.
+pub proof fn later_papers_lower_nothing(
+  today: Date,
   earlier: [Contract],
   all: [Contract],
-  later: Contract,
   date: Date,
   rank: Rank,
   minimums: [Minimum],
 ) {
-  require all == earlier + [later] and date < later.signed
+  require only_adds_from(today, earlier, all) and date < today
   require any minimum in minimums { applies(minimum, rank, date) }
 
   claim meets(
@@ -160,12 +170,29 @@ pub proof fn later_paper_lowers_nothing(
     basis_on(date, rank, earlier, minimums).terms,
   )
 
-  later_paper_displaces_nothing(earlier, all, later, date)
-  prove meets_all(
-    basis_on(date, rank, all, minimums).terms,
-    governing(earlier, date),
-    minimums,
-    rank,
-    date,
-  )
+  later_papers_displace_nothing(today, earlier, all, date)
+  prove meets_all(basis_on(date, rank, all, minimums).terms, date, rank, earlier, minimums)
+}
+
+// A day's terms are the same in whatever order the versions and the minimums are listed.
+pub proof fn order_is_ignored(
+  date: Date,
+  rank: Rank,
+  contracts: [Contract],
+  minimums: [Minimum],
+  shuffled_contracts: [Contract],
+  shuffled_minimums: [Minimum],
+) {
+  require is_permutation(contracts, shuffled_contracts), is_permutation(minimums, shuffled_minimums)
+  require any minimum in minimums { applies(minimum, rank, date) }
+
+  claim basis_on(date, rank, contracts, minimums).terms
+    == basis_on(date, rank, shuffled_contracts, shuffled_minimums).terms
+
+  spec terms = basis_on(date, rank, contracts, minimums).terms
+  spec shuffled = basis_on(date, rank, shuffled_contracts, shuffled_minimums).terms
+  same_versions_govern(contracts, shuffled_contracts, date)
+
+  prove meets_all(terms, date, rank, shuffled_contracts, shuffled_minimums)
+  prove meets_all(shuffled, date, rank, contracts, minimums)
 }

@@ -5,7 +5,7 @@ import ./contracts {
 }
 import ./ranks { Rank, rank_on }
 import ./service { Service }
-import ./terms { Terms, best_of, meets }
+import ./terms { Terms, best_of, lowest_meeting, meets }
 
 // The least that a rank may be paid under a law or a collective agreement.
 pub data Minimum { name: Text, rank: Rank, from: Date, until: Date? = none, terms: Terms }
@@ -100,6 +100,23 @@ pub spec fn meets_all(
   }
 }
 
+// The terms that the records call for on a day: they meet all of that, and are no higher.
+pub spec fn terms_due(date: Date, rank: Rank, contracts: [Contract], minimums: [Minimum]) -> Terms {
+  opaque
+
+  claim meets_all(result, date, rank, contracts, minimums)
+  claim every other: Terms {
+    if meets_all(other, date, rank, contracts, minimums) { meets(other, result) }
+  }
+
+  versions = contracts.filter(version => governs(version, contracts, date))
+  floors = minimums.filter(minimum => {
+    applies(minimum, rank, date) or versions.any(version => applies(minimum, version.rank, date))
+  })
+
+  lowest_meeting(versions.map(version => version.terms) + floors.map(floor => floor.terms))
+}
+
 pub fn basis_on(date: Date, rank: Rank, contracts: [Contract], minimums: [Minimum]) -> Basis {
   claim fails == not (any minimum in minimums { applies(minimum, rank, date) })
   claim if succeeds {
@@ -114,6 +131,8 @@ pub fn basis_on(date: Date, rank: Rank, contracts: [Contract], minimums: [Minimu
       if meets_all(other, date, rank, contracts, minimums) { meets(other, result.terms) }
     }
   }
+
+  claim if succeeds { result.terms == terms_due(date, rank, contracts, minimums) }
 
   // A day is shown as under contract just when a version that governs it runs that far.
   claim if succeeds {
@@ -163,15 +182,11 @@ pub proof fn later_papers_lower_nothing(
   minimums: [Minimum],
 ) {
   require only_adds_from(today, earlier, all) and date < today
-  require any minimum in minimums { applies(minimum, rank, date) }
 
-  claim meets(
-    basis_on(date, rank, all, minimums).terms,
-    basis_on(date, rank, earlier, minimums).terms,
-  )
+  claim meets(terms_due(date, rank, all, minimums), terms_due(date, rank, earlier, minimums))
 
   later_papers_displace_nothing(today, earlier, all, date)
-  prove meets_all(basis_on(date, rank, all, minimums).terms, date, rank, earlier, minimums)
+  prove meets_all(terms_due(date, rank, all, minimums), date, rank, earlier, minimums)
 }
 
 // A day's terms are the same in whatever order the versions and the minimums are listed.
@@ -184,13 +199,12 @@ pub proof fn order_is_ignored(
   shuffled_minimums: [Minimum],
 ) {
   require is_permutation(contracts, shuffled_contracts), is_permutation(minimums, shuffled_minimums)
-  require any minimum in minimums { applies(minimum, rank, date) }
 
-  claim basis_on(date, rank, contracts, minimums).terms
-    == basis_on(date, rank, shuffled_contracts, shuffled_minimums).terms
+  claim terms_due(date, rank, contracts, minimums)
+    == terms_due(date, rank, shuffled_contracts, shuffled_minimums)
 
-  spec terms = basis_on(date, rank, contracts, minimums).terms
-  spec shuffled = basis_on(date, rank, shuffled_contracts, shuffled_minimums).terms
+  spec terms = terms_due(date, rank, contracts, minimums)
+  spec shuffled = terms_due(date, rank, shuffled_contracts, shuffled_minimums)
   same_versions_govern(contracts, shuffled_contracts, date)
 
   prove meets_all(terms, date, rank, shuffled_contracts, shuffled_minimums)

@@ -1,7 +1,7 @@
 // Wages, overtime and leave pay, a calendar month at a time.
 import time { YearMonth }
 import ./days { Day }
-import ./money { Money }
+import ./money { Money, is_nearest }
 import ./overtime { DailyHours, Hours }
 import ./terms { Terms }
 
@@ -36,10 +36,6 @@ pub fn by_month(days: [Day], overtime: [DailyHours]) -> List<Month> {
   })
 
   worked.chunks_by(day => day.month).map(run => pay_for(run[0].month, run))
-}
-
-spec fn is_nearest(cents: Int, numerator: Int, denominator: Int) -> Bool {
-  -denominator < 2 * (cents * denominator - numerator) <= denominator
 }
 
 // Each figure is added up exactly and then rounded once, so a whole month earns just the monthly

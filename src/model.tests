@@ -230,6 +230,12 @@ test "papers that are signed on leaving or afterward never lower termination pay
     >= rebuild(Voyage { ..voyage, papers: earlier }.records()).termination.pay
 }
 
+test "nor does one such paper lower what the others have added" (voyage: Voyage, paper: Paper) {
+  parting = Paper { ..paper, signed: max(paper.signed, max(voyage.start, voyage.end)) }
+  expect rebuild(Voyage { ..voyage, papers: [parting] + voyage.papers }.records()).termination.pay
+    >= rebuild(voyage.records()).termination.pay
+}
+
 test "the order of the papers doesn't matter" (voyage: Voyage) {
   reversed = Voyage { ..voyage, papers: voyage.papers.reversed(), scales: voyage.scales.reversed() }
   expect earned(reversed) == earned(voyage)

@@ -1,12 +1,14 @@
 // What's owed when the service ends before the contract does.
 import time { Date }
-import ./contracts { Contract, agreed_end }
-import ./days { Minimum, basis_on }
+import ./contracts {
+  Contract, agreed_end, only_adds_from, same_versions_govern, same_versions_stand, stands,
+}
+import ./days { Minimum, applies, basis_on, meets_all, terms_due }
 import ./earnings { days_in_wage_month }
-import ./money { Money }
+import ./money { Money, is_nearest }
 import ./ranks { rank_on }
 import ./service { Service }
-import ./terms { best_of }
+import ./terms { best_of, meets }
 
 pub data Termination {
   agreed_end: Date?,
@@ -16,9 +18,52 @@ pub data Termination {
   pay: Money,
 }
 
+// The employer or the ship ended the service before the end of a version that stands, either among
+// those signed before the last day or among all of this voyage's.
+pub spec fn is_due(service: Service, contracts: [Contract]) -> Bool {
+  opaque
+
+  left = service.left
+  service.ending is (:dismissed | :ship_sold | :ship_laid_up | :ship_lost | :abandoned)
+    and any version in contracts {
+      left < version.until
+        and (stands(version, contracts.filter(each => each.signed < left))
+          or stands(version, contracts.filter(each => min(each.signed, each.from) <= left)))
+    }
+}
+
+// It's at least what each minimum for the last day's rank would give, to the nearest cent.
+pub spec fn pays_minimums(termination: Termination, service: Service, minimums: [Minimum]) -> Bool {
+  every minimum in minimums {
+    if applies(minimum, rank_on(service.left, service.rank, service.rank_changes), service.left) {
+      floor = minimum.terms
+      floor.termination_days <= termination.days_paid
+        and floor.monthly_wage.units * floor.termination_days < 30 * termination.pay.units + 15
+    }
+  }
+}
+
 // A paper that's signed on the way off the ship, or afterward, can add to termination pay but can't
 // take any away, either by its end date or by its terms.
 pub fn assess(service: Service, contracts: [Contract], minimums: [Minimum]) -> Termination {
+  spec last_rank = rank_on(service.left, service.rank, service.rank_changes)
+
+  claim fails == not (any minimum in minimums { applies(minimum, last_rank, service.left) })
+  claim if succeeds and not is_due(service, contracts) { result.days_paid == 0 and result.pay == 0 }
+
+  // It goes by the last day's terms, with or without the papers from that day on.
+  claim if succeeds and is_due(service, contracts) {
+    earlier = contracts.filter(each => each.signed < service.left)
+    before = terms_due(service.left, last_rank, earlier, minimums)
+    after = terms_due(service.left, last_rank, contracts, minimums)
+    wage = max(before.monthly_wage.units, after.monthly_wage.units)
+    result.days_paid == max(before.termination_days, after.termination_days)
+      and is_nearest(result.pay.units, wage * result.days_paid, 30)
+  }
+
+  // No contract can sign away the minimum.
+  claim if succeeds and is_due(service, contracts) { pays_minimums(result, service, minimums) }
+
   signed_before_leaving = contracts.filter(each => each.signed < service.left)
 
   // A contract that's both signed and started after leaving is for another voyage.
@@ -28,9 +73,21 @@ pub fn assess(service: Service, contracts: [Contract], minimums: [Minimum]) -> T
   // What was promised includes the minimum for the rank that the earlier papers name.
   rank = rank_on(service.left, service.rank, service.rank_changes)
   promised = basis_on(service.left, rank, signed_before_leaving, minimums).terms
-  best = best_of([promised, basis_on(service.left, rank, contracts, minimums).terms])
+  last = basis_on(service.left, rank, contracts, minimums).terms
+  best = best_of([promised, last])
 
   is_early = end is some(date) and service.left < date
+  prove (is_early and service.ending.earns_termination_pay) == is_due(service, contracts)
+  prove best.termination_days == max(promised.termination_days, last.termination_days)
+  prove best.monthly_wage.units == max(promised.monthly_wage.units, last.monthly_wage.units)
+  prove every minimum in minimums {
+    if applies(minimum, rank, service.left) {
+      meets(best, minimum.terms)
+        and minimum.terms.monthly_wage.units * minimum.terms.termination_days
+          <= best.monthly_wage.units * best.termination_days
+    }
+  }
+
   days_paid = if is_early and service.ending.earns_termination_pay {
     best.termination_days
   } else {
@@ -43,5 +100,51 @@ pub fn assess(service: Service, contracts: [Contract], minimums: [Minimum]) -> T
     shortened_from: this_voyage.map(each => each.until).filter(until => until > reached).max(),
     days_paid,
     pay: Money.units(best.monthly_wage.units * days_paid).div(days_in_wage_month, :half_up),
+  }
+}
+
+// Papers that are signed on the last day or afterward never bring termination pay beneath what the
+// earlier ones give.
+pub proof fn parting_papers_lower_nothing(
+  service: Service,
+  earlier: [Contract],
+  all: [Contract],
+  minimums: [Minimum],
+) {
+  require only_adds_from(service.left, earlier, all)
+  require every version in earlier { version.signed < service.left }
+  require any minimum in minimums {
+    applies(minimum, rank_on(service.left, service.rank, service.rank_changes), service.left)
+  }
+
+  claim assess(service, earlier, minimums).pay <= assess(service, all, minimums).pay
+
+  spec left = service.left
+  spec rank = rank_on(left, service.rank, service.rank_changes)
+  spec before = all.filter(each => each.signed < left)
+  prove earlier.filter(each => each.signed < left) == earlier
+  prove earlier.filter(each => min(each.signed, each.from) <= left) == earlier
+  same_versions_stand(earlier, before)
+  prove if is_due(service, earlier) { is_due(service, all) }
+  same_versions_govern(earlier, before, left)
+  prove meets_all(terms_due(left, rank, before, minimums), left, rank, earlier, minimums)
+  prove meets(terms_due(left, rank, before, minimums), terms_due(left, rank, earlier, minimums))
+
+  spec low = terms_due(left, rank, earlier, minimums)
+  spec promised = terms_due(left, rank, before, minimums)
+  spec last = terms_due(left, rank, all, minimums)
+  spec wage = max(promised.monthly_wage.units, last.monthly_wage.units)
+  spec days = max(promised.termination_days, last.termination_days)
+  prove low.monthly_wage.units * low.termination_days <= wage * days
+  prove if is_due(service, earlier) {
+    is_nearest(
+      assess(service, earlier, minimums).pay.units,
+      low.monthly_wage.units * low.termination_days,
+      30,
+    )
+  }
+
+  prove if is_due(service, all) {
+    is_nearest(assess(service, all, minimums).pay.units, wage * days, 30)
   }
 }

@@ -18,6 +18,24 @@ pub spec fn meets(offer: Terms, floor: Terms) -> Bool {
     and floor.termination_days <= offer.termination_days
 }
 
+// The lowest terms that meet every offer.
+pub spec fn lowest_meeting(offers: [Terms]) -> Terms {
+  claim every offer in offers { meets(result, offer) }
+  claim every other: Terms {
+    if every offer in offers { meets(other, offer) } { meets(other, result) }
+  }
+
+  last = offers.last()
+    else return Terms { monthly_wage: 0, overtime_rate: 0, leave_days: 0, termination_days: 0 }
+  rest = lowest_meeting(offers[..offers.size - 1])
+  Terms {
+    monthly_wage: max(rest.monthly_wage, last.monthly_wage),
+    overtime_rate: max(rest.overtime_rate, last.overtime_rate),
+    leave_days: max(rest.leave_days, last.leave_days),
+    termination_days: max(rest.termination_days, last.termination_days),
+  }
+}
+
 // Takes each term from whichever offer is best for the seafarer, so that a higher wage can't be
 // traded against a lower overtime rate or less leave.
 pub fn best_of(offers: [Terms]) -> Terms {

@@ -8,7 +8,7 @@ import ./overtime { hours_by_day }
 import ./records { Records }
 import ./service { Service }
 import ./settlement { Settlement, is_settled, settle }
-import ./termination { Termination, assess }
+import ./termination { Termination, assess, is_due, pays_minimums }
 
 // The claim, with all that a reader needs to check it.
 pub data Account {
@@ -49,6 +49,15 @@ pub fn rebuild(records: Records) -> Account {
       == result.termination.pay.units + result.months.sum(
         month => month.wages.units + month.overtime_pay.units + month.leave_pay.units
       )
+  }
+
+  // Termination pay is assessed on all of the records, and meets the minimums when it's due.
+  claim if succeeds {
+    result.termination == assess(records.service, records.contracts, records.minimums)
+  }
+
+  claim if succeeds and is_due(records.service, records.contracts) {
+    pays_minimums(result.termination, records.service, records.minimums)
   }
 
   records.refuse_conflicts()

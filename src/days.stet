@@ -1,4 +1,6 @@
 // The terms that govern each day of service.
+part proofs/days
+
 import time { Date }
 import ./contracts {
   Contract, governing, governs, later_papers_displace_nothing, only_adds_from, same_versions_govern,
@@ -72,13 +74,46 @@ pub fn days_served(service: Service, contracts: [Contract], minimums: [Minimum])
     }
   }
 
+  claim if succeeds {
+    every day in result {
+      day.basis.terms == terms_due(day.date, day.basis.rank, contracts, minimums)
+        and day.basis.cover == cover_due(day.date, contracts)
+    }
+  }
+
   service.joined.through(service.left).map(date => {
     rank = rank_on(date, service.rank, service.rank_changes)
     Day { date, basis: basis_on(date, rank, contracts, minimums) }
   })
 }
 
+pub spec fn are_consecutive(days: [Day]) -> Bool {
+  every at, day in days { day.date.day_number() == days[0].date.day_number() + at }
+}
+
+// The periods run from `first` to `last`, with no gap and no overlap.
+pub spec fn run_unbroken(periods: [Period], first: Date, last: Date) -> Bool {
+  periods.size > 0
+    and periods[0].from == first
+    and periods[periods.size - 1].until == last
+    and (every period in periods { first <= period.from <= period.until <= last })
+    and every at in 1..periods.size {
+      periods[at].from.day_number() == periods[at - 1].until.day_number() + 1
+    }
+}
+
+spec fn show(periods: [Period], days: [Day]) -> Bool {
+  run_unbroken(periods, days[0].date, days[days.size - 1].date) and every period in periods {
+    every day in days {
+      if period.from <= day.date <= period.until { day.basis == period.basis }
+    }
+  }
+}
+
 pub fn periods(days: [Day]) -> List<Period> {
+  claim if days.size > 0 and are_consecutive(days) { show(result, days) }
+
+  proof runs_show_days(days)
   days.chunks_by(day => day.basis).map(run => {
     Period { from: run[0].date, until: run[run.size - 1].date, basis: run[0].basis }
   })
@@ -117,6 +152,21 @@ pub spec fn terms_due(date: Date, rank: Rank, contracts: [Contract], minimums: [
   lowest_meeting(versions.map(version => version.terms) + floors.map(floor => floor.terms))
 }
 
+// A day is under contract just when a version that governs it runs that far.
+pub spec fn cover_due(date: Date, contracts: [Contract]) -> Cover {
+  opaque
+
+  if any version in contracts { governs(version, contracts, date) and date <= version.until } {
+    return :under_contract
+  }
+
+  if any version in contracts { governs(version, contracts, date) } {
+    :contract_ran_out
+  } else {
+    :no_contract
+  }
+}
+
 pub fn basis_on(date: Date, rank: Rank, contracts: [Contract], minimums: [Minimum]) -> Basis {
   claim fails == not (any minimum in minimums { applies(minimum, rank, date) })
   claim if succeeds {
@@ -134,21 +184,20 @@ pub fn basis_on(date: Date, rank: Rank, contracts: [Contract], minimums: [Minimu
 
   claim if succeeds { result.terms == terms_due(date, rank, contracts, minimums) }
 
-  // A day is shown as under contract just when a version that governs it runs that far.
-  claim if succeeds {
-    (result.cover is :under_contract)
-      == any version in contracts { governs(version, contracts, date) and date <= version.until }
-  }
-
-  claim if succeeds {
-    (result.cover is :no_contract)
-      == every version in contracts { not governs(version, contracts, date) }
-  }
+  claim if succeeds { result.cover == cover_due(date, contracts) }
 
   if not minimums.any(minimum => minimum.covers(rank, date)) { fail NoMinimum { rank, date } }
 
   // A contract for a higher rank than was served still has to meet that rank's minimum.
   versions = governing(contracts, date)
+  prove cover_on(date, versions) == cover_due(date, contracts) by {
+    prove versions.is_empty()
+      == not (any version in contracts { governs(version, contracts, date) })
+    prove versions.any(version => date <= version.until)
+      == any version in contracts { governs(version, contracts, date) and date <= version.until }
+    unfold cover_due(date, contracts)
+  }
+
   floors = minimums.filter(minimum => {
     minimum.covers(rank, date) or versions.any(version => minimum.covers(version.rank, date))
   })

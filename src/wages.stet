@@ -1,11 +1,13 @@
 // The library's entry point, which rebuilds a seafarer's wage account from the records.
 import json { Json }
+import time { Date }
 import ./credits { Deduction, Payment, Transfer, Verdict, receipted }
-import ./days { Period, days_served, periods }
+import ./days { Period, days_served, meets_minimums, periods }
 import ./earnings { Month, by_month }
 import ./money { Money }
 import ./overtime { hours_by_day }
 import ./records { Records }
+import ./rules { rank_served, show_each_day }
 import ./service { Service }
 import ./settlement { Settlement, is_settled, settle }
 import ./termination { Termination, assess, is_due, pays_minimums }
@@ -51,6 +53,19 @@ pub fn rebuild(records: Records) -> Account {
       )
   }
 
+  claim if succeeds { show_each_day(result.periods, records) }
+
+  // No day is shown beneath a minimum in the records for the rank that was served.
+  claim if succeeds {
+    every period in result.periods {
+      every date: Date {
+        if period.from <= date <= period.until {
+          meets_minimums(period.basis.terms, date, rank_served(records, date), records.minimums)
+        }
+      }
+    }
+  }
+
   // Termination pay is assessed on all of the records, and meets the minimums when it's due.
   claim if succeeds {
     result.termination == assess(records.service, records.contracts, records.minimums)
@@ -64,6 +79,12 @@ pub fn rebuild(records: Records) -> Account {
 
   service = records.service
   days = days_served(service, records.contracts, records.minimums)
+  prove every date: Date {
+    if service.joined <= date <= service.left {
+      days[date.day_number() - service.joined.day_number()].date == date
+    }
+  }
+
   months = by_month(days, hours_by_day(service, records.overtime))
   termination = assess(service, records.contracts, records.minimums)
   earned = months.sum(month => month.total()) + termination.pay

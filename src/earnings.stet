@@ -1,6 +1,8 @@
 // Wages, overtime and leave pay, a calendar month at a time.
+part proofs/earnings
+
 import time { YearMonth }
-import ./days { Day }
+import ./days { Day, are_consecutive }
 import ./money { Money, is_nearest }
 import ./overtime { DailyHours, Hours }
 import ./terms { Terms }
@@ -17,15 +19,55 @@ pub data Month {
   leave_pay: Money,
 }
 
-data Worked { month: YearMonth, terms: Terms, overtime: DailyHours }
+pub data Worked { month: YearMonth, terms: Terms, overtime: DailyHours }
 
 pub fn Month.total(self) -> Money { @wages + @overtime_pay + @leave_pay }
+
+// Each of the month's figures is the exact sum for these days, to the nearest cent.
+pub spec fn pays_for(month: Month, days: [Worked]) -> Bool {
+  opaque
+
+  length = time.days_in_month(month.month.year, month.month.month)
+  wages = days.sum(day => day.terms.monthly_wage.units)
+  overtime_pay = days.sum(day => day.terms.overtime_rate.units * day.overtime.units)
+  leave_pay = days.sum(day => day.terms.monthly_wage.units * day.terms.leave_days.units)
+  month.days == days.size
+    and month.overtime_hours.units == days.sum(day => day.overtime.units)
+    and is_nearest(month.wages.units, wages, length)
+    and is_nearest(month.overtime_pay.units, overtime_pay, 100)
+    and is_nearest(month.leave_pay.units, leave_pay, 3000 * length)
+}
+
+pub spec fn work_on(days: [Day], overtime: [DailyHours]) -> [Worked] {
+  require days.size == overtime.size
+
+  range_list(0, days.size).map(at => {
+    Worked {
+      month: days[at].date.year_month(),
+      terms: days[at].basis.terms,
+      overtime: overtime[at],
+    }
+  })
+}
+
+// Each calendar month that was worked in is there once, in order, and pays for just its own days.
+pub spec fn pay_each_month(months: [Month], worked: [Worked]) -> Bool {
+  (every at in 1..months.size { months[at - 1].month < months[at].month })
+    and (every day in worked {
+      any month in months { month.month == day.month }
+    })
+    and every month in months {
+      month.days > 0 and pays_for(month, worked.filter(day => day.month == month.month))
+    }
+}
 
 // `days` are in order, and `overtime` has the hours for each.
 pub fn by_month(days: [Day], overtime: [DailyHours]) -> List<Month> {
   require days.size == overtime.size
 
   claim result.sum(month => month.days) == days.size
+  claim result.sum(month => month.overtime_hours.units) == overtime.sum(hours => hours.units)
+  claim if are_consecutive(days) { pay_each_month(result, work_on(days, overtime)) }
 
   worked = List.filled_by(days.size, at => {
     Worked {
@@ -35,26 +77,20 @@ pub fn by_month(days: [Day], overtime: [DailyHours]) -> List<Month> {
     }
   })
 
+  prove worked == work_on(days, overtime)
+  proof consecutive_days_are_in_order(days, worked)
+  proof runs_are_months(worked)
+  proof sum_by_pieces(worked, worked.chunks_by(day => day.month), day => day.overtime.units)
+  prove worked.sum(day => day.overtime.units) == overtime.sum(hours => hours.units)
   worked.chunks_by(day => day.month).map(run => pay_for(run[0].month, run))
 }
 
 // Each figure is added up exactly and then rounded once, so a whole month earns just the monthly
 // wage, and a change of contract costs nothing in rounding. Hours and leave days are in hundredths.
 fn pay_for(month: YearMonth, days: [Worked]) -> Month {
-  spec month_length = time.days_in_month(month.year, month.month)
-
+  claim result.month == month and pays_for(result, days)
   claim result.days == days.size
-  claim is_nearest(result.wages.units, days.sum(day => day.terms.monthly_wage.units), month_length)
-  claim is_nearest(
-    result.overtime_pay.units,
-    days.sum(day => day.terms.overtime_rate.units * day.overtime.units),
-    100,
-  )
-  claim is_nearest(
-    result.leave_pay.units,
-    days.sum(day => day.terms.monthly_wage.units * day.terms.leave_days.units),
-    3000 * month_length,
-  )
+    and result.overtime_hours.units == days.sum(day => day.overtime.units)
 
   length = time.days_in_month(month.year, month.month)
   wages = days.sum(day => day.terms.monthly_wage.units)

@@ -37,6 +37,8 @@ spec fn share_on(entry: Overtime, day: Int) -> Int {
 }
 
 pub spec fn entered_on(entries: [Overtime], day: Int) -> Int {
+  claim result >= 0
+
   entries.sum(entry => share_on(entry, day))
 }
 

@@ -1,9 +1,15 @@
 // What an account has to say, in terms of the records alone. `rebuild` is proved against these.
-import time { Date }
-import ./days { Period, cover_due, run_unbroken, terms_due }
+part proofs/rules
+
+import time { Date, YearMonth }
+import ./days { Period, cover_due, meets_all, run_unbroken, terms_due }
+import ./earnings { Month, Worked, pay_each_month, pays_for }
+import ./money { is_nearest }
+import ./overtime { entered_on }
 import ./ranks { Rank, rank_on }
 import ./records { Records }
-import ./terms { Terms }
+import ./service { Service }
+import ./terms { Terms, meets }
 
 pub spec fn rank_served(records: Records, date: Date) -> Rank {
   rank_on(date, records.service.rank, records.service.rank_changes)
@@ -24,4 +30,63 @@ pub spec fn show_each_day(periods: [Period], records: Records) -> Bool {
       }
     }
   }
+}
+
+pub spec fn dates_served(service: Service) -> [Date] {
+  range_list(service.joined.day_number(), service.left.day_number() + 1)
+    .map(number => time.date_of_epoch_day(number))
+}
+
+pub spec fn dates_in(month: YearMonth, service: Service) -> [Date] {
+  dates_served(service).filter(date => date.year_month() == month)
+}
+
+// What some days earn, before it's divided and rounded. Hours and leave days are in hundredths.
+pub spec data Sums { hours: Int, wages: Int, overtime_pay: Int, leave_pay: Int }
+
+pub spec fn earned_on(dates: [Date], records: Records) -> Sums {
+  Sums {
+    hours: dates.sum(date => entered_on(records.overtime, date.day_number())),
+    wages: dates.sum(date => terms_on(records, date).monthly_wage.units),
+    overtime_pay: dates.sum(date => {
+      terms_on(records, date).overtime_rate.units * entered_on(records.overtime, date.day_number())
+    }),
+    leave_pay: dates.sum(date => {
+      terms_on(records, date).monthly_wage.units * terms_on(records, date).leave_days.units
+    }),
+  }
+}
+
+// The month pays for the days that were served in it, each by its own terms and overtime.
+pub spec fn is_earned(month: Month, records: Records) -> Bool {
+  opaque
+
+  dates = dates_in(month.month, records.service)
+  earned = earned_on(dates, records)
+  length = time.days_in_month(month.month.year, month.month.month)
+  month.days == dates.size
+    and month.overtime_hours.units == earned.hours
+    and is_nearest(month.wages.units, earned.wages, length)
+    and is_nearest(month.overtime_pay.units, earned.overtime_pay, 100)
+    and is_nearest(month.leave_pay.units, earned.leave_pay, 3000 * length)
+}
+
+// Each day of service is paid for in just one month.
+pub spec fn pay_each_day(months: [Month], records: Records) -> Bool {
+  (every at in 1..months.size { months[at - 1].month < months[at].month })
+    and (every date in dates_served(records.service) {
+      any month in months { month.month == date.year_month() }
+    })
+    and every month in months { month.days > 0 and is_earned(month, records) }
+}
+
+// None of the month's figures is short, by half a cent or more, of what the minimums alone give.
+pub spec fn meets_minimum_pay(month: Month, records: Records) -> Bool {
+  opaque
+
+  least = earned_on(dates_in(month.month, records.service), Records { ..records, contracts: [] })
+  length = time.days_in_month(month.month.year, month.month.month)
+  2 * least.wages < (2 * month.wages.units + 1) * length
+    and 2 * least.overtime_pay < (2 * month.overtime_pay.units + 1) * 100
+    and 2 * least.leave_pay < (2 * month.leave_pay.units + 1) * 3000 * length
 }

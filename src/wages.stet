@@ -3,11 +3,14 @@ import json { Json }
 import time { Date }
 import ./credits { Deduction, Payment, Transfer, Verdict, receipted }
 import ./days { Period, days_served, meets_minimums, periods }
-import ./earnings { Month, by_month }
+import ./earnings { Month, by_month, work_on }
 import ./money { Money }
 import ./overtime { hours_by_day }
 import ./records { Records }
-import ./rules { rank_served, show_each_day }
+import ./rules {
+  dates_served, is_work_on, meets_minimum_pay, months_follow_records, pay_each_day, rank_served,
+  show_each_day,
+}
 import ./service { Service }
 import ./settlement { Settlement, is_settled, settle }
 import ./termination { Termination, assess, is_due, pays_minimums }
@@ -66,6 +69,19 @@ pub fn rebuild(records: Records) -> Account {
     }
   }
 
+  claim if succeeds { pay_each_day(result.months, records) }
+
+  // Nor is any month paid beneath the minimums.
+  claim if succeeds {
+    every month in result.months { meets_minimum_pay(month, records) }
+  }
+
+  // The hours that are paid are the hours that were entered.
+  claim if succeeds {
+    result.months.sum(month => month.overtime_hours.units)
+      == records.overtime.sum(entry => entry.hours.units)
+  }
+
   // Termination pay is assessed on all of the records, and meets the minimums when it's due.
   claim if succeeds {
     result.termination == assess(records.service, records.contracts, records.minimums)
@@ -85,7 +101,14 @@ pub fn rebuild(records: Records) -> Account {
     }
   }
 
-  months = by_month(days, hours_by_day(service, records.overtime))
+  hours = hours_by_day(service, records.overtime)
+  months = by_month(days, hours)
+  prove every at, day in days { day.date == dates_served(service)[at] } by {
+    time.epoch_day_round_trip(day.date)
+  }
+
+  prove is_work_on(work_on(days, hours), dates_served(service), records)
+  proof months_follow_records(months, work_on(days, hours), records)
   termination = assess(service, records.contracts, records.minimums)
   earned = months.sum(month => month.total()) + termination.pay
   Account {

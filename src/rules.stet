@@ -2,7 +2,8 @@
 part proofs/rules
 
 import time { Date, YearMonth }
-import ./days { Period, cover_due, meets_all, run_unbroken, terms_due }
+import ./contracts { only_adds_from }
+import ./days { Period, cover_due, later_papers_lower_nothing, meets_all, run_unbroken, terms_due }
 import ./earnings { Month, Worked, pay_each_month, pays_for }
 import ./money { is_nearest }
 import ./overtime { entered_on }
@@ -89,4 +90,35 @@ pub spec fn meets_minimum_pay(month: Month, records: Records) -> Bool {
   2 * least.wages < (2 * month.wages.units + 1) * length
     and 2 * least.overtime_pay < (2 * month.overtime_pay.units + 1) * 100
     and 2 * least.leave_pay < (2 * month.leave_pay.units + 1) * 3000 * length
+}
+
+// No figure has fallen in a month whose days of service were all before today.
+pub spec fn lowers_no_month(
+  today: Date,
+  service: Service,
+  before: [Month],
+  after: [Month],
+) -> Bool {
+  every was in before {
+    every now in after {
+      if was.month == now.month and every date in dates_in(was.month, service) { date < today } {
+        was.wages <= now.wages
+          and was.overtime_pay <= now.overtime_pay
+          and was.leave_pay <= now.leave_pay
+      }
+    }
+  }
+}
+
+// No term has fallen on a day before today.
+pub spec fn lowers_no_day(today: Date, before: [Period], after: [Period]) -> Bool {
+  every was in before {
+    every now in after {
+      every date: Date {
+        if was.from <= date <= was.until and now.from <= date <= now.until and date < today {
+          meets(now.basis.terms, was.basis.terms)
+        }
+      }
+    }
+  }
 }

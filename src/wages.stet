@@ -1,6 +1,7 @@
 // The library's entry point, which rebuilds a seafarer's wage account from the records.
 import json { Json }
 import time { Date }
+import ./contracts { only_adds_from }
 import ./credits { Deduction, Payment, Transfer, Verdict, receipted }
 import ./days { Period, days_served, meets_minimums, periods }
 import ./earnings { Month, by_month, work_on }
@@ -8,8 +9,9 @@ import ./money { Money }
 import ./overtime { hours_by_day }
 import ./records { Records }
 import ./rules {
-  dates_served, is_work_on, meets_minimum_pay, months_follow_records, pay_each_day, rank_served,
-  show_each_day,
+  lowers_no_day, lowers_no_month, dates_served, later_papers_lower_no_day,
+  later_papers_lower_no_month, is_work_on, meets_minimum_pay, months_follow_records, pay_each_day,
+  rank_served, show_each_day,
 }
 import ./service { Service }
 import ./settlement { Settlement, is_settled, settle }
@@ -128,5 +130,21 @@ pub fn rebuild(records: Records) -> Account {
     settlement: settle(
       earned, service.ending, records.payments, records.deductions, records.transfers,
     ),
+  }
+}
+
+// Papers that are signed today or later lower nothing that was earned before today.
+pub proof fn later_papers_lower_no_earnings(today: Date, earlier: Records, all: Records) {
+  require all == Records { ..earlier, contracts: all.contracts }
+  require only_adds_from(today, earlier.contracts, all.contracts)
+
+  claim if rebuild(earlier) returns before and rebuild(all) returns after {
+    lowers_no_month(today, all.service, before.months, after.months)
+      and lowers_no_day(today, before.periods, after.periods)
+  }
+
+  if rebuild(earlier) returns before and rebuild(all) returns after {
+    later_papers_lower_no_month(today, earlier, all, before.months, after.months)
+    later_papers_lower_no_day(today, earlier, all)
   }
 }

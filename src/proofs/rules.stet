@@ -105,3 +105,50 @@ proof fn better_terms_earn_more(dates: [Date], worse: Records, better: Records) 
     <= high.monthly_wage.units * high.leave_days.units
   better_terms_earn_more(dates[..dates.size - 1], worse, better)
 }
+
+pub proof fn later_papers_lower_no_day(today: Date, earlier: Records, all: Records) {
+  require all == Records { ..earlier, contracts: all.contracts }
+  require only_adds_from(today, earlier.contracts, all.contracts)
+
+  claim every date: Date {
+    if date < today { meets(terms_on(all, date), terms_on(earlier, date)) }
+  } by {
+    later_papers_lower_nothing(
+      today,
+      earlier.contracts,
+      all.contracts,
+      date,
+      rank_served(all, date),
+      all.minimums,
+    )
+  }
+}
+
+pub proof fn later_papers_lower_no_month(
+  today: Date,
+  earlier: Records,
+  all: Records,
+  before: [Month],
+  after: [Month],
+) {
+  require all == Records { ..earlier, contracts: all.contracts }
+  require only_adds_from(today, earlier.contracts, all.contracts)
+  require pay_each_day(before, earlier), pay_each_day(after, all)
+
+  claim lowers_no_month(today, all.service, before, after)
+
+  later_papers_lower_no_day(today, earlier, all)
+  prove every was in before {
+    every now in after {
+      if was.month == now.month
+          and every date in dates_in(was.month, all.service) { date < today } {
+        was.wages <= now.wages
+          and was.overtime_pay <= now.overtime_pay
+          and was.leave_pay <= now.leave_pay
+      }
+    }
+  } by {
+    better_terms_earn_more(dates_in(was.month, all.service), earlier, all)
+    prove is_earned(was, earlier) and is_earned(now, all)
+  }
+}

@@ -2,7 +2,7 @@
 import json { Json }
 import time { Date }
 import ./contracts { only_adds_from }
-import ./credits { Deduction, Payment, Transfer, Verdict, receipted }
+import ./credits { Deduction, Payment, Transfer, Verdict, is_allowed, receipted }
 import ./days { Period, days_served, meets_minimums, periods }
 import ./earnings { Month, by_month, work_on }
 import ./money { Money }
@@ -13,7 +13,7 @@ import ./rules {
   later_papers_lower_no_month, is_work_on, meets_minimum_pay, months_follow_records, pay_each_day,
   rank_served, show_each_day,
 }
-import ./service { Service }
+import ./service { Ending, Service }
 import ./settlement { Settlement, is_settled, settle }
 import ./termination { Termination, assess, is_due, pays_minimums }
 
@@ -48,6 +48,25 @@ pub fn rebuild(records: Records) -> Account {
   // No transfer counts for more than was sent.
   claim if succeeds {
     every transfer in records.transfers { receipted(transfer) <= transfer.amount.units }
+  }
+
+  // The entries that the account shows are those that are settled.
+  claim if succeeds {
+    result.service == records.service and result.payments == records.payments
+  }
+
+  claim if succeeds {
+    are_judged(result.deductions, records.deductions, records.service.ending)
+      and total_judged(result.deductions, true) == result.settlement.proper_deductions.units
+      and total_judged(result.deductions, false) == result.settlement.owed.improper_deductions.units
+  }
+
+  claim if succeeds {
+    are_traced(result.transfers, records.transfers)
+      and result.transfers.sum(each => each.received.units)
+        == result.settlement.received_at_home.units
+      and result.transfers.sum(each => each.missing.units)
+        == result.settlement.owed.missing_transfers.units
   }
 
   // The earnings that are settled are those that the account shows.
@@ -121,16 +140,57 @@ pub fn rebuild(records: Records) -> Account {
     months,
     termination,
     payments: records.payments,
-    deductions: records.deductions.map(entry => {
-      JudgedDeduction { entry, verdict: entry.verdict(service.ending) }
-    }),
-    transfers: records.transfers.map(entry => {
-      TracedTransfer { entry, received: entry.received(), missing: entry.missing() }
-    }),
+    deductions: judge_each(records.deductions, service.ending),
+    transfers: trace_each(records.transfers),
     settlement: settle(
       earned, service.ending, records.payments, records.deductions, records.transfers,
     ),
   }
+}
+
+spec fn are_judged(listed: [JudgedDeduction], deductions: [Deduction], ending: Ending) -> Bool {
+  listed.map(each => each.entry) == deductions
+    and every each in listed { (each.verdict is :proper) == is_allowed(each.entry, ending) }
+}
+
+// The cents of the deductions that are listed as proper, or of those that aren't.
+spec fn total_judged(listed: [JudgedDeduction], is_proper: Bool) -> Int {
+  listed.sum(each => if (each.verdict is :proper) == is_proper {
+    each.entry.amount.units
+  } else {
+    0
+  })
+}
+
+fn judge_each(deductions: [Deduction], ending: Ending) -> List<JudgedDeduction> {
+  claim are_judged(result, deductions, ending)
+  claim total_judged(result, true)
+    == deductions.sum(each => if is_allowed(each, ending) { each.amount.units } else { 0 })
+  claim total_judged(result, false)
+    == deductions.sum(each => if is_allowed(each, ending) { 0 } else { each.amount.units })
+
+  deductions.map(entry => JudgedDeduction { entry, verdict: entry.verdict(ending) })
+}
+
+spec fn are_traced(listed: [TracedTransfer], transfers: [Transfer]) -> Bool {
+  listed.map(each => each.entry) == transfers and every each in listed {
+    each.received.units == receipted(each.entry)
+      and each.missing.units == each.entry.amount.units - receipted(each.entry)
+  }
+}
+
+fn trace_each(transfers: [Transfer]) -> List<TracedTransfer> {
+  claim are_traced(result, transfers)
+  claim result.sum(each => each.received.units) == transfers.sum(transfer => receipted(transfer))
+  claim result.sum(each => each.missing.units)
+    == transfers.sum(transfer => transfer.amount.units)
+      - transfers.sum(transfer => receipted(transfer))
+
+  transfers.map(entry => TracedTransfer {
+    entry,
+    received: entry.received(),
+    missing: entry.missing(),
+  })
 }
 
 // Papers that are signed today or later lower nothing that was earned before today.

@@ -50,7 +50,20 @@ pub spec fn meets_minimums(offer: Terms, date: Date, rank: Rank, minimums: [Mini
   }
 }
 
+// Each day of service has a minimum for the rank that was served on it.
+pub spec fn cover_service(minimums: [Minimum], service: Service) -> Bool {
+  every date: Date {
+    if service.joined <= date <= service.left {
+      any minimum in minimums {
+        applies(minimum, rank_on(date, service.rank, service.rank_changes), date)
+      }
+    }
+  }
+}
+
 pub fn days_served(service: Service, contracts: [Contract], minimums: [Minimum]) -> List<Day> {
+  claim succeeds == cover_service(minimums, service)
+
   // Each day from joining to leaving is there once, whatever the contracts say.
   claim if succeeds {
     result.size == service.left.day_number() - service.joined.day_number() + 1

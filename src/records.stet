@@ -46,7 +46,28 @@ Conflict is Shown {
   }
 }
 
+// Each change is on a day of service, and has that day to itself.
+pub spec fn rank_changes_agree(service: Service) -> Bool {
+  changes = service.rank_changes
+  every at, change in changes {
+    service.joined <= change.from <= service.left
+      and every before in 0..at { changes[before].from != change.from }
+  }
+}
+
+// Each transfer has its own reference, and no receipt that's too early or too large.
+pub spec fn transfers_agree(transfers: [Transfer]) -> Bool {
+  every at, transfer in transfers {
+    receipted(transfer) <= transfer.amount.units
+      and (every receipt in transfer.receipts { transfer.date <= receipt.date })
+      and every before in 0..at {
+        unicode.name_key(transfers[before].reference) != unicode.name_key(transfer.reference)
+      }
+  }
+}
+
 pub fn Records.refuse_conflicts(self) {
+  claim succeeds == (rank_changes_agree(@service) and transfers_agree(@transfers))
   claim if succeeds {
     every transfer in @transfers { receipted(transfer) <= transfer.amount.units }
   }
@@ -56,6 +77,8 @@ pub fn Records.refuse_conflicts(self) {
 }
 
 fn check_rank_changes(service: Service) {
+  claim succeeds == rank_changes_agree(service)
+
   var dates = Set<Date>()
   for change in service.rank_changes {
     if change.from < service.joined or change.from > service.left {
@@ -69,6 +92,8 @@ fn check_rank_changes(service: Service) {
 // A transfer that's entered twice, or a receipt that's in the family's own currency, would pass for
 // wages that were paid.
 fn check_transfers(transfers: [Transfer]) {
+  claim succeeds == transfers_agree(transfers)
+
   var seen = Set<Text>()
   for transfer in transfers {
     reference = transfer.reference

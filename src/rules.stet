@@ -3,14 +3,24 @@ part proofs/rules
 
 import time { Date, YearMonth }
 import ./contracts { only_adds_from }
-import ./days { Period, cover_due, later_papers_lower_nothing, meets_all, run_unbroken, terms_due }
+import ./days {
+  Period, cover_due, cover_service, later_papers_lower_nothing, meets_all, run_unbroken, terms_due,
+}
 import ./earnings { Month, Worked, pay_each_month, pays_for }
 import ./money { is_nearest }
-import ./overtime { entered_on }
+import ./overtime { could_be_worked, entered_on }
 import ./ranks { Rank, rank_on }
-import ./records { Records }
+import ./records { Records, rank_changes_agree, transfers_agree }
 import ./service { Service }
 import ./terms { Terms, meets }
+
+// The records have none of the faults that are listed in NOTES.md, and every day has a minimum.
+pub spec fn are_sound(records: Records) -> Bool {
+  rank_changes_agree(records.service)
+    and transfers_agree(records.transfers)
+    and cover_service(records.minimums, records.service)
+    and could_be_worked(records.service, records.overtime)
+}
 
 pub spec fn rank_served(records: Records, date: Date) -> Rank {
   rank_on(date, records.service.rank, records.service.rank_changes)

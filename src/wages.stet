@@ -9,7 +9,7 @@ import ./money { Money }
 import ./overtime { hours_by_day }
 import ./records { Records }
 import ./rules {
-  lowers_no_day, lowers_no_month, dates_served, later_papers_lower_no_day,
+  are_sound, lowers_no_day, lowers_no_month, dates_served, later_papers_lower_no_day,
   later_papers_lower_no_month, is_work_on, meets_minimum_pay, months_follow_records, pay_each_day,
   rank_served, show_each_day,
 }
@@ -38,6 +38,9 @@ pub data TracedTransfer { entry: Transfer, received: Money, missing: Money }
 
 // Fails with a Conflict, a NoMinimum or an OvertimeProblem, each of which prints as a sentence.
 pub fn rebuild(records: Records) -> Account {
+  // Records are refused for a listed fault, and for nothing else.
+  claim succeeds == are_sound(records)
+
   claim if succeeds {
     is_settled(
       result.settlement, records.service.ending, records.payments, records.deductions,

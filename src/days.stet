@@ -206,9 +206,6 @@ pub fn basis_on(date: Date, rank: Rank, contracts: [Contract], minimums: [Minimu
   prove cover_on(date, versions) == cover_due(date, contracts) by {
     prove versions.is_empty()
       == not (any version in contracts { governs(version, contracts, date) })
-    prove versions.any(version => date <= version.until)
-      == any version in contracts { governs(version, contracts, date) and date <= version.until }
-    unfold cover_due(date, contracts)
   }
 
   floors = minimums.filter(minimum => {
@@ -248,7 +245,6 @@ pub proof fn later_papers_lower_nothing(
   claim meets(terms_due(date, rank, all, minimums), terms_due(date, rank, earlier, minimums))
 
   later_papers_displace_nothing(today, earlier, all, date)
-  prove meets_all(terms_due(date, rank, all, minimums), date, rank, earlier, minimums)
 }
 
 // A day's terms are the same in whatever order the versions and the minimums are listed.
@@ -265,10 +261,5 @@ pub proof fn order_is_ignored(
   claim terms_due(date, rank, contracts, minimums)
     == terms_due(date, rank, shuffled_contracts, shuffled_minimums)
 
-  spec terms = terms_due(date, rank, contracts, minimums)
-  spec shuffled = terms_due(date, rank, shuffled_contracts, shuffled_minimums)
   same_versions_govern(contracts, shuffled_contracts, date)
-
-  prove meets_all(terms, date, rank, shuffled_contracts, shuffled_minimums)
-  prove meets_all(shuffled, date, rank, contracts, minimums)
 }

@@ -70,10 +70,6 @@ pub fn hours_by_day(service: Service, entries: [Overtime]) -> List<DailyHours> {
   var by_day = List<DailyHours>.filled(time.days_between(service.joined, service.left) + 1, 0)
   for done, entry in entries {
     invariant every at, hours in by_day { hours.units == entered_on(entries[..done], joined + at) }
-    invariant by_day.sum(hours => hours.units) == entries[..done].sum(each => each.hours.units)
-    invariant every each in entries[..done] {
-      service.joined <= each.date and (each.until else each.date) <= service.left
-    }
 
     last = entry.until else entry.date
     if entry.date < service.joined { fail OvertimeProblem.outside_service(entry.date) }
@@ -100,7 +96,6 @@ pub fn hours_by_day(service: Service, entries: [Overtime]) -> List<DailyHours> {
       edit hours = by_day[time.days_between(service.joined, date)]
       added = share(entry.hours, dates.size, index)
       prove added.units == share_on(entry, date.day_number())
-      prove hours.units + added.units <= entered_on(entries, date.day_number())
       if added > 24 - hours { fail OvertimeProblem.over_24_hours(date) }
       hours += added
     }

@@ -18,18 +18,19 @@ pub data Termination {
   pay: Money,
 }
 
+spec fn run_past(contracts: [Contract], date: Date) -> Bool {
+  opaque
+
+  any version in contracts { stands(version, contracts) and date < version.until }
+}
+
 // The employer or the ship ended the service before the end of a version that stands, either among
 // those signed before the last day or among all of this voyage's.
 pub spec fn is_due(service: Service, contracts: [Contract]) -> Bool {
-  opaque
-
   left = service.left
   service.ending is (:dismissed | :ship_sold | :ship_laid_up | :ship_lost | :abandoned)
-    and any version in contracts {
-      left < version.until
-        and (stands(version, contracts.filter(each => each.signed < left))
-          or stands(version, contracts.filter(each => min(each.signed, each.from) <= left)))
-    }
+    and (run_past(contracts.filter(each => each.signed < left), left)
+      or run_past(contracts.filter(each => min(each.signed, each.from) <= left), left))
 }
 
 // It's at least what each minimum for the last day's rank would give, to the nearest cent.
@@ -68,7 +69,7 @@ pub fn assess(service: Service, contracts: [Contract], minimums: [Minimum]) -> T
 
   // A contract that's both signed and started after leaving is for another voyage.
   this_voyage = contracts.filter(each => min(each.signed, each.from) <= service.left)
-  end = [agreed_end(signed_before_leaving), agreed_end(this_voyage)].filter_map(each => each).max()
+  end = later_end(signed_before_leaving, this_voyage)
 
   // What was promised includes the minimum for the rank that the earlier papers name.
   rank = rank_on(service.left, service.rank, service.rank_changes)
@@ -77,6 +78,8 @@ pub fn assess(service: Service, contracts: [Contract], minimums: [Minimum]) -> T
   best = best_of([promised, last])
 
   is_early = end is some(date) and service.left < date
+
+  // Stating this apart from the amount keeps the proof quick.
   prove (is_early and service.ending.earns_termination_pay) == is_due(service, contracts)
   prove best.termination_days == max(promised.termination_days, last.termination_days)
   prove best.monthly_wage.units == max(promised.monthly_wage.units, last.monthly_wage.units)
@@ -101,6 +104,14 @@ pub fn assess(service: Service, contracts: [Contract], minimums: [Minimum]) -> T
     days_paid,
     pay: Money.units(best.monthly_wage.units * days_paid).div(days_in_wage_month, :half_up),
   }
+}
+
+fn later_end(these: [Contract], those: [Contract]) -> Date? {
+  claim every date: Date {
+    (result is some(end) and date < end) == (run_past(these, date) or run_past(those, date))
+  }
+
+  [agreed_end(these), agreed_end(those)].filter_map(each => each).max()
 }
 
 // Papers that are signed on the last day or afterward never bring termination pay beneath what the

@@ -9,9 +9,8 @@ import ./money { Money }
 import ./overtime { hours_by_day }
 import ./records { Records }
 import ./rules {
-  are_sound, lowers_no_day, lowers_no_month, dates_served, later_papers_lower_no_day,
-  later_papers_lower_no_month, is_work_on, meets_minimum_pay, months_follow_records, pay_each_day,
-  rank_served, show_each_day,
+  are_sound, later_papers_lower_no_day, later_papers_lower_no_month, lowers_no_day, lowers_no_month,
+  meets_minimum_pay, months_follow_records, pay_each_day, rank_served, show_each_day,
 }
 import ./service { Ending, Service }
 import ./settlement { Settlement, is_settled, settle }
@@ -127,11 +126,6 @@ pub fn rebuild(records: Records) -> Account {
 
   hours = hours_by_day(service, records.overtime)
   months = by_month(days, hours)
-  prove every at, day in days { day.date == dates_served(service)[at] } by {
-    time.epoch_day_round_trip(day.date)
-  }
-
-  prove is_work_on(work_on(days, hours), dates_served(service), records)
   proof months_follow_records(months, work_on(days, hours), records)
   termination = assess(service, records.contracts, records.minimums)
   earned = months.sum(month => month.total()) + termination.pay

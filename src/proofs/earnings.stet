@@ -12,13 +12,6 @@ proof fn consecutive_days_are_in_order(days: [Day], worked: [Worked]) {
   require every at, day in worked { day.month == days[at].date.year_month() }
 
   claim if are_consecutive(days) { are_in_order(worked) }
-
-  if not are_consecutive(days) { return }
-  prove every i in 0..days.size {
-    every j in i..days.size { worked[i].month <= worked[j].month }
-  } by {
-    time.epoch_day_is_monotonic(days[j].date, days[i].date)
-  }
 }
 
 spec fn are_months_of(runs: [List<Worked>], worked: [Worked]) -> Bool {

@@ -204,6 +204,7 @@ pub fn basis_on(date: Date, rank: Rank, contracts: [Contract], minimums: [Minimu
   // A contract for a higher rank than was served still has to meet that rank's minimum.
   versions = governing(contracts, date)
   prove cover_on(date, versions) == cover_due(date, contracts) by {
+    // `versions` holds just those that govern.
     prove versions.is_empty()
       == not (any version in contracts { governs(version, contracts, date) })
   }

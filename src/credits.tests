@@ -19,3 +19,11 @@ test "the fare home may be recovered after misconduct" {
   expect kinds_that_pass("clause 9", :misconduct)
     == [:tax, :social_security, :union_dues, :purchases, :other, :repatriation]
 }
+
+test "a deduction that only lacks an authority isn't called the employer's cost" {
+  lacking = DeductionKind.all.filter(kind => {
+    Deduction { date: day("2026-01-31"), kind, amount: 10 }.verdict(:completed) is :no_authority
+  })
+
+  expect lacking == [:tax, :social_security, :union_dues, :purchases, :other]
+}

@@ -1,5 +1,5 @@
 import ./ranks { RankChange }
-import ./samples { contract, day, minimum, rank, served }
+import ./samples { contract, day, minimum, rank, served, wage }
 
 fn outline(service: Service, contracts: [Contract], minimums: [Minimum]) -> List<Text> {
   periods(days_served(service, contracts, minimums)).map(period => {
@@ -21,6 +21,20 @@ test "a later contract can lower pay to the minimum and no further" {
     "2026-02-01 2026-02-28 OS under_contract 800.00",
     "2026-03-01 2026-03-31 OS under_contract 700.00, OS scale",
   ]
+}
+
+test "a minimum is named if it improves on any one term" {
+  agreed = wage(900)
+  terms = each(
+    Terms { ..agreed, monthly_wage: 900.01 },
+    Terms { ..agreed, overtime_rate: 5.01 },
+    Terms { ..agreed, leave_days: 2.51 },
+    Terms { ..agreed, termination_days: 61 },
+  )
+
+  minimums = [minimum("OS", 900), Minimum { ..minimum("OS", 900), name: "better", terms }]
+  contracts = [contract("first", "2026-01-01", "2026-06-30", 900)]
+  expect basis_on(day("2026-01-01"), rank("OS"), contracts, minimums).raised_by == ["better"]
 }
 
 test "a promotion with no new paper brings the new rank's minimum" {

@@ -1,6 +1,7 @@
 import ./samples { day, rank }
 
 expect rank(" Able Seafarer ").matches(rank("able seafarer"))
+expect rank("MAÎTRE").matches(rank("maître"))
 expect not rank("AB").matches(rank("OS"))
 expect Rank.read("  ") is none
 

@@ -123,6 +123,22 @@ test "the claim is printed with each figure on its own line, and the remarks tha
   expect statement.contains("Underpayment is negative") == (underpaid < 0)
 }
 
+test "every version that governs a day is named, and every receipt's evidence" {
+  var records = january()
+  records.contracts.push(contract("side", "2026-01-01", "2026-06-30"))
+  records.transfers = [transfer("a", 100, [60, 40])]
+  records.transfers[0].receipts[1].evidence = "letter"
+  expect shows(records, each("first and side\n", "bank statement; letter\n"))
+}
+
+test "termination pay for a single day is shown" {
+  var records = january()
+  records.service.ending = :dismissed
+  records.contracts[0].terms.termination_days = 1
+  records.minimums[0].terms.termination_days = 0
+  expect shows(records, "Termination pay for 1 day is 30.00.")
+}
+
 test "a contract that ran its course raises no warning" {
   var records = january()
   records.service.ending = :completed

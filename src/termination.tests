@@ -35,6 +35,22 @@ test "a contract that was shortened beforehand ends on its new date, and that's 
   }
 }
 
+test "the latest end that was promised and not reached is the one pointed out" {
+  longer = contract("longer", "2026-02-01", "2026-08-31")
+  shorter = contract("shorter", "2026-03-01", "2026-03-31")
+  expect leaving("2026-03-31", [first(), longer, shorter]).shortened_from == day("2026-08-31")
+  expect leaving("2026-08-31", [first(), longer, shorter]).shortened_from is none
+}
+
+test "an extension that's signed on the last day moves the end" {
+  extension = contract("extension", "2026-06-30", "2026-09-30")
+  expect leaving("2026-06-30", [first(), extension])
+    == Termination { agreed_end: day("2026-09-30"), shortened_from: none, days_paid: 60, pay: 1800 }
+
+  shorter = contract("shorter", "2026-06-30", "2026-07-31", signed: "2026-07-05")
+  expect leaving("2026-06-30", [first(), extension, shorter]).shortened_from == day("2026-09-30")
+}
+
 test "a paper signed on leaving or afterward takes nothing away" {
   signed = each("2026-03-31", "2026-04-05")
   waiver = contract("waiver", "2026-01-01", "2026-03-31", 100, signed)

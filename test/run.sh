@@ -36,3 +36,9 @@ echo '{' | "$PROGRAM" > out 2> err || code=$?
 test "$code" = 1
 test ! -s out
 grep -q 'must be JSON' err
+
+# A statement that couldn't be written mustn't pass for a whole one.
+code=0
+"$PROGRAM" records.json > /dev/full 2> err || code=$?
+test "$code" = 3
+grep -q 'the output is incomplete' err

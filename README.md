@@ -67,7 +67,7 @@ out. A range of dates includes both ends, and no list has to be in order. Every 
 - **Termination pay** is a thirtieth of the last monthly wage for each termination day. It's due if
   service ended before the agreed end, and `ending` is `dismissed`, `ship_sold`, `ship_laid_up`,
   `ship_lost` or `abandoned`. It isn't due for `completed`, `still_aboard`, `resigned` or `misconduct`.
-  A paper signed on the last day or afterward can't reduce it.
+  A paper signed on the last day or afterward can't reduce it, even by naming a lower rank.
 - **Deductions** for `tax`, `social_security`, `union_dues`, `purchases` or `other` are proper if they
   have an authority. `repatriation` also needs an ending of `misconduct`. A `recruitment_fee`, `food`,
   `medical_care` or `protective_equipment` is never proper.
@@ -78,23 +78,42 @@ out. A range of dates includes both ends, and no list has to be in order. Every 
 NOTES.md has the questions that the brief left open.
 
 ## What's proved, and what's tested
-Proved, for all records that are accepted:
-- The claim's three parts add up exactly to earnings, less proper deductions and confirmed payments.
+The proofs start from a `Records` and end at the `Account` that `rebuild` returns. Its claims are in
+src/wages.stet, and src/rules.stet defines most of their terms.
+
+Proved:
+- Records are accepted unless a day has no minimum, a rank change or overtime is outside the service,
+  two rank changes share a day, a day has over 24 hours of overtime, a transfer's reference is
+  repeated, or its receipts are too early or too large. With any of those, they're refused.
+- The periods hold each day from joining to leaving once, with the rank that was served and whether a
+  contract covered it. A day's terms are never beneath a minimum for that rank. They're just the best
+  of the governing versions and the minimums, in whatever order those are listed.
+- Each day is paid for in one month. A month's wages, overtime and leave pay are the exact sums for its
+  days, to the nearest cent, and never less than the minimums alone would give.
+- The overtime hours that are paid are the hours that were entered, each on its own day or spread
+  evenly over its days.
+- Papers that are signed after a day lower none of that day's terms, nor any figure of a month whose
+  service was already over, wherever they're listed.
+- Termination pay is paid just when it's due, by the rule above, and is then at least what any minimum
+  for the last day's rank gives. Papers signed on the last day or afterward never bring it beneath what
+  the earlier ones give.
 - Money sent home counts for just what its receipts show, and never for more than was sent. The rest is
   claimed as missing.
 - A deduction is proper only by the rule above, and every other one is claimed in full.
-- Each day from joining to leaving gets one set of terms, which is never beneath a minimum for the rank
-  served, and no higher than the governing versions and the minimums call for.
-- A version that's signed after a day, and added to the end of the list, lowers none of that day's
-  terms.
-- A month's wages, overtime and leave pay are the exact sums for the days that it's given, to the
-  nearest cent, and the months have as many days as were served.
+- The payments, deductions and transfers that the account lists are those that were entered, and add up
+  to its totals. So do its months and termination pay.
+- The claim's three parts add up exactly to earnings, less proper deductions and confirmed payments.
 
 Only tested:
-- By examples and against a slow model: choosing the governing versions, that their order doesn't
-  matter, passing each day's terms and overtime on to its month, grouping days into the periods that
-  are shown, and termination pay.
-- By examples: spreading overtime, matching the spellings of a rank, refusing repeated or impossible
-  entries, reading the records, and printing the statement and the JSON.
+- Which spellings are the same rank or the same reference. The proofs take that from the code.
+- That one paper signed on the last day or afterward doesn't lower termination pay that another such
+  paper added.
+- What the account says in explanation: the names of the papers behind a day's terms, the end dates
+  shown with termination pay, why a deduction is improper, and which fault a refusal names.
+- Reading the records, and printing the statement, with its warnings, and the JSON.
 
-Overflow is checked at run time, and would stop the program before it gave a wrong figure.
+A slow model, which shares no logic with the library, also checks the periods, the months and
+termination pay on generated voyages.
+
+Overflow is checked at run time, and would stop the program before it gave a wrong figure. The proofs
+don't rule that out, or running out of memory.

@@ -38,6 +38,15 @@ test "an extension that was signed early is replaced only by a version that over
   expect names_on("2026-07-01", [first(), extension, longer]) == "longer"
 }
 
+test "an extension that was replaced brings no other version back" {
+  extension = contract("extension", "2026-07-01", "2026-09-30", signed: "2026-02-01")
+  longer = contract("longer", "2026-03-01", "2026-12-31")
+  shorter = contract("shorter", "2026-04-01", "2026-06-15")
+  versions = [first(), extension, longer, shorter]
+  expect names_on(each("2026-06-30", "2026-07-01"), versions) == "shorter"
+  expect agreed_end(versions) == day("2026-06-15")
+}
+
 test "a backdated version stands beside the old one until the day that it's signed" {
   backdated = contract("backdated", "2026-02-01", "2026-06-30", signed: "2026-04-01")
   expect names_on("2026-01-31", [first(), backdated]) == "first"

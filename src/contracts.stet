@@ -41,6 +41,15 @@ pub fn governing(contracts: [Contract], date: Date) -> List<Contract> {
   // No other paper leaves a day that a version covers with no contract at all.
   claim if any version in contracts { version.from <= date <= version.until } { result.size > 0 }
 
+  // Once a version has taken effect, nothing that was signed earlier for its days governs.
+  claim every older in result {
+    every newer in contracts {
+      if older.signed < newer.signed and max(newer.from, newer.signed) <= min(date, newer.until) {
+        newer.until < older.from
+      }
+    }
+  }
+
   backdated = contracts.filter(each => each.from <= date <= each.until and date < each.signed)
   in_force(contracts, date) + backdated
 }
@@ -105,6 +114,20 @@ pub proof fn later_papers_displace_nothing(
     earlier.filter(each => each.from <= date and each.signed <= date),
     all.filter(each => each.from <= date and each.signed <= date),
   )
+}
+
+// Whatever else was signed, a version that has stopped governing never governs again.
+pub proof fn no_version_comes_back(
+  version: Contract,
+  contracts: [Contract],
+  first: Date,
+  between: Date,
+  last: Date,
+) {
+  require first <= between <= last
+  require governs(version, contracts, first) and governs(version, contracts, last)
+
+  claim governs(version, contracts, between)
 }
 
 // Which versions govern doesn't depend on the order of the list.

@@ -29,7 +29,8 @@ covers the ship.
   end, and so no termination pay.
 - A version that was signed after its own end date can raise the days that it covers, and replaces
   nothing.
-- An extension that was signed in advance survives a later version that ends before it starts.
+- An extension that was signed in advance survives a later version that ends before it starts. Any
+  other later version replaces it, and then nothing changes on the day that it would have started.
 - A contract that was both signed and started after leaving is for another voyage, and is ignored.
 - The statement asks for a check if the service is `completed` but ended before the contract did.
 - All leave is valued in money. Leave pay that was handed over is entered as a payment.

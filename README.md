@@ -88,6 +88,8 @@ Proved:
 - The periods hold each day from joining to leaving once, with the rank that was served and whether a
   contract covered it. A day's terms are never beneath a minimum for that rank. They're just the best
   of the governing versions and the minimums, in whatever order those are listed.
+- A version that has stopped governing never governs again. Once a later one has taken effect, an older
+  one governs only if it starts after the later one's end.
 - Each day is paid for in one month. A month's wages, overtime and leave pay are the exact sums for its
   days, to the nearest cent, and never less than the minimums alone would give.
 - The overtime hours that are paid are the hours that were entered, each on its own day or spread

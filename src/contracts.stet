@@ -7,17 +7,19 @@ import ./terms { Terms }
 pub data Contract { name: Text, signed: Date, from: Date, until: Date, rank: Rank, terms: Terms }
   where from <= until, "a contract can't end before it starts"
 
-// The version wasn't signed after its own end, and no other such version starts after that end.
-spec fn is_current(version: Contract, versions: [Contract]) -> Bool {
-  version.signed <= version.until
-    and every other in versions { other.until < other.signed or other.from <= version.until }
+// The version wasn't signed after its own end, and every such version that was signed later ends
+// before it starts.
+spec fn survives(version: Contract, versions: [Contract]) -> Bool {
+  version.signed <= version.until and every other in versions {
+    other.until < other.signed or other.signed <= version.signed or other.until < version.from
+  }
 }
 
-// The version is current, and none that's current was signed after it.
+// The version survives, and no other that survives starts after its end.
 pub spec fn stands(version: Contract, versions: [Contract]) -> Bool {
-  versions.has(version) and is_current(version, versions) and every other in versions {
-    other.signed <= version.signed or not is_current(other, versions)
-  }
+  versions.has(version)
+    and survives(version, versions)
+    and every other in versions { other.from <= version.until or not survives(other, versions) }
 }
 
 pub spec fn governs(version: Contract, contracts: [Contract], date: Date) -> Bool {
@@ -71,9 +73,10 @@ fn in_force(contracts: [Contract], date: Date) -> List<Contract> {
   not_replaced(contracts.filter(each => each.from <= date and each.signed <= date))
 }
 
-// Returns the last version to be signed, or several if they were signed on the same day. A version
-// outlasts its end date until another one starts. One that was signed after its own end only speaks
-// of the past, and replaces nothing.
+// Returns the last version to be signed, or an extension of it that was signed in advance, or
+// several if they were signed on the same day. A version outlasts its end date until another one
+// starts that hasn't been replaced. One that was signed after its own end only speaks of the past,
+// and replaces nothing.
 fn not_replaced(contracts: [Contract]) -> List<Contract> {
   claim every version in result { stands(version, contracts) }
   claim every version in contracts {
@@ -83,11 +86,20 @@ fn not_replaced(contracts: [Contract]) -> List<Contract> {
   claim if any version in contracts { version.signed <= version.until } { result.size > 0 }
 
   effective = contracts.filter(each => each.signed <= each.until)
-  newest_start = effective.map(each => each.from).max() else return []
-  current = effective.filter(each => each.until >= newest_start)
-  prove every version in contracts { current.has(version) == is_current(version, contracts) }
-  last_signed = current.map(each => each.signed).max() else panic("the newest version is current")
-  current.filter(each => each.signed == last_signed)
+  latest = effective.max_by(each => each.signed) else return []
+
+  // The latest usually replaces all the rest, so trying it first saves comparing every pair.
+  surviving = effective.filter(each => {
+    not latest.replaces(each) and not effective.any(other => other.replaces(each))
+  })
+
+  prove every version in contracts { surviving.has(version) == survives(version, contracts) }
+  newest_start = surviving.map(each => each.from).max() else panic("the latest version survives")
+  surviving.filter(each => each.until >= newest_start)
+}
+
+fn Contract.replaces(self, other: Contract) -> Bool {
+  other.signed < @signed and other.from <= @until
 }
 
 // `all` has the `earlier` papers in any order, and any others in it were signed on `today` or
@@ -128,6 +140,44 @@ pub proof fn no_version_comes_back(
   require governs(version, contracts, first) and governs(version, contracts, last)
 
   claim governs(version, contracts, between)
+
+  if between < version.signed { return }
+  spec then = contracts.filter(each => each.from <= between and each.signed <= between)
+  spec later = contracts.filter(each => each.from <= last and each.signed <= last)
+  prove every each in then { later.has(each) }
+  prove stands(version, later)
+  prove then.has(version) and survives(version, then)
+
+  // Suppose that a successor had started, and was replaced later. The last version to replace it
+  // would be a successor too.
+  prove every successor in then {
+    successor.from <= version.until or not survives(successor, then)
+  } by {
+    if version.until < successor.from and survives(successor, then) {
+      // Whatever replaced it hadn't started then, though it had been signed.
+      prove every each in later {
+        if successor.signed < each.signed <= each.until and successor.from <= each.until {
+          between < each.from
+        }
+      }
+
+      last_replacement_survives(successor, later)
+    }
+  }
+}
+
+// If all that replace a version start no earlier than it does, the last of them survives.
+proof fn last_replacement_survives(version: Contract, versions: [Contract]) {
+  spec replacements = versions.filter(each => {
+    version.signed < each.signed <= each.until and version.from <= each.until
+  })
+
+  claim if replacements.size > 0 and every each in replacements { version.from <= each.from } {
+    any each in replacements { survives(each, versions) }
+  }
+
+  last = replacements.max_by(each => each.signed) else return
+  prove if version.from <= last.from { survives(last, versions) }
 }
 
 // Which versions govern doesn't depend on the order of the list.
@@ -153,5 +203,5 @@ pub proof fn same_versions_stand(a: [Contract], b: [Contract]) {
 
   claim every version: Contract { stands(version, a) == stands(version, b) }
 
-  prove every version: Contract { is_current(version, a) == is_current(version, b) }
+  prove every version: Contract { survives(version, a) == survives(version, b) }
 }

@@ -101,10 +101,16 @@ fn Voyage.overtime_on(self, today: Int) -> Int {
   if @starts_pair(today - 1) { @spread / 2 } else { 0 }
 }
 
+// Goes through the papers as they were signed. Each tears up the older ones that start by its end.
 fn standing(papers: [Paper]) -> List<Paper> {
-  timely = papers.filter(paper => paper.signed_on() <= paper.until())
-  live = timely.filter(paper => not timely.any(other => other.from() > paper.until()))
-  live.filter(paper => not live.any(other => other.signed > paper.signed))
+  var kept = List<Paper>()
+  for paper in papers.sorted_by(each => each.signed) {
+    if paper.signed_on() > paper.until() { continue }
+    kept.retain(other => other.signed == paper.signed or other.from() > paper.until())
+    kept.push(paper)
+  }
+
+  kept.filter(paper => not kept.any(other => other.from() > paper.until()))
 }
 
 fn papers_on(papers: [Paper], today: Int) -> List<Paper> {

@@ -82,6 +82,14 @@ test "a mistake in the records is refused, and named" with scenarios {
   })
 }
 
+test "an authority or evidence that can't be seen is blank" with scenarios {
+  with_tool(() => {
+    unseen = "\u{200B}"
+    expect_refusal("Social Security Act", unseen, `"deductions[1].authority": can't be blank`)
+    expect_refusal("bank statement", unseen, `"transfers[0].receipts[0].evidence": can't be blank`)
+  })
+}
+
 test "a file that can't be read exits with 2" with scenarios {
   with_tool(() => {
     expect run_command("x")

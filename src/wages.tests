@@ -64,3 +64,16 @@ test "a minimum that ends raises its own days, and no others" {
   expect account.periods.map(period => period.basis.terms.monthly_wage) == [1200, 900]
   expect account.months.map(month => month.wages) == [1200, 900]
 }
+
+test "a minimum counts for a rank that was pasted with a no-break space" {
+  var records = two_months()
+  records.service.rank = rank("Able Seaman")
+  records.minimums = [minimum("Able Seaman", 700), minimum("Able\u{A0}Seaman", 1200, "2026-02-01")]
+  expect rebuild(records).months.map(month => month.wages) == [900, 1200]
+}
+
+test "a transfer isn't counted twice because one reference has a zero-width space" {
+  var records = two_months()
+  records.transfers = [transfer("T1", 100, [100]), transfer("T1\u{200B}", 100, [100])]
+  expect rebuild(records) fails Conflict.repeated_transfer("T1\u{200B}")
+}

@@ -24,7 +24,9 @@ covers the ship.
    payments.
 
 ## Other rules
-- Ranks and transfer references are compared without regard to case or surrounding spaces.
+- Ranks and transfer references are compared by their words, without regard to case, the kind or
+  number of spaces, or invisible characters. A rank, reference, authority or evidence that has nothing
+  visible is refused as blank.
 - A day before any contract starts is paid at the minimum. With no contract at all, there's no agreed
   end, and so no termination pay.
 - A version that was signed after its own end date can raise the days that it covers, and replaces

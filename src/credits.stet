@@ -1,11 +1,11 @@
 // What the employer says it has paid or may keep, and how much of that counts.
 import time { Date }
-import unicode
 import ./money { Amount, Money }
 import ./service { Ending }
+import ./spelling
 
 // Text that something depends on, so that a blank can't pass for it.
-pub type Citation = Text where not unicode.trim(it).is_empty(), "can't be blank"
+pub type Citation = Text where not spelling.is_blank(it), "can't be blank"
 
 pub type PaymentKind = cash_advance | wages | leave_pay | termination_pay
 

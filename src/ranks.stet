@@ -1,8 +1,9 @@
 // Ranks, and which one the seafarer served in on a day.
 import time { Date }
 import unicode
+import ./spelling
 
-// A rank as it was typed. Compare two with `matches`, which ignores case and surrounding spaces.
+// A rank as it was typed. Compare two with `matches`, which goes by the words that can be seen.
 pub type Rank { name: Text, key: Text }
 
 pub Rank is Shown, FromText {
@@ -11,8 +12,8 @@ pub Rank is Shown, FromText {
   fn text(self) -> Text { @name }
 
   fn read(text: Str) -> Rank? {
-    name = unicode.trim(text)
-    if name.is_empty() { none } else { Rank { name, key: unicode.name_key(name) } }
+    if spelling.is_blank(text) { return none }
+    Rank { name: unicode.trim(text), key: spelling.key(text) }
   }
 }
 

@@ -1,12 +1,12 @@
 // Everything that the welfare worker enters about one seafarer.
 import json { Json }
 import time { Date }
-import unicode
 import ./contracts { Contract }
 import ./credits { Deduction, Payment, Transfer, receipted }
 import ./days { Minimum }
 import ./overtime { Overtime }
 import ./service { Service }
+import ./spelling
 
 // Every amount is in `currency`, which is only a label. No list has to be in order.
 pub data Records {
@@ -61,7 +61,7 @@ pub spec fn transfers_agree(transfers: [Transfer]) -> Bool {
     receipted(transfer) <= transfer.amount.units
       and (every receipt in transfer.receipts { transfer.date <= receipt.date })
       and every before in 0..at {
-        unicode.name_key(transfers[before].reference) != unicode.name_key(transfer.reference)
+        spelling.key(transfers[before].reference) != spelling.key(transfer.reference)
       }
   }
 }
@@ -97,7 +97,7 @@ fn check_transfers(transfers: [Transfer]) {
   var seen = Set<Text>()
   for transfer in transfers {
     reference = transfer.reference
-    if not seen.add(unicode.name_key(reference)) { fail Conflict.repeated_transfer(reference) }
+    if not seen.add(spelling.key(reference)) { fail Conflict.repeated_transfer(reference) }
     if transfer.missing() < 0 { fail Conflict.received_more_than_sent(reference) }
     if transfer.receipts.any(receipt => receipt.date < transfer.date) {
       fail Conflict.received_before_sent(reference)

@@ -1,12 +1,12 @@
 // Short ways to write the values that tests need.
 import time { Date }
-import unicode
 import ./contracts { Contract }
 import ./credits { Receipt, Transfer }
 import ./days { Minimum }
 import ./money { Amount }
 import ./ranks { Rank }
 import ./service { Ending, Service }
+import ./spelling
 import ./terms { Terms }
 
 pub fn day(text: Str) -> Date { Date.read(text) else panic("a test's date is valid") }
@@ -49,7 +49,7 @@ pub fn served(joined: Str, left: Str, ending: Ending = :completed) -> Service {
 }
 
 pub fn transfer(reference: Str, amount: Amount, received: [Amount]) -> Transfer {
-  require not unicode.trim(reference).is_empty()
+  require not spelling.is_blank(reference)
 
   date = day("2026-01-31")
   receipts = received.map(part => Receipt { date, amount: part, evidence: "bank statement" })

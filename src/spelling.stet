@@ -1,0 +1,19 @@
+// Text as a reader sees it. What's pasted from a PDF or a web page often has no-break spaces and
+// invisible characters, and the worker can't tell that they're there.
+import unicode
+
+// Two texts have the same key if they have the same words, whatever their case and spacing.
+pub fn key(text: Str) -> Text {
+  var seen = ""
+  for char in text.chars {
+    if char.is_space() or is_visible(char) { seen.push_char(char) }
+  }
+
+  unicode.name_key(unicode.words(seen).join(" "))
+}
+
+pub fn is_blank(text: Str) -> Bool { not text.chars.any(char => is_visible(char)) }
+
+fn is_visible(char: Char) -> Bool {
+  not (char.is_space() or unicode.is_default_ignorable(char) or unicode.category(char) is :control)
+}

@@ -1,0 +1,42 @@
+#!/bin/sh
+# Adds the library to another project, and calls it from there as README.md says to.
+set -eu
+
+project=$(dirname "$0")/..
+stet new . tool empty
+stet add "$project" mission/wages
+
+cat > src/main.stet <<'STET'
+import json
+import time { Date }
+import mission/wages { Contract, Minimum, NoMinimum, Rank, Records, Service, Terms }
+
+fn january(rank_served: Str) -> Records {
+  first = Date { year: 2026, month: 1, day: 1 }
+  last = Date { year: 2026, month: 1, day: 31 }
+  rank = Rank.read("OS") else panic("it isn't blank")
+  served = Rank.read(rank_served) else panic("it isn't blank")
+  terms = Terms { monthly_wage: 900, overtime_rate: 5, leave_days: 2.5, termination_days: 60 }
+  Records {
+    seafarer: "Ana",
+    currency: "USD",
+    service: Service { joined: first, left: last, ending: :completed, rank: served },
+    contracts: [Contract { name: "first", signed: first, from: first, until: last, rank, terms }],
+    minimums: [Minimum { name: "scale", rank, from: first, terms }],
+  }
+}
+
+fn main() {
+  account = wages.rebuild(json.decode_strict<Records>(json.encode(january("OS"))))
+  Console.print("{account.settlement.owed.total} is owed")
+  Console.print(wages.render(account))
+  _ = wages.rebuild(january("AB")) catch NoMinimum(missing) {
+    Console.print("{missing.rank} has no minimum")
+  }
+}
+STET
+
+stet run src/main.stet > out
+grep -q '^975.00 is owed$' out
+grep -q '^Wage account of Ana' out
+grep -q '^AB has no minimum$' out

@@ -25,13 +25,13 @@ with 2 if it can't read them, and with 3 if it can't write. The example's
       Improper deductions             250.00
       Transfers that never arrived    680.00
 
-The library is all of src/ but main.stet, and does no input or output. Build a `Records` or read one
-from JSON, and pass it to `rebuild`. From a file in src/:
+The library is [wages.stet](wages.stet), and does no input or output. Add it to another project with
+`stet add THIS_FOLDER mission/wages`. Then build a `Records` or read one from JSON, and pass it to
+`rebuild`. `render` turns the account into the statement.
 
 ```stet
 import json
-import ./records { Records }
-import ./wages { rebuild }
+import mission/wages { Records, rebuild }
 
 pub fn summary(records_json: Str) -> Text {
   owed = rebuild(json.decode_strict<Records>(records_json)).settlement.owed
@@ -79,7 +79,7 @@ NOTES.md has the questions that the brief left open.
 
 ## What's proved, and what's tested
 The proofs start from a `Records` and end at the `Account` that `rebuild` returns. Its claims are in
-src/wages.stet, and src/rules.stet defines most of their terms.
+src/account.stet, and src/rules.stet defines most of their terms.
 
 Proved:
 - Records are accepted unless a day has no minimum, a rank change or overtime is outside the service,

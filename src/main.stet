@@ -3,9 +3,7 @@ import cli
 import io
 import json
 import system
-import ./records { Records }
-import ./statement
-import ./wages { rebuild }
+import wages { Records, rebuild, render }
 
 // Rebuilds a seafarer's wage account from a JSON file of records, or from standard input.
 data Options {
@@ -18,7 +16,7 @@ Options is cli.Cli { file as "FILE", as_json as "--json" }
 fn respond(input: [u8], as_json: Bool) -> Text {
   // A misspelled name is refused, since skipping it could drop a whole list of entries.
   account = rebuild(json.decode_strict<Records>(input))
-  if as_json { json.pretty(json.encode(account)) + "\n" } else { statement.render(account) }
+  if as_json { json.pretty(json.encode(account)) + "\n" } else { render(account) }
 }
 
 fn report_error(exit_code: u8, message: Str) -> u8 {

@@ -10,7 +10,7 @@ import ./records { Records }
 import ./samples { day, rank }
 import ./service { Ending, Service }
 import ./terms { Terms }
-import ./wages { rebuild }
+import ./account as wages { rebuild }
 
 // Dates fall on every fifth day, so that they often coincide.
 type Step = Int where 0 <= it <= 17

@@ -66,7 +66,7 @@ pub spec fn transfers_agree(transfers: [Transfer]) -> Bool {
   }
 }
 
-pub fn Records.refuse_conflicts(self) {
+internal fn Records.refuse_conflicts(self) {
   claim succeeds == (rank_changes_agree(@service) and transfers_agree(@transfers))
   claim if succeeds {
     every transfer in @transfers { receipted(transfer) <= transfer.amount.units }

@@ -4,7 +4,7 @@ import ./credits { Citation }
 import ./ranks { Rank }
 import ./records { Conflict, Records }
 import ./samples { minimum, rank, served, transfer }
-import ./wages { rebuild }
+import ./account { rebuild }
 
 // Any two of these are different words, though some are close.
 table Word   | lower: Str   | upper: Str {

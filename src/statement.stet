@@ -5,7 +5,7 @@ import ./credits { Verdict }
 import ./days { Basis }
 import ./money { Money }
 import ./settlement { Settlement }
-import ./wages { Account }
+import ./account as wages { Account }
 
 pub fn render(account: Account) -> Text {
   sections = [

@@ -3,7 +3,7 @@ import ./money { Amount }
 import ./records { Records }
 import ./samples { contract, day, minimum, served, transfer }
 import ./service { Ending }
-import ./wages { rebuild }
+import ./account as wages { rebuild }
 
 // Ana earns 975 in January, on a contract that runs to June.
 fn january() -> Records {

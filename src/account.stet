@@ -1,4 +1,4 @@
-// The library's entry point, which rebuilds a seafarer's wage account from the records.
+// A seafarer's wage account, and how it's rebuilt from the records.
 import json { Json }
 import time { Date }
 import ./contracts { only_adds_from }

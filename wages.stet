@@ -1,0 +1,77 @@
+// Rebuilds a seafarer's wage account, and works out what's still owed. This is all that a caller
+// can use. Each type is described where it's declared.
+pub module
+
+import ./src/account
+import ./src/contracts
+import ./src/credits
+import ./src/days
+import ./src/earnings
+import ./src/money
+import ./src/overtime
+import ./src/ranks
+import ./src/records
+import ./src/service
+import ./src/settlement
+import ./src/statement
+import ./src/termination
+import ./src/terms
+
+// Each failure is a mistake in the records, and prints as a sentence. README.md says what's proved
+// of the account.
+pub fn rebuild(entered: Records) -> Account fails Conflict | NoMinimum | OvertimeProblem {
+  // So all that's proved in src/account.stet holds for a caller.
+  claim if account.rebuild(entered) returns expected {
+    succeeds and result == expected
+  } else {
+    fails
+  }
+
+  account.rebuild(entered)
+}
+
+// Returns the account as a statement to read.
+pub fn render(rebuilt: Account) -> Text { statement.render(rebuilt) }
+
+// What's entered.
+pub type Records = records.Records
+pub type Service = service.Service
+pub type Ending = service.Ending
+pub type Rank = ranks.Rank
+pub type RankChange = ranks.RankChange
+pub type Contract = contracts.Contract
+pub type Minimum = days.Minimum
+pub type Terms = terms.Terms
+pub type LeaveDays = terms.LeaveDays
+pub type TerminationDays = terms.TerminationDays
+pub type Overtime = overtime.Overtime
+pub type LoggedHours = overtime.LoggedHours
+pub type Payment = credits.Payment
+pub type PaymentKind = credits.PaymentKind
+pub type Deduction = credits.Deduction
+pub type DeductionKind = credits.DeductionKind
+pub type Chargeable = credits.Chargeable
+pub type Transfer = credits.Transfer
+pub type Receipt = credits.Receipt
+pub type Citation = credits.Citation
+pub type Amount = money.Amount
+
+// What's returned.
+pub type Account = account.Account
+pub type Period = days.Period
+pub type Basis = days.Basis
+pub type Cover = days.Cover
+pub type Month = earnings.Month
+pub type Termination = termination.Termination
+pub type JudgedDeduction = account.JudgedDeduction
+pub type Verdict = credits.Verdict
+pub type TracedTransfer = account.TracedTransfer
+pub type Settlement = settlement.Settlement
+pub type Claim = settlement.Claim
+pub type Money = money.Money
+pub type Hours = overtime.Hours
+
+// Why records are refused.
+pub type Conflict = records.Conflict
+pub type NoMinimum = days.NoMinimum
+pub type OvertimeProblem = overtime.OvertimeProblem

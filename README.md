@@ -97,8 +97,8 @@ Proved:
 - Papers that are signed after a day lower none of that day's terms, nor any figure of a month whose
   service was already over, wherever they're listed.
 - Termination pay is paid just when it's due, by the rule above, and is then at least what any minimum
-  for the last day's rank gives. Papers signed on the last day or afterward never bring it beneath what
-  the earlier ones give.
+  for the last day's rank gives. Papers signed on the last day or afterward never lower it, not even what
+  other such papers have added.
 - Money sent home counts for just what its receipts show, and never for more than was sent. The rest is
   claimed as missing.
 - A deduction is proper only by the rule above, and every other one is claimed in full.
@@ -107,9 +107,8 @@ Proved:
 - The claim's three parts add up exactly to earnings, less proper deductions and confirmed payments.
 
 Only tested:
-- Which spellings are the same rank or the same reference. The proofs take that from the code.
-- That one paper signed on the last day or afterward doesn't lower termination pay that another such
-  paper added.
+- Which spellings are the same rank or the same reference, and which are blank. The proofs take that
+  from the code.
 - What the account says in explanation: the names of the papers behind a day's terms, the end dates
   shown with termination pay, why a deduction is improper, and which fault a refusal names.
 - Reading the records, and printing the statement, with its warnings, and the JSON.

@@ -1,4 +1,6 @@
 // The signed versions of a contract, and which of them govern a day.
+part proofs/contracts
+
 import time { Date }
 import ./ranks { Rank }
 import ./terms { Terms }
@@ -164,20 +166,6 @@ pub proof fn no_version_comes_back(
       last_replacement_survives(successor, later)
     }
   }
-}
-
-// If all that replace a version start no earlier than it does, the last of them survives.
-proof fn last_replacement_survives(version: Contract, versions: [Contract]) {
-  spec replacements = versions.filter(each => {
-    version.signed < each.signed <= each.until and version.from <= each.until
-  })
-
-  claim if replacements.size > 0 and every each in replacements { version.from <= each.from } {
-    any each in replacements { survives(each, versions) }
-  }
-
-  last = replacements.max_by(each => each.signed) else return
-  prove if version.from <= last.from { survives(last, versions) }
 }
 
 // Which versions govern doesn't depend on the order of the list.

@@ -1,14 +1,15 @@
 // What's owed when the service ends before the contract does.
 import time { Date }
 import ./contracts {
-  Contract, agreed_end, only_adds_from, same_versions_govern, same_versions_stand, stands,
+  Contract, agreed_end, governs, only_adds_from, same_versions_govern, same_versions_stand, stands,
+  todays_papers_displace_only_older, later_papers_keep_the_end,
 }
 import ./days { Minimum, applies, basis_on, meets_all, terms_due }
 import ./earnings { days_in_wage_month }
 import ./money { Money, is_nearest }
-import ./ranks { rank_on }
+import ./ranks { Rank, rank_on }
 import ./service { Service }
-import ./terms { best_of, meets }
+import ./terms { Terms, best_of, meets }
 
 pub data Termination {
   agreed_end: Date?,
@@ -114,8 +115,8 @@ fn later_end(these: [Contract], those: [Contract]) -> Date? {
   [agreed_end(these), agreed_end(those)].filter_map(each => each).max()
 }
 
-// Papers that are signed on the last day or afterward never bring termination pay beneath what the
-// earlier ones give.
+// Papers that are signed on the last day or afterward never lower termination pay, even what other
+// such papers have added.
 pub proof fn parting_papers_lower_nothing(
   service: Service,
   earlier: [Contract],
@@ -123,30 +124,19 @@ pub proof fn parting_papers_lower_nothing(
   minimums: [Minimum],
 ) {
   require only_adds_from(service.left, earlier, all)
-  require every version in earlier { version.signed < service.left }
   require any minimum in minimums {
     applies(minimum, rank_on(service.left, service.rank, service.rank_changes), service.left)
   }
 
   claim assess(service, earlier, minimums).pay <= assess(service, all, minimums).pay
 
-  spec left = service.left
-  spec rank = rank_on(left, service.rank, service.rank_changes)
-  spec before = all.filter(each => each.signed < left)
-  prove earlier.filter(each => each.signed < left) == earlier
-  prove earlier.filter(each => min(each.signed, each.from) <= left) == earlier
-  same_versions_stand(earlier, before)
-  prove if is_due(service, earlier) { is_due(service, all) }
-  same_versions_govern(earlier, before, left)
-  prove meets_all(terms_due(left, rank, before, minimums), left, rank, earlier, minimums)
-  prove meets(terms_due(left, rank, before, minimums), terms_due(left, rank, earlier, minimums))
-
-  spec low = terms_due(left, rank, earlier, minimums)
-  spec promised = terms_due(left, rank, before, minimums)
-  spec last = terms_due(left, rank, all, minimums)
-  spec wage = max(promised.monthly_wage.units, last.monthly_wage.units)
-  spec days = max(promised.termination_days, last.termination_days)
-  prove low.monthly_wage.units * low.termination_days <= wage * days
+  spec rank = rank_on(service.left, service.rank, service.rank_changes)
+  stays_due(service, earlier, all)
+  parting_terms_only_rise(service.left, rank, earlier, all, minimums)
+  spec low = parting_terms(service.left, rank, earlier, minimums)
+  spec high = parting_terms(service.left, rank, all, minimums)
+  prove low.monthly_wage.units * low.termination_days
+    <= high.monthly_wage.units * high.termination_days
   prove if is_due(service, earlier) {
     is_nearest(
       assess(service, earlier, minimums).pay.units,
@@ -156,6 +146,79 @@ pub proof fn parting_papers_lower_nothing(
   }
 
   prove if is_due(service, all) {
-    is_nearest(assess(service, all, minimums).pay.units, wage * days, 30)
+    is_nearest(
+      assess(service, all, minimums).pay.units,
+      high.monthly_wage.units * high.termination_days,
+      30,
+    )
   }
+}
+
+// The best of the last day's terms, with and without the papers from that day on.
+spec fn parting_terms(left: Date, rank: Rank, contracts: [Contract], minimums: [Minimum]) -> Terms {
+  before = terms_due(left, rank, contracts.filter(each => each.signed < left), minimums)
+  after = terms_due(left, rank, contracts, minimums)
+  Terms {
+    ..after,
+    monthly_wage: max(before.monthly_wage, after.monthly_wage),
+    termination_days: max(before.termination_days, after.termination_days),
+  }
+}
+
+proof fn parting_terms_only_rise(
+  left: Date,
+  rank: Rank,
+  earlier: [Contract],
+  all: [Contract],
+  minimums: [Minimum],
+) {
+  require only_adds_from(left, earlier, all)
+
+  spec low = parting_terms(left, rank, earlier, minimums)
+  spec high = parting_terms(left, rank, all, minimums)
+
+  claim low.monthly_wage <= high.monthly_wage and low.termination_days <= high.termination_days
+
+  spec earlier_before = earlier.filter(each => each.signed < left)
+  spec all_before = all.filter(each => each.signed < left)
+  same_versions_govern(earlier_before, all_before, left)
+  todays_papers_displace_only_older(left, earlier, all)
+  spec promised = terms_due(left, rank, all_before, minimums)
+  spec last = terms_due(left, rank, all, minimums)
+  prove meets_all(promised, left, rank, earlier_before, minimums)
+  prove meets(promised, terms_due(left, rank, earlier_before, minimums))
+  spec both = Terms {
+    monthly_wage: max(promised.monthly_wage, last.monthly_wage),
+    overtime_rate: max(promised.overtime_rate, last.overtime_rate),
+    leave_days: max(promised.leave_days, last.leave_days),
+    termination_days: max(promised.termination_days, last.termination_days),
+  }
+
+  prove meets_all(both, left, rank, all_before, minimums)
+  prove meets_all(both, left, rank, all, minimums)
+  prove meets_all(both, left, rank, earlier, minimums) by {
+    prove every version in earlier {
+      if governs(version, earlier, left) {
+        (all.has(version) and governs(version, all, left))
+          or (all_before.has(version) and governs(version, all_before, left))
+      }
+    }
+  }
+
+  prove meets(both, terms_due(left, rank, earlier, minimums))
+}
+
+proof fn stays_due(service: Service, earlier: [Contract], all: [Contract]) {
+  require only_adds_from(service.left, earlier, all)
+
+  claim if is_due(service, earlier) { is_due(service, all) }
+
+  spec left = service.left
+  spec before = all.filter(each => each.signed < left)
+  spec was = earlier.filter(each => min(each.signed, each.from) <= left)
+  spec now = all.filter(each => min(each.signed, each.from) <= left)
+  same_versions_stand(earlier.filter(each => each.signed < left), before)
+  prove only_adds_from(left, was, now)
+  prove every version in before { was.has(version) }
+  later_papers_keep_the_end(left, before, was, now)
 }

@@ -97,6 +97,9 @@ fn not_replaced(contracts: [Contract]) -> List<Contract> {
 
   prove every version in contracts { surviving.has(version) == survives(version, contracts) }
   newest_start = surviving.map(each => each.from).max() else panic("the latest version survives")
+
+  // Naming the version that starts last keeps the proof quick.
+  prove any newest in contracts { survives(newest, contracts) and newest.from == newest_start }
   surviving.filter(each => each.until >= newest_start)
 }
 

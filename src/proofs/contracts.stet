@@ -52,13 +52,10 @@ pub proof fn later_papers_keep_the_end(
 
   version = earlier.first_where(each => stands(each, earlier) and today < each.until) else return
   if version.signed < today {
-    prove survives(version, before)
     survivor_has_a_successor(version, before)
   } else {
-    last = all
-        .filter(each => each.signed <= each.until and today < each.until)
-        .max_by(each => each.signed)
-      else return
+    running = all.filter(each => each.signed <= each.until and today < each.until)
+    last = running.max_by(each => each.signed) else return
     prove survives(last, all)
     survivor_has_a_successor(last, all)
   }

@@ -1,0 +1,60 @@
+// Why papers that are signed on leaving can only add to termination pay.
+part of termination
+
+// The best of the last day's terms, with and without the papers from that day on.
+spec fn parting_terms(left: Date, rank: Rank, contracts: [Contract], minimums: [Minimum]) -> Terms {
+  before = terms_due(left, rank, contracts.filter(each => each.signed < left), minimums)
+  after = terms_due(left, rank, contracts, minimums)
+  Terms {
+    ..after,
+    monthly_wage: max(before.monthly_wage, after.monthly_wage),
+    termination_days: max(before.termination_days, after.termination_days),
+  }
+}
+
+proof fn parting_terms_only_rise(
+  left: Date,
+  rank: Rank,
+  earlier: [Contract],
+  all: [Contract],
+  minimums: [Minimum],
+) {
+  require only_adds_from(left, earlier, all)
+
+  spec low = parting_terms(left, rank, earlier, minimums)
+  spec high = parting_terms(left, rank, all, minimums)
+
+  claim low.monthly_wage <= high.monthly_wage and low.termination_days <= high.termination_days
+
+  spec earlier_before = earlier.filter(each => each.signed < left)
+  spec all_before = all.filter(each => each.signed < left)
+  same_versions_govern(earlier_before, all_before, left)
+  todays_papers_displace_only_older(left, earlier, all)
+  spec promised = terms_due(left, rank, all_before, minimums)
+  spec last = terms_due(left, rank, all, minimums)
+  prove meets_all(promised, left, rank, earlier_before, minimums)
+  spec both = Terms {
+    monthly_wage: max(promised.monthly_wage, last.monthly_wage),
+    overtime_rate: max(promised.overtime_rate, last.overtime_rate),
+    leave_days: max(promised.leave_days, last.leave_days),
+    termination_days: max(promised.termination_days, last.termination_days),
+  }
+
+  prove meets_all(both, left, rank, all_before, minimums)
+  prove meets_all(both, left, rank, all, minimums)
+  prove meets_all(both, left, rank, earlier, minimums)
+}
+
+proof fn stays_due(service: Service, earlier: [Contract], all: [Contract]) {
+  require only_adds_from(service.left, earlier, all)
+
+  claim if is_due(service, earlier) { is_due(service, all) }
+
+  spec left = service.left
+  spec before = all.filter(each => each.signed < left)
+  spec was = earlier.filter(each => min(each.signed, each.from) <= left)
+  spec now = all.filter(each => min(each.signed, each.from) <= left)
+  same_versions_stand(earlier.filter(each => each.signed < left), before)
+  prove only_adds_from(left, was, now)
+  later_papers_keep_the_end(left, before, was, now)
+}

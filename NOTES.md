@@ -7,8 +7,23 @@ covers the ship.
   of days' wages, which is owed in full however few days were left.
 - **Does signing a shorter contract give up termination pay?** Here it does, if it was signed before
   the last day of service. The statement points it out, since it may have been signed under pressure.
+- **Is a contract for the next voyage an extension, if it's signed aboard?** Here it is, however long
+  the gap before it starts. So a ship that's sold on the old contract's last day earns termination pay.
+  The alternative is to ignore a version that starts after both leaving and a gap.
+- **Does a short version outlast its end date?** Here it does, even where a longer one covers the day.
+  So a letter for one month in an acting rank sets the pay from then on, and the agreed end too if it
+  was signed later. The alternative is to go back to the longer one when it ends.
+- **Does a paper that was signed after its own end date set the agreed end?** Here it doesn't, so it
+  earns no termination pay, even if it's the only contract or its signing date was mistyped. The
+  alternative is to count its end, or to refuse it.
+- **Should a rank that matches nothing be pointed out?** Here only the rank that was served needs a
+  minimum. A higher minimum for "A.B." does nothing for an "AB" who has another, and nor does the "AB"
+  minimum for a contract that names "A.B.". Nothing says so. The alternative is a warning, or a refusal
+  that would also stop a worker from entering a whole wage scale.
 - **Which deductions are proper?** Those for which the worker names a law or an agreement, apart from
-  costs that the Maritime Labour Convention puts on the shipowner. README.md lists them.
+  costs that the Maritime Labour Convention puts on the shipowner. README.md lists them. Any text counts
+  as an authority, or as a receipt's evidence, even "none" or "-". The alternative is to refuse a list
+  of such words.
 - **What is a day's wage?** Here it's the monthly wage over the days in that calendar month. A day of
   leave or of termination pay is a thirtieth of the monthly wage.
 - **Is guaranteed overtime needed?** Here only the hours that are entered are paid.

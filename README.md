@@ -12,8 +12,8 @@ that never arrived.
     tmp/main --json examples/extended.json    # the same account as JSON
 
 With no file, it reads standard input. It exits with 1 for a mistake in the records, which it names,
-with 2 if it can't read them, and with 3 if it can't write. The example's
-[statement](examples/extended.txt) ends:
+with 2 if it can't read them, with 3 if it can't write, and with 141 if its reader goes away. The
+example's [statement](examples/extended.txt) ends:
 
     CLAIM
     Earned                          4,742.58
@@ -53,13 +53,14 @@ out. A range of dates includes both ends, and no list has to be in order. Every 
 | `terms`, in both | `monthly_wage`, the hourly `overtime_rate`, `leave_days` a month (up to 31), and `termination_days` of wages (up to 3,660) |
 | `overtime?` | `date`, `hours`, and `until?` if the hours are a total to spread evenly over those days |
 | `payments?` | Money paid to the seafarer: `date`, `kind` (`cash_advance`, `wages`, `leave_pay` or `termination_pay`), `amount`, and whether the seafarer has `confirmed` it |
-| `deductions?` | `date`, `kind`, `amount`, and the `authority?` that allows it. An advance or a sum sent home goes in its own list, even if the pay slip calls it a deduction |
+| `deductions?` | `date`, `kind`, `amount`, and the `authority?` that allows it, which is left out if nothing does. An advance or a sum sent home goes in its own list, even if the pay slip calls it a deduction |
 | `transfers?` | Money said to be sent home: `reference`, `date`, `amount`, and its confirmed `receipts?`, each with `date`, `amount` and `evidence` |
 
 ## How the account is worked out
 - **Which version governs.** The last one signed governs from its first day, or from its signing if
-  that's later. It goes on after its end date until another starts. Versions signed on one day govern
-  together, and a backdated one stands beside the old one for the days before it was signed.
+  that's later. It goes on after its end date until another starts, and a version that it replaced
+  never comes back. Versions signed on one day govern together, and a backdated one stands beside the
+  old one for the days before it was signed.
 - **A day's terms.** Each term is the best among the governing versions and the minimums, both for the
   rank served and for the ranks that those versions name.
 - **Earnings.** A day earns its share of that calendar month's wage and leave. A day of leave is worth

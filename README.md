@@ -63,6 +63,10 @@ out. A range of dates includes both ends, and no list has to be in order. Every 
   old one for the days before it was signed.
 - **A day's terms.** Each term is the best among the governing versions and the minimums, both for the
   rank served and for the ranks that those versions name.
+- **Ranks that match nothing.** The program doesn't guess that "A.B." means "AB". It names each minimum
+  whose rank was neither served nor named by any version, and each version whose rank has no minimum,
+  and the statement asks for the spelling to be checked. In the account and its JSON they're
+  `unmatched_ranks`. No figure changes.
 - **Earnings.** A day earns its share of that calendar month's wage and leave. A day of leave is worth
   a thirtieth of the monthly wage. Each month's three figures are rounded once, to the nearest cent.
 - **Termination pay** is a thirtieth of the last monthly wage for each termination day. It's due if

@@ -16,6 +16,7 @@ import ./src/settlement
 import ./src/statement
 import ./src/termination
 import ./src/terms
+import ./src/unmatched
 
 // Each failure is a mistake in the records, and prints as a sentence. README.md says what's proved
 // of the account.
@@ -58,6 +59,8 @@ pub type Amount = money.Amount
 
 // What's returned.
 pub type Account = account.Account
+pub type Unmatched = unmatched.Unmatched
+pub type RankedPaper = unmatched.RankedPaper
 pub type Period = days.Period
 pub type Basis = days.Basis
 pub type Cover = days.Cover

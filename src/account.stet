@@ -15,12 +15,14 @@ import ./rules {
 import ./service { Ending, Service }
 import ./settlement { Settlement, is_settled, settle }
 import ./termination { Termination, assess, is_due, pays_minimums }
+import ./unmatched { Unmatched, find_unmatched }
 
 // The claim, with all that a reader needs to check it.
 pub data Account {
   seafarer: Text,
   currency: Text,
   service: Service,
+  unmatched_ranks: Unmatched,
   periods: List<Period>,
   months: List<Month>,
   termination: Termination,
@@ -129,11 +131,14 @@ pub fn rebuild(records: Records) -> Account {
   proof months_follow_records(months, work_on(days, hours), records)
   termination = assess(service, records.contracts, records.minimums)
   earned = months.sum(month => month.total()) + termination.pay
+  runs = periods(days)
+  ranks_served = runs.map(period => period.basis.rank)
   Account {
     seafarer: records.seafarer,
     currency: records.currency,
     service,
-    periods: periods(days),
+    unmatched_ranks: find_unmatched(ranks_served, records.contracts, records.minimums),
+    periods: runs,
     months,
     termination,
     payments: records.payments,

@@ -5,6 +5,7 @@ import ./credits { Receipt, Transfer }
 import ./days { Minimum }
 import ./money { Amount }
 import ./ranks { Rank }
+import ./records { Records }
 import ./service { Ending, Service }
 import ./spelling
 import ./terms { Terms }
@@ -54,4 +55,31 @@ pub fn transfer(reference: Str, amount: Amount, received: [Amount]) -> Transfer 
   date = day("2026-01-31")
   receipts = received.map(part => Receipt { date, amount: part, evidence: "bank statement" })
   Transfer { reference, date, amount, receipts }
+}
+
+// One of Ana's versions, as an AB.
+pub fn version(
+  name: Str,
+  signed: Str,
+  from: Str,
+  until: Str,
+  monthly_wage: Amount = 1200,
+) -> Contract {
+  Contract {
+    ..contract(name, from, until, signed: signed),
+    rank: rank("AB"),
+    terms: Terms { monthly_wage, overtime_rate: 4, leave_days: 3, termination_days: 60 },
+  }
+}
+
+// The voyage that the owner's cases start from. Ana earns 1,320 a month, with her leave pay.
+pub fn ana(left: Str, ending: Ending) -> Records {
+  terms = Terms { monthly_wage: 673, overtime_rate: 4, leave_days: 3, termination_days: 0 }
+  Records {
+    seafarer: "Ana",
+    currency: "USD",
+    service: Service { joined: day("2026-01-01"), left: day(left), ending, rank: rank("AB") },
+    contracts: [version("Original", "2025-12-20", "2026-01-01", "2026-09-30")],
+    minimums: [Minimum { name: "ILO", rank: rank("AB"), from: day("2025-01-01"), terms }],
+  }
 }

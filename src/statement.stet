@@ -5,11 +5,13 @@ import ./credits { Verdict }
 import ./days { Basis }
 import ./money { Money }
 import ./settlement { Settlement }
+import ./unmatched { Unmatched }
 import ./account as wages { Account }
 
 pub fn render(account: Account) -> Text {
   sections = [
     heading(account),
+    unmatched_section(account.unmatched_ranks),
     terms_section(account),
     earnings_section(account),
     termination_section(account),
@@ -26,6 +28,23 @@ fn heading(account: Account) -> Text {
   service = account.service
   replace_control_chars("Wage account of {account.seafarer}, in {account.currency}")
     + "\nServed from {service.joined} to {service.left} ({in_words(service.ending.name)})\n"
+}
+
+fn unmatched_section(unmatched: Unmatched) -> Text {
+  listed = section(
+    "RANKS THAT MATCH NOTHING",
+    ["Name", "Rank", "Finding"],
+    [:left],
+    unmatched.minimums.map(each => {
+      [each.name, "{each.rank}", "this minimum's rank wasn't served, and no version names it"]
+    })
+      + unmatched.contracts.map(each => {
+        [each.name, "{each.rank}", "this version's rank has no minimum"]
+      }),
+  )
+
+  if listed.is_empty() { return "" }
+  listed + "Check the spelling of these ranks. A minimum counts only if it's spelled the same.\n"
 }
 
 fn terms_section(account: Account) -> Text {

@@ -1,7 +1,7 @@
 import ./credits { Citation, Deduction, Payment }
 import ./money { Amount }
 import ./records { Records }
-import ./samples { contract, day, minimum, served, transfer }
+import ./samples { contract, day, minimum, rank, served, transfer }
 import ./service { Ending }
 import ./account as wages { rebuild }
 
@@ -150,4 +150,13 @@ test "a name can't add a line to the statement" {
   forged = "x\nStill owed"
   records = Records { ..january(), seafarer: forged, transfers: [transfer(forged, 1, [])] }
   expect not shows(records, forged)
+}
+
+test "nor can a paper whose rank is pointed out" {
+  forged = "x\nStill owed"
+  var records = january()
+  records.minimums.push(minimum(forged, 700))
+  records.contracts[0].name = forged
+  records.contracts[0].rank = rank("y\nStill owed")
+  expect not shows(records, each(forged, "y\nStill owed"))
 }

@@ -56,6 +56,10 @@ out. A range of dates includes both ends, and no list has to be in order. Every 
 | `deductions?` | `date`, `kind`, `amount`, and the `authority?` that allows it, which is left out if nothing does. An advance or a sum sent home goes in its own list, even if the pay slip calls it a deduction |
 | `transfers?` | Money said to be sent home: `reference`, `date`, `amount`, and its confirmed `receipts?`, each with `date`, `amount` and `evidence` |
 
+An `authority` or `evidence` is refused if it has no letter or digit of any script, or if its whole text
+is `none`, `no`, `nil`, `n/a`, `na` or `unknown`, whatever its case and the spaces around it. Leave out
+the authority, or the receipt. Any other text is trusted, even "none given".
+
 ## How the account is worked out
 - **Which version governs.** The last one signed governs from its first day, or from its signing if
   that's later. It goes on after its end date until another starts, and a version that it replaced
@@ -112,8 +116,8 @@ Proved:
 - The claim's three parts add up exactly to earnings, less proper deductions and confirmed payments.
 
 Only tested:
-- Which spellings are the same rank or the same reference, and which are blank. The proofs take that
-  from the code.
+- Which spellings are the same rank or the same reference, which are blank, and which are no authority
+  or evidence. The proofs take that from the code.
 - What the account says in explanation: the names of the papers behind a day's terms, the end dates
   shown with termination pay, why a deduction is improper, and which fault a refusal names.
 - Reading the records, and printing the statement, with its warnings, and the JSON.

@@ -55,6 +55,8 @@ pub type Chargeable = credits.Chargeable
 pub type Transfer = credits.Transfer
 pub type Receipt = credits.Receipt
 pub type Citation = credits.Citation
+pub type Authority = credits.Authority
+pub type Evidence = credits.Evidence
 pub type Amount = money.Amount
 
 // What's returned.

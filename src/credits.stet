@@ -7,6 +7,16 @@ import ./spelling
 // Text that something depends on, so that a blank can't pass for it.
 pub type Citation = Text where not spelling.is_blank(it), "can't be blank"
 
+// The law or the agreement that allows a deduction.
+pub type Authority = Text
+  where not spelling.says_nothing(it),
+    "can't be blank, bare marks or a word for none. If nothing allows it, leave out the authority"
+
+// How a receipt was confirmed, such as by the family's bank statement.
+pub type Evidence = Text
+  where not spelling.says_nothing(it),
+    "can't be blank, bare marks or a word for none. If nothing confirms it, leave out the receipt"
+
 pub type PaymentKind = cash_advance | wages | leave_pay | termination_pay
 
 // Money that's said to have been paid to the seafarer, who confirms it or doesn't.
@@ -31,8 +41,7 @@ pub table DeductionKind | chargeable: Chargeable {
   protective_equipment  | :not_at_all
 }
 
-// `authority` names the law or the agreement that allows the deduction.
-pub data Deduction { date: Date, kind: DeductionKind, amount: Amount, authority: Citation? = none }
+pub data Deduction { date: Date, kind: DeductionKind, amount: Amount, authority: Authority? = none }
 
 pub type Verdict = proper | no_authority | employers_cost
 
@@ -59,8 +68,7 @@ table judge(chargeable: Chargeable, has_authority: Bool, ending: Ending) -> Verd
 // Money that's said to have been sent home. It may arrive in parts, or not at all.
 pub data Transfer { reference: Citation, date: Date, amount: Amount, receipts: List<Receipt> = [] }
 
-// `evidence` says how the receipt was confirmed, such as by the family's bank statement.
-pub data Receipt { date: Date, amount: Amount, evidence: Citation }
+pub data Receipt { date: Date, amount: Amount, evidence: Evidence }
 
 // The cents that a transfer has receipts for.
 pub spec fn receipted(transfer: Transfer) -> Int {

@@ -1,6 +1,6 @@
 import ./samples { day }
 
-fn kinds_that_pass(authority: Citation?, ending: Ending) -> List<DeductionKind> {
+fn kinds_that_pass(authority: Authority?, ending: Ending) -> List<DeductionKind> {
   DeductionKind.all.filter(kind => {
     Deduction { date: day("2026-01-31"), kind, amount: 10, authority }.verdict(ending) is :proper
   })

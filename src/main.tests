@@ -1,6 +1,8 @@
 // These tests run the real main on a simulated machine.
 import json
 import server/scenarios { CommandResult, run_command, start_command }
+import ./credits { Deduction, Receipt, Transfer }
+import ./samples { ana, day }
 
 const example: Str = embed "../examples/extended.json"
 const example_statement: Str = embed "../examples/extended.txt"
@@ -35,6 +37,12 @@ test "the example's statement" with scenarios {
   })
 }
 
+const no_authority =
+  "can't be blank, bare marks or a word for none. If nothing allows it, leave out the authority"
+
+const no_evidence = `"transfers[0].receipts[0].evidence": `
+  + "can't be blank, bare marks or a word for none. If nothing confirms it, leave out the receipt"
+
 fn expect_refusal(right: Str, wrong: Str, message: Str) {
   expect run_command("", input: example.replace(right, wrong))
     == CommandResult { exit_code: 1, stderr: "wages: {message}\n" }
@@ -58,8 +66,8 @@ test "a mistake in the records is refused, and named" with scenarios {
     )
     expect_refusal(`"AB" }`, `"Bosun" }`, "no minimum terms cover the rank Bosun on 2026-03-01")
     expect_refusal(`, "confirmed": true`, "", `"payments[0].confirmed": is needed`)
-    expect_refusal("Social Security Act", " ", `"deductions[1].authority": can't be blank`)
-    expect_refusal("bank statement", "", `"transfers[0].receipts[0].evidence": can't be blank`)
+    expect_refusal("Social Security Act", " ", `"deductions[1].authority": ` + no_authority)
+    expect_refusal("bank statement", "", no_evidence)
     expect_refusal("320", "3200", "transfer MAR has receipts for more than was sent")
     expect_refusal("APR", "MAR", "transfer MAR is entered twice")
     expect_refusal("6.5", "65", "overtime on 2026-04-20 comes to more than 24 hours")
@@ -85,8 +93,51 @@ test "a mistake in the records is refused, and named" with scenarios {
 test "an authority or evidence that can't be seen is blank" with scenarios {
   with_tool(() => {
     unseen = "\u{200B}"
-    expect_refusal("Social Security Act", unseen, `"deductions[1].authority": can't be blank`)
-    expect_refusal("bank statement", unseen, `"transfers[0].receipts[0].evidence": can't be blank`)
+    expect_refusal("Social Security Act", unseen, `"deductions[1].authority": ` + no_authority)
+    expect_refusal("bank statement", unseen, no_evidence)
+  })
+}
+
+// Runs the command on the records, with the text in place of "TYPED".
+fn run_with(records: Records, text: Str) -> CommandResult {
+  run_command("--json", input: json.encode(records).replace("TYPED", text))
+}
+
+fn owed(result: CommandResult, part: Str) -> Text {
+  json.parse(result.stdout).at("settlement").at("owed").at(part).json()
+}
+
+test "none isn't an authority" with scenarios {
+  var records = ana("2026-01-31", :resigned)
+  records.deductions = [
+    Deduction { date: day("2026-01-31"), kind: :other, amount: 100, authority: "TYPED" },
+  ]
+
+  with_tool(() => {
+    for text in ["none", " N/A ", "-", "\u{2800}"] {
+      expect run_with(records, text) == CommandResult {
+        exit_code: 1,
+        stderr: `wages: "deductions[0].authority": ` + "{no_authority}\n",
+      }
+    }
+
+    for text in ["No. 7", "船员法"] { expect owed(run_with(records, text), "total") == "1220.00" }
+  })
+}
+
+test "none isn't evidence, though it may be a transfer's reference" with scenarios {
+  with_tool(() => {
+    var records = ana("2026-01-31", :resigned)
+    receipts: List<Receipt> = [Receipt { date: day("2026-02-02"), amount: 500, evidence: "TYPED" }]
+    records.transfers = [
+      Transfer { reference: "TYPED", date: day("2026-01-31"), amount: 500, receipts },
+    ]
+    expect run_with(records, "None")
+      == CommandResult { exit_code: 1, stderr: "wages: {no_evidence}\n" }
+
+    records.transfers[0].receipts = []
+    result = run_with(records, each("None", "-"))
+    expect owed(result, "total") == "1320.00" and owed(result, "missing_transfers") == "500.00"
   })
 }
 

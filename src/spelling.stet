@@ -14,6 +14,18 @@ pub fn key(text: Str) -> Text {
 
 pub fn is_blank(text: Str) -> Bool { not text.chars.any(char => is_visible(char)) }
 
+// Says whether the text has no letter or digit, or is just a word for "none".
+pub fn says_nothing(text: Str) -> Bool {
+  not text.chars.any(char => is_letter_or_digit(char))
+    or key(text) is ("none" | "no" | "nil" | "n/a" | "na" | "unknown")
+}
+
+// Some letters are invisible fillers, and some scripts' digits aren't decimal.
+fn is_letter_or_digit(char: Char) -> Bool {
+  is_numeral = unicode.category(char) is (:decimal_number | :letter_number | :other_number)
+  is_visible(char) and (unicode.is_letter(char) or is_numeral)
+}
+
 fn is_visible(char: Char) -> Bool {
   not (char.is_space() or unicode.is_default_ignorable(char) or unicode.category(char) is :control)
 }

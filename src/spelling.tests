@@ -1,6 +1,6 @@
 // Ranks, references and citations go by what a reader sees, however they were typed or pasted.
 import unicode
-import ./credits { Citation }
+import ./credits { Authority, Citation, Evidence }
 import ./ranks { Rank }
 import ./records { Conflict, Records }
 import ./samples { minimum, rank, served, transfer }
@@ -35,11 +35,15 @@ fn unseen_char(pick: Pick) -> Char {
   char_with("Default_Ignorable_Code_Point", pick)
 }
 
-// Puts spaces around the words, and scatters the unseen characters through it all.
 fn Typing.text_of(self, words: [Word]) -> Text {
+  @typed(words.map(word => if @is_upper { word.upper } else { word.lower }))
+}
+
+// Puts spaces around the words, and scatters the unseen characters through it all.
+fn Typing.typed(self, words: [Str]) -> Text {
   padding = @more_spaces.map(pick => "{char_with("White_Space", pick)}").join("")
   gap = "{char_with("White_Space", @space)}{padding}"
-  spelled = words.map(word => if @is_upper { word.upper } else { word.lower }).join(gap)
+  spelled = words.join(gap)
   var chars = "{padding}{spelled}{padding}".char_list()
   for pick in @unseen { chars.insert(pick % (chars.size + 1), unseen_char(pick)) }
   chars.map(char => "{char}").join("")
@@ -89,6 +93,30 @@ test "a rank or a citation is blank just when it has no word" (word: Word?, typi
   text = typing.text_of(if word is some(one) { [one] } else { [] })
   expect (Rank.read(text) is none) == (word is none)
   expect (Citation.of(text) is none) == (word is none)
+  expect (Authority.of(text) is none) == (word is none)
+  expect (Evidence.of(text) is none) == (word is none)
+}
+
+test "a word for none is no authority or evidence, however it's typed" (typing: Typing) {
+  for word in ["none", "no", "nil", "n/a", "na", "unknown"] {
+    spelled = if typing.is_upper { word.upper_ascii() } else { copy word }
+    text = typing.typed([spelled])
+    expect Authority.of(text) is none and Evidence.of(text) is none
+    expect Citation.of(text) is not none
+
+    longer = typing.typed([spelled, "7"])
+    expect Authority.of(longer) is not none and Evidence.of(longer) is not none
+  }
+}
+
+test "an authority or evidence needs a letter or a digit that can be seen" {
+  for text in ["-", "\u{2014}", "?!", "§", "\u{2800}", "\u{3164}", "-\u{3164}", "\u{345}", "✓"] {
+    expect says_nothing(text)
+  }
+
+  for text in ["7", "§ 7", "x", "船员法", "закон", "٧", "፯", "Ⅶ", "None.", "nada"] {
+    expect not says_nothing(text)
+  }
 }
 
 expect not rank("able seaman").matches(rank("ableseaman"))

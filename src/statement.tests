@@ -1,4 +1,4 @@
-import ./credits { Citation, Deduction, Payment }
+import ./credits { Authority, Deduction, Payment }
 import ./money { Amount }
 import ./records { Records }
 import ./samples { contract, day, minimum, rank, served, transfer }
@@ -61,7 +61,7 @@ fn has_line(statement: Str, line: Str) -> Bool {
 }
 
 test "a deduction's finding agrees with the claim" {
-  (ending, authority, finding, proper, improper) = each<(Ending, Citation?, Str, Str, Str)>(
+  (ending, authority, finding, proper, improper) = each<(Ending, Authority?, Str, Str, Str)>(
     (:misconduct, "clause 9", "proper clause 9", "300.00", "0.00"),
     (:misconduct, none, "improper: nothing allows it none", "0.00", "300.00"),
     (:resigned, "clause 9", "improper: the employer's cost clause 9", "0.00", "300.00"),

@@ -48,7 +48,7 @@ out. A range of dates includes both ends, and no list has to be in order. Every 
 |-|-|
 | `seafarer`, `currency` | Labels for the statement |
 | `service` | `joined`, `left`, `ending`, the `rank` on joining, and `rank_changes?`, each with `from` and `rank`. These are the ranks really served, with or without a paper |
-| `contracts` | Each signed version: `name`, `signed`, `from`, `until`, `rank`, `terms` |
+| `contracts` | Each signed version: `name`, `signed`, `from`, `until`, `rank`, `terms`, and `temporary?`, which is `true` for one such as an acting letter |
 | `minimums` | Each minimum scale: `name`, `rank`, `from`, `until?`, `terms`. Every day needs one for the rank that was served |
 | `terms`, in both | `monthly_wage`, the hourly `overtime_rate`, `leave_days` a month (up to 31), and `termination_days` of wages (up to 3,660) |
 | `overtime?` | `date`, `hours`, and `until?` if the hours are a total to spread evenly over those days |
@@ -65,6 +65,9 @@ the authority, or the receipt. Any other text is trusted, even "none given".
   that's later. It goes on after its end date until another starts, and a version that it replaced
   never comes back. Versions signed on one day govern together, and a backdated one stands beside the
   old one for the days before it was signed.
+- **A temporary version** governs just from its `from` to its `until`, whenever it was signed, beside
+  whatever else governs. It replaces nothing, nothing replaces it, and it has no bearing on the agreed
+  end. Without the mark, a short version is taken for a shortened contract.
 - **A day's terms.** Each term is the best among the governing versions and the minimums, both for the
   rank served and for the ranks that those versions name.
 - **Ranks that match nothing.** The program doesn't guess that "A.B." means "AB". It names each minimum
@@ -98,7 +101,7 @@ Proved:
   contract covered it. A day's terms are never beneath a minimum for that rank. They're just the best
   of the governing versions and the minimums, in whatever order those are listed.
 - A version that has stopped governing never governs again. Once a later one has taken effect, an older
-  one governs only if it starts after the later one's end.
+  one governs only if it starts after the later one's end, or if either is temporary.
 - Each day is paid for in one month. A month's wages, overtime and leave pay are the exact sums for its
   days, to the nearest cent, and never less than the minimums alone would give.
 - The overtime hours that are paid are the hours that were entered, each on its own day or spread

@@ -5,15 +5,28 @@ import time { Date }
 import ./ranks { Rank }
 import ./terms { Terms }
 
-// One signed version. `from` and `until` are both days of the contract.
-pub data Contract { name: Text, signed: Date, from: Date, until: Date, rank: Rank, terms: Terms }
-  where from <= until, "a contract can't end before it starts"
+// One signed version. `from` and `until` are both days of the contract. A `temporary` one, such as
+// a letter for an acting rank, governs just those days, beside the others.
+pub data Contract {
+  name: Text,
+  signed: Date,
+  from: Date,
+  until: Date,
+  rank: Rank,
+  terms: Terms,
+  temporary: Bool = false,
+} where from <= until, "a contract can't end before it starts"
 
-// The version wasn't signed after its own end, and every such version that was signed later ends
-// before it starts.
+// The version isn't temporary, and wasn't signed after its own end.
+spec fn can_replace(version: Contract) -> Bool {
+  not version.temporary and version.signed <= version.until
+}
+
+// The version can replace others, and every such version that was signed later ends before it
+// starts.
 spec fn survives(version: Contract, versions: [Contract]) -> Bool {
-  version.signed <= version.until and every other in versions {
-    other.until < other.signed or other.signed <= version.signed or other.until < version.from
+  can_replace(version) and every other in versions {
+    not can_replace(other) or other.signed <= version.signed or other.until < version.from
   }
 }
 
@@ -27,15 +40,15 @@ pub spec fn stands(version: Contract, versions: [Contract]) -> Bool {
 pub spec fn governs(version: Contract, contracts: [Contract], date: Date) -> Bool {
   opaque
 
-  if date < version.signed {
+  if version.temporary or date < version.signed {
     contracts.has(version) and version.from <= date <= version.until
   } else {
     stands(version, contracts.filter(each => each.from <= date and each.signed <= date))
   }
 }
 
-// Returns the version in force on the date, and those that were signed later and backdated over it.
-// The seafarer gets the best of them, so backdating can raise a day's pay but can't lower it.
+// Returns the version in force on the date, and those over it that are temporary or were signed
+// later. The seafarer gets the best of them, so those can raise a day's pay but can't lower it.
 pub fn governing(contracts: [Contract], date: Date) -> List<Contract> {
   claim every version in result { contracts.has(version) and governs(version, contracts, date) }
   claim every version in contracts {
@@ -45,17 +58,21 @@ pub fn governing(contracts: [Contract], date: Date) -> List<Contract> {
   // No other paper leaves a day that a version covers with no contract at all.
   claim if any version in contracts { version.from <= date <= version.until } { result.size > 0 }
 
-  // Once a version has taken effect, nothing that was signed earlier for its days governs.
+  // Once a version has taken effect, nothing that was signed earlier for its days governs, unless
+  // one of them is temporary.
   claim every older in result {
     every newer in contracts {
       if older.signed < newer.signed and max(newer.from, newer.signed) <= min(date, newer.until) {
-        newer.until < older.from
+        newer.until < older.from or older.temporary or newer.temporary
       }
     }
   }
 
-  backdated = contracts.filter(each => each.from <= date <= each.until and date < each.signed)
-  in_force(contracts, date) + backdated
+  beside = contracts.filter(each => {
+    each.from <= date <= each.until and (each.temporary or date < each.signed)
+  })
+
+  in_force(contracts, date) + beside
 }
 
 // Returns the end date that the versions come to, once they've all started.
@@ -78,16 +95,16 @@ fn in_force(contracts: [Contract], date: Date) -> List<Contract> {
 // Returns the last version to be signed, or an extension of it that was signed in advance, or
 // several if they were signed on the same day. A version outlasts its end date until another one
 // starts that hasn't been replaced. One that was signed after its own end only speaks of the past,
-// and replaces nothing.
+// and replaces nothing. Nor does a temporary one.
 fn not_replaced(contracts: [Contract]) -> List<Contract> {
   claim every version in result { stands(version, contracts) }
   claim every version in contracts {
     if stands(version, contracts) { result.has(version) }
   }
 
-  claim if any version in contracts { version.signed <= version.until } { result.size > 0 }
+  claim if any version in contracts { can_replace(version) } { result.size > 0 }
 
-  effective = contracts.filter(each => each.signed <= each.until)
+  effective = contracts.filter(each => not each.temporary and each.signed <= each.until)
   latest = effective.max_by(each => each.signed) else return []
 
   // The latest usually replaces all the rest, so trying it first saves comparing every pair.
@@ -146,7 +163,7 @@ pub proof fn no_version_comes_back(
 
   claim governs(version, contracts, between)
 
-  if between < version.signed { return }
+  if version.temporary or between < version.signed { return }
   spec then = contracts.filter(each => each.from <= between and each.signed <= between)
   spec later = contracts.filter(each => each.from <= last and each.signed <= last)
   prove every each in then { later.has(each) }
@@ -161,7 +178,7 @@ pub proof fn no_version_comes_back(
     if version.until < successor.from and survives(successor, then) {
       // Whatever replaced it hadn't started then, though it had been signed.
       prove every each in later {
-        if successor.signed < each.signed <= each.until and successor.from <= each.until {
+        if can_replace(each) and successor.signed < each.signed and successor.from <= each.until {
           between < each.from
         }
       }

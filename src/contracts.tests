@@ -64,3 +64,15 @@ test "two versions that were signed on one day both govern" {
   expect names_on("2026-02-01", [first(), contract("side", "2026-01-01", "2026-06-30")])
     == "first side"
 }
+
+test "a temporary version governs just its own dates, whenever it was signed" {
+  signed = each("2025-12-01", "2026-03-01", "2026-03-15", "2026-05-01")
+  acting = Contract {
+    ..contract("acting", "2026-03-01", "2026-03-31", signed: signed),
+    temporary: true,
+  }
+
+  expect names_on(each("2026-02-28", "2026-04-01"), [first(), acting]) == "first"
+  expect names_on(each("2026-03-01", "2026-03-31"), [first(), acting]) == "acting first"
+  expect names_on("2026-04-01", [acting]) == ""
+}

@@ -141,6 +141,16 @@ test "none isn't evidence, though it may be a transfer's reference" with scenari
   })
 }
 
+test "a version may be marked temporary" with scenarios {
+  with_tool(() => {
+    marked = example.replace(`"name": "Extension",`, `"name": "Extension", "temporary": true,`)
+    expect run_command("", input: marked).stdout
+      .contains("was to end on 2026-04-09.\nNo termination")
+    expect run_command("", input: marked.replace(`"temporary": true`, `"temporary": false`))
+      == CommandResult { stdout: example_statement }
+  })
+}
+
 test "a file that can't be read exits with 2" with scenarios {
   with_tool(() => {
     expect run_command("x")

@@ -2,13 +2,14 @@
 // counts days from 1 January 2028 and money in cents, and calls none of the library's logic.
 import time { Date }
 import ./contracts { Contract }
-import ./days { Cover, Minimum, NoMinimum }
+import ./days { Basis, Cover, Minimum, NoMinimum, Period }
 import ./money { Money }
 import ./overtime { Hours, Overtime }
 import ./ranks { RankChange }
 import ./records { Records }
 import ./samples { day, rank }
 import ./service { Ending, Service }
+import ./termination { Termination }
 import ./terms { Terms }
 import ./account as wages { rebuild }
 
@@ -17,7 +18,8 @@ type Step = Int where 0 <= it <= 17
 type Job = os | ab
 type DayHours = Int where 0 <= it <= 2400
 type Hundredths = Int where 0 <= it <= 99
-data Paper { signed: Step, start: Step, end: Step, job: Job, terms: Terms }
+type Mark = Int where 0 <= it <= 3  // Only the highest makes a paper temporary.
+data Paper { signed: Step, start: Step, end: Step, job: Job, terms: Terms, mark: Mark }
 data Scale { start: Step, end: Step?, job: Job, terms: Terms }
 
 data Voyage {
@@ -35,6 +37,7 @@ data Voyage {
 fn Paper.from(self) -> Int { 5 * min(@start, @end) }
 fn Paper.until(self) -> Int { 5 * max(@start, @end) }
 fn Paper.signed_on(self) -> Int { 5 * @signed }
+fn Paper.is_temporary(self) -> Bool { @mark == 3 }
 fn Scale.from(self) -> Int { 5 * min(@start, @end else @start) }
 fn Scale.until(self) -> Int? { @end.map(end => 5 * max(@start, end)) }
 fn Scale.holds_on(self, today: Int) -> Bool { @from() <= today <= (@until() else today) }
@@ -70,6 +73,7 @@ fn Voyage.records(self) -> Records {
       until: date(paper.until()),
       rank: rank(paper.job.name),
       terms: paper.terms,
+      temporary: paper.is_temporary(),
     }),
     minimums: scales.map(scale => {
       Minimum {
@@ -114,9 +118,10 @@ fn standing(papers: [Paper]) -> List<Paper> {
 }
 
 fn papers_on(papers: [Paper], today: Int) -> List<Paper> {
-  started = papers.filter(paper => paper.from() <= today)
+  started = papers.filter(paper => not paper.is_temporary() and paper.from() <= today)
   standing(started.filter(paper => paper.signed_on() <= today))
     + started.filter(paper => paper.signed_on() > today and paper.until() >= today)
+    + papers.filter(paper => paper.is_temporary() and paper.from() <= today <= paper.until())
 }
 
 fn Voyage.offers_on(self, today: Int) -> List<Terms> {
@@ -158,7 +163,9 @@ fn Voyage.months(self) -> List<(Int, Int, Int)> {
 fn Voyage.termination_pay(self) -> Int {
   earlier = @papers.filter(paper => paper.signed_on() < @left())
   relevant = @papers.filter(paper => paper.signed_on() <= @left() or paper.from() <= @left())
-  is_early = (standing(earlier) + standing(relevant)).any(paper => paper.until() > @left())
+  is_early = [earlier, relevant]
+    .flat_map(papers => standing(papers.filter(paper => not paper.is_temporary())))
+    .any(paper => paper.until() > @left())
   if not is_early or @ending is :completed | :still_aboard | :resigned | :misconduct { return 0 }
   offers = @offers_on(@left()) + Voyage { ..self, papers: earlier }.offers_on(@left())
   wage = top(offers, terms => terms.monthly_wage.units)
@@ -188,9 +195,12 @@ fn Voyage.cover_on(self, today: Int) -> Cover {
   if last < today { :contract_ran_out } else { :under_contract }
 }
 
+fn each_day(periods: [Period]) -> List<Basis> {
+  periods.flat_map(period => period.from.through(period.until).map(_ => period.basis))
+}
+
 test "the periods show the model's rank, cover and terms for each day" (voyage: Voyage) {
-  periods = rebuild(voyage.records()).periods
-  shown = periods.flat_map(period => period.from.through(period.until).map(_ => period.basis))
+  shown = each_day(rebuild(voyage.records()).periods)
   for at, today in voyage.days() {
     basis = shown[at]
     offers = voyage.offers_on(today)
@@ -240,6 +250,29 @@ test "nor does one such paper lower what the others have added" (voyage: Voyage,
   parting = Paper { ..paper, signed: max(paper.signed, max(voyage.start, voyage.end)) }
   expect rebuild(Voyage { ..voyage, papers: [parting] + voyage.papers }.records()).termination.pay
     >= rebuild(voyage.records()).termination.pay
+}
+
+test "a temporary version lowers nothing, and changes no other day and no end date" (
+  voyage: Voyage,
+  paper: Paper,
+) {
+  before = rebuild(voyage.records())
+  after =
+    rebuild(Voyage { ..voyage, papers: [Paper { ..paper, mark: 3 }] + voyage.papers }.records())
+  for at, was in before.months {
+    now = after.months[at]
+    expect now.wages >= was.wages and now.leave_pay >= was.leave_pay
+    expect now.overtime_pay >= was.overtime_pay
+  }
+
+  expect after.termination.pay >= before.termination.pay
+  expect Termination { ..after.termination, days_paid: 0, pay: 0 }
+    == Termination { ..before.termination, days_paid: 0, pay: 0 }
+
+  (was_shown, now_shown) = (each_day(before.periods), each_day(after.periods))
+  for at, today in voyage.days() {
+    if not (paper.from() <= today <= paper.until()) { expect now_shown[at] == was_shown[at] }
+  }
 }
 
 test "the order of the papers doesn't matter" (voyage: Voyage) {

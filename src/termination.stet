@@ -71,7 +71,8 @@ pub fn assess(service: Service, contracts: [Contract], minimums: [Minimum]) -> T
   signed_before_leaving = contracts.filter(each => each.signed < service.left)
 
   // A contract that's both signed and started after leaving is for another voyage.
-  this_voyage = contracts.filter(each => min(each.signed, each.from) <= service.left)
+  this_voyage =
+    contracts.filter(each => not each.temporary and min(each.signed, each.from) <= service.left)
   end = later_end(signed_before_leaving, this_voyage)
 
   // What was promised includes the minimum for the rank that the earlier papers name.

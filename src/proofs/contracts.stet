@@ -27,7 +27,7 @@ pub proof fn todays_papers_displace_only_older(today: Date, earlier: [Contract],
   } by {
     if stands(version, was) and version.signed < today {
       // Any that took effect today would have replaced it.
-      prove every other in was { older.has(other) or other.until < other.signed }
+      prove every other in was { older.has(other) or not can_replace(other) }
       prove every other in older { survives(other, older) == survives(other, was) }
     }
   }
@@ -54,7 +54,7 @@ pub proof fn later_papers_keep_the_end(
   if version.signed < today {
     survivor_has_a_successor(version, before)
   } else {
-    running = all.filter(each => each.signed <= each.until and today < each.until)
+    running = all.filter(each => can_replace(each) and today < each.until)
     last = running.max_by(each => each.signed) else return
     prove survives(last, all)
     survivor_has_a_successor(last, all)
@@ -74,7 +74,7 @@ proof fn survivor_has_a_successor(version: Contract, versions: [Contract]) {
 // If all that replace a version start no earlier than it does, the last of them survives.
 proof fn last_replacement_survives(version: Contract, versions: [Contract]) {
   spec replacements = versions.filter(each => {
-    version.signed < each.signed <= each.until and version.from <= each.until
+    can_replace(each) and version.signed < each.signed and version.from <= each.until
   })
 
   claim if replacements.size > 0 and every each in replacements { version.from <= each.from } {

@@ -1,0 +1,50 @@
+// The owner's cases on which versions count, and on the agreed end.
+import ./account { rebuild }
+import ./contracts { Contract }
+import ./records { Records }
+import ./samples { ana, day, version }
+import ./statement { render }
+
+fn with_versions(records: Records, versions: [Contract]) -> Records {
+  Records { ..records, contracts: records.contracts + versions }
+}
+
+fn acting() -> Contract {
+  Contract { ..version("Acting", "2026-03-01", "2026-03-01", "2026-03-31", 1500), temporary: true }
+}
+
+test "a temporary letter raises its own month, and loses no termination pay" {
+  account = rebuild(with_versions(ana("2026-06-15", :dismissed), [acting()]))
+  expect account.months.map(month => month.wages) == [1200, 1200, 1500, 1200, 1200, 600]
+
+  april = account.periods[2]
+  expect april.from == day("2026-04-01")
+  expect april.basis.contracts == ["Original"] and april.basis.cover is :under_contract
+  expect account.termination.agreed_end == day("2026-09-30")
+  expect not render(account).contains("Another version")
+  expect account.termination.pay == 2400 and account.settlement.owed.total == 9990
+}
+
+test "without the mark, the letter is a shortened contract" {
+  unmarked = Contract { ..acting(), temporary: false }
+  expect rebuild(with_versions(ana("2026-06-15", :dismissed), [unmarked])).settlement.owed.total
+    == 8415
+}
+
+test "a cut replaces the contract, and not the temporary letter" {
+  cut = version("Cut", "2026-03-16", "2026-03-16", "2026-09-30", 800)
+  account = rebuild(with_versions(ana("2026-04-30", :resigned), [acting(), cut]))
+  expect account.months.map(month => month.wages) == [1200, 1200, 1500, 800]
+  expect account.settlement.owed.total == 5170
+}
+
+test "a temporary letter that runs past the contract's end isn't an extension" {
+  longer = Contract { ..acting(), until: day("2026-12-31") }
+  termination = rebuild(with_versions(ana("2026-09-30", :ship_sold), [longer])).termination
+  expect termination.agreed_end == day("2026-09-30") and termination.shortened_from is none
+  expect termination.pay == 0
+}
+
+test "a temporary letter that covers the last day sets the rate of termination pay" {
+  expect rebuild(with_versions(ana("2026-03-31", :dismissed), [acting()])).termination.pay == 3000
+}

@@ -80,6 +80,9 @@ the authority, or the receipt. Any other text is trusted, even "none given".
   service ended before the agreed end, and `ending` is `dismissed`, `ship_sold`, `ship_laid_up`,
   `ship_lost` or `abandoned`. It isn't due for `completed`, `still_aboard`, `resigned` or `misconduct`.
   A paper signed on the last day or afterward can't reduce it, even by naming a lower rank.
+- **The agreed end** is where the versions that weren't replaced run out. A paper signed after its own
+  end can supply it or make it later, if it covers the last day and isn't temporary. The account then
+  names that paper in `signed_late`, and the statement asks for its signing date to be checked.
 - **Deductions** for `tax`, `social_security`, `union_dues`, `purchases` or `other` are proper if they
   have an authority. `repatriation` also needs an ending of `misconduct`. A `recruitment_fee`, `food`,
   `medical_care` or `protective_equipment` is never proper.

@@ -48,3 +48,16 @@ test "a temporary letter that runs past the contract's end isn't an extension" {
 test "a temporary letter that covers the last day sets the rate of termination pay" {
   expect rebuild(with_versions(ana("2026-03-31", :dismissed), [acting()])).termination.pay == 3000
 }
+
+test "a mistyped signing year loses no termination pay, and is pointed out" {
+  var records = ana("2026-06-15", :dismissed)
+  records.contracts[0].signed = day("2026-12-20")
+  account = rebuild(records)
+  expect account.termination.agreed_end == day("2026-09-30")
+  expect account.termination.pay == 2400 and account.settlement.owed.total == 9660
+  expect render(account).contains(
+    "The contract was to end on 2026-09-30.\n"
+      + "That depends on Original, which was signed after its own end. Check its signing date.\n"
+      + "Termination pay"
+  )
+}

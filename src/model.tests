@@ -160,12 +160,28 @@ fn Voyage.months(self) -> List<(Int, Int, Int)> {
   months
 }
 
+fn Voyage.is_late(self, paper: Paper) -> Bool {
+  paper.signed_on() > paper.until() and paper.from() <= @left() <= paper.until()
+}
+
+fn Voyage.end_of(self, papers: [Paper]) -> Int? {
+  earlier = papers.filter(paper => paper.signed_on() < @left())
+  counted = standing(earlier) + standing(papers) + papers.filter(paper => @is_late(paper))
+  counted.map(paper => paper.until()).max()
+}
+
+// The papers that bear on this voyage's end.
+fn Voyage.own_papers(self) -> List<Paper> {
+  @papers.filter(paper => {
+    not paper.is_temporary() and (paper.signed_on() <= @left() or paper.from() <= @left())
+  })
+}
+
+fn Voyage.agreed_end(self) -> Int? { @end_of(@own_papers()) }
+
 fn Voyage.termination_pay(self) -> Int {
   earlier = @papers.filter(paper => paper.signed_on() < @left())
-  relevant = @papers.filter(paper => paper.signed_on() <= @left() or paper.from() <= @left())
-  is_early = [earlier, relevant]
-    .flat_map(papers => standing(papers.filter(paper => not paper.is_temporary())))
-    .any(paper => paper.until() > @left())
+  is_early = @agreed_end() is some(end) and end > @left()
   if not is_early or @ending is :completed | :still_aboard | :resigned | :misconduct { return 0 }
   offers = @offers_on(@left()) + Voyage { ..self, papers: earlier }.offers_on(@left())
   wage = top(offers, terms => terms.monthly_wage.units)
@@ -183,6 +199,31 @@ test "earnings match the model" (voyage: Voyage) {
   expect account.termination.pay.units == voyage.termination_pay()
   expect account.settlement.owed.total.units
     == months.sum(month => month.0 + month.1 + month.2) + voyage.termination_pay()
+}
+
+test "the end dates match the model" (voyage: Voyage) {
+  termination = rebuild(voyage.records()).termination
+  end = voyage.agreed_end()
+  expect termination.agreed_end == end.map(date)
+
+  longer = voyage.own_papers()
+    .map(paper => paper.until())
+    .filter(until => until > voyage.left() and until > (end else until - 1))
+  expect termination.shortened_from == longer.max().map(date)
+}
+
+test "late papers never bring the end forward, and are named just when they move it" (
+  voyage: Voyage,
+) {
+  timely = Voyage {
+    ..voyage,
+    papers: voyage.papers.filter(paper => paper.signed_on() <= paper.until()),
+  }
+
+  before = rebuild(timely.records()).termination
+  after = rebuild(voyage.records()).termination
+  if before.agreed_end is some(was) { expect after.agreed_end is some(now) and now >= was }
+  expect after.signed_late.is_empty() == (after.agreed_end == before.agreed_end)
 }
 
 test "the periods hold each day of service once" (voyage: Voyage) {

@@ -101,6 +101,11 @@ fn termination_section(account: Account) -> Text {
   termination = account.termination
   end = termination.agreed_end else return ""
   var text = "TERMINATION\nThe contract was to end on {end}.\n"
+  for name in termination.signed_late {
+    text += replace_control_chars("That depends on {name}, which was signed after its own end.")
+    text += " Check its signing date.\n"
+  }
+
   if termination.shortened_from is some(promised) {
     text += "Another version ran to {promised}. Check that the shorter one was freely signed.\n"
   }

@@ -152,6 +152,16 @@ test "a name can't add a line to the statement" {
   expect not shows(records, forged)
 }
 
+test "nor can a paper that was signed after its own end" {
+  forged = "x\nStill owed"
+  records = Records {
+    ..january(),
+    contracts: [contract(forged, "2026-01-01", "2026-06-30", signed: "2026-07-01")],
+  }
+
+  expect shows(records, "Check its signing date.") and not shows(records, forged)
+}
+
 test "nor can a paper whose rank is pointed out" {
   forged = "x\nStill owed"
   var records = january()

@@ -15,6 +15,8 @@ import ./terms { Terms, best_of, meets }
 
 pub data Termination {
   agreed_end: Date?,
+  // The names of the versions that the agreed end depends on, though signed after their own end.
+  signed_late: List<Text> = [],
   // A later end that an earlier version had promised, and that the service didn't reach.
   shortened_from: Date?,
   days_paid: Int,
@@ -27,13 +29,23 @@ spec fn run_past(contracts: [Contract], date: Date) -> Bool {
   any version in contracts { stands(version, contracts) and date < version.until }
 }
 
-// The employer or the ship ended the service before the end of a version that stands, either among
-// those signed before the last day or among all of this voyage's.
+// The versions run past the last day if one that stands does, either among those signed before that
+// day or among them all. So they do if one that covers that day and the next was signed after its
+// own end.
+spec fn are_cut_short(versions: [Contract], left: Date) -> Bool {
+  run_past(versions.filter(each => each.signed < left), left)
+    or run_past(versions, left)
+    or any version in versions { version.from <= left < version.until < version.signed }
+}
+
+spec fn versions_at_stake(contracts: [Contract], left: Date) -> [Contract] {
+  contracts.filter(each => not each.temporary and min(each.signed, each.from) <= left)
+}
+
+// The employer or the ship ended the service before this voyage's versions ran out.
 pub spec fn is_due(service: Service, contracts: [Contract]) -> Bool {
-  left = service.left
   service.ending is (:dismissed | :ship_sold | :ship_laid_up | :ship_lost | :abandoned)
-    and (run_past(contracts.filter(each => each.signed < left), left)
-      or run_past(contracts.filter(each => min(each.signed, each.from) <= left), left))
+    and are_cut_short(versions_at_stake(contracts, service.left), service.left)
 }
 
 // It's at least what each minimum for the last day's rank would give, to the nearest cent.
@@ -73,7 +85,7 @@ pub fn assess(service: Service, contracts: [Contract], minimums: [Minimum]) -> T
   // A contract that's both signed and started after leaving is for another voyage.
   this_voyage =
     contracts.filter(each => not each.temporary and min(each.signed, each.from) <= service.left)
-  end = later_end(signed_before_leaving, this_voyage)
+  end = end_of(this_voyage, service.left)
 
   // What was promised includes the minimum for the rank that the earlier papers name.
   rank = rank_on(service.left, service.rank, service.rank_changes)
@@ -104,18 +116,34 @@ pub fn assess(service: Service, contracts: [Contract], minimums: [Minimum]) -> T
   reached = max(service.left, end else service.left)
   Termination {
     agreed_end: end,
+    signed_late: late_papers_behind(end, this_voyage, service.left),
     shortened_from: this_voyage.map(each => each.until).filter(until => until > reached).max(),
     days_paid,
     pay: Money.units(best.monthly_wage.units * days_paid).div(days_in_wage_month, :half_up),
   }
 }
 
-fn later_end(these: [Contract], those: [Contract]) -> Date? {
-  claim every date: Date {
-    (result is some(end) and date < end) == (run_past(these, date) or run_past(those, date))
-  }
+// Returns the agreed end of some of this voyage's versions.
+fn end_of(versions: [Contract], left: Date) -> Date? {
+  claim (result is some(end) and left < end) == are_cut_short(versions, left)
 
-  [agreed_end(these), agreed_end(those)].filter_map(each => each).max()
+  late_end = versions.filter(each => is_late_cover(each, left)).map(each => each.until).max()
+  [agreed_end(versions.filter(each => each.signed < left)), agreed_end(versions), late_end]
+    .filter_map(each => each)
+    .max()
+}
+
+// The version covers the last day, and was signed after its own end, perhaps by a slip in the year.
+fn is_late_cover(version: Contract, left: Date) -> Bool {
+  version.from <= left <= version.until < version.signed
+}
+
+// Names the last to end of those versions, if the agreed end would be another without them.
+fn late_papers_behind(end: Date?, versions: [Contract], left: Date) -> List<Text> {
+  late = versions.filter(each => is_late_cover(each, left))
+  last = late.map(each => each.until).max() else return []
+  if end_of(versions.filter(each => not is_late_cover(each, left)), left) == end { return [] }
+  late.filter(each => each.until == last).map(each => each.name)
 }
 
 // Papers that are signed on the last day or afterward never lower termination pay, even what other

@@ -68,3 +68,43 @@ test "the pay follows the last day's terms, where a minimum has raised them" {
   service = served("2026-01-01", "2026-03-31", :ship_sold)
   expect assess(service, [first()], [minimum("OS", 1100)]).pay == 2200
 }
+
+fn late(name: Str, from: Str, until: Str) -> Contract {
+  contract(name, from, until, signed: "2027-01-01")
+}
+
+test "a paper signed after its own end can make the agreed end later, and is then named" {
+  papers = [
+    late("a", "2026-06-30", "2026-08-31"),
+    late("b", "2026-01-01", "2026-07-31"),
+    late("c", "2026-01-01", "2026-08-31"),
+  ]
+  expect leaving("2026-06-30", papers + [first()]) == Termination {
+    agreed_end: day("2026-08-31"),
+    signed_late: ["a", "c"],
+    shortened_from: none,
+    days_paid: 60,
+    pay: 1800,
+  }
+}
+
+test "it can supply an end on the last day itself" {
+  termination = leaving("2026-03-31", [late("late", "2026-01-01", "2026-03-31")])
+  expect termination.agreed_end == day("2026-03-31") and termination.signed_late == ["late"]
+  expect termination.pay == 0
+}
+
+test "it changes nothing if another version runs as long" {
+  paper = late("late", "2026-01-01", each("2026-03-31", "2026-04-30", "2026-06-30"))
+  expect leaving("2026-03-31", [first(), paper]) == leaving("2026-03-31", [first()])
+}
+
+test "it sets no end if it misses the last day, or is temporary" {
+  paper = each(
+    late("before", "2026-01-01", "2026-03-30"),
+    late("after", "2026-04-01", "2026-06-30"),
+    Contract { ..late("temporary", "2026-01-01", "2026-06-30"), temporary: true },
+  )
+
+  expect leaving("2026-03-31", [paper]) == leaving("2026-03-31", [])
+}

@@ -83,6 +83,9 @@ the authority, or the receipt. Any other text is trusted, even "none given".
 - **The agreed end** is where the versions that weren't replaced run out. A paper signed after its own
   end can supply it or make it later, if it covers the last day and isn't temporary. The account then
   names that paper in `signed_late`, and the statement asks for its signing date to be checked.
+- **The next voyage.** A version is for another voyage if it starts more than 14 days after both the last
+  day of service and the agreed end of this voyage's versions that start before it. So is one that was
+  both signed and started after leaving. It replaces nothing, and sets no agreed end.
 - **Deductions** for `tax`, `social_security`, `union_dues`, `purchases` or `other` are proper if they
   have an authority. `repatriation` also needs an ending of `misconduct`. A `recruitment_fee`, `food`,
   `medical_care` or `protective_equipment` is never proper.

@@ -61,3 +61,30 @@ test "a mistyped signing year loses no termination pay, and is pointed out" {
       + "Termination pay"
   )
 }
+
+fn sold_before_next(from: Str) -> Records {
+  with_versions(ana("2026-09-30", :ship_sold), [version("Next", "2026-09-20", from, "2027-06-30")])
+}
+
+test "a contract that starts 15 days after the end is for the next voyage" {
+  account = rebuild(sold_before_next("2026-10-15"))
+  expect account.termination.agreed_end == day("2026-09-30")
+  expect not render(account).contains("Another version")
+  expect account.termination.pay == 0 and account.settlement.owed.total == 11_880
+}
+
+test "a contract that starts 14 days after the end is an extension" {
+  account = rebuild(sold_before_next("2026-10-14"))
+  expect account.termination.agreed_end == day("2027-06-30")
+  expect account.settlement.owed.total == 14_280
+}
+
+test "the next voyage's contract doesn't replace this one's extension" {
+  account = rebuild(with_versions(ana("2026-06-15", :dismissed), [
+    version("Extension", "2026-06-01", "2026-10-01", "2026-12-31"),
+    version("Next", "2026-06-10", "2027-03-01", "2027-11-30"),
+  ]))
+
+  expect account.termination.agreed_end == day("2026-12-31")
+  expect account.termination.pay == 2400 and account.settlement.owed.total == 9660
+}

@@ -11,7 +11,7 @@ import ./samples { day, rank }
 import ./service { Ending, Service }
 import ./termination { Termination }
 import ./terms { Terms }
-import ./account as wages { rebuild }
+import ./account as wages { Account, rebuild }
 
 // Dates fall on every fifth day, so that they often coincide.
 type Step = Int where 0 <= it <= 17
@@ -172,9 +172,19 @@ fn Voyage.end_of(self, papers: [Paper]) -> Int? {
 
 // The papers that bear on this voyage's end.
 fn Voyage.own_papers(self) -> List<Paper> {
-  @papers.filter(paper => {
-    not paper.is_temporary() and (paper.signed_on() <= @left() or paper.from() <= @left())
-  })
+  var own = List<Paper>()
+  for paper in @papers.sorted_by(each => each.from()) {
+    if paper.is_temporary() or (paper.signed_on() > @left() and paper.from() > @left()) { continue }
+    if not @is_next(paper, own) { own.push(paper) }
+  }
+
+  own
+}
+
+fn Voyage.is_next(self, paper: Paper, own: [Paper]) -> Bool {
+  if paper.from() <= @left() + 14 { return false }
+  end = @end_of(own.filter(other => other.from() < paper.from())) else return true
+  paper.from() > end + 14
 }
 
 fn Voyage.agreed_end(self) -> Int? { @end_of(@own_papers()) }
@@ -201,10 +211,13 @@ test "earnings match the model" (voyage: Voyage) {
     == months.sum(month => month.0 + month.1 + month.2) + voyage.termination_pay()
 }
 
-test "the end dates match the model" (voyage: Voyage) {
+test "the end dates match the model" (voyage: Voyage) { expect_ends_match(voyage) }
+
+fn expect_ends_match(voyage: Voyage) {
   termination = rebuild(voyage.records()).termination
   end = voyage.agreed_end()
   expect termination.agreed_end == end.map(date)
+  expect termination.pay.units == voyage.termination_pay()
 
   longer = voyage.own_papers()
     .map(paper => paper.until())
@@ -314,6 +327,40 @@ test "a temporary version lowers nothing, and changes no other day and no end da
   for at, today in voyage.days() {
     if not (paper.from() <= today <= paper.until()) { expect now_shown[at] == was_shown[at] }
   }
+}
+
+// Drawn papers seldom form a chain of extensions, so these are made to. Each starts from 5 days
+// before to 20 days after the end of the one before it.
+type Link = Int where 0 <= it <= 5
+data Sequel { signed: Step, gap: Link, length: Link }
+
+test "a chain of papers ends where the model says" (voyage: Voyage, sequels: List<Sequel>) {
+  var chained = Voyage { ..voyage, start: 0, end: voyage.end / 3 }
+  chained.papers.truncate(2)
+  var end = 4
+  for sequel in sequels {
+    start = end + sequel.gap - 1
+    end = start + sequel.length
+    if start < 0 or end > 17 { break }
+    chained.papers.push(Paper {
+      signed: sequel.signed / 3,
+      start,
+      end,
+      job: :ab,
+      terms: voyage.base,
+      mark: 0,
+    })
+  }
+
+  expect_ends_match(chained)
+}
+
+test "the next voyage's contract changes no figure and no end date" (voyage: Voyage, paper: Paper) {
+  short = Voyage { ..voyage, start: voyage.start / 3, end: voyage.end / 3 }
+  if not short.is_next(paper, short.own_papers()) { return }
+  before = rebuild(short.records())
+  after = rebuild(Voyage { ..short, papers: [paper] + short.papers }.records())
+  expect Account { ..after, unmatched_ranks: before.unmatched_ranks } == before
 }
 
 test "the order of the papers doesn't matter" (voyage: Voyage) {

@@ -13,6 +13,9 @@ import ./ranks { Rank, rank_on }
 import ./service { Service }
 import ./terms { Terms, best_of, meets }
 
+// The most days after the last day or the agreed end that an extension can start.
+const longest_gap = 14
+
 pub data Termination {
   agreed_end: Date?,
   // The names of the versions that the agreed end depends on, though signed after their own end.
@@ -38,14 +41,18 @@ spec fn are_cut_short(versions: [Contract], left: Date) -> Bool {
     or any version in versions { version.from <= left < version.until < version.signed }
 }
 
-spec fn versions_at_stake(contracts: [Contract], left: Date) -> [Contract] {
-  contracts.filter(each => not each.temporary and min(each.signed, each.from) <= left)
+// A version that starts more than 14 days after leaving can only be this voyage's if the others run
+// past the last day already. So it may move the agreed end, but never decides what's paid.
+spec fn is_at_stake(version: Contract, left: Date) -> Bool {
+  not version.temporary
+    and min(version.signed, version.from) <= left
+    and version.from.day_number() <= left.day_number() + 14
 }
 
 // The employer or the ship ended the service before this voyage's versions ran out.
 pub spec fn is_due(service: Service, contracts: [Contract]) -> Bool {
   service.ending is (:dismissed | :ship_sold | :ship_laid_up | :ship_lost | :abandoned)
-    and are_cut_short(versions_at_stake(contracts, service.left), service.left)
+    and are_cut_short(contracts.filter(each => is_at_stake(each, service.left)), service.left)
 }
 
 // It's at least what each minimum for the last day's rank would give, to the nearest cent.
@@ -81,10 +88,7 @@ pub fn assess(service: Service, contracts: [Contract], minimums: [Minimum]) -> T
   claim if succeeds and is_due(service, contracts) { pays_minimums(result, service, minimums) }
 
   signed_before_leaving = contracts.filter(each => each.signed < service.left)
-
-  // A contract that's both signed and started after leaving is for another voyage.
-  this_voyage =
-    contracts.filter(each => not each.temporary and min(each.signed, each.from) <= service.left)
+  this_voyage = of_this_voyage(contracts, service.left)
   end = end_of(this_voyage, service.left)
 
   // What was promised includes the minimum for the rank that the earlier papers name.
@@ -123,6 +127,27 @@ pub fn assess(service: Service, contracts: [Contract], minimums: [Minimum]) -> T
   }
 }
 
+// Returns the versions that bear on this voyage's end. One that's both signed and started after
+// leaving is for another voyage. So is the first to start after a gap, and all that start after it.
+fn of_this_voyage(contracts: [Contract], left: Date) -> List<Contract> {
+  versions = contracts.filter(each => not each.temporary and min(each.signed, each.from) <= left)
+  next_voyage = versions
+      .map(each => each.from)
+      .filter(start => follows_gap(start, versions, left))
+      .min()
+    else return versions
+  versions.filter(each => each.from < next_voyage)
+}
+
+fn follows_gap(start: Date, versions: [Contract], left: Date) -> Bool {
+  is_long_after(start, left)
+    and is_long_after(start, end_of(versions.filter(each => each.from < start), left) else left)
+}
+
+fn is_long_after(start: Date, end: Date) -> Bool {
+  start.day_number() - end.day_number() > longest_gap
+}
+
 // Returns the agreed end of some of this voyage's versions.
 fn end_of(versions: [Contract], left: Date) -> Date? {
   claim (result is some(end) and left < end) == are_cut_short(versions, left)
@@ -142,7 +167,10 @@ fn is_late_cover(version: Contract, left: Date) -> Bool {
 fn late_papers_behind(end: Date?, versions: [Contract], left: Date) -> List<Text> {
   late = versions.filter(each => is_late_cover(each, left))
   last = late.map(each => each.until).max() else return []
-  if end_of(versions.filter(each => not is_late_cover(each, left)), left) == end { return [] }
+
+  // Without them, an extension that follows one may be for another voyage.
+  others = of_this_voyage(versions.filter(each => not is_late_cover(each, left)), left)
+  if end_of(others, left) == end { return [] }
   late.filter(each => each.until == last).map(each => each.name)
 }
 

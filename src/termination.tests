@@ -108,3 +108,57 @@ test "it sets no end if it misses the last day, or is temporary" {
 
   expect leaving("2026-03-31", [paper]) == leaving("2026-03-31", [])
 }
+
+// A version that's signed in February, for the rest of the year.
+fn sequel(from: Str) -> Contract { contract("sequel", from, "2026-12-31", signed: "2026-02-01") }
+
+test "the gap before an extension counts from the later of leaving and the agreed end" {
+  (left, last_start, too_late) =
+    each(("2026-03-31", "2026-07-14", "2026-07-15"), ("2026-08-01", "2026-08-15", "2026-08-16"))
+
+  expect leaving(left, [first(), sequel(last_start)]).agreed_end == day("2026-12-31")
+  expect leaving(left, [first(), sequel(too_late)]) == leaving(left, [first()])
+}
+
+test "with no agreed end, the gap counts from leaving" {
+  expect leaving("2026-03-31", [sequel("2026-04-14")]).agreed_end == day("2026-12-31")
+  expect leaving("2026-03-31", [sequel("2026-04-15")]) == leaving("2026-03-31", [])
+}
+
+test "only an extension of this voyage bridges a gap" {
+  bridge = contract("bridge", "2026-07-01", "2026-09-30", signed: "2026-01-15")
+  expect leaving("2026-03-31", [sequel("2026-10-01"), bridge, first()]).agreed_end
+    == day("2026-12-31")
+
+  broken = each(
+    Contract { ..bridge, temporary: true },
+    Contract { ..bridge, from: day("2026-07-15") },
+    Contract { ..bridge, signed: day("2026-04-01") },
+  )
+
+  expect leaving("2026-03-31", [sequel("2026-10-01"), broken, first()])
+    == leaving("2026-03-31", [first()])
+}
+
+test "a shorter contract cuts off an extension only if it's signed before the last day" {
+  shorter = contract("shorter", "2026-03-01", "2026-03-31")
+  expect leaving("2026-03-31", [first(), sequel("2026-07-01"), shorter])
+    == leaving("2026-03-31", [first(), shorter])
+
+  waiver = Contract { ..shorter, signed: day("2026-03-31") }
+  expect leaving("2026-03-31", [first(), sequel("2026-07-01"), waiver]).agreed_end
+    == day("2026-12-31")
+}
+
+test "a paper signed after its own end is named if the extension hangs on it" {
+  papers = [late("late", "2026-01-01", "2026-06-30"), sequel("2026-07-01")]
+  termination = leaving("2026-03-31", papers)
+  expect termination.agreed_end == day("2026-12-31") and termination.signed_late == ["late"]
+  expect leaving("2026-06-30", papers).signed_late.is_empty()
+}
+
+test "the last day of the calendar is no trouble" {
+  last = contract("last", "9999-12-31", "9999-12-31", signed: "2026-02-01")
+  expect leaving("2026-03-31", [first(), last]) == leaving("2026-03-31", [first()])
+  expect leaving("9999-12-30", [first(), last]).agreed_end == day("9999-12-31")
+}

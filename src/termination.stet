@@ -3,8 +3,9 @@ part proofs/termination
 
 import time { Date }
 import ./contracts {
-  Contract, agreed_end, later_papers_keep_the_end, only_adds_from, same_versions_govern,
-  same_versions_stand, stands, todays_papers_displace_only_older,
+  Contract, agreed_end, has_same_versions, later_papers_keep_the_end, later_starts_keep_the_end,
+  only_adds_from, same_versions_govern, same_versions_stand, stands,
+  todays_papers_displace_only_older,
 }
 import ./days { Minimum, applies, basis_on, meets_all, terms_due }
 import ./earnings { days_in_wage_month }
@@ -36,9 +37,15 @@ spec fn run_past(contracts: [Contract], date: Date) -> Bool {
 // day or among them all. So they do if one that covers that day and the next was signed after its
 // own end.
 spec fn are_cut_short(versions: [Contract], left: Date) -> Bool {
+  opaque
+
   run_past(versions.filter(each => each.signed < left), left)
     or run_past(versions, left)
     or any version in versions { version.from <= left < version.until < version.signed }
+}
+
+spec fn starts_soon(start: Date, left: Date) -> Bool {
+  start.day_number() <= left.day_number() + 14
 }
 
 // A version that starts more than 14 days after leaving can only be this voyage's if the others run
@@ -46,7 +53,7 @@ spec fn are_cut_short(versions: [Contract], left: Date) -> Bool {
 spec fn is_at_stake(version: Contract, left: Date) -> Bool {
   not version.temporary
     and min(version.signed, version.from) <= left
-    and version.from.day_number() <= left.day_number() + 14
+    and starts_soon(version.from, left)
 }
 
 // The employer or the ship ended the service before this voyage's versions ran out.
@@ -130,16 +137,24 @@ pub fn assess(service: Service, contracts: [Contract], minimums: [Minimum]) -> T
 // Returns the versions that bear on this voyage's end. One that's both signed and started after
 // leaving is for another voyage. So is the first to start after a gap, and all that start after it.
 fn of_this_voyage(contracts: [Contract], left: Date) -> List<Contract> {
+  spec at_stake = contracts.filter(each => is_at_stake(each, left))
+
+  claim are_cut_short(result, left) == are_cut_short(at_stake, left)
+
   versions = contracts.filter(each => not each.temporary and min(each.signed, each.from) <= left)
-  next_voyage = versions
-      .map(each => each.from)
-      .filter(start => follows_gap(start, versions, left))
-      .min()
-    else return versions
-  versions.filter(each => each.from < next_voyage)
+  after_gaps = versions.filter(each => follows_gap(each.from, versions, left))
+  next_voyage = after_gaps.map(each => each.from).min()
+  kept = versions.filter(each => not (next_voyage is some(start) and start <= each.from))
+  proof far_versions_decide_nothing(left, at_stake, versions, kept)
+  kept
 }
 
 fn follows_gap(start: Date, versions: [Contract], left: Date) -> Bool {
+  claim if result { not starts_soon(start, left) }
+  claim result
+    or starts_soon(start, left)
+    or are_cut_short(versions.filter(each => each.from < start), left)
+
   is_long_after(start, left)
     and is_long_after(start, end_of(versions.filter(each => each.from < start), left) else left)
 }

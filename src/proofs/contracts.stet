@@ -61,6 +61,30 @@ pub proof fn later_papers_keep_the_end(
   }
 }
 
+// If a version runs past a day, then one still does beside versions that start after them all.
+pub proof fn later_starts_keep_the_end(date: Date, near: [Contract], all: [Contract]) {
+  require every version in near { all.has(version) }
+  require every version in all {
+    near.has(version) or (date < version.from and every each in near { each.from <= version.from })
+  }
+
+  claim if any version in near { stands(version, near) and date < version.until } {
+    any version in all { stands(version, all) and date < version.until }
+  }
+
+  version = near.first_where(each => stands(each, near) and date < each.until) else return
+  if survives(version, all) {
+    survivor_has_a_successor(version, all)
+  } else {
+    // Whatever replaced the last of the newcomers to be signed would have replaced `version`.
+    newcomers = all.filter(each => can_replace(each) and not near.has(each))
+    last = newcomers.max_by(each => each.signed) else return
+    prove version.signed < last.signed and version.from <= last.from
+    prove survives(last, all)
+    survivor_has_a_successor(last, all)
+  }
+}
+
 // A version that survives stands, unless one that ends later does.
 proof fn survivor_has_a_successor(version: Contract, versions: [Contract]) {
   require versions.has(version) and survives(version, versions)

@@ -114,6 +114,8 @@ Proved:
   evenly over its days.
 - Papers that are signed after a day lower none of that day's terms, nor any figure of a month whose
   service was already over, wherever they're listed.
+- Adding temporary versions lowers no day's terms, no figure of any month and no termination pay, and
+  changes no day's terms outside their own dates.
 - Termination pay is paid just when it's due, by the rule above, and is then at least what any minimum
   for the last day's rank gives. Papers signed on the last day or afterward never lower it, not even what
   other such papers have added.

@@ -1,7 +1,7 @@
 // A seafarer's wage account, and how it's rebuilt from the records.
 import json { Json }
 import time { Date }
-import ./contracts { only_adds_from }
+import ./contracts { only_adds_from, only_adds_temporary }
 import ./credits { Deduction, Payment, Transfer, Verdict, is_allowed, receipted }
 import ./days { Period, days_served, meets_minimums, periods }
 import ./earnings { Month, by_month, work_on }
@@ -9,12 +9,13 @@ import ./money { Money }
 import ./overtime { hours_by_day }
 import ./records { Records }
 import ./rules {
-  are_sound, later_papers_lower_no_day, later_papers_lower_no_month, lowers_no_day, lowers_no_month,
-  meets_minimum_pay, months_follow_records, pay_each_day, rank_served, show_each_day,
+  are_sound, better_terms_lower_no_figure, later_papers_lower_no_day, later_papers_lower_no_month,
+  lowers_no_day, lowers_no_figure, lowers_no_month, meets_minimum_pay, months_follow_records,
+  pay_each_day, raises_only_added_days, rank_served, show_each_day, temporary_versions_lower_no_day,
 }
 import ./service { Ending, Service }
 import ./settlement { Settlement, is_settled, settle }
-import ./termination { Termination, assess, is_due, pays_minimums }
+import ./termination { Termination, assess, is_due, pays_minimums, temporary_versions_lower_no_pay }
 import ./unmatched { Unmatched, find_unmatched }
 
 // The claim, with all that a reader needs to check it.
@@ -208,5 +209,23 @@ pub proof fn later_papers_lower_no_earnings(today: Date, earlier: Records, all: 
   if rebuild(earlier) returns before and rebuild(all) returns after {
     later_papers_lower_no_month(today, earlier, all, before.months, after.months)
     later_papers_lower_no_day(today, earlier, all)
+  }
+}
+
+// Temporary versions lower nothing that was earned, and change no day outside their own dates.
+pub proof fn temporary_versions_lower_no_earnings(earlier: Records, all: Records) {
+  require all == Records { ..earlier, contracts: all.contracts }
+  require only_adds_temporary(earlier.contracts, all.contracts)
+
+  claim if rebuild(earlier) returns before and rebuild(all) returns after {
+    lowers_no_figure(before.months, after.months)
+      and before.termination.pay <= after.termination.pay
+      and raises_only_added_days(earlier.contracts, all.contracts, before.periods, after.periods)
+  }
+
+  if rebuild(earlier) returns before and rebuild(all) returns after {
+    temporary_versions_lower_no_day(earlier, all, before.periods, after.periods)
+    better_terms_lower_no_figure(earlier, all, before.months, after.months)
+    temporary_versions_lower_no_pay(all.service, earlier.contracts, all.contracts, all.minimums)
   }
 }

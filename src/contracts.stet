@@ -150,6 +150,38 @@ pub proof fn later_papers_displace_nothing(
   )
 }
 
+// `all` has the `earlier` papers in any order, and any others in it are temporary.
+pub spec fn only_adds_temporary(earlier: [Contract], all: [Contract]) -> Bool {
+  (every version in earlier { all.has(version) })
+    and every version in all { earlier.has(version) or version.temporary }
+}
+
+// The date is within the dates of a version that `all` adds.
+pub spec fn adds_cover(earlier: [Contract], all: [Contract], date: Date) -> Bool {
+  any version in all {
+    not earlier.has(version) and version.from <= date <= version.until
+  }
+}
+
+// Temporary versions displace nothing, and govern no day outside their own dates.
+pub proof fn temporary_versions_displace_nothing(earlier: [Contract], all: [Contract], date: Date) {
+  require only_adds_temporary(earlier, all)
+
+  claim every version in earlier {
+    governs(version, earlier, date) == governs(version, all, date)
+  }
+
+  claim every version in all {
+    if governs(version, all, date) { earlier.has(version) or adds_cover(earlier, all, date) }
+  }
+
+  spec was = earlier.filter(each => each.from <= date and each.signed <= date)
+  spec now = all.filter(each => each.from <= date and each.signed <= date)
+  prove only_adds_temporary(was, now)
+  prove every version: Contract { survives(version, was) == survives(version, now) }
+  prove every version: Contract { stands(version, was) == stands(version, now) }
+}
+
 // Whatever else was signed, a version that has stopped governing never governs again.
 pub proof fn no_version_comes_back(
   version: Contract,

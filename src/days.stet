@@ -3,7 +3,8 @@ part proofs/days
 
 import time { Date }
 import ./contracts {
-  Contract, governing, governs, later_papers_displace_nothing, only_adds_from, same_versions_govern,
+  Contract, adds_cover, governing, governs, later_papers_displace_nothing, only_adds_from,
+  only_adds_temporary, same_versions_govern, temporary_versions_displace_nothing,
 }
 import ./ranks { Rank, rank_on }
 import ./service { Service }
@@ -246,6 +247,27 @@ pub proof fn later_papers_lower_nothing(
   claim meets(terms_due(date, rank, all, minimums), terms_due(date, rank, earlier, minimums))
 
   later_papers_displace_nothing(today, earlier, all, date)
+}
+
+// Temporary versions lower none of a day's terms, and change none outside their own dates.
+pub proof fn temporary_versions_lower_no_term(
+  earlier: [Contract],
+  all: [Contract],
+  date: Date,
+  rank: Rank,
+  minimums: [Minimum],
+) {
+  require only_adds_temporary(earlier, all)
+
+  spec was = terms_due(date, rank, earlier, minimums)
+  spec now = terms_due(date, rank, all, minimums)
+
+  claim meets(now, was)
+  claim adds_cover(earlier, all, date) or now == was
+
+  temporary_versions_displace_nothing(earlier, all, date)
+  prove meets_all(now, date, rank, earlier, minimums)
+  prove adds_cover(earlier, all, date) or meets_all(was, date, rank, all, minimums)
 }
 
 // A day's terms are the same in whatever order the versions and the minimums are listed.

@@ -2,9 +2,10 @@
 part proofs/rules
 
 import time { Date, YearMonth }
-import ./contracts { only_adds_from }
+import ./contracts { Contract, adds_cover, only_adds_from, only_adds_temporary }
 import ./days {
-  Period, cover_due, cover_service, later_papers_lower_nothing, meets_all, run_unbroken, terms_due,
+  Period, cover_due, cover_service, later_papers_lower_nothing, meets_all, run_unbroken,
+  temporary_versions_lower_no_term, terms_due,
 }
 import ./earnings { Month, Worked, pay_each_month, pays_for }
 import ./money { is_nearest }
@@ -127,6 +128,38 @@ pub spec fn lowers_no_day(today: Date, before: [Period], after: [Period]) -> Boo
       every date: Date {
         if was.from <= date <= was.until and now.from <= date <= now.until and date < today {
           meets(now.basis.terms, was.basis.terms)
+        }
+      }
+    }
+  }
+}
+
+// No figure has fallen in any month.
+pub spec fn lowers_no_figure(before: [Month], after: [Month]) -> Bool {
+  every was in before {
+    every now in after {
+      if was.month == now.month {
+        was.wages <= now.wages
+          and was.overtime_pay <= now.overtime_pay
+          and was.leave_pay <= now.leave_pay
+      }
+    }
+  }
+}
+
+// No day's terms have fallen, and they've changed only within the dates of a version that's added.
+pub spec fn raises_only_added_days(
+  earlier: [Contract],
+  all: [Contract],
+  before: [Period],
+  after: [Period],
+) -> Bool {
+  every was in before {
+    every now in after {
+      every date: Date {
+        if was.from <= date <= was.until and now.from <= date <= now.until {
+          meets(now.basis.terms, was.basis.terms)
+            and (now.basis.terms == was.basis.terms or adds_cover(earlier, all, date))
         }
       }
     }

@@ -4,10 +4,10 @@ part proofs/termination
 import time { Date }
 import ./contracts {
   Contract, agreed_end, has_same_versions, later_papers_keep_the_end, later_starts_keep_the_end,
-  only_adds_from, same_versions_govern, same_versions_stand, stands,
+  only_adds_from, only_adds_temporary, same_versions_govern, same_versions_stand, stands,
   todays_papers_displace_only_older,
 }
-import ./days { Minimum, applies, basis_on, meets_all, terms_due }
+import ./days { Minimum, applies, basis_on, meets_all, temporary_versions_lower_no_term, terms_due }
 import ./earnings { days_in_wage_month }
 import ./money { Money, is_nearest }
 import ./ranks { Rank, rank_on }
@@ -207,23 +207,38 @@ pub proof fn parting_papers_lower_nothing(
   spec rank = rank_on(service.left, service.rank, service.rank_changes)
   stays_due(service, earlier, all)
   parting_terms_only_rise(service.left, rank, earlier, all, minimums)
-  spec low = parting_terms(service.left, rank, earlier, minimums)
-  spec high = parting_terms(service.left, rank, all, minimums)
-  prove low.monthly_wage.units * low.termination_days
-    <= high.monthly_wage.units * high.termination_days
-  prove if is_due(service, earlier) {
-    is_nearest(
-      assess(service, earlier, minimums).pay.units,
-      low.monthly_wage.units * low.termination_days,
-      30,
-    )
+  better_terms_pay_more(service, earlier, all, minimums)
+}
+
+// Nor do temporary versions, which have no bearing on whether it's due.
+pub proof fn temporary_versions_lower_no_pay(
+  service: Service,
+  earlier: [Contract],
+  all: [Contract],
+  minimums: [Minimum],
+) {
+  require only_adds_temporary(earlier, all)
+  require any minimum in minimums {
+    applies(minimum, rank_on(service.left, service.rank, service.rank_changes), service.left)
   }
 
-  prove if is_due(service, all) {
-    is_nearest(
-      assess(service, all, minimums).pay.units,
-      high.monthly_wage.units * high.termination_days,
-      30,
-    )
-  }
+  claim is_due(service, earlier) == is_due(service, all)
+  claim assess(service, earlier, minimums).pay <= assess(service, all, minimums).pay
+
+  spec left = service.left
+  spec rank = rank_on(left, service.rank, service.rank_changes)
+  same_versions_are_cut_short(
+    left,
+    earlier.filter(each => is_at_stake(each, left)),
+    all.filter(each => is_at_stake(each, left)),
+  )
+  temporary_versions_lower_no_term(earlier, all, left, rank, minimums)
+  temporary_versions_lower_no_term(
+    earlier.filter(each => each.signed < left),
+    all.filter(each => each.signed < left),
+    left,
+    rank,
+    minimums,
+  )
+  better_terms_pay_more(service, earlier, all, minimums)
 }

@@ -146,3 +146,60 @@ pub proof fn later_papers_lower_no_month(
     prove is_earned(was, earlier) and is_earned(now, all)
   }
 }
+
+pub proof fn temporary_versions_lower_no_day(
+  earlier: Records,
+  all: Records,
+  before: [Period],
+  after: [Period],
+) {
+  require all == Records { ..earlier, contracts: all.contracts }
+  require only_adds_temporary(earlier.contracts, all.contracts)
+  require show_each_day(before, earlier), show_each_day(after, all)
+
+  claim every date: Date { meets(terms_on(all, date), terms_on(earlier, date)) }
+  claim raises_only_added_days(earlier.contracts, all.contracts, before, after)
+
+  prove every date: Date {
+    meets(terms_on(all, date), terms_on(earlier, date))
+      and (terms_on(all, date) == terms_on(earlier, date)
+        or adds_cover(earlier.contracts, all.contracts, date))
+  } by {
+    temporary_versions_lower_no_term(
+      earlier.contracts,
+      all.contracts,
+      date,
+      rank_served(all, date),
+      all.minimums,
+    )
+  }
+}
+
+pub proof fn better_terms_lower_no_figure(
+  worse: Records,
+  better: Records,
+  before: [Month],
+  after: [Month],
+) {
+  require better == Records { ..worse, contracts: better.contracts }
+  require every date in dates_served(worse.service) {
+    meets(terms_on(better, date), terms_on(worse, date))
+  }
+
+  require pay_each_day(before, worse), pay_each_day(after, better)
+
+  claim lowers_no_figure(before, after)
+
+  prove every was in before {
+    every now in after {
+      if was.month == now.month {
+        was.wages <= now.wages
+          and was.overtime_pay <= now.overtime_pay
+          and was.leave_pay <= now.leave_pay
+      }
+    }
+  } by {
+    better_terms_earn_more(dates_in(was.month, worse.service), worse, better)
+    prove is_earned(was, worse) and is_earned(now, better)
+  }
+}

@@ -46,6 +46,41 @@ proof fn parting_terms_only_rise(
   prove meets_all(both, left, rank, earlier, minimums)
 }
 
+proof fn better_terms_pay_more(
+  service: Service,
+  earlier: [Contract],
+  all: [Contract],
+  minimums: [Minimum],
+) {
+  spec rank = rank_on(service.left, service.rank, service.rank_changes)
+  spec low = parting_terms(service.left, rank, earlier, minimums)
+  spec high = parting_terms(service.left, rank, all, minimums)
+
+  require any minimum in minimums { applies(minimum, rank, service.left) }
+  require if is_due(service, earlier) { is_due(service, all) }
+  require low.monthly_wage <= high.monthly_wage and low.termination_days <= high.termination_days
+
+  claim assess(service, earlier, minimums).pay <= assess(service, all, minimums).pay
+
+  prove low.monthly_wage.units * low.termination_days
+    <= high.monthly_wage.units * high.termination_days
+  prove if is_due(service, earlier) {
+    is_nearest(
+      assess(service, earlier, minimums).pay.units,
+      low.monthly_wage.units * low.termination_days,
+      30,
+    )
+  }
+
+  prove if is_due(service, all) {
+    is_nearest(
+      assess(service, all, minimums).pay.units,
+      high.monthly_wage.units * high.termination_days,
+      30,
+    )
+  }
+}
+
 proof fn stays_due(service: Service, earlier: [Contract], all: [Contract]) {
   require only_adds_from(service.left, earlier, all)
 

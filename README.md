@@ -116,6 +116,8 @@ Proved:
   service was already over, wherever they're listed.
 - Adding temporary versions lowers no day's terms, no figure of any month and no termination pay, and
   changes no day's terms outside their own dates.
+- Adding the next voyage's contract changes no day's terms, no month's figures, no termination pay and no
+  part of the claim. Nor does any other version that starts more than 14 days after leaving.
 - Termination pay is paid just when it's due, by the rule above, and is then at least what any minimum
   for the last day's rank gives. Papers signed on the last day or afterward never lower it, not even what
   other such papers have added.

@@ -1,7 +1,7 @@
 // A seafarer's wage account, and how it's rebuilt from the records.
 import json { Json }
 import time { Date }
-import ./contracts { only_adds_from, only_adds_temporary }
+import ./contracts { only_adds_from, only_adds_next, only_adds_temporary }
 import ./credits { Deduction, Payment, Transfer, Verdict, is_allowed, receipted }
 import ./days { Period, days_served, meets_minimums, periods }
 import ./earnings { Month, by_month, work_on }
@@ -11,11 +11,15 @@ import ./records { Records }
 import ./rules {
   are_sound, better_terms_lower_no_figure, later_papers_lower_no_day, later_papers_lower_no_month,
   lowers_no_day, lowers_no_figure, lowers_no_month, meets_minimum_pay, months_follow_records,
-  pay_each_day, raises_only_added_days, rank_served, show_each_day, temporary_versions_lower_no_day,
+  next_voyage_changes_no_month, pay_each_day, raises_only_added_days, rank_served, show_each_day,
+  temporary_versions_lower_no_day,
 }
 import ./service { Ending, Service }
 import ./settlement { Settlement, is_settled, settle }
-import ./termination { Termination, assess, is_due, pays_minimums, temporary_versions_lower_no_pay }
+import ./termination {
+  Termination, assess, is_due, next_voyage_changes_no_pay, pays_minimums,
+  temporary_versions_lower_no_pay,
+}
 import ./unmatched { Unmatched, find_unmatched }
 
 // The claim, with all that a reader needs to check it.
@@ -227,5 +231,22 @@ pub proof fn temporary_versions_lower_no_earnings(earlier: Records, all: Records
     temporary_versions_lower_no_day(earlier, all, before.periods, after.periods)
     better_terms_lower_no_figure(earlier, all, before.months, after.months)
     temporary_versions_lower_no_pay(all.service, earlier.contracts, all.contracts, all.minimums)
+  }
+}
+
+// The next voyage's contracts change no figure of this one.
+pub proof fn next_voyage_changes_no_figure(earlier: Records, all: Records) {
+  require all == Records { ..earlier, contracts: all.contracts }
+  require only_adds_next(all.service.left, earlier.contracts, all.contracts)
+
+  claim if rebuild(earlier) returns before and rebuild(all) returns after {
+    before.months == after.months
+      and before.termination.pay == after.termination.pay
+      and before.settlement == after.settlement
+  }
+
+  if rebuild(earlier) returns before and rebuild(all) returns after {
+    next_voyage_changes_no_month(earlier, all, before.months, after.months)
+    next_voyage_changes_no_pay(all.service, earlier.contracts, all.contracts, all.minimums)
   }
 }

@@ -182,6 +182,16 @@ pub proof fn temporary_versions_displace_nothing(earlier: [Contract], all: [Cont
   prove every version: Contract { stands(version, was) == stands(version, now) }
 }
 
+// `all` has the `earlier` papers in any order. Any others in it start over 14 days after leaving,
+// or were both signed and started after leaving, as every contract for another voyage does.
+pub spec fn only_adds_next(left: Date, earlier: [Contract], all: [Contract]) -> Bool {
+  (every version in earlier { all.has(version) }) and every version in all {
+    earlier.has(version)
+      or left.day_number() + 14 < version.from.day_number()
+      or left < min(version.signed, version.from)
+  }
+}
+
 // Whatever else was signed, a version that has stopped governing never governs again.
 pub proof fn no_version_comes_back(
   version: Contract,

@@ -4,7 +4,8 @@ part proofs/days
 import time { Date }
 import ./contracts {
   Contract, adds_cover, governing, governs, later_papers_displace_nothing, only_adds_from,
-  only_adds_temporary, same_versions_govern, temporary_versions_displace_nothing,
+  only_adds_next, same_versions_stand, only_adds_temporary, same_versions_govern,
+  temporary_versions_displace_nothing,
 }
 import ./ranks { Rank, rank_on }
 import ./service { Service }
@@ -268,6 +269,33 @@ pub proof fn temporary_versions_lower_no_term(
   temporary_versions_displace_nothing(earlier, all, date)
   prove meets_all(now, date, rank, earlier, minimums)
   prove adds_cover(earlier, all, date) or meets_all(was, date, rank, all, minimums)
+}
+
+// The next voyage's versions change none of this one's terms.
+pub proof fn next_voyage_changes_no_term(
+  left: Date,
+  earlier: [Contract],
+  all: [Contract],
+  date: Date,
+  rank: Rank,
+  minimums: [Minimum],
+) {
+  require only_adds_next(left, earlier, all) and date <= left
+
+  spec was = terms_due(date, rank, earlier, minimums)
+  spec now = terms_due(date, rank, all, minimums)
+
+  claim now == was
+
+  same_versions_stand(
+    earlier.filter(each => each.from <= date and each.signed <= date),
+    all.filter(each => each.from <= date and each.signed <= date),
+  )
+  prove every version in all {
+    governs(version, earlier, date) == governs(version, all, date)
+  }
+
+  prove meets_all(now, date, rank, earlier, minimums) and meets_all(was, date, rank, all, minimums)
 }
 
 // A day's terms are the same in whatever order the versions and the minimums are listed.

@@ -2,10 +2,10 @@
 part proofs/rules
 
 import time { Date, YearMonth }
-import ./contracts { Contract, adds_cover, only_adds_from, only_adds_temporary }
+import ./contracts { Contract, adds_cover, only_adds_from, only_adds_next, only_adds_temporary }
 import ./days {
-  Period, cover_due, cover_service, later_papers_lower_nothing, meets_all, run_unbroken,
-  temporary_versions_lower_no_term, terms_due,
+  Period, cover_due, cover_service, later_papers_lower_nothing, meets_all,
+  next_voyage_changes_no_term, run_unbroken, temporary_versions_lower_no_term, terms_due,
 }
 import ./earnings { Month, Worked, pay_each_month, pays_for }
 import ./money { is_nearest }

@@ -4,10 +4,13 @@ part proofs/termination
 import time { Date }
 import ./contracts {
   Contract, agreed_end, has_same_versions, later_papers_keep_the_end, later_starts_keep_the_end,
-  only_adds_from, only_adds_temporary, same_versions_govern, same_versions_stand, stands,
-  todays_papers_displace_only_older,
+  only_adds_from, only_adds_next, only_adds_temporary, same_versions_govern, same_versions_stand,
+  stands, todays_papers_displace_only_older,
 }
-import ./days { Minimum, applies, basis_on, meets_all, temporary_versions_lower_no_term, terms_due }
+import ./days {
+  Minimum, applies, basis_on, meets_all, next_voyage_changes_no_term,
+  temporary_versions_lower_no_term, terms_due,
+}
 import ./earnings { days_in_wage_month }
 import ./money { Money, is_nearest }
 import ./ranks { Rank, rank_on }
@@ -241,4 +244,38 @@ pub proof fn temporary_versions_lower_no_pay(
     minimums,
   )
   better_terms_pay_more(service, earlier, all, minimums)
+}
+
+// The next voyage's versions neither raise termination pay nor lower it.
+pub proof fn next_voyage_changes_no_pay(
+  service: Service,
+  earlier: [Contract],
+  all: [Contract],
+  minimums: [Minimum],
+) {
+  require only_adds_next(service.left, earlier, all)
+  require any minimum in minimums {
+    applies(minimum, rank_on(service.left, service.rank, service.rank_changes), service.left)
+  }
+
+  claim assess(service, earlier, minimums).pay == assess(service, all, minimums).pay
+
+  spec left = service.left
+  spec rank = rank_on(left, service.rank, service.rank_changes)
+  same_versions_are_cut_short(
+    left,
+    earlier.filter(each => is_at_stake(each, left)),
+    all.filter(each => is_at_stake(each, left)),
+  )
+  next_voyage_changes_no_term(left, earlier, all, left, rank, minimums)
+  next_voyage_changes_no_term(
+    left,
+    earlier.filter(each => each.signed < left),
+    all.filter(each => each.signed < left),
+    left,
+    rank,
+    minimums,
+  )
+  better_terms_pay_more(service, earlier, all, minimums)
+  better_terms_pay_more(service, all, earlier, minimums)
 }

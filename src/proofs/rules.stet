@@ -203,3 +203,78 @@ pub proof fn better_terms_lower_no_figure(
     prove is_earned(was, worse) and is_earned(now, better)
   }
 }
+
+pub proof fn next_voyage_changes_no_month(
+  earlier: Records,
+  all: Records,
+  before: [Month],
+  after: [Month],
+) {
+  require all == Records { ..earlier, contracts: all.contracts }
+  require only_adds_next(all.service.left, earlier.contracts, all.contracts)
+  require pay_each_day(before, earlier), pay_each_day(after, all)
+
+  claim before == after
+
+  prove every date in dates_served(all.service) {
+    terms_on(all, date) == terms_on(earlier, date)
+  } by {
+    next_voyage_changes_no_term(
+      all.service.left,
+      earlier.contracts,
+      all.contracts,
+      date,
+      rank_served(all, date),
+      all.minimums,
+    )
+  }
+
+  same_terms_keep_each_month(earlier, all, before, after)
+  same_terms_keep_each_month(all, earlier, after, before)
+  same_months_in_order(before, after)
+}
+
+proof fn same_terms_keep_each_month(one: Records, other: Records, before: [Month], after: [Month]) {
+  require other == Records { ..one, contracts: other.contracts }
+  require every date in dates_served(one.service) { terms_on(other, date) == terms_on(one, date) }
+  require pay_each_day(before, one), pay_each_day(after, other)
+
+  claim every was in before { after.has(was) } by {
+    prove is_earned(was, one)
+    spec dates = dates_in(was.month, one.service)
+    prove dates.size > 0 and dates_served(one.service).has(dates[0])
+    if after.first_where(now => now.month == was.month) is some(now) {
+      better_terms_earn_more(dates, one, other)
+      better_terms_earn_more(dates, other, one)
+      prove is_earned(now, other)
+      prove now == was
+    }
+  }
+}
+
+spec fn are_in_order(months: [Month]) -> Bool {
+  every at in 1..months.size { months[at - 1].month < months[at].month }
+}
+
+proof fn last_is_latest(months: [Month]) {
+  require are_in_order(months)
+  decreases months.size
+
+  claim every at in 0..months.size - 1 { months[at].month < months[months.size - 1].month }
+
+  if months.size > 0 { last_is_latest(months[..months.size - 1]) }
+}
+
+proof fn same_months_in_order(a: [Month], b: [Month]) {
+  require are_in_order(a), are_in_order(b)
+  require (every month in a { b.has(month) }) and every month in b { a.has(month) }
+  decreases a.size
+
+  claim a == b
+
+  if a.size == 0 or b.size == 0 { return }
+  last_is_latest(a)
+  last_is_latest(b)
+  prove a[a.size - 1] == b[b.size - 1]
+  same_months_in_order(a[..a.size - 1], b[..b.size - 1])
+}

@@ -112,6 +112,9 @@ fn not_replaced(contracts: [Contract]) -> List<Contract> {
     not latest.replaces(each) and not effective.any(other => other.replaces(each))
   })
 
+  // Setting the temporary and the late ones aside first keeps the proof quick.
+  prove every version in contracts { effective.has(version) == can_replace(version) }
+  prove every version in surviving { survives(version, contracts) }
   prove every version in contracts { surviving.has(version) == survives(version, contracts) }
   newest_start = surviving.map(each => each.from).max() else panic("the latest version survives")
 

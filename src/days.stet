@@ -267,8 +267,6 @@ pub proof fn temporary_versions_lower_no_term(
   claim adds_cover(earlier, all, date) or now == was
 
   temporary_versions_displace_nothing(earlier, all, date)
-  prove meets_all(now, date, rank, earlier, minimums)
-  prove adds_cover(earlier, all, date) or meets_all(was, date, rank, all, minimums)
 }
 
 // The next voyage's versions change none of this one's terms.

@@ -243,6 +243,8 @@ pub proof fn temporary_versions_lower_no_pay(
     rank,
     minimums,
   )
+
+  // It's due just as before, on terms that are no worse.
   better_terms_pay_more(service, earlier, all, minimums)
 }
 

@@ -14,12 +14,7 @@ pub proof fn todays_papers_displace_only_older(today: Date, earlier: [Contract],
   }
 
   spec was = earlier.filter(each => each.from <= today and each.signed <= today)
-  spec now = all.filter(each => each.from <= today and each.signed <= today)
   spec older = before.filter(each => each.from <= today and each.signed <= today)
-  prove every version in was {
-    if stands(version, was) and version.signed == today { stands(version, now) }
-  }
-
   prove every version in older { was.has(version) }
   prove every version in was { older.has(version) == (version.signed < today) }
   prove every version in was {
@@ -80,7 +75,6 @@ pub proof fn later_starts_keep_the_end(date: Date, near: [Contract], all: [Contr
     newcomers = all.filter(each => can_replace(each) and not near.has(each))
     last = newcomers.max_by(each => each.signed) else return
     prove version.signed < last.signed and version.from <= last.from
-    prove survives(last, all)
     survivor_has_a_successor(last, all)
   }
 }

@@ -274,7 +274,8 @@ proof fn same_months_in_order(a: [Month], b: [Month]) {
 
   if a.size == 0 or b.size == 0 { return }
   last_is_latest(a)
-  last_is_latest(b)
+
+  // So both end with the same month.
   prove a[a.size - 1] == b[b.size - 1]
   same_months_in_order(a[..a.size - 1], b[..b.size - 1])
 }

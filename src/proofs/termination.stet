@@ -64,21 +64,6 @@ proof fn better_terms_pay_more(
 
   prove low.monthly_wage.units * low.termination_days
     <= high.monthly_wage.units * high.termination_days
-  prove if is_due(service, earlier) {
-    is_nearest(
-      assess(service, earlier, minimums).pay.units,
-      low.monthly_wage.units * low.termination_days,
-      30,
-    )
-  }
-
-  prove if is_due(service, all) {
-    is_nearest(
-      assess(service, all, minimums).pay.units,
-      high.monthly_wage.units * high.termination_days,
-      30,
-    )
-  }
 }
 
 proof fn stays_due(service: Service, earlier: [Contract], all: [Contract]) {
@@ -108,7 +93,6 @@ proof fn same_versions_are_cut_short(left: Date, a: [Contract], b: [Contract]) {
   claim are_cut_short(a, left) == are_cut_short(b, left)
 
   stays_cut_short(left, a, b)
-  stays_cut_short(left, b, a)
 }
 
 proof fn far_versions_keep_it_short(left: Date, near: [Contract], all: [Contract]) {
@@ -146,9 +130,9 @@ proof fn far_versions_decide_nothing(
   claim are_cut_short(kept, left) == are_cut_short(near, left)
 
   far_versions_keep_it_short(left, near, kept)
-  if every version in kept { near.has(version) } {
-    same_versions_are_cut_short(left, near, kept)
-  } else {
+
+  // If a far one is kept, the first of them followed no gap, and only near ones start before it.
+  if any version in kept { not near.has(version) } {
     first = versions.filter(each => not starts_soon(each.from, left)).min_by(each => each.from)
       else return
     prove are_cut_short(versions.filter(each => each.from < first.from), left)

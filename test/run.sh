@@ -31,6 +31,28 @@ grep -q '"missing_transfers": 600000000000.00' account.json
 "$PROGRAM" records.json > statement.txt
 grep -q 'Still owed  *439,634,000,000,000.00' statement.txt
 
+# Ten days of service, under fifty years of monthly extensions that were all signed in advance. Each
+# has a temporary twin for a rank with no minimum, and the last follows a gap.
+python3 - > chain.json <<'PYTHON'
+import json
+
+records = json.load(open("records.json"))
+terms = records["minimums"][0]["terms"]
+months = [f"{year}-{month:02}" for year in range(2000, 2050) for month in range(1, 13)]
+chain = [
+    dict(name=month, signed="2000-01-01", until=f"{month}-28", rank="AB", terms=terms)
+    | {"from": f"{month}-01"}
+    for month in months + ["2050-02"]
+]
+twins = [version | dict(rank="A.B.", temporary=True) for version in chain]
+records["service"]["left"] = "2000-01-10"
+print(json.dumps(records | dict(contracts=chain + twins, overtime=[])))
+PYTHON
+
+"$PROGRAM" chain.json > statement.txt
+grep -q '^The contract was to end on 2049-12-28.$' statement.txt
+test "$(grep -c "this version's rank has no minimum" statement.txt)" = 601
+
 code=0
 echo '{' | "$PROGRAM" > out 2> err || code=$?
 test "$code" = 1

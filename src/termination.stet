@@ -168,6 +168,15 @@ fn is_long_after(start: Date, end: Date) -> Bool {
 
 // Returns the agreed end of some of this voyage's versions.
 fn end_of(versions: [Contract], left: Date) -> Date? {
+  claim every date: Date {
+    (result is some(end) and date < end)
+      == (run_past(versions.filter(each => each.signed < left), date)
+        or run_past(versions, date)
+        or any version in versions {
+          version.from <= left <= version.until < version.signed and date < version.until
+        })
+  }
+
   claim (result is some(end) and left < end) == are_cut_short(versions, left)
 
   late_end = versions.filter(each => is_late_cover(each, left)).map(each => each.until).max()

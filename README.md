@@ -118,9 +118,10 @@ Proved:
   changes no day's terms outside their own dates.
 - Adding the next voyage's contract changes no day's terms, no month's figures, no termination pay and no
   part of the claim. Nor does any other version that starts more than 14 days after leaving.
-- Termination pay is paid just when it's due, by the rule above, and is then at least what any minimum
-  for the last day's rank gives. Papers signed on the last day or afterward never lower it, not even what
-  other such papers have added.
+- Termination pay is paid just when it's due, by the rules above, which comes down to the versions that
+  start no more than 14 days after leaving. It's then at least what any minimum for the last day's rank
+  gives. Papers signed on the last day or afterward never lower it, not even what other such papers have
+  added.
 - Money sent home counts for just what its receipts show, and never for more than was sent. The rest is
   claimed as missing.
 - A deduction is proper only by the rule above, and every other one is claimed in full.
@@ -131,12 +132,15 @@ Proved:
 Only tested:
 - Which spellings are the same rank or the same reference, which are blank, and which are no authority
   or evidence. The proofs take that from the code.
-- What the account says in explanation: the names of the papers behind a day's terms, the end dates
-  shown with termination pay, why a deduction is improper, and which fault a refusal names.
+- Which of the versions that start over 14 days after leaving are this voyage's. That moves the end dates
+  that are shown, and no money.
+- What the account says in explanation: the ranks that match nothing, the names of the papers behind a
+  day's terms, the end dates shown with termination pay, the papers whose signing date is to be checked,
+  why a deduction is improper, and which fault a refusal names.
 - Reading the records, and printing the statement, with its warnings, and the JSON.
 
-A slow model, which shares no logic with the library, also checks the periods, the months and
-termination pay on generated voyages.
+A slow model, which shares no logic with the library, also checks the periods, the months, the end
+dates and termination pay on generated voyages.
 
 Overflow is checked at run time, and would stop the program before it gave a wrong figure. The proofs
 don't rule that out, or running out of memory.

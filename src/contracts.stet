@@ -112,14 +112,18 @@ fn not_replaced(contracts: [Contract]) -> List<Contract> {
     not latest.replaces(each) and not effective.any(other => other.replaces(each))
   })
 
-  // Setting the temporary and the late ones aside first keeps the proof quick.
+  // Setting the temporary and the late ones aside first shortens the search.
   prove every version in contracts { effective.has(version) == can_replace(version) }
   prove every version in surviving { survives(version, contracts) }
-  prove every version in contracts { surviving.has(version) == survives(version, contracts) }
+  prove every version in contracts { surviving.has(version) or not survives(version, contracts) }
   newest_start = surviving.map(each => each.from).max() else panic("the latest version survives")
 
   // Naming the version that starts last keeps the proof quick.
   prove any newest in contracts { survives(newest, contracts) and newest.from == newest_start }
+
+  // So does saying that none starts later.
+  prove every other in surviving { other.from <= newest_start }
+  prove every other in contracts { other.from <= newest_start or not survives(other, contracts) }
   surviving.filter(each => each.until >= newest_start)
 }
 

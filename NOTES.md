@@ -1,10 +1,9 @@
 # Notes
 
 ## Open questions
-- **Does shortening a contract cut off an extension that was already signed?** Here it does, if that
-  leaves more than 14 days before the extension starts, counted from leaving too. The extension is then
-  for another voyage, and earns no termination pay. The statement only says that the first contract ran
-  longer. The alternative is to count the 14 days from the end that was agreed when it was signed.
+- **Should a foreign receipt be allowed above 1,000,000,000?** Here it has the limit of every amount, in
+  its own currency. At 1,000,000 to the dollar that's just 1,000 dollars, and a larger receipt has to be
+  entered in parts, each of which is rounded.
 
 ## Rules that must always hold
 1. No contract, however late it was signed, puts my pay for a day beneath the minimum terms for the
@@ -19,11 +18,15 @@
    its own dates.
 8. Adding my next voyage's contract changes no figure of this one.
 9. A paper signed on my last day or afterward never lowers my termination pay.
+10. Each sum sent home splits exactly into its fee, what was received, what was lost on exchange and
+    what never arrived, and none of them is negative.
+11. The rate that the agent says it used never changes the total that I'm owed.
+12. No rate, fee or receipt changes my underpayment.
 
 ## Other rules
-- Ranks and transfer references are compared by their words, without regard to case, the kind or
-  number of spaces, or invisible characters. A rank or reference that has nothing visible is refused as
-  blank.
+- Ranks, currencies and transfer references are compared by their words, without regard to case, the
+  kind or number of spaces, or invisible characters. One that has nothing visible is refused as blank,
+  except for the account's own currency.
 - A minimum is pointed out if its rank was served on no day and no version names it. A version is
   pointed out if no minimum has its rank. Every version and minimum counts for this, whatever its dates.
 - A day before any contract starts is paid at the minimum. With no contract at all, or only temporary
@@ -36,8 +39,8 @@
   by its own end or by leading on to an extension. The statement then asks for its signing date to be
   checked. Of several such versions, it names those that end last.
 - An extension that was signed in advance survives a later version that ends before it starts, unless
-  the gap puts it in another voyage. Any other later version replaces it, and then nothing changes on
-  the day that it would have started.
+  the gap puts it in another voyage, as shortening a contract can. Any other later version replaces it,
+  and then nothing changes on the day that it would have started.
 - A version is for another voyage if it starts more than 14 days after both the last day of service and
   the agreed end, if any, of this voyage's versions that start before it. So is one that was both signed
   and started after leaving. It replaces nothing, sets no agreed end, and isn't said to have run longer.
@@ -48,9 +51,23 @@
 - Only the overtime hours that are entered are paid. None are guaranteed.
 - All leave is valued in money. Leave pay that was handed over is entered as a payment.
 - Payments, deductions and transfers count even if they're dated before joining or after leaving.
-- An authority or a receipt's evidence is refused if it has no letter or digit, or is just a word for
-  "none". Any numeral counts as a digit, and an invisible letter doesn't count.
+- A foreign receipt is worth its amount divided by the latest rate for its currency, dated on its day or
+  up to 7 days before. Each value is rounded to the cent before any are added up or compared.
+- A transfer's receipts may be worth up to 5% more than its net, which is its amount less any fee. The
+  5% isn't rounded. Just the net then counts as received.
+- A fee is proper if it has an authority and at least a cent counts as received, however large the fee
+  is. So a fee that takes the whole sum is never proper. One that fails both tests is said to have no
+  authority.
+- A receipt's loss is what it's worth at the paid rate, less its value. A good rate on one receipt
+  doesn't offset a poor one on another. A transfer loses no more than its net less what was received.
+- If a transfer has a foreign receipt, the account lists all of its receipts, so that they can be added
+  up. Rates that weren't used aren't shown, but are checked like the others.
+- An authority, a receipt's evidence or a rate's source is refused if it has no letter or digit, or is
+  just a word for "none". Any numeral counts as a digit, and an invisible letter doesn't count.
 - Half a cent rounds up. Hundredths of an hour that don't spread evenly go to the first days.
 - Records are refused for an unknown field, a rank change or overtime outside the service, two rank
   changes on one day, over 24 hours of overtime on one day, a repeated transfer reference, a receipt
-  from before its transfer, or receipts for more than was sent.
+  from before its transfer, a fee above its transfer's amount, receipts in the account's currency for
+  more than the net, or receipts that are worth over 5% more than the net.
+- They're also refused for a rate for the account's own currency, two rates for one currency and date,
+  a foreign receipt with no rate, or a paid rate on a receipt that isn't foreign.

@@ -16,6 +16,7 @@ import ./src/settlement
 import ./src/statement
 import ./src/termination
 import ./src/terms
+import ./src/tracing
 import ./src/unmatched
 
 // Each failure is a mistake in the records, and prints as a sentence. README.md says what's proved
@@ -53,6 +54,7 @@ pub type Deduction = credits.Deduction
 pub type DeductionKind = credits.DeductionKind
 pub type Chargeable = credits.Chargeable
 pub type Transfer = credits.Transfer
+pub type Fee = credits.Fee
 pub type Receipt = credits.Receipt
 pub type Citation = credits.Citation
 pub type Authority = credits.Authority
@@ -70,7 +72,8 @@ pub type Month = earnings.Month
 pub type Termination = termination.Termination
 pub type JudgedDeduction = account.JudgedDeduction
 pub type Verdict = credits.Verdict
-pub type TracedTransfer = account.TracedTransfer
+pub type TracedTransfer = tracing.TracedTransfer
+pub type FeeVerdict = tracing.FeeVerdict
 pub type Settlement = settlement.Settlement
 pub type Claim = settlement.Claim
 pub type Money = money.Money

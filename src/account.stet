@@ -2,10 +2,9 @@
 import json { Json }
 import time { Date }
 import ./contracts { only_adds_from, only_adds_next, only_adds_temporary }
-import ./credits { Deduction, Payment, Transfer, Verdict, is_allowed, receipted }
+import ./credits { Deduction, Payment, Verdict, is_allowed }
 import ./days { Period, days_served, meets_minimums, periods }
 import ./earnings { Month, by_month, work_on }
-import ./money { Money }
 import ./overtime { hours_by_day }
 import ./records { Records }
 import ./rules {
@@ -15,11 +14,12 @@ import ./rules {
   temporary_versions_lower_no_day,
 }
 import ./service { Ending, Service }
-import ./settlement { Settlement, is_settled, settle }
+import ./settlement { Settlement, is_settled, settle, total_fees }
 import ./termination {
   Termination, assess, is_due, next_voyage_changes_no_pay, pays_minimums,
   temporary_versions_lower_no_pay,
 }
+import ./tracing { TracedTransfer, are_traced, splits_exactly, trace_each }
 import ./unmatched { Unmatched, find_unmatched }
 
 // The claim, with all that a reader needs to check it.
@@ -40,7 +40,6 @@ pub data Account {
 pub Account is Json
 
 pub data JudgedDeduction { entry: Deduction, verdict: Verdict }
-pub data TracedTransfer { entry: Transfer, received: Money, missing: Money }
 
 // Fails with a Conflict, a NoMinimum or an OvertimeProblem, each of which prints as a sentence.
 pub fn rebuild(records: Records) -> Account {
@@ -50,13 +49,13 @@ pub fn rebuild(records: Records) -> Account {
   claim if succeeds {
     is_settled(
       result.settlement, records.service.ending, records.payments, records.deductions,
-      records.transfers,
+      result.transfers,
     )
   }
 
-  // No transfer counts for more than was sent.
+  // Every cent that was sent is accounted for, so no transfer counts for more than was sent.
   claim if succeeds {
-    every transfer in records.transfers { receipted(transfer) <= transfer.amount.units }
+    every each in result.transfers { splits_exactly(each) }
   }
 
   // The entries that the account shows are those that are settled.
@@ -66,8 +65,10 @@ pub fn rebuild(records: Records) -> Account {
 
   claim if succeeds {
     are_judged(result.deductions, records.deductions, records.service.ending)
-      and total_judged(result.deductions, true) == result.settlement.proper_deductions.units
-      and total_judged(result.deductions, false) == result.settlement.owed.improper_deductions.units
+      and total_judged(result.deductions, true) + total_fees(result.transfers, true)
+        == result.settlement.proper_deductions.units
+      and total_judged(result.deductions, false) + total_fees(result.transfers, false)
+        == result.settlement.owed.improper_deductions.units
   }
 
   claim if succeeds {
@@ -122,6 +123,7 @@ pub fn rebuild(records: Records) -> Account {
   }
 
   records.refuse_conflicts()
+  transfers = trace_each(records.transfers)
 
   service = records.service
   days = days_served(service, records.contracts, records.minimums)
@@ -148,10 +150,8 @@ pub fn rebuild(records: Records) -> Account {
     termination,
     payments: records.payments,
     deductions: judge_each(records.deductions, service.ending),
-    transfers: trace_each(records.transfers),
-    settlement: settle(
-      earned, service.ending, records.payments, records.deductions, records.transfers,
-    ),
+    transfers,
+    settlement: settle(earned, service.ending, records.payments, records.deductions, transfers),
   }
 }
 
@@ -177,27 +177,6 @@ fn judge_each(deductions: [Deduction], ending: Ending) -> List<JudgedDeduction> 
     == deductions.sum(each => if is_allowed(each, ending) { 0 } else { each.amount.units })
 
   deductions.map(entry => JudgedDeduction { entry, verdict: entry.verdict(ending) })
-}
-
-spec fn are_traced(listed: [TracedTransfer], transfers: [Transfer]) -> Bool {
-  listed.map(each => each.entry) == transfers and every each in listed {
-    each.received.units == receipted(each.entry)
-      and each.missing.units == each.entry.amount.units - receipted(each.entry)
-  }
-}
-
-fn trace_each(transfers: [Transfer]) -> List<TracedTransfer> {
-  claim are_traced(result, transfers)
-  claim result.sum(each => each.received.units) == transfers.sum(transfer => receipted(transfer))
-  claim result.sum(each => each.missing.units)
-    == transfers.sum(transfer => transfer.amount.units)
-      - transfers.sum(transfer => receipted(transfer))
-
-  transfers.map(entry => TracedTransfer {
-    entry,
-    received: entry.received(),
-    missing: entry.missing(),
-  })
 }
 
 // Papers that are signed today or later lower nothing that was earned before today.

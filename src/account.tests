@@ -1,3 +1,4 @@
+import ./credits { Transfer }
 import ./days { Minimum }
 import ./ranks { RankChange }
 import ./records { Conflict }

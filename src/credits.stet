@@ -66,7 +66,16 @@ table judge(chargeable: Chargeable, has_authority: Bool, ending: Ending) -> Verd
 }
 
 // Money that's said to have been sent home. It may arrive in parts, or not at all.
-pub data Transfer { reference: Citation, date: Date, amount: Amount, receipts: List<Receipt> = [] }
+pub data Transfer {
+  reference: Citation,
+  date: Date,
+  amount: Amount,
+  receipts: List<Receipt> = [],
+  fee: Fee? = none,
+}
+
+// A charge that was taken out of a transfer's amount.
+pub data Fee { amount: Amount, authority: Authority? = none }
 
 pub data Receipt { date: Date, amount: Amount, evidence: Evidence }
 
@@ -81,4 +90,15 @@ pub fn Transfer.received(self) -> Money {
   @receipts.sum(receipt => Money(receipt.amount))
 }
 
-pub fn Transfer.missing(self) -> Money { Money(@amount) - @received() }
+pub spec fn fee_of(transfer: Transfer) -> Int {
+  if transfer.fee is some(fee) { fee.amount.units } else { 0 }
+}
+
+pub spec fn net_of(transfer: Transfer) -> Int { transfer.amount.units - fee_of(transfer) }
+
+pub fn Transfer.fee_amount(self) -> Money {
+  if @fee is some(fee) { fee.amount } else { 0 }
+}
+
+// What should have reached home.
+pub fn Transfer.net(self) -> Money { Money(@amount) - @fee_amount() }

@@ -2,7 +2,7 @@
 import json { Json }
 import time { Date }
 import ./contracts { Contract }
-import ./credits { Deduction, Payment, Transfer, receipted }
+import ./credits { Deduction, Payment, Transfer, net_of, receipted }
 import ./days { Minimum }
 import ./overtime { Overtime }
 import ./service { Service }
@@ -30,6 +30,8 @@ pub type Conflict =
   | repeated_transfer(Text)
   | received_before_sent(Text)
   | received_more_than_sent(Text)
+  | fee_above_amount(Text)
+  | received_more_than_net(Text)
 
 Conflict is Shown {
   fn text(self) -> Text {
@@ -42,6 +44,9 @@ Conflict is Shown {
         "transfer {reference} has a receipt from before it was sent"
       :received_more_than_sent(reference) =>
         "transfer {reference} has receipts for more than was sent"
+      :fee_above_amount(reference) => "transfer {reference} has a fee above its amount"
+      :received_more_than_net(reference) =>
+        "transfer {reference} has receipts for more than was sent, less its fee"
     }
   }
 }
@@ -55,10 +60,12 @@ pub spec fn rank_changes_agree(service: Service) -> Bool {
   }
 }
 
-// Each transfer has its own reference, and no receipt that's too early or too large.
+// Each transfer has its own reference, no fee or receipts that are too large, and no receipt that's
+// too early.
 pub spec fn transfers_agree(transfers: [Transfer]) -> Bool {
   every at, transfer in transfers {
-    receipted(transfer) <= transfer.amount.units
+    net_of(transfer) >= 0
+      and receipted(transfer) <= net_of(transfer)
       and (every receipt in transfer.receipts { transfer.date <= receipt.date })
       and every before in 0..at {
         spelling.key(transfers[before].reference) != spelling.key(transfer.reference)
@@ -69,7 +76,7 @@ pub spec fn transfers_agree(transfers: [Transfer]) -> Bool {
 internal fn Records.refuse_conflicts(self) {
   claim succeeds == (rank_changes_agree(@service) and transfers_agree(@transfers))
   claim if succeeds {
-    every transfer in @transfers { receipted(transfer) <= transfer.amount.units }
+    every transfer in @transfers { receipted(transfer) <= net_of(transfer) }
   }
 
   check_rank_changes(@service)
@@ -98,7 +105,10 @@ fn check_transfers(transfers: [Transfer]) {
   for transfer in transfers {
     reference = transfer.reference
     if not seen.add(spelling.key(reference)) { fail Conflict.repeated_transfer(reference) }
-    if transfer.missing() < 0 { fail Conflict.received_more_than_sent(reference) }
+    if transfer.net() < 0 { fail Conflict.fee_above_amount(reference) }
+    received = transfer.received()
+    if received > transfer.amount { fail Conflict.received_more_than_sent(reference) }
+    if received > transfer.net() { fail Conflict.received_more_than_net(reference) }
     if transfer.receipts.any(receipt => receipt.date < transfer.date) {
       fail Conflict.received_before_sent(reference)
     }

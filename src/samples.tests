@@ -83,3 +83,8 @@ pub fn ana(left: Str, ending: Ending) -> Records {
     minimums: [Minimum { name: "ILO", rank: rank("AB"), from: day("2025-01-01"), terms }],
   }
 }
+
+// Says whether the statement has this line, however its columns are spaced.
+pub fn has_line(statement: Str, line: Str) -> Bool {
+  statement.lines().any(each => each.words().list().join(" ") == line)
+}

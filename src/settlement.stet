@@ -1,7 +1,8 @@
 // The claim: what's still owed, and why.
-import ./credits { Deduction, Payment, Transfer, is_allowed, receipted }
+import ./credits { Deduction, Payment, fee_of, is_allowed }
 import ./money { Money }
 import ./service { Ending }
+import ./tracing { TracedTransfer, splits_exactly }
 
 pub data Settlement {
   earned: Money,
@@ -20,25 +21,36 @@ pub data Claim {
   total: Money,
 }
 
-// What a settlement has to say, in terms of the entries alone. Sums are in cents.
+// The cents of the fees that are listed as proper, or of those that aren't.
+pub spec fn total_fees(transfers: [TracedTransfer], is_proper: Bool) -> Int {
+  transfers.sum(each => if (each.fee_verdict is some(:proper)) == is_proper {
+    fee_of(each.entry)
+  } else {
+    0
+  })
+}
+
+// What a settlement has to say, in terms of the entries and what became of each transfer. Sums are
+// in cents.
 pub spec fn is_settled(
   settlement: Settlement,
   ending: Ending,
   payments: [Payment],
   deductions: [Deduction],
-  transfers: [Transfer],
+  transfers: [TracedTransfer],
 ) -> Bool {
   paid = payments.sum(payment => if payment.confirmed { payment.amount.units } else { 0 })
   proper = deductions.sum(each => if is_allowed(each, ending) { each.amount.units } else { 0 })
+    + total_fees(transfers, true)
   improper = deductions.sum(each => if is_allowed(each, ending) { 0 } else { each.amount.units })
-  sent = transfers.sum(transfer => transfer.amount.units)
-  received = transfers.sum(transfer => receipted(transfer))
+    + total_fees(transfers, false)
+  received = transfers.sum(each => each.received.units)
   owed = settlement.owed
   settlement.paid_to_seafarer.units == paid
     and settlement.proper_deductions.units == proper
     and settlement.received_at_home.units == received
     and owed.improper_deductions.units == improper
-    and owed.missing_transfers.units == sent - received
+    and owed.missing_transfers.units == transfers.sum(each => each.missing.units)
     and owed.total.units == settlement.earned.units - proper - paid - received
     and owed.total.units
       == owed.underpayment.units + owed.improper_deductions.units + owed.missing_transfers.units
@@ -49,26 +61,29 @@ pub fn settle(
   ending: Ending,
   payments: [Payment],
   deductions: [Deduction],
-  transfers: [Transfer],
+  transfers: [TracedTransfer],
 ) -> Settlement {
+  proved require every each in transfers { splits_exactly(each) }
+
   claim result.earned == earned and is_settled(result, ending, payments, deductions, transfers)
 
   paid = payments.sum(payment => payment.counted())
   deducted = deductions.sum(deduction => Money(deduction.amount))
   proper =
     deductions.sum(each => if each.verdict(ending) is :proper { Money(each.amount) } else { 0 })
-  sent = transfers.sum(transfer => Money(transfer.amount))
-  received = transfers.sum(transfer => transfer.received())
+  sent = transfers.sum(each => Money(each.entry.amount))
+  proper_fees = transfers.sum(each => each.proper_fee())
+  received = transfers.sum(each => each.received)
   Settlement {
     earned,
-    proper_deductions: proper,
+    proper_deductions: proper + proper_fees,
     paid_to_seafarer: paid,
     received_at_home: received,
     owed: Claim {
       underpayment: earned - paid - deducted - sent,
-      improper_deductions: deducted - proper,
-      missing_transfers: sent - received,
-      total: earned - proper - paid - received,
+      improper_deductions: deducted - proper + transfers.sum(each => each.improper_fee()),
+      missing_transfers: transfers.sum(each => each.missing),
+      total: earned - proper - proper_fees - paid - received,
     },
   }
 }

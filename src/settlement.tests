@@ -1,4 +1,5 @@
 import ./samples { day, transfer }
+import ./tracing { trace_each }
 
 test "the claim separates its three causes" {
   date = day("2026-01-31")
@@ -13,7 +14,7 @@ test "the claim separates its three causes" {
   ]
 
   transfers = [transfer("a", 500, [500]), transfer("b", 500, [300, 180]), transfer("c", 500, [])]
-  expect settle(3000, :completed, payments, deductions, transfers) == Settlement {
+  expect settle(3000, :completed, payments, deductions, trace_each(transfers)) == Settlement {
     earned: 3000,
     proper_deductions: 40,
     paid_to_seafarer: 200,
@@ -28,7 +29,7 @@ test "the claim separates its three causes" {
 }
 
 test "nothing is claimed beyond what was earned, even if more was said to be sent" {
-  owed = settle(1000, :completed, [], [], [transfer("a", 1200, [500])]).owed
+  owed = settle(1000, :completed, [], [], trace_each([transfer("a", 1200, [500])])).owed
   expect owed
     == Claim { underpayment: -200, improper_deductions: 0, missing_transfers: 700, total: 500 }
 }

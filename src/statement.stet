@@ -4,7 +4,7 @@ import unicode { Align, format_table }
 import ./credits { Verdict }
 import ./days { Basis }
 import ./money { Money }
-import ./settlement { Settlement }
+import ./tracing { FeeVerdict }
 import ./unmatched { Unmatched }
 import ./account as wages { Account }
 
@@ -18,7 +18,8 @@ pub fn render(account: Account) -> Text {
     payments_section(account),
     deductions_section(account),
     transfers_section(account),
-    claim_section(account.settlement),
+    fees_section(account),
+    claim_section(account),
   ]
 
   sections.filter(section => not section.is_empty()).join("\n")
@@ -155,37 +156,76 @@ table finding(verdict: Verdict) -> Str {
 }
 
 fn transfers_section(account: Account) -> Text {
+  // Without a fee, a sum just splits into what was received and what's missing.
+  is_plain = account.transfers.all(each => each.entry.fee is none)
+  parts: List<Text> = if is_plain { ["Received"] } else { ["Fee", "Net", "Received"] }
   section(
     "SENT HOME",
-    ["Date", "Reference", "Sent", "Received", "Missing", "Evidence"],
-    [:left, :left, :right, :right, :right],
-    account.transfers.map(each => [
-      "{each.entry.date}",
-      each.entry.reference,
-      figure(each.entry.amount),
-      figure(each.received),
-      figure(each.missing),
-      if each.entry.receipts.is_empty() {
+    ["Date", "Reference", "Sent"] + parts + ["Missing", "Evidence"],
+    [:left, :left] + List.filled(parts.size + 2, Align.right),
+    account.transfers.map(each => {
+      entry = each.entry
+      figures: List<Money> = if is_plain {
+        [entry.amount, each.received, each.missing]
+      } else {
+        [entry.amount, entry.fee_amount(), entry.net(), each.received, each.missing]
+      }
+
+      evidence = if entry.receipts.is_empty() {
         "none"
       } else {
-        each.entry.receipts.map(receipt => receipt.evidence).join("; ")
-      },
-    ]),
+        entry.receipts.map(receipt => receipt.evidence).join("; ")
+      }
+
+      ["{entry.date}", entry.reference] + figures.map(figure) + [evidence]
+    }),
   )
 }
 
-fn claim_section(settlement: Settlement) -> Text {
+fn fees_section(account: Account) -> Text {
+  section(
+    "FEES",
+    ["Reference", "Fee", "Finding", "Authority"],
+    [:left, :right],
+    account.transfers.filter_map(each => {
+      fee = try each.entry.fee
+      verdict = try each.fee_verdict
+      row: List<Text> = [
+        each.entry.reference,
+        figure(fee.amount),
+        fee_finding(verdict),
+        fee.authority else "none",
+      ]
+      row
+    }),
+  )
+}
+
+table fee_finding(verdict: FeeVerdict) -> Str {
+  :proper           => "proper: it's allowed, and money was received"
+  :no_authority     => "improper: nothing allows it"
+  :nothing_received => "improper: nothing was received"
+}
+
+fn claim_section(account: Account) -> Text {
+  settlement = account.settlement
   owed = settlement.owed
-  rows: List<List<Text>> = [
+  var rows: List<List<Text>> = [
     ["Earned", figure(settlement.earned)],
     ["Less proper deductions", figure(settlement.proper_deductions)],
+  ]
+
+  add_share(edit rows, "  of which fees", account.transfers.sum(each => each.proper_fee()))
+  rows += [
     ["Less paid to the seafarer", figure(settlement.paid_to_seafarer)],
     ["Less received at home", figure(settlement.received_at_home)],
     ["Still owed", figure(owed.total)],
     ["  Underpayment", figure(owed.underpayment)],
     ["  Improper deductions", figure(owed.improper_deductions)],
-    ["  Transfers that never arrived", figure(owed.missing_transfers)],
   ]
+
+  add_share(edit rows, "    of which fees", account.transfers.sum(each => each.improper_fee()))
+  rows.push(["  Transfers that never arrived", figure(owed.missing_transfers)])
 
   var text = "CLAIM\n" + format_table(rows, [:left, :right])
   if owed.underpayment < 0 {
@@ -194,6 +234,11 @@ fn claim_section(settlement: Settlement) -> Text {
 
   if owed.total <= 0 { text += "There is nothing to claim.\n" }
   text
+}
+
+// Adds a row for a share of the figure above it, unless the share is nothing.
+fn add_share(edit rows: List<List<Text>>, label: Str, share: Money) {
+  if share > 0 { rows.push([label, figure(share)]) }
 }
 
 // A section that has no rows is left out.

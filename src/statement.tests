@@ -1,7 +1,7 @@
 import ./credits { Authority, Deduction, Payment }
 import ./money { Amount }
 import ./records { Records }
-import ./samples { contract, day, minimum, rank, served, transfer }
+import ./samples { contract, day, has_line, minimum, rank, served, transfer }
 import ./service { Ending }
 import ./account as wages { rebuild }
 
@@ -53,11 +53,6 @@ test "there's nothing to claim once just what was earned has arrived" {
   records = Records { ..january(), transfers: [transfer("a", 975, [975])] }
   expect shows(records, "There is nothing to claim.")
   expect not shows(records, "negative")
-}
-
-// Says whether the statement has this line, however its columns are spaced.
-fn has_line(statement: Str, line: Str) -> Bool {
-  statement.lines().any(each => each.words().list().join(" ") == line)
 }
 
 test "a deduction's finding agrees with the claim" {

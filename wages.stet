@@ -10,6 +10,7 @@ import ./src/earnings
 import ./src/money
 import ./src/overtime
 import ./src/ranks
+import ./src/rates
 import ./src/records
 import ./src/service
 import ./src/settlement
@@ -56,6 +57,10 @@ pub type Chargeable = credits.Chargeable
 pub type Transfer = credits.Transfer
 pub type Fee = credits.Fee
 pub type Receipt = credits.Receipt
+pub type PublishedRate = rates.PublishedRate
+pub type Currency = rates.Currency
+pub type Rate = rates.Rate
+pub type Source = rates.Source
 pub type Citation = credits.Citation
 pub type Authority = credits.Authority
 pub type Evidence = credits.Evidence

@@ -6,6 +6,7 @@ import ./credits { Deduction, Payment, Verdict, is_allowed }
 import ./days { Period, days_served, meets_minimums, periods }
 import ./earnings { Month, by_month, work_on }
 import ./overtime { hours_by_day }
+import ./rates { index_rates }
 import ./records { Records }
 import ./rules {
   are_sound, better_terms_lower_no_figure, later_papers_lower_no_day, later_papers_lower_no_month,
@@ -15,6 +16,7 @@ import ./rules {
 }
 import ./service { Ending, Service }
 import ./settlement { Settlement, is_settled, settle, total_fees }
+import ./spelling
 import ./termination {
   Termination, assess, is_due, next_voyage_changes_no_pay, pays_minimums,
   temporary_versions_lower_no_pay,
@@ -123,6 +125,7 @@ pub fn rebuild(records: Records) -> Account {
   }
 
   records.refuse_conflicts()
+  _ = index_rates(spelling.key(records.currency), records.rates)
   transfers = trace_each(records.transfers)
 
   service = records.service

@@ -2,7 +2,7 @@
 import json
 import server/scenarios { CommandResult, run_command, start_command }
 import ./credits { Deduction, Receipt, Transfer }
-import ./samples { ana, day }
+import ./samples { ana, day, published }
 
 const example: Str = embed "../examples/extended.json"
 const example_statement: Str = embed "../examples/extended.txt"
@@ -148,6 +148,82 @@ test "a version may be marked temporary" with scenarios {
       .contains("was to end on 2026-04-09.\nNo termination")
     expect run_command("", input: marked.replace(`"temporary": true`, `"temporary": false`))
       == CommandResult { stdout: example_statement }
+  })
+}
+
+// Ana's January, with a fee and a rate, as the worker would type it.
+fn two_currencies() -> Text {
+  transfer = `{"reference":"JAN","date":"2026-01-31","amount":500,`
+    + `"fee":{"amount":10,"authority":"CBA art. 6"},`
+    + `"receipts":[{"date":"2026-02-02","amount":490,"evidence":"passbook"}]}`
+  rate = `{"currency":"PHP","date":"2026-02-02","rate":58,"source":"Central bank"}`
+  json.encode(ana("2026-01-31", :resigned))
+    .replace(`"transfers":[]`, `"transfers":[` + transfer + "]")
+    .replace(`"rates":[]`, `"rates":[` + rate + "]")
+}
+
+fn expect_named(right: Str, wrong: Str, message: Str) {
+  expect run_command("", input: two_currencies().replace(right, wrong))
+    == CommandResult { exit_code: 1, stderr: "wages: {message}\n" }
+}
+
+test "a rate that can't be right is refused, and named" with scenarios {
+  with_tool(() => {
+    expect_named(
+      `bank"}`,
+      `bank"},{"currency":"php","date":"2026-02-02","rate":58,"source":"Post"}`,
+      "there are two rates for php on 2026-02-02",
+    )
+    for own in ["USD", "usd"] {
+      expect_named(
+        `"PHP","date"`,
+        "\" {own}\",\"date\"",
+        "the rate for {own} on 2026-02-02 is for the account's own currency",
+      )
+    }
+
+    expect_named(`"PHP","date"`, `" ","date"`, `"rates[0].currency": can't be blank`)
+    for rate in ["0", "0.000099", "10000000.000001"] {
+      expect_named(":58,", ":{rate},", `"rates[0].rate": must be 0.0001 to 10000000`)
+    }
+
+    expect_named(
+      ":58,",
+      ":58.0000001,",
+      `"rates[0].rate": must have at most 6 digits after the point`,
+    )
+    expect_named(
+      "Central bank",
+      "n/a",
+      `"rates[0].source": can't be blank, bare marks or a word for none. Say who published the rate`,
+    )
+  })
+}
+
+test "a fee that can't be right is refused, and named" with scenarios {
+  with_tool(() => {
+    expect_named(`"amount":10,`, `"amount":500.01,`, "transfer JAN has a fee above its amount")
+    expect_named("CBA art. 6", "none", `"transfers[0].fee.authority": ` + no_authority)
+    expect_named(
+      `"amount":10,`,
+      `"amount":10.01,`,
+      "transfer JAN has receipts for more than was sent, less its fee",
+    )
+  })
+}
+
+test "unused rates change nothing" with scenarios {
+  var records = json.decode_strict<Records>(example)
+  records.rates = [
+    published("PHP", 0.0001),
+    published("PHP", 10_000_000, "2026-02-03"),
+    published("EUR", 0.8),
+  ]
+
+  with_tool(() => {
+    for flags in ["", "--json"] {
+      expect run_command(flags, input: json.encode(records)) == run_command(flags, input: example)
+    }
   })
 }
 

@@ -5,6 +5,7 @@ import ./contracts { Contract }
 import ./credits { Deduction, Payment, Transfer, net_of, receipted }
 import ./days { Minimum }
 import ./overtime { Overtime }
+import ./rates { Currency, PublishedRate }
 import ./service { Service }
 import ./spelling
 
@@ -19,6 +20,7 @@ pub data Records {
   payments: List<Payment> = [],
   deductions: List<Deduction> = [],
   transfers: List<Transfer> = [],
+  rates: List<PublishedRate> = [],
 }
 
 pub Records is Json
@@ -32,6 +34,8 @@ pub type Conflict =
   | received_more_than_sent(Text)
   | fee_above_amount(Text)
   | received_more_than_net(Text)
+  | rate_for_own_currency(Currency, Date)
+  | two_rates(Currency, Date)
 
 Conflict is Shown {
   fn text(self) -> Text {
@@ -47,6 +51,9 @@ Conflict is Shown {
       :fee_above_amount(reference) => "transfer {reference} has a fee above its amount"
       :received_more_than_net(reference) =>
         "transfer {reference} has receipts for more than was sent, less its fee"
+      :rate_for_own_currency(currency, date) =>
+        "the rate for {currency} on {date} is for the account's own currency"
+      :two_rates(currency, date) => "there are two rates for {currency} on {date}"
     }
   }
 }

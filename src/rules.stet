@@ -11,14 +11,17 @@ import ./earnings { Month, Worked, pay_each_month, pays_for }
 import ./money { is_nearest }
 import ./overtime { could_be_worked, entered_on }
 import ./ranks { Rank, rank_on }
+import ./rates { rates_agree }
 import ./records { Records, rank_changes_agree, transfers_agree }
 import ./service { Service }
+import ./spelling
 import ./terms { Terms, meets }
 
 // The records have none of the faults that are listed in NOTES.md, and every day has a minimum.
 pub spec fn are_sound(records: Records) -> Bool {
   rank_changes_agree(records.service)
     and transfers_agree(records.transfers)
+    and rates_agree(spelling.key(records.currency), records.rates)
     and cover_service(records.minimums, records.service)
     and could_be_worked(records.service, records.overtime)
 }

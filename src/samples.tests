@@ -5,6 +5,7 @@ import ./credits { Receipt, Transfer }
 import ./days { Minimum }
 import ./money { Amount }
 import ./ranks { Rank }
+import ./rates { Currency, PublishedRate, Rate }
 import ./records { Records }
 import ./service { Ending, Service }
 import ./spelling
@@ -13,6 +14,14 @@ import ./terms { Terms }
 pub fn day(text: Str) -> Date { Date.read(text) else panic("a test's date is valid") }
 
 pub fn rank(name: Str) -> Rank { Rank.read(name) else panic("a test's rank isn't blank") }
+
+pub fn currency(name: Str) -> Currency {
+  Currency.read(name) else panic("a test's currency isn't blank")
+}
+
+pub fn published(name: Str, rate: Rate, date: Str = "2026-02-02") -> PublishedRate {
+  PublishedRate { currency: currency(name), date: day(date), rate, source: "Central bank" }
+}
 
 pub fn wage(monthly_wage: Amount) -> Terms {
   Terms { monthly_wage, overtime_rate: 5, leave_days: 2.5, termination_days: 60 }

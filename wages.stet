@@ -79,6 +79,8 @@ pub type JudgedDeduction = account.JudgedDeduction
 pub type Verdict = credits.Verdict
 pub type TracedTransfer = tracing.TracedTransfer
 pub type FeeVerdict = tracing.FeeVerdict
+pub type Exchange = tracing.Exchange
+pub type ValuedReceipt = tracing.ValuedReceipt
 pub type Settlement = settlement.Settlement
 pub type Claim = settlement.Claim
 pub type Money = money.Money

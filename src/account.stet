@@ -6,7 +6,6 @@ import ./credits { Deduction, Payment, Verdict, is_allowed }
 import ./days { Period, days_served, meets_minimums, periods }
 import ./earnings { Month, by_month, work_on }
 import ./overtime { hours_by_day }
-import ./rates { index_rates }
 import ./records { Records }
 import ./rules {
   are_sound, better_terms_lower_no_figure, later_papers_lower_no_day, later_papers_lower_no_month,
@@ -74,7 +73,7 @@ pub fn rebuild(records: Records) -> Account {
   }
 
   claim if succeeds {
-    are_traced(result.transfers, records.transfers)
+    are_traced(result.transfers, records.transfers, spelling.key(records.currency), records.rates)
       and result.transfers.sum(each => each.received.units)
         == result.settlement.received_at_home.units
       and result.transfers.sum(each => each.missing.units)
@@ -124,9 +123,9 @@ pub fn rebuild(records: Records) -> Account {
     pays_minimums(result.termination, records.service, records.minimums)
   }
 
-  records.refuse_conflicts()
-  _ = index_rates(spelling.key(records.currency), records.rates)
-  transfers = trace_each(records.transfers)
+  own = spelling.key(records.currency)
+  records.refuse_conflicts(own)
+  transfers = trace_each(records.transfers, own, records.rates)
 
   service = records.service
   days = days_served(service, records.contracts, records.minimums)

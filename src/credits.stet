@@ -1,6 +1,7 @@
 // What the employer says it has paid or may keep, and how much of that counts.
 import time { Date }
 import ./money { Amount, Money }
+import ./rates { Currency }
 import ./service { Ending }
 import ./spelling
 
@@ -77,17 +78,29 @@ pub data Transfer {
 // A charge that was taken out of a transfer's amount.
 pub data Fee { amount: Amount, authority: Authority? = none }
 
-pub data Receipt { date: Date, amount: Amount, evidence: Evidence }
+// Its amount is in the account's currency, unless it names another.
+pub data Receipt { date: Date, amount: Amount, evidence: Evidence, currency: Currency? = none }
 
-// The cents that a transfer has receipts for.
-pub spec fn receipted(transfer: Transfer) -> Int {
-  transfer.receipts.sum(receipt => receipt.amount.units)
+// `own` is the key of the account's currency.
+pub spec fn is_foreign(receipt: Receipt, own: Str) -> Bool {
+  receipt.currency is some(currency) and currency.key != own
 }
 
-pub fn Transfer.received(self) -> Money {
-  claim result.units == receipted(self)
+pub fn Receipt.foreign_currency(self, own: Str) -> read Currency? {
+  claim result == if is_foreign(self, own) { @currency } else { none }
 
-  @receipts.sum(receipt => Money(receipt.amount))
+  if @currency is some(currency) and currency.key != own { currency } else { none }
+}
+
+// The cents that a transfer has receipts for in the account's own currency.
+pub spec fn receipted(transfer: Transfer, own: Str) -> Int {
+  transfer.receipts.sum(receipt => if is_foreign(receipt, own) { 0 } else { receipt.amount.units })
+}
+
+pub fn Transfer.received_in(self, own: Str) -> Money {
+  claim result.units == receipted(self, own)
+
+  @receipts.sum(each => if each.foreign_currency(own) is none { Money(each.amount) } else { 0 })
 }
 
 pub spec fn fee_of(transfer: Transfer) -> Int {

@@ -212,6 +212,26 @@ test "a fee that can't be right is refused, and named" with scenarios {
   })
 }
 
+test "a receipt that can't be valued is refused, and named" with scenarios {
+  with_tool(() => {
+    expect_named(
+      ":490,",
+      `:490,"currency":"EUR",`,
+      "transfer JAN has a receipt in EUR on 2026-02-02, with no rate on that day or the 7 before",
+    )
+    expect_named(
+      ":490,",
+      `:30000,"currency":"PHP",`,
+      "transfer JAN has receipts that are worth over 5% more than was sent, less any fee",
+    )
+    expect_named(
+      ":490,",
+      `:490,"currency":"",`,
+      `"transfers[0].receipts[0].currency": can't be blank`,
+    )
+  })
+}
+
 test "unused rates change nothing" with scenarios {
   var records = json.decode_strict<Records>(example)
   records.rates = [

@@ -1,6 +1,7 @@
 // Currencies, and the exchange rates that were published for them.
 import time { Date }
 import unicode
+import ./money { Amount, Money, is_nearest }
 import ./records { Conflict }
 import ./spelling
 
@@ -20,6 +21,9 @@ pub Currency is Shown, FromText {
 
 // How much of another currency one unit of the account's buys.
 pub type Rate = Decimal(6) where 0.0001 <= it <= 10_000_000
+
+// A rate is used for up to this many days after its date.
+pub const max_rate_age = 7
 
 // Who published a rate.
 pub type Source = Text
@@ -70,4 +74,38 @@ pub fn index_rates(own: Str, rates: [PublishedRate]) -> RatesByDay {
   }
 
   by_day
+}
+
+pub spec fn is_recent(rate: PublishedRate, currency: Currency, date: Date) -> Bool {
+  rate.currency.key == currency.key and 0 <= date.day_number() - rate.date.day_number() <= 7
+}
+
+// The currency's latest rate that's dated on the day or up to 7 days before.
+pub spec fn rate_due(rates: [PublishedRate], currency: Currency, date: Date) -> PublishedRate? {
+  rates.first_where(rate => {
+    is_recent(rate, currency, date) and every other in rates {
+      if is_recent(other, currency, date) { other.date <= rate.date }
+    }
+  })
+}
+
+pub fn find_rate(by_day: RatesByDay, currency: Currency, date: Date) -> PublishedRate? {
+  for age in 0..=max_rate_age {
+    if by_day.get((currency.key, date.day_number() - age)) is some(rate) { return rate }
+  }
+
+  none
+}
+
+// The cents that a foreign amount comes to at a rate, which is in millionths.
+pub spec fn cents_at(amount: Amount, rate: Rate) -> Int {
+  claim is_nearest(result, amount.units * 1_000_000, rate.units)
+
+  (2 * amount.units * 1_000_000 + rate.units) / (2 * rate.units)
+}
+
+pub fn convert(amount: Amount, rate: Rate) -> Money {
+  claim result.units == cents_at(amount, rate)
+
+  Money.units(amount.units * 1_000_000).div(rate.units, :half_up)
 }

@@ -5,11 +5,12 @@ import ./contracts { Contract }
 import ./credits { Deduction, Payment, Transfer, net_of, receipted }
 import ./days { Minimum }
 import ./overtime { Overtime }
-import ./rates { Currency, PublishedRate }
+import ./rates { Currency, PublishedRate, max_rate_age }
 import ./service { Service }
 import ./spelling
+import ./tracing { margin_percent }
 
-// Every amount is in `currency`, which is only a label. No list has to be in order.
+// Every amount is in `currency`, except a receipt's that names another. No list has to be in order.
 pub data Records {
   seafarer: Text,
   currency: Text,
@@ -36,6 +37,8 @@ pub type Conflict =
   | received_more_than_net(Text)
   | rate_for_own_currency(Currency, Date)
   | two_rates(Currency, Date)
+  | no_rate(Text, Currency, Date)
+  | worth_too_much(Text)
 
 Conflict is Shown {
   fn text(self) -> Text {
@@ -54,6 +57,11 @@ Conflict is Shown {
       :rate_for_own_currency(currency, date) =>
         "the rate for {currency} on {date} is for the account's own currency"
       :two_rates(currency, date) => "there are two rates for {currency} on {date}"
+      :no_rate(reference, currency, date) =>
+        "transfer {reference} has a receipt in {currency} on {date}, "
+          + "with no rate on that day or the {max_rate_age} before"
+      :worth_too_much(reference) => "transfer {reference} has receipts that are worth over {margin_percent}% more than was sent, "
+        + "less any fee"
     }
   }
 }
@@ -69,10 +77,10 @@ pub spec fn rank_changes_agree(service: Service) -> Bool {
 
 // Each transfer has its own reference, no fee or receipts that are too large, and no receipt that's
 // too early.
-pub spec fn transfers_agree(transfers: [Transfer]) -> Bool {
+pub spec fn transfers_agree(transfers: [Transfer], own: Str) -> Bool {
   every at, transfer in transfers {
     net_of(transfer) >= 0
-      and receipted(transfer) <= net_of(transfer)
+      and receipted(transfer, own) <= net_of(transfer)
       and (every receipt in transfer.receipts { transfer.date <= receipt.date })
       and every before in 0..at {
         spelling.key(transfers[before].reference) != spelling.key(transfer.reference)
@@ -80,14 +88,15 @@ pub spec fn transfers_agree(transfers: [Transfer]) -> Bool {
   }
 }
 
-internal fn Records.refuse_conflicts(self) {
-  claim succeeds == (rank_changes_agree(@service) and transfers_agree(@transfers))
+// `own` is the key of the account's currency.
+internal fn Records.refuse_conflicts(self, own: Str) {
+  claim succeeds == (rank_changes_agree(@service) and transfers_agree(@transfers, own))
   claim if succeeds {
-    every transfer in @transfers { receipted(transfer) <= net_of(transfer) }
+    every transfer in @transfers { receipted(transfer, own) <= net_of(transfer) }
   }
 
   check_rank_changes(@service)
-  check_transfers(@transfers)
+  check_transfers(@transfers, own)
 }
 
 fn check_rank_changes(service: Service) {
@@ -103,17 +112,17 @@ fn check_rank_changes(service: Service) {
   }
 }
 
-// A transfer that's entered twice, or a receipt that's in the family's own currency, would pass for
+// A transfer that's entered twice, or a foreign receipt whose currency was left out, would pass for
 // wages that were paid.
-fn check_transfers(transfers: [Transfer]) {
-  claim succeeds == transfers_agree(transfers)
+fn check_transfers(transfers: [Transfer], own: Str) {
+  claim succeeds == transfers_agree(transfers, own)
 
   var seen = Set<Text>()
   for transfer in transfers {
     reference = transfer.reference
     if not seen.add(spelling.key(reference)) { fail Conflict.repeated_transfer(reference) }
     if transfer.net() < 0 { fail Conflict.fee_above_amount(reference) }
-    received = transfer.received()
+    received = transfer.received_in(own)
     if received > transfer.amount { fail Conflict.received_more_than_sent(reference) }
     if received > transfer.net() { fail Conflict.received_more_than_net(reference) }
     if transfer.receipts.any(receipt => receipt.date < transfer.date) {

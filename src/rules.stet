@@ -16,12 +16,15 @@ import ./records { Records, rank_changes_agree, transfers_agree }
 import ./service { Service }
 import ./spelling
 import ./terms { Terms, meets }
+import ./tracing { can_be_traced }
 
 // The records have none of the faults that are listed in NOTES.md, and every day has a minimum.
 pub spec fn are_sound(records: Records) -> Bool {
+  own = spelling.key(records.currency)
   rank_changes_agree(records.service)
-    and transfers_agree(records.transfers)
-    and rates_agree(spelling.key(records.currency), records.rates)
+    and transfers_agree(records.transfers, own)
+    and rates_agree(own, records.rates)
+    and (every transfer in records.transfers { can_be_traced(transfer, own, records.rates) })
     and cover_service(records.minimums, records.service)
     and could_be_worked(records.service, records.overtime)
 }

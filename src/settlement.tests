@@ -14,22 +14,23 @@ test "the claim separates its three causes" {
   ]
 
   transfers = [transfer("a", 500, [500]), transfer("b", 500, [300, 180]), transfer("c", 500, [])]
-  expect settle(3000, :completed, payments, deductions, trace_each(transfers)) == Settlement {
-    earned: 3000,
-    proper_deductions: 40,
-    paid_to_seafarer: 200,
-    received_at_home: 980,
-    owed: Claim {
-      underpayment: 960,
-      improper_deductions: 300,
-      missing_transfers: 520,
-      total: 1780,
-    },
-  }
+  expect settle(3000, :completed, payments, deductions, trace_each(transfers, "usd", []))
+    == Settlement {
+      earned: 3000,
+      proper_deductions: 40,
+      paid_to_seafarer: 200,
+      received_at_home: 980,
+      owed: Claim {
+        underpayment: 960,
+        improper_deductions: 300,
+        missing_transfers: 520,
+        total: 1780,
+      },
+    }
 }
 
 test "nothing is claimed beyond what was earned, even if more was said to be sent" {
-  owed = settle(1000, :completed, [], [], trace_each([transfer("a", 1200, [500])])).owed
+  owed = settle(1000, :completed, [], [], trace_each([transfer("a", 1200, [500])], "usd", [])).owed
   expect owed
     == Claim { underpayment: -200, improper_deductions: 0, missing_transfers: 700, total: 500 }
 }

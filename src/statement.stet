@@ -4,7 +4,8 @@ import unicode { Align, format_table }
 import ./credits { Verdict }
 import ./days { Basis }
 import ./money { Money }
-import ./tracing { FeeVerdict }
+import ./rates { Rate }
+import ./tracing { FeeVerdict, TracedTransfer, ValuedReceipt }
 import ./unmatched { Unmatched }
 import ./account as wages { Account }
 
@@ -19,6 +20,7 @@ pub fn render(account: Account) -> Text {
     deductions_section(account),
     transfers_section(account),
     fees_section(account),
+    exchange_section(account),
     claim_section(account),
   ]
 
@@ -207,6 +209,41 @@ table fee_finding(verdict: FeeVerdict) -> Str {
   :nothing_received => "improper: nothing was received"
 }
 
+fn exchange_section(account: Account) -> Text {
+  var rows = List<List<Text>>(), remarks = ""
+  for traced in account.transfers {
+    exchange = traced.exchange else continue
+    reference = traced.entry.reference
+    for each in exchange.receipts {
+      rows.push([reference] + receipt_cells(each, account.currency))
+    }
+
+    name = replace_control_chars(reference)
+    if exchange.worth > traced.received {
+      remarks += "The receipts for {name} are worth {figure(exchange.worth)}, which is above its net."
+      remarks += " Just {figure(traced.received)} counts as received.\n"
+    }
+  }
+
+  if rows.is_empty() { return "" }
+  section(
+    "EXCHANGE",
+    ["Reference", "Date", "Amount", "Currency", "Value", "Rate", "Rate's date", "Source"],
+    [:left, :left, :right, :left, :right, :right],
+    rows,
+  )
+    + "A foreign receipt's value is its amount divided by the rate, to the nearest cent.\n"
+    + remarks
+}
+
+fn receipt_cells(valued: ValuedReceipt, own_currency: Str) -> List<Text> {
+  receipt = valued.entry
+  currency = receipt.currency?.text() else own_currency
+  cells: List<Text> = ["{receipt.date}", figure(receipt.amount), currency, figure(valued.value)]
+  published = valued.rate else return cells
+  cells + [rate_figure(published.rate), "{published.date}", published.source]
+}
+
 fn claim_section(account: Account) -> Text {
   settlement = account.settlement
   owed = settlement.owed
@@ -254,5 +291,7 @@ fn section(
 }
 
 fn figure(amount: Money) -> Text { amount.text().with_commas() }
+
+fn rate_figure(rate: Rate) -> Text { rate.text().without_trailing_zeros().with_commas() }
 
 fn in_words(case_name: Str) -> Text { case_name.replace("_", " ") }

@@ -1,13 +1,27 @@
 // What became of each sum that was sent home.
-import ./credits { Transfer, fee_of, net_of, receipted }
+import ./credits { Receipt, Transfer, fee_of, is_foreign, net_of }
 import ./money { Money }
+import ./rates {
+  PublishedRate, RatesByDay, cents_at, convert, find_rate, index_rates, rate_due, rates_agree,
+}
+import ./records { Conflict }
+
+// Rates move, so a transfer's receipts may be worth this much more than its net.
+pub const margin_percent = 5
 
 pub data TracedTransfer {
   entry: Transfer,
   received: Money,
   missing: Money,
   fee_verdict: FeeVerdict? = none,  // It's there just if the entry has a fee.
+  exchange: Exchange? = none,       // It's there just if the entry has a foreign receipt.
 }
+
+// All of a transfer's receipts, and what they're worth together in the account's currency.
+pub data Exchange { receipts: List<ValuedReceipt>, worth: Money }
+
+// It has a rate just if it's foreign.
+pub data ValuedReceipt { entry: Receipt, rate: PublishedRate?, value: Money }
 
 pub type FeeVerdict = proper | no_authority | nothing_received
 
@@ -26,35 +40,102 @@ pub spec fn splits_exactly(traced: TracedTransfer) -> Bool {
     and traced.missing >= 0
 }
 
-pub spec fn is_traced(traced: TracedTransfer) -> Bool {
+// Here and below, `own` is the key of the account's currency, and sums are in cents.
+spec fn rate_for(receipt: Receipt, own: Str, rates: [PublishedRate]) -> PublishedRate? {
+  if is_foreign(receipt, own) { rate_due(rates, try receipt.currency, receipt.date) } else { none }
+}
+
+spec fn value_of(receipt: Receipt, own: Str, rates: [PublishedRate]) -> Int {
+  published = rate_for(receipt, own, rates) else return receipt.amount.units
+  cents_at(receipt.amount, published.rate)
+}
+
+spec fn worth_of(transfer: Transfer, own: Str, rates: [PublishedRate]) -> Int {
+  transfer.receipts.sum(receipt => value_of(receipt, own, rates))
+}
+
+// Each foreign receipt has a rate, and together the receipts aren't over 5% above the net.
+pub spec fn can_be_traced(transfer: Transfer, own: Str, rates: [PublishedRate]) -> Bool {
+  100 * worth_of(transfer, own, rates) <= 105 * net_of(transfer)
+    and every receipt in transfer.receipts {
+      if is_foreign(receipt, own) { rate_for(receipt, own, rates) is not none }
+    }
+}
+
+spec fn is_valued(valued: ValuedReceipt, own: Str, rates: [PublishedRate]) -> Bool {
+  valued.rate == rate_for(valued.entry, own, rates)
+    and valued.value.units == value_of(valued.entry, own, rates)
+}
+
+spec fn shows_exchange(traced: TracedTransfer, own: Str, rates: [PublishedRate]) -> Bool {
+  receipts = traced.entry.receipts
+  has_foreign = receipts.any(receipt => is_foreign(receipt, own))
+  exchange = traced.exchange else return not has_foreign
+  has_foreign
+    and exchange.receipts.map(each => each.entry) == receipts
+    and exchange.worth.units == worth_of(traced.entry, own, rates)
+    and every each in exchange.receipts { is_valued(each, own, rates) }
+}
+
+pub spec fn is_traced(traced: TracedTransfer, own: Str, rates: [PublishedRate]) -> Bool {
   transfer = traced.entry
   has_authority = transfer.fee is some(fee) and fee.authority is not none
-  traced.received.units == receipted(transfer)
+  traced.received.units == min(worth_of(transfer, own, rates), net_of(transfer))
     and traced.missing.units == net_of(transfer) - traced.received.units
     and (traced.fee_verdict is none) == (transfer.fee is none)
     and (traced.fee_verdict is some(:proper)) == (has_authority and traced.received > 0)
+    and shows_exchange(traced, own, rates)
 }
 
-pub spec fn are_traced(listed: [TracedTransfer], transfers: [Transfer]) -> Bool {
-  listed.map(each => each.entry) == transfers and every each in listed { is_traced(each) }
+pub spec fn are_traced(
+  listed: [TracedTransfer],
+  transfers: [Transfer],
+  own: Str,
+  rates: [PublishedRate],
+) -> Bool {
+  listed.map(each => each.entry) == transfers
+    and every each in listed { is_traced(each, own, rates) }
 }
 
-pub fn trace_each(transfers: [Transfer]) -> List<TracedTransfer> {
-  claim are_traced(result, transfers)
+pub fn trace_each(transfers: [Transfer], own: Str, rates: [PublishedRate]) -> List<TracedTransfer> {
+  claim succeeds
+    == (rates_agree(own, rates)
+      and every transfer in transfers { can_be_traced(transfer, own, rates) })
+  claim if succeeds { are_traced(result, transfers, own, rates) }
 
-  transfers.map(transfer => trace_one(transfer))
+  by_day = index_rates(own, rates)
+  transfers.map(transfer => trace_one(transfer, own, by_day))
 }
 
-fn trace_one(transfer: Transfer) -> TracedTransfer {
-  claim result.entry == transfer and is_traced(result)
+fn trace_one(transfer: Transfer, own: Str, by_day: RatesByDay) -> TracedTransfer {
+  receipts =
+    transfer.receipts.map(receipt => value_receipt(receipt, transfer.reference, own, by_day))
+  net = transfer.net()
 
-  received = transfer.received()
+  // At the lowest rate, enough receipts would overflow a Money.
+  cents = receipts.sum(each => i128(each.value.units))
+  if cents > net.units * (100 + margin_percent) / 100 {
+    fail Conflict.worth_too_much(transfer.reference)
+  }
+
+  worth = Money.units(Int(cents))
+  received = min(worth, net)
+  has_foreign = receipts.any(each => each.rate is not none)
   TracedTransfer {
     entry: transfer,
     received,
-    missing: transfer.net() - received,
+    missing: net - received,
     fee_verdict: transfer.fee.map(fee => judge_fee(fee.authority is not none, received > 0)),
+    exchange: if has_foreign { Exchange { receipts, worth } } else { none },
   }
+}
+
+fn value_receipt(receipt: Receipt, reference: Str, own: Str, by_day: RatesByDay) -> ValuedReceipt {
+  currency = receipt.foreign_currency(own)
+    else return ValuedReceipt { entry: receipt, rate: none, value: receipt.amount }
+  published = find_rate(by_day, currency, receipt.date)
+    else fail Conflict.no_rate(reference, currency, receipt.date)
+  ValuedReceipt { entry: receipt, rate: published, value: convert(receipt.amount, published.rate) }
 }
 
 table judge_fee(has_authority: Bool, is_any_received: Bool) -> FeeVerdict {

@@ -1,9 +1,9 @@
 // The owner's cases on money sent home, and the edges around them.
 import ./account { Account, rebuild }
-import ./credits { Fee, Receipt }
+import ./credits { Fee }
 import ./money { Amount }
-import ./records { Conflict, Records }
-import ./samples { ana, day, has_line }
+import ./records { Records }
+import ./samples { ana, currency, day, has_line, published }
 import ./settlement { Claim }
 import ./statement { render }
 
@@ -12,6 +12,7 @@ fn sent_home(receipts: [Receipt], fee: Fee? = none) -> Records {
   Records {
     ..ana("2026-01-31", :resigned),
     transfers: [Transfer { reference: "JAN", date: day("2026-01-31"), amount: 500, receipts, fee }],
+    rates: [published("PHP", 58)],
   }
 }
 
@@ -19,11 +20,22 @@ fn dollars(amount: Amount) -> Receipt {
   Receipt { date: day("2026-02-02"), amount, evidence: "passbook" }
 }
 
+fn receipt_in(name: Str, amount: Amount, date: Str = "2026-02-02") -> Receipt {
+  Receipt { date: day(date), amount, evidence: "passbook", currency: currency(name) }
+}
+
+fn pesos(amount: Amount, date: Str = "2026-02-02") -> Receipt { receipt_in("PHP", amount, date) }
+
 fn allowed(amount: Amount) -> Fee { Fee { amount, authority: "CBA art. 6" } }
 
 fn expect_owed(account: Account, total: Money, improper: Money = 0, missing: Money = 0) {
   expect account.settlement.owed
     == Claim { underpayment: 820, improper_deductions: improper, missing_transfers: missing, total }
+}
+
+fn values(account: Account) -> List<Money> {
+  exchange = account.transfers[0].exchange else return []
+  exchange.receipts.map(each => each.value)
 }
 
 fn expect_lines(account: Account, lines: [Str]) {
@@ -68,4 +80,89 @@ test "receipts in the account's currency can't exceed the net" {
   expect rebuild(sent_home([dollars(490.01)], allowed(10))) fails Conflict.received_more_than_net(
     "JAN"
   )
+}
+
+test "a foreign receipt is valued at the published rate, however its currency is typed" {
+  name = each("PHP", " php ", "P\u{200B}hp\u{A0}")
+  account = rebuild(sent_home([receipt_in(name, 29_000)]))
+  expect values(account) == [500]
+  expect_owed(account, 820)
+  expect not render(account).contains("above its net")
+}
+
+test "a receipt that names the account's currency needs no rate" {
+  account = rebuild(Records { ..sent_home([receipt_in("usd", 500)]), rates: [] })
+  expect_owed(account, 820)
+  expect render(account) == render(rebuild(sent_home([dollars(500)])))
+}
+
+test "a receipt takes the latest rate of its day or the 7 before" {
+  (date, value, owed) =
+    each<(Str, Money, Money)>(("2026-02-09", 250, 1070), ("2026-02-10", 290, 1030))
+  var records = sent_home([pesos(14_500, date)])
+  records.rates.insert(each(0, 1), published("PHP", 50, "2026-02-10"))
+  records.rates.push(published("PHP", 40, "2026-02-01"))
+  account = rebuild(records)
+  expect values(account) == [value]
+  expect_owed(account, owed, missing: 500 - value)
+}
+
+test "a rate that's too old, still to come or for another currency won't do" {
+  (name, date) = each(("PHP", "2026-02-10"), ("PHP", "2026-02-01"), ("EUR", "2026-02-02"))
+  expect rebuild(sent_home([receipt_in(name, 14_500, date)])) fails Conflict.no_rate(
+    "JAN",
+    currency(name),
+    day(date),
+  )
+}
+
+test "receipts may be worth 5% more than the net, and just the net counts" {
+  account = rebuild(sent_home([pesos(30_450)]))
+  expect values(account) == [525]
+  expect account.settlement.received_at_home == 500
+  expect_owed(account, 820)
+  expect_lines(account, [
+    "The receipts for JAN are worth 525.00, which is above its net. Just 500.00 counts as received.",
+  ])
+}
+
+test "a transfer with a foreign receipt shows all of its receipts" {
+  account = rebuild(sent_home([dollars(300), pesos(12_180, "2026-02-04")]))
+  expect_owed(account, 820)
+  expect_lines(account, [
+    "JAN 2026-02-02 300.00 USD 300.00",
+    "JAN 2026-02-04 12,180.00 PHP 210.00 58 2026-02-02 Central bank",
+  ])
+}
+
+test "receipts that are worth more than that are refused" {
+  expect rebuild(sent_home([pesos(30_451)])) fails Conflict.worth_too_much("JAN")
+  expect rebuild(sent_home([dollars(500.01), pesos(58)])) fails Conflict.received_more_than_sent(
+    "JAN"
+  )
+
+  // The net is 490.10, so the limit is 514.605.
+  expect values(rebuild(sent_home([pesos(29_846.80)], allowed(9.90)))) == [514.60]
+  expect rebuild(sent_home([pesos(29_847.38)], allowed(9.90))) fails Conflict.worth_too_much("JAN")
+}
+
+test "each value is rounded by itself, half up" {
+  var records =
+    sent_home([receipt_in("EUR", 100.02), receipt_in("EUR", 100.02, "2026-02-03"), pesos(5800)])
+
+  records.rates.push(published("EUR", 0.8))
+  account = rebuild(records)
+  expect values(account) == [125.03, 125.03, 100]
+  expect_owed(account, 969.94, missing: 149.94)
+}
+
+test "a receipt that's worth under half a cent doesn't make a fee proper" {
+  expect_owed(rebuild(sent_home([pesos(0.28)], allowed(10))), 1320, improper: 10, missing: 490)
+  expect_owed(rebuild(sent_home([pesos(0.29)], allowed(10))), 1309.99, missing: 489.99)
+}
+
+test "receipts that are worth more than a sum can hold are refused" {
+  var records = sent_home(List.filled(10_000, pesos(1_000_000_000)))
+  records.rates = [published("PHP", 0.0001)]
+  expect rebuild(records) fails Conflict.worth_too_much("JAN")
 }

@@ -68,7 +68,9 @@ pub fn rebuild(records: Records) -> Account {
     are_judged(result.deductions, records.deductions, records.service.ending)
       and total_judged(result.deductions, true) + total_fees(result.transfers, true)
         == result.settlement.proper_deductions.units
-      and total_judged(result.deductions, false) + total_fees(result.transfers, false)
+      and total_judged(result.deductions, false)
+          + total_fees(result.transfers, false)
+          + result.transfers.sum(each => each.lost().units)
         == result.settlement.owed.improper_deductions.units
   }
 

@@ -1,7 +1,7 @@
 // What the employer says it has paid or may keep, and how much of that counts.
 import time { Date }
 import ./money { Amount, Money }
-import ./rates { Currency }
+import ./rates { Currency, Rate }
 import ./service { Ending }
 import ./spelling
 
@@ -79,7 +79,13 @@ pub data Transfer {
 pub data Fee { amount: Amount, authority: Authority? = none }
 
 // Its amount is in the account's currency, unless it names another.
-pub data Receipt { date: Date, amount: Amount, evidence: Evidence, currency: Currency? = none }
+pub data Receipt {
+  date: Date,
+  amount: Amount,
+  evidence: Evidence,
+  currency: Currency? = none,
+  paid_rate: Rate? = none,  // The rate that the agent really used, for a foreign receipt.
+}
 
 // `own` is the key of the account's currency.
 pub spec fn is_foreign(receipt: Receipt, own: Str) -> Bool {

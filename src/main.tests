@@ -229,6 +229,16 @@ test "a receipt that can't be valued is refused, and named" with scenarios {
       `:490,"currency":"",`,
       `"transfers[0].receipts[0].currency": can't be blank`,
     )
+    expect_named(
+      ":490,",
+      `:490,"currency":"USD","paid_rate":1,`,
+      "transfer JAN has a paid rate on its receipt of 2026-02-02, which isn't foreign",
+    )
+    expect_named(
+      ":490,",
+      `:490,"currency":"PHP","paid_rate":0,`,
+      `"transfers[0].receipts[0].paid_rate": must be 0.0001 to 10000000`,
+    )
   })
 }
 

@@ -2,7 +2,7 @@
 import json { Json }
 import time { Date }
 import ./contracts { Contract }
-import ./credits { Deduction, Payment, Transfer, net_of, receipted }
+import ./credits { Deduction, Payment, Transfer, is_foreign, net_of, receipted }
 import ./days { Minimum }
 import ./overtime { Overtime }
 import ./rates { Currency, PublishedRate, max_rate_age }
@@ -39,6 +39,7 @@ pub type Conflict =
   | two_rates(Currency, Date)
   | no_rate(Text, Currency, Date)
   | worth_too_much(Text)
+  | paid_rate_not_foreign(Text, Date)
 
 Conflict is Shown {
   fn text(self) -> Text {
@@ -62,6 +63,8 @@ Conflict is Shown {
           + "with no rate on that day or the {max_rate_age} before"
       :worth_too_much(reference) => "transfer {reference} has receipts that are worth over {margin_percent}% more than was sent, "
         + "less any fee"
+      :paid_rate_not_foreign(reference, date) =>
+        "transfer {reference} has a paid rate on its receipt of {date}, which isn't foreign"
     }
   }
 }
@@ -76,12 +79,15 @@ pub spec fn rank_changes_agree(service: Service) -> Bool {
 }
 
 // Each transfer has its own reference, no fee or receipts that are too large, and no receipt that's
-// too early.
+// too early, or that has a paid rate and isn't foreign.
 pub spec fn transfers_agree(transfers: [Transfer], own: Str) -> Bool {
   every at, transfer in transfers {
     net_of(transfer) >= 0
       and receipted(transfer, own) <= net_of(transfer)
       and (every receipt in transfer.receipts { transfer.date <= receipt.date })
+      and (every receipt in transfer.receipts {
+        receipt.paid_rate is none or is_foreign(receipt, own)
+      })
       and every before in 0..at {
         spelling.key(transfers[before].reference) != spelling.key(transfer.reference)
       }
@@ -127,6 +133,12 @@ fn check_transfers(transfers: [Transfer], own: Str) {
     if received > transfer.net() { fail Conflict.received_more_than_net(reference) }
     if transfer.receipts.any(receipt => receipt.date < transfer.date) {
       fail Conflict.received_before_sent(reference)
+    }
+
+    for receipt in transfer.receipts {
+      if receipt.paid_rate is not none and receipt.foreign_currency(own) is none {
+        fail Conflict.paid_rate_not_foreign(reference, receipt.date)
+      }
     }
   }
 }

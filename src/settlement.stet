@@ -44,6 +44,7 @@ pub spec fn is_settled(
     + total_fees(transfers, true)
   improper = deductions.sum(each => if is_allowed(each, ending) { 0 } else { each.amount.units })
     + total_fees(transfers, false)
+    + transfers.sum(each => each.lost().units)
   received = transfers.sum(each => each.received.units)
   owed = settlement.owed
   settlement.paid_to_seafarer.units == paid
@@ -73,6 +74,8 @@ pub fn settle(
     deductions.sum(each => if each.verdict(ending) is :proper { Money(each.amount) } else { 0 })
   sent = transfers.sum(each => Money(each.entry.amount))
   proper_fees = transfers.sum(each => each.proper_fee())
+  improper_fees = transfers.sum(each => each.improper_fee())
+  lost = transfers.sum(each => each.lost())
   received = transfers.sum(each => each.received)
   Settlement {
     earned,
@@ -81,7 +84,7 @@ pub fn settle(
     received_at_home: received,
     owed: Claim {
       underpayment: earned - paid - deducted - sent,
-      improper_deductions: deducted - proper + transfers.sum(each => each.improper_fee()),
+      improper_deductions: deducted - proper + improper_fees + lost,
       missing_transfers: transfers.sum(each => each.missing),
       total: earned - proper - proper_fees - paid - received,
     },

@@ -5,7 +5,7 @@ import ./credits { Verdict }
 import ./days { Basis }
 import ./money { Money }
 import ./rates { Rate }
-import ./tracing { FeeVerdict, TracedTransfer, ValuedReceipt }
+import ./tracing { FeeVerdict, Exchange, TracedTransfer, ValuedReceipt, total_loss }
 import ./unmatched { Unmatched }
 import ./account as wages { Account }
 
@@ -158,9 +158,14 @@ table finding(verdict: Verdict) -> Str {
 }
 
 fn transfers_section(account: Account) -> Text {
-  // Without a fee, a sum just splits into what was received and what's missing.
-  is_plain = account.transfers.all(each => each.entry.fee is none)
-  parts: List<Text> = if is_plain { ["Received"] } else { ["Fee", "Net", "Received"] }
+  // With no fee or exchange, a sum just splits into what was received and what's missing.
+  is_plain = account.transfers.all(each => each.entry.fee is none and each.exchange is none)
+  parts: List<Text> = if is_plain {
+    ["Received"]
+  } else {
+    ["Fee", "Net", "Received", "Lost on exchange"]
+  }
+
   section(
     "SENT HOME",
     ["Date", "Reference", "Sent"] + parts + ["Missing", "Evidence"],
@@ -170,7 +175,7 @@ fn transfers_section(account: Account) -> Text {
       figures: List<Money> = if is_plain {
         [entry.amount, each.received, each.missing]
       } else {
-        [entry.amount, entry.fee_amount(), entry.net(), each.received, each.missing]
+        [entry.amount, entry.fee_amount(), entry.net(), each.received, each.lost(), each.missing]
       }
 
       evidence = if entry.receipts.is_empty() {
@@ -213,35 +218,53 @@ fn exchange_section(account: Account) -> Text {
   var rows = List<List<Text>>(), remarks = ""
   for traced in account.transfers {
     exchange = traced.exchange else continue
-    reference = traced.entry.reference
     for each in exchange.receipts {
-      rows.push([reference] + receipt_cells(each, account.currency))
+      rows.push([traced.entry.reference] + receipt_cells(each, account.currency))
     }
 
-    name = replace_control_chars(reference)
-    if exchange.worth > traced.received {
-      remarks += "The receipts for {name} are worth {figure(exchange.worth)}, which is above its net."
-      remarks += " Just {figure(traced.received)} counts as received.\n"
-    }
+    remarks += limits_reached(traced, exchange)
   }
 
   if rows.is_empty() { return "" }
   section(
     "EXCHANGE",
-    ["Reference", "Date", "Amount", "Currency", "Value", "Rate", "Rate's date", "Source"],
-    [:left, :left, :right, :left, :right, :right],
+    [
+      "Reference", "Date", "Amount", "Currency", "Value", "Rate", "Rate's date", "Source",
+      "Paid rate", "Loss",
+    ],
+    [:left, :left, :right, :left, :right, :right, :left, :left, :right, :right],
     rows,
   )
     + "A foreign receipt's value is its amount divided by the rate, to the nearest cent.\n"
+    + "Its loss is how much more that comes to at the paid rate, if one is given.\n"
     + remarks
+}
+
+// Says why a transfer's figures are less than those of its receipts add up to.
+fn limits_reached(traced: TracedTransfer, exchange: Exchange) -> Text {
+  name = replace_control_chars(traced.entry.reference)
+  var text = ""
+  if exchange.worth > traced.received {
+    text += "The receipts for {name} are worth {figure(exchange.worth)}, which is above its net."
+    text += " Just {figure(traced.received)} counts as received.\n"
+  }
+
+  if total_loss(exchange.receipts) > exchange.loss.units {
+    text += "The loss on {name} is limited to {figure(exchange.loss)},"
+    text += " which is its net less what was received.\n"
+  }
+
+  text
 }
 
 fn receipt_cells(valued: ValuedReceipt, own_currency: Str) -> List<Text> {
   receipt = valued.entry
   currency = receipt.currency?.text() else own_currency
-  cells: List<Text> = ["{receipt.date}", figure(receipt.amount), currency, figure(valued.value)]
+  var cells: List<Text> = ["{receipt.date}", figure(receipt.amount), currency, figure(valued.value)]
   published = valued.rate else return cells
-  cells + [rate_figure(published.rate), "{published.date}", published.source]
+  cells += [rate_figure(published.rate), "{published.date}", published.source]
+  paid_rate = receipt.paid_rate else return cells
+  cells + [rate_figure(paid_rate), figure(valued.loss)]
 }
 
 fn claim_section(account: Account) -> Text {
@@ -262,6 +285,11 @@ fn claim_section(account: Account) -> Text {
   ]
 
   add_share(edit rows, "    of which fees", account.transfers.sum(each => each.improper_fee()))
+  add_share(
+    edit rows,
+    "    of which losses on exchange",
+    account.transfers.sum(each => each.lost()),
+  )
   rows.push(["  Transfers that never arrived", figure(owed.missing_transfers)])
 
   var text = "CLAIM\n" + format_table(rows, [:left, :right])

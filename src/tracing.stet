@@ -17,11 +17,12 @@ pub data TracedTransfer {
   exchange: Exchange? = none,       // It's there just if the entry has a foreign receipt.
 }
 
-// All of a transfer's receipts, and what they're worth together in the account's currency.
-pub data Exchange { receipts: List<ValuedReceipt>, worth: Money }
+// All of a transfer's receipts, what they're worth together in the account's currency, and how much
+// of their losses is claimed.
+pub data Exchange { receipts: List<ValuedReceipt>, worth: Money, loss: Money }
 
 // It has a rate just if it's foreign.
-pub data ValuedReceipt { entry: Receipt, rate: PublishedRate?, value: Money }
+pub data ValuedReceipt { entry: Receipt, rate: PublishedRate?, value: Money, loss: Money }
 
 pub type FeeVerdict = proper | no_authority | nothing_received
 
@@ -31,12 +32,16 @@ pub fn TracedTransfer.proper_fee(self) -> Money {
 
 pub fn TracedTransfer.improper_fee(self) -> Money { @entry.fee_amount() - @proper_fee() }
 
+pub fn TracedTransfer.lost(self) -> Money { @exchange?.loss else 0 }
+
 // The sum that was sent splits exactly into its parts, and none of them is negative.
 pub spec fn splits_exactly(traced: TracedTransfer) -> Bool {
   fee = fee_of(traced.entry)
-  traced.entry.amount.units == fee + traced.received.units + traced.missing.units
+  traced.entry.amount.units
+      == fee + traced.received.units + traced.lost().units + traced.missing.units
     and fee >= 0
     and traced.received >= 0
+    and traced.lost() >= 0
     and traced.missing >= 0
 }
 
@@ -48,6 +53,12 @@ spec fn rate_for(receipt: Receipt, own: Str, rates: [PublishedRate]) -> Publishe
 spec fn value_of(receipt: Receipt, own: Str, rates: [PublishedRate]) -> Int {
   published = rate_for(receipt, own, rates) else return receipt.amount.units
   cents_at(receipt.amount, published.rate)
+}
+
+spec fn loss_of(receipt: Receipt, own: Str, rates: [PublishedRate]) -> Int {
+  paid_rate = receipt.paid_rate else return 0
+  if not is_foreign(receipt, own) { return 0 }
+  max(cents_at(receipt.amount, paid_rate) - value_of(receipt, own, rates), 0)
 }
 
 spec fn worth_of(transfer: Transfer, own: Str, rates: [PublishedRate]) -> Int {
@@ -65,6 +76,7 @@ pub spec fn can_be_traced(transfer: Transfer, own: Str, rates: [PublishedRate]) 
 spec fn is_valued(valued: ValuedReceipt, own: Str, rates: [PublishedRate]) -> Bool {
   valued.rate == rate_for(valued.entry, own, rates)
     and valued.value.units == value_of(valued.entry, own, rates)
+    and valued.loss.units == loss_of(valued.entry, own, rates)
 }
 
 spec fn shows_exchange(traced: TracedTransfer, own: Str, rates: [PublishedRate]) -> Bool {
@@ -80,8 +92,10 @@ spec fn shows_exchange(traced: TracedTransfer, own: Str, rates: [PublishedRate])
 pub spec fn is_traced(traced: TracedTransfer, own: Str, rates: [PublishedRate]) -> Bool {
   transfer = traced.entry
   has_authority = transfer.fee is some(fee) and fee.authority is not none
+  losses = transfer.receipts.sum(receipt => loss_of(receipt, own, rates))
   traced.received.units == min(worth_of(transfer, own, rates), net_of(transfer))
-    and traced.missing.units == net_of(transfer) - traced.received.units
+    and traced.lost().units == min(losses, net_of(transfer) - traced.received.units)
+    and traced.missing.units == net_of(transfer) - traced.received.units - traced.lost().units
     and (traced.fee_verdict is none) == (transfer.fee is none)
     and (traced.fee_verdict is some(:proper)) == (has_authority and traced.received > 0)
     and shows_exchange(traced, own, rates)
@@ -120,22 +134,33 @@ fn trace_one(transfer: Transfer, own: Str, by_day: RatesByDay) -> TracedTransfer
 
   worth = Money.units(Int(cents))
   received = min(worth, net)
+  loss = Money.units(Int(min(total_loss(receipts), i128((net - received).units))))
   has_foreign = receipts.any(each => each.rate is not none)
   TracedTransfer {
     entry: transfer,
     received,
-    missing: net - received,
+    missing: net - received - loss,
     fee_verdict: transfer.fee.map(fee => judge_fee(fee.authority is not none, received > 0)),
-    exchange: if has_foreign { Exchange { receipts, worth } } else { none },
+    exchange: if has_foreign { Exchange { receipts, worth, loss } } else { none },
   }
 }
 
+// The cents that the receipts lost. At the lowest paid rate, they could overflow a Money.
+pub fn total_loss(receipts: [ValuedReceipt]) -> i128 { receipts.sum(each => i128(each.loss.units)) }
+
 fn value_receipt(receipt: Receipt, reference: Str, own: Str, by_day: RatesByDay) -> ValuedReceipt {
   currency = receipt.foreign_currency(own)
-    else return ValuedReceipt { entry: receipt, rate: none, value: receipt.amount }
+    else return ValuedReceipt { entry: receipt, rate: none, value: receipt.amount, loss: 0 }
   published = find_rate(by_day, currency, receipt.date)
     else fail Conflict.no_rate(reference, currency, receipt.date)
-  ValuedReceipt { entry: receipt, rate: published, value: convert(receipt.amount, published.rate) }
+  value = convert(receipt.amount, published.rate)
+  loss = if receipt.paid_rate is some(paid) {
+    max(convert(receipt.amount, paid) - value, 0)
+  } else {
+    0
+  }
+
+  ValuedReceipt { entry: receipt, rate: published, value, loss }
 }
 
 table judge_fee(has_authority: Bool, is_any_received: Bool) -> FeeVerdict {

@@ -2,6 +2,7 @@
 import ./account { Account, rebuild }
 import ./credits { Fee }
 import ./money { Amount }
+import ./rates { Rate }
 import ./records { Records }
 import ./samples { ana, currency, day, has_line, published }
 import ./settlement { Claim }
@@ -25,6 +26,8 @@ fn receipt_in(name: Str, amount: Amount, date: Str = "2026-02-02") -> Receipt {
 }
 
 fn pesos(amount: Amount, date: Str = "2026-02-02") -> Receipt { receipt_in("PHP", amount, date) }
+
+fn paid_at(paid_rate: Rate, amount: Amount) -> Receipt { Receipt { ..pesos(amount), paid_rate } }
 
 fn allowed(amount: Amount) -> Fee { Fee { amount, authority: "CBA art. 6" } }
 
@@ -63,8 +66,8 @@ test "a fee that nothing allows is claimed back in full" {
   account = rebuild(sent_home([dollars(400)], Fee { amount: 10 }))
   expect_owed(account, 920, improper: 10, missing: 90)
   expect_lines(account, [
-    "Date Reference Sent Fee Net Received Missing Evidence",
-    "2026-01-31 JAN 500.00 10.00 490.00 400.00 90.00 passbook",
+    "Date Reference Sent Fee Net Received Lost on exchange Missing Evidence",
+    "2026-01-31 JAN 500.00 10.00 490.00 400.00 0.00 90.00 passbook",
     "JAN 10.00 improper: nothing allows it none",
     "Less proper deductions 0.00",
     "of which fees 10.00",
@@ -165,4 +168,84 @@ test "receipts that are worth more than a sum can hold are refused" {
   var records = sent_home(List.filled(10_000, pesos(1_000_000_000)))
   records.rates = [published("PHP", 0.0001)]
   expect rebuild(records) fails Conflict.worth_too_much("JAN")
+}
+
+test "what a poor rate kept back is an improper deduction" {
+  account = rebuild(sent_home([paid_at(56, 27_440)], allowed(10)))
+  expect_owed(account, 836.90, improper: 16.90)
+  expect_lines(account, [
+    "2026-01-31 JAN 500.00 10.00 490.00 473.10 16.90 0.00 passbook",
+    "JAN 2026-02-02 27,440.00 PHP 473.10 58 2026-02-02 Central bank 56 16.90",
+    "Less proper deductions 10.00",
+    "of which losses on exchange 16.90",
+  ])
+
+  expect not render(account).contains("limited")
+}
+
+test "without the paid rate, the same sum never arrived" {
+  account = rebuild(sent_home([pesos(27_440)], allowed(10)))
+  expect_owed(account, 836.90, missing: 16.90)
+  expect not render(account).contains("of which losses")
+}
+
+test "improper fees and losses are told apart" {
+  account = rebuild(sent_home([paid_at(56, 27_440)], Fee { amount: 10 }))
+  expect_owed(account, 846.90, improper: 26.90)
+  expect_lines(account, ["of which fees 10.00", "of which losses on exchange 16.90"])
+}
+
+test "a loss is never below zero, nor above what's left of the net" {
+  (paid_rate, lost, missing) = each<(Rate?, Money, Money)>(
+    (none, 0, 306.90),
+    (56, 6.90, 300),
+    (60, 0, 306.90),
+    (20, 306.90, 0),
+  )
+
+  account = rebuild(sent_home([Receipt { ..pesos(11_200), paid_rate }]))
+  expect values(account) == [193.10]
+  expect_owed(account, 1126.90, improper: lost, missing: missing)
+  expect has_line(
+    render(account),
+    "The loss on JAN is limited to 306.90, which is its net less what was received.",
+  ) == (paid_rate == 20)
+}
+
+test "a good rate on one receipt doesn't offset a poor one on another" {
+  account = rebuild(sent_home([paid_at(56, 11_200), paid_at(60, 11_200)]))
+  expect_owed(account, 933.80, improper: 6.90, missing: 106.90)
+}
+
+test "nothing is lost once the whole net was received" {
+  expect_owed(rebuild(sent_home([paid_at(56, 30_450)])), 820)
+}
+
+test "losses that are more than a sum can hold are limited like any others" {
+  var records = sent_home(List.filled(10_000, paid_at(0.0001, 1_000_000_000)))
+  records.transfers[0].amount = 1_000_001
+  records.rates = [published("PHP", 10_000_000)]
+  account = rebuild(records)
+  expect account.settlement.owed.improper_deductions == 1
+  expect render(account).contains("is limited to 1.00,")
+}
+
+test "only a foreign receipt may have a paid rate" {
+  receipt = Receipt { ..each(dollars(500), receipt_in("usd", 500)), paid_rate: 1 }
+  expect rebuild(sent_home([receipt])) fails Conflict.paid_rate_not_foreign(
+    "JAN",
+    day("2026-02-02"),
+  )
+}
+
+test "no name in a fee or an exchange can add a line to the statement" {
+  forged = "x\nStill owed"
+  receipt = Receipt { ..receipt_in(forged, 29_000), paid_rate: 56 }
+  var records = sent_home([receipt, dollars(1)], Fee { amount: 10, authority: forged })
+  records.currency = "y" + forged
+  records.transfers[0].reference = forged
+  records.rates = [PublishedRate { ..published(forged, 58), source: forged }]
+  statement = render(rebuild(records))
+  expect statement.contains("above its net") and statement.contains("is limited")
+  expect not statement.contains(forged)
 }

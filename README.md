@@ -25,6 +25,23 @@ example's [statement](examples/extended.txt) ends:
       Improper deductions             250.00
       Transfers that never arrived    680.00
 
+The family's receipts may be in their own currency. In [examples/pesos.json](examples/pesos.json), the
+wages are in dollars and the passbook is in pesos:
+
+```json
+"transfers": [{
+  "reference": "JAN", "date": "2026-01-31", "amount": 500,
+  "fee": { "amount": 10, "authority": "CBA art. 6" },
+  "receipts": [
+    { "date": "2026-02-02", "amount": 27440, "currency": "PHP", "paid_rate": 56, "evidence": "passbook" }
+  ]
+}],
+"rates": [{ "currency": "PHP", "date": "2026-02-02", "rate": 58, "source": "Central bank" }]
+```
+
+Its [statement](examples/pesos.txt) splits that 500.00 into a proper fee of 10.00, the 473.10 that the
+pesos were worth at the published rate, and 16.90 that was lost at the agent's.
+
 The library is [wages.stet](wages.stet), and does no input or output. Add it to another project with
 `stet add THIS_FOLDER mission/wages`. Then build a `Records` or read one from JSON, and pass it to
 `rebuild`. `render` turns the account into the statement.
@@ -41,12 +58,12 @@ pub fn summary(records_json: Str) -> Text {
 
 ## The records
 Start from a copy of [examples/extended.json](examples/extended.json). A field marked `?` may be left
-out. A range of dates includes both ends, and no list has to be in order. Every amount is in the one
-`currency`, from 0 to 1,000,000,000 with up to two decimals.
+out. A range of dates includes both ends, and no list has to be in order. Every amount is from 0 to
+1,000,000,000 with up to two decimals, and is in the account's `currency` unless a receipt names another.
 
 | Field | What it holds |
 |-|-|
-| `seafarer`, `currency` | Labels for the statement |
+| `seafarer`, `currency` | The seafarer's name, and the currency that the account is kept in |
 | `service` | `joined`, `left`, `ending`, the `rank` on joining, and `rank_changes?`, each with `from` and `rank`. These are the ranks really served, with or without a paper |
 | `contracts` | Each signed version: `name`, `signed`, `from`, `until`, `rank`, `terms`, and `temporary?`, which is `true` for one such as an acting letter |
 | `minimums` | Each minimum scale: `name`, `rank`, `from`, `until?`, `terms`. Every day needs one for the rank that was served |
@@ -54,11 +71,16 @@ out. A range of dates includes both ends, and no list has to be in order. Every 
 | `overtime?` | `date`, `hours`, and `until?` if the hours are a total to spread evenly over those days |
 | `payments?` | Money paid to the seafarer: `date`, `kind` (`cash_advance`, `wages`, `leave_pay` or `termination_pay`), `amount`, and whether the seafarer has `confirmed` it |
 | `deductions?` | `date`, `kind`, `amount`, and the `authority?` that allows it, which is left out if nothing does. An advance or a sum sent home goes in its own list, even if the pay slip calls it a deduction |
-| `transfers?` | Money said to be sent home: `reference`, `date`, `amount`, and its confirmed `receipts?`, each with `date`, `amount` and `evidence` |
+| `transfers?` | Money said to be sent home: `reference`, `date`, `amount`, a `fee?` that was taken out of it, with `amount` and `authority?`, and its confirmed `receipts?` |
+| `receipts?`, in a transfer | `date`, `amount`, `evidence` and `currency?`. One that isn't in the account's currency is foreign, and may give the `paid_rate?` that the agent really used |
+| `rates?` | Published rates: `currency`, `date`, `rate` and `source`. A rate, like a paid rate, is how much of that currency one unit of the account's buys, from 0.0001 to 10,000,000 with up to six decimals |
 
-An `authority` or `evidence` is refused if it has no letter or digit of any script, or if its whole text
-is `none`, `no`, `nil`, `n/a`, `na` or `unknown`, whatever its case and the spaces around it. Leave out
-the authority, or the receipt. Any other text is trusted, even "none given".
+**The rates that are entered are trusted.** Nothing checks them against their source. The statement
+gives each one that was used, with its date and source, so that the employer can.
+
+An `authority`, `evidence` or `source` is refused if it has no letter or digit of any script, or if its
+whole text is `none`, `no`, `nil`, `n/a`, `na` or `unknown`, whatever its case and the spaces around it.
+Leave out the authority, the receipt or the rate. Any other text is trusted, even "none given".
 
 ## How the account is worked out
 - **Which version governs.** The last one signed governs from its first day, or from its signing if
@@ -89,9 +111,21 @@ the authority, or the receipt. Any other text is trusted, even "none given".
 - **Deductions** for `tax`, `social_security`, `union_dues`, `purchases` or `other` are proper if they
   have an authority. `repatriation` also needs an ending of `misconduct`. A `recruitment_fee`, `food`,
   `medical_care` or `protective_equipment` is never proper.
-- **The claim.** Whatever has no receipt counts as never having arrived. Underpayment is the earnings
-  that no confirmed payment, deduction or transfer accounts for. If those come to more than was earned,
-  it's negative, and offsets the other two parts.
+- **A foreign receipt** is worth its amount divided by its currency's latest rate, dated on its day or up
+  to 7 days before, to the nearest cent. With no such rate, the records are refused.
+- **A fee** is a proper deduction if it has an authority and something was received of that transfer.
+  Otherwise it's an improper one. The transfer's net is its amount less the fee.
+- **Receipts above the net** may be worth up to 5% more, since rates move, and just the net then counts
+  as received. Those in the account's own currency can't exceed the net by themselves.
+- **A loss on exchange** is how much more a receipt comes to at its paid rate than at the published one.
+  A transfer's losses are an improper deduction, up to its net less what was received.
+- **The claim.** Whatever is left of a transfer's net counts as never having arrived. Underpayment is
+  the earnings that no confirmed payment, deduction or transfer accounts for. If those come to more than
+  was earned, it's negative, and offsets the other two parts.
+
+In the account and its JSON, a transfer that has a fee also has a `fee_verdict`: `proper`, `no_authority`
+or `nothing_received`. One that has a foreign receipt also has an `exchange`, with the transfer's `loss`,
+what its receipts are `worth`, and those `receipts`, each with its `value`, `loss` and any `rate`.
 
 NOTES.md has the questions that the brief left open.
 

@@ -6,6 +6,8 @@ import ./samples { ana, day, published }
 
 const example: Str = embed "../examples/extended.json"
 const example_statement: Str = embed "../examples/extended.txt"
+const pesos: Str = embed "../examples/pesos.json"
+const pesos_statement: Str = embed "../examples/pesos.txt"
 
 fn with_tool(scene: fn()) {
   scenarios.run(main, autostart: false, files: [("in", example)], scene)
@@ -34,6 +36,31 @@ test "the example's claim, from a file or from standard input" with scenarios {
 test "the example's statement" with scenarios {
   with_tool(() => {
     expect run_command("in") == CommandResult { stdout: example_statement }
+  })
+}
+
+test "the example in two currencies, as a statement and as JSON" with scenarios {
+  with_tool(() => {
+    expect run_command("", input: pesos) == CommandResult { stdout: pesos_statement }
+
+    account = json.parse(run_command("--json", input: pesos).stdout)
+    january = account.at("transfers").item(0)
+    expect january.at("entry").at("fee").json() == `{"amount":10.00,"authority":"CBA art. 6"}`
+    expect january.at("fee_verdict").text() == "proper"
+    expect january.at("exchange").json()
+      == `{"receipts":[{"entry":{"date":"2026-02-02","amount":27440.00,"evidence":"passbook",`
+        + `"currency":"PHP","paid_rate":56.000000},"rate":{"currency":"PHP","date":"2026-02-02",`
+        + `"rate":58.000000,"source":"Central bank"},"value":473.10,"loss":16.90}],`
+        + `"worth":473.10,"loss":16.90}`
+  })
+}
+
+test "a transfer with no fee or currency has none of their JSON fields" with scenarios {
+  with_tool(() => {
+    expect json.parse(run_command("in --json").stdout).at("transfers").item(1).json()
+      == `{"entry":{"reference":"MAR","date":"2026-03-31","amount":500.00,"receipts":[{"date":`
+        + `"2026-04-09","amount":320.00,"evidence":"bank statement"}]},"received":320.00,`
+        + `"missing":180.00}`
   })
 }
 

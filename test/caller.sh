@@ -9,7 +9,10 @@ stet add "$project" mission/wages
 cat > src/main.stet <<'STET'
 import json
 import time { Date }
-import mission/wages { Contract, Minimum, NoMinimum, Rank, Records, Service, Terms }
+import mission/wages {
+  Contract, Currency, Fee, Minimum, NoMinimum, PublishedRate, Rank, Receipt, Records, Service, Terms,
+  Transfer,
+}
 
 fn january(rank_served: Str) -> Records {
   first = Date { year: 2026, month: 1, day: 1 }
@@ -26,10 +29,28 @@ fn january(rank_served: Str) -> Records {
   }
 }
 
+// Only the second transfer names a fee or a currency.
+fn with_transfers(records: Records) -> Records {
+  date = records.service.left
+  currency = Currency.read("PHP") else panic("it isn't blank")
+  dollars = Receipt { date, amount: 100, evidence: "passbook" }
+  pesos = Receipt { date, amount: 27_440, evidence: "passbook", currency, paid_rate: 56 }
+  Records {
+    ..records,
+    transfers: [
+      Transfer { reference: "A", date, amount: 100, receipts: [dollars] },
+      Transfer { reference: "B", date, amount: 500, receipts: [pesos], fee: Fee { amount: 10 } },
+    ],
+    rates: [PublishedRate { currency, date, rate: 58, source: "Central bank" }],
+  }
+}
+
 fn main() {
   account = wages.rebuild(json.decode_strict<Records>(json.encode(january("OS"))))
   Console.print("{account.settlement.owed.total} is owed")
   Console.print(wages.render(account))
+  owed = wages.rebuild(with_transfers(january("OS"))).settlement.owed
+  Console.print("{owed.improper_deductions} is improper")
   _ = wages.rebuild(january("AB")) catch NoMinimum(missing) {
     Console.print("{missing.rank} has no minimum")
   }
@@ -39,4 +60,5 @@ STET
 stet run src/main.stet > out
 grep -q '^975.00 is owed$' out
 grep -q '^Wage account of Ana' out
+grep -q '^26.90 is improper$' out
 grep -q '^AB has no minimum$' out

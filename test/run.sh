@@ -53,6 +53,42 @@ PYTHON
 grep -q '^The contract was to end on 2049-12-28.$' statement.txt
 test "$(grep -c "this version's rank has no minimum" statement.txt)" = 601
 
+# Fifty years of daily rates for three currencies, and a transfer on each day with a receipt in each.
+python3 - > rates.json <<'PYTHON'
+import datetime, json
+
+records = json.load(open("records.json"))
+most = 1_000_000_000
+days = [str(datetime.date(2000, 1, 1) + datetime.timedelta(count)) for count in range(18263)]
+receipts = [
+    dict(currency="LOW", amount=50_000),
+    dict(currency="HIGH", amount=most, paid_rate=0.0001),
+    dict(currency="PHP", amount=580_000_000),
+]
+rates = dict(LOW=0.0001, HIGH=10_000_000, PHP=58)
+print(json.dumps(records | dict(
+    rates=[
+        dict(currency=currency, date=day, rate=rate, source="Central bank")
+        for day in days for currency, rate in rates.items()
+    ],
+    transfers=[
+        dict(
+            reference=day, date=day, amount=most, fee=dict(amount=1_000_000),
+            receipts=[receipt | dict(date=day, evidence="passbook") for receipt in receipts],
+        )
+        for day in days
+    ],
+)))
+PYTHON
+
+# Of each transfer, 510,000,100 is received and 488,999,900 is lost.
+"$PROGRAM" rates.json > statement.txt
+grep -q 'Less received at home  *9,314,131,826,300.00' statement.txt
+grep -q 'of which fees  *18,263,000,000.00' statement.txt
+grep -q 'of which losses on exchange  *8,930,605,173,700.00' statement.txt
+"$PROGRAM" --json rates.json > account.json
+grep -q '"improper_deductions": 8948868173700.00' account.json
+
 code=0
 echo '{' | "$PROGRAM" > out 2> err || code=$?
 test "$code" = 1

@@ -131,12 +131,14 @@ NOTES.md has the questions that the brief left open.
 
 ## What's proved, and what's tested
 The proofs start from a `Records` and end at the `Account` that `rebuild` returns. Its claims are in
-src/account.stet, and src/rules.stet defines most of their terms.
+src/account.stet, and src/rules.stet and src/tracing.stet define most of their terms.
 
 Proved:
 - Records are accepted unless a day has no minimum, a rank change or overtime is outside the service,
   two rank changes share a day, a day has over 24 hours of overtime, a transfer's reference is
-  repeated, or its receipts are too early or too large. With any of those, they're refused.
+  repeated, its fee is too large, its receipts are too early or too large, a foreign receipt has no
+  rate, another has a paid rate, or a rate is repeated or is for the account's own currency. With any of
+  those, they're refused.
 - The periods hold each day from joining to leaving once, with the rank that was served and whether a
   contract covered it. A day's terms are never beneath a minimum for that rank. They're just the best
   of the governing versions and the minimums, in whatever order those are listed.
@@ -156,25 +158,31 @@ Proved:
   start no more than 14 days after leaving. It's then at least what any minimum for the last day's rank
   gives. Papers signed on the last day or afterward never lower it, not even what other such papers have
   added.
-- Money sent home counts for just what its receipts show, and never for more than was sent. The rest is
-  claimed as missing.
-- A deduction is proper only by the rule above, and every other one is claimed in full.
+- A foreign receipt's rate, value and loss are those that the rules above give. Money sent home counts
+  for just what its receipts are worth, and never for more than its net.
+- Each sum sent home splits exactly into its fee, what was received, what was lost on exchange and what
+  never arrived, and none of them is negative.
+- Of two accepted records that differ only in their paid rates, the total owed is the same. If they
+  differ only in rates, fees and receipts, the underpayment is.
+- A deduction or a fee is proper just by the rules above, and every other one is claimed in full. So is
+  a transfer's loss on exchange.
 - The payments, deductions and transfers that the account lists are those that were entered, and add up
   to its totals. So do its months and termination pay.
 - The claim's three parts add up exactly to earnings, less proper deductions and confirmed payments.
 
 Only tested:
-- Which spellings are the same rank or the same reference, which are blank, and which are no authority
-  or evidence. The proofs take that from the code.
+- Which spellings are the same rank, currency or reference, which are blank, and which are no authority,
+  evidence or source. The proofs take that from the code.
 - Which of the versions that start over 14 days after leaving are this voyage's. That moves the end dates
   that are shown, and no money.
 - What the account says in explanation: the ranks that match nothing, the names of the papers behind a
   day's terms, the end dates shown with termination pay, the papers whose signing date is to be checked,
-  why a deduction is improper, and which fault a refusal names.
-- Reading the records, and printing the statement, with its warnings, and the JSON.
+  why a deduction or a fee is improper, and which fault a refusal names.
+- Reading the records, and printing the JSON and the statement, with its warnings and its subtotals of
+  fees and losses.
 
 A slow model, which shares no logic with the library, also checks the periods, the months, the end
-dates and termination pay on generated voyages.
+dates and termination pay on generated voyages. Another checks how generated transfers are split.
 
 Overflow is checked at run time, and would stop the program before it gave a wrong figure. The proofs
 don't rule that out, or running out of memory.

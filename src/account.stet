@@ -11,16 +11,19 @@ import ./rules {
   are_sound, better_terms_lower_no_figure, later_papers_lower_no_day, later_papers_lower_no_month,
   lowers_no_day, lowers_no_figure, lowers_no_month, meets_minimum_pay, months_follow_records,
   next_voyage_changes_no_month, pay_each_day, raises_only_added_days, rank_served, show_each_day,
-  temporary_versions_lower_no_day,
+  temporary_versions_lower_no_day, transfers_change_no_month,
 }
 import ./service { Ending, Service }
-import ./settlement { Settlement, is_settled, settle, total_fees }
+import ./settlement { Settlement, is_settled, settle }
 import ./spelling
 import ./termination {
   Termination, assess, is_due, next_voyage_changes_no_pay, pays_minimums,
   temporary_versions_lower_no_pay,
 }
-import ./tracing { TracedTransfer, are_traced, splits_exactly, trace_each }
+import ./tracing {
+  TracedTransfer, are_traced, differ_in_paid_rates, paid_rates_change_no_credit, same_sum_sent,
+  splits_exactly, total_fees, trace_each,
+}
 import ./unmatched { Unmatched, find_unmatched }
 
 // The claim, with all that a reader needs to check it.
@@ -231,5 +234,44 @@ pub proof fn next_voyage_changes_no_figure(earlier: Records, all: Records) {
   if rebuild(earlier) returns before and rebuild(all) returns after {
     next_voyage_changes_no_month(earlier, all, before.months, after.months)
     next_voyage_changes_no_pay(all.service, earlier.contracts, all.contracts, all.minimums)
+  }
+}
+
+// The rate that the agent says it used never changes the total that's owed.
+pub proof fn paid_rates_change_no_total(one: Records, other: Records) {
+  require other == Records { ..one, transfers: other.transfers }
+  require differ_in_paid_rates(one.transfers, other.transfers)
+
+  claim if rebuild(one) returns before and rebuild(other) returns after {
+    before.settlement.owed.total == after.settlement.owed.total
+  }
+
+  if rebuild(one) returns before and rebuild(other) returns after {
+    transfers_change_no_month(one, other, before.months, after.months)
+    paid_rates_change_no_credit(
+      one.transfers,
+      other.transfers,
+      spelling.key(one.currency),
+      one.rates,
+      before.transfers,
+      after.transfers,
+    )
+  }
+}
+
+// So long as as much was sent, no rate, fee or receipt changes the underpayment.
+pub proof fn only_the_sum_sent_bears_on_underpayment(one: Records, other: Records) {
+  require other == Records { ..one, transfers: other.transfers, rates: other.rates }
+  require one.transfers.sum(each => each.amount.units)
+    == other.transfers.sum(each => each.amount.units)
+
+  claim if rebuild(one) returns before and rebuild(other) returns after {
+    before.settlement.owed.underpayment == after.settlement.owed.underpayment
+  }
+
+  if rebuild(one) returns before and rebuild(other) returns after {
+    transfers_change_no_month(one, other, before.months, after.months)
+    same_sum_sent(before.transfers, one.transfers)
+    same_sum_sent(after.transfers, other.transfers)
   }
 }

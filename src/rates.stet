@@ -32,9 +32,12 @@ pub type Source = Text
 
 pub data PublishedRate { currency: Currency, date: Date, rate: Rate, source: Source }
 
-// The rates by their currency's key and their day's number, so that a long list isn't searched for
-// each receipt.
-pub type RatesByDay = Map<(Text, Int), PublishedRate>
+// It spares searching a long list of rates for each receipt.
+pub type RateIndex { pub readonly listed: [PublishedRate], by_day: RatesByDay }
+  claim is_index_of(@by_day, @listed)
+
+// The rates by their currency's key and their day's number.
+type RatesByDay = Map<(Text, Int), PublishedRate>
 
 // No rate is for the account's own currency, whose key is `own`, and none shares its currency and
 // date with another.
@@ -47,7 +50,7 @@ pub spec fn rates_agree(own: Str, rates: [PublishedRate]) -> Bool {
 }
 
 // The index holds just these rates, each under its own currency and day.
-pub spec fn is_index_of(by_day: RatesByDay, rates: [PublishedRate]) -> Bool {
+spec fn is_index_of(by_day: RatesByDay, rates: [PublishedRate]) -> Bool {
   (every rate in rates {
     by_day.get((rate.currency.key, rate.date.day_number())) == rate
   })
@@ -56,9 +59,9 @@ pub spec fn is_index_of(by_day: RatesByDay, rates: [PublishedRate]) -> Bool {
     }
 }
 
-pub fn index_rates(own: Str, rates: [PublishedRate]) -> RatesByDay {
+pub fn index_rates(own: Str, rates: [PublishedRate]) -> RateIndex {
   claim succeeds == rates_agree(own, rates)
-  claim if succeeds { is_index_of(result, rates) }
+  claim if succeeds { result.listed == rates }
 
   var by_day = RatesByDay()
   for at, rate in rates {
@@ -73,7 +76,7 @@ pub fn index_rates(own: Str, rates: [PublishedRate]) -> RatesByDay {
     by_day[key] = rate
   }
 
-  by_day
+  RateIndex { listed: rates, by_day }
 }
 
 pub spec fn is_recent(rate: PublishedRate, currency: Currency, date: Date) -> Bool {
@@ -89,9 +92,15 @@ pub spec fn rate_due(rates: [PublishedRate], currency: Currency, date: Date) -> 
   })
 }
 
-pub fn find_rate(by_day: RatesByDay, currency: Currency, date: Date) -> PublishedRate? {
-  for age in 0..=max_rate_age {
-    if by_day.get((currency.key, date.day_number() - age)) is some(rate) { return rate }
+pub fn RateIndex.find(self, currency: Currency, date: Date) -> PublishedRate? {
+  claim result == rate_due(@listed, currency, date)
+
+  for age in 0..max_rate_age + 1 {
+    invariant every rate in @listed {
+      if is_recent(rate, currency, date) { date.day_number() - rate.date.day_number() >= age }
+    }
+
+    if @by_day.get((currency.key, date.day_number() - age)) is some(rate) { return rate }
   }
 
   none

@@ -1,8 +1,8 @@
 // The claim: what's still owed, and why.
-import ./credits { Deduction, Payment, fee_of, is_allowed }
+import ./credits { Deduction, Payment, is_allowed }
 import ./money { Money }
 import ./service { Ending }
-import ./tracing { TracedTransfer, splits_exactly }
+import ./tracing { TracedTransfer, splits_exactly, total_fees }
 
 pub data Settlement {
   earned: Money,
@@ -19,15 +19,6 @@ pub data Claim {
   improper_deductions: Money,
   missing_transfers: Money,
   total: Money,
-}
-
-// The cents of the fees that are listed as proper, or of those that aren't.
-pub spec fn total_fees(transfers: [TracedTransfer], is_proper: Bool) -> Int {
-  transfers.sum(each => if (each.fee_verdict is some(:proper)) == is_proper {
-    fee_of(each.entry)
-  } else {
-    0
-  })
 }
 
 // What a settlement has to say, in terms of the entries and what became of each transfer. Sums are
@@ -52,6 +43,11 @@ pub spec fn is_settled(
     and settlement.received_at_home.units == received
     and owed.improper_deductions.units == improper
     and owed.missing_transfers.units == transfers.sum(each => each.missing.units)
+    and owed.underpayment.units
+      == settlement.earned.units
+        - paid
+        - deductions.sum(each => each.amount.units)
+        - transfers.sum(each => each.entry.amount.units)
     and owed.total.units == settlement.earned.units - proper - paid - received
     and owed.total.units
       == owed.underpayment.units + owed.improper_deductions.units + owed.missing_transfers.units

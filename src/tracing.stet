@@ -1,9 +1,9 @@
 // What became of each sum that was sent home.
+part proofs/tracing
+
 import ./credits { Receipt, Transfer, fee_of, is_foreign, net_of }
 import ./money { Money }
-import ./rates {
-  PublishedRate, RatesByDay, cents_at, convert, find_rate, index_rates, rate_due, rates_agree,
-}
+import ./rates { PublishedRate, RateIndex, cents_at, convert, index_rates, rate_due, rates_agree }
 import ./records { Conflict }
 
 // Rates move, so a transfer's receipts may be worth this much more than its net.
@@ -33,6 +33,15 @@ pub fn TracedTransfer.proper_fee(self) -> Money {
 pub fn TracedTransfer.improper_fee(self) -> Money { @entry.fee_amount() - @proper_fee() }
 
 pub fn TracedTransfer.lost(self) -> Money { @exchange?.loss else 0 }
+
+// The cents of the fees that are listed as proper, or of those that aren't.
+pub spec fn total_fees(transfers: [TracedTransfer], is_proper: Bool) -> Int {
+  transfers.sum(each => if (each.fee_verdict is some(:proper)) == is_proper {
+    fee_of(each.entry)
+  } else {
+    0
+  })
+}
 
 // The sum that was sent splits exactly into its parts, and none of them is negative.
 pub spec fn splits_exactly(traced: TracedTransfer) -> Bool {
@@ -112,18 +121,31 @@ pub spec fn are_traced(
 }
 
 pub fn trace_each(transfers: [Transfer], own: Str, rates: [PublishedRate]) -> List<TracedTransfer> {
+  proved require every transfer in transfers { net_of(transfer) >= 0 }
+
   claim succeeds
     == (rates_agree(own, rates)
       and every transfer in transfers { can_be_traced(transfer, own, rates) })
   claim if succeeds { are_traced(result, transfers, own, rates) }
+  claim if succeeds {
+    every each in result { splits_exactly(each) }
+  }
 
-  by_day = index_rates(own, rates)
-  transfers.map(transfer => trace_one(transfer, own, by_day))
+  index = index_rates(own, rates)
+  transfers.map(transfer => trace_one(transfer, own, index))
 }
 
-fn trace_one(transfer: Transfer, own: Str, by_day: RatesByDay) -> TracedTransfer {
+fn trace_one(transfer: Transfer, own: Str, index: RateIndex) -> TracedTransfer {
+  proved require net_of(transfer) >= 0
+
+  claim succeeds == can_be_traced(transfer, own, index.listed)
+  claim if succeeds {
+    result.entry == transfer and is_traced(result, own, index.listed) and splits_exactly(result)
+  }
+
   receipts =
-    transfer.receipts.map(receipt => value_receipt(receipt, transfer.reference, own, by_day))
+    transfer.receipts.map(receipt => value_receipt(receipt, transfer.reference, own, index))
+  proof valued_receipts_add_up(receipts, transfer.receipts, own, index.listed)
   net = transfer.net()
 
   // At the lowest rate, enough receipts would overflow a Money.
@@ -148,11 +170,16 @@ fn trace_one(transfer: Transfer, own: Str, by_day: RatesByDay) -> TracedTransfer
 // The cents that the receipts lost. At the lowest paid rate, they could overflow a Money.
 pub fn total_loss(receipts: [ValuedReceipt]) -> i128 { receipts.sum(each => i128(each.loss.units)) }
 
-fn value_receipt(receipt: Receipt, reference: Str, own: Str, by_day: RatesByDay) -> ValuedReceipt {
+fn value_receipt(receipt: Receipt, reference: Str, own: Str, index: RateIndex) -> ValuedReceipt {
+  claim fails == (is_foreign(receipt, own) and rate_for(receipt, own, index.listed) is none)
+  claim if succeeds {
+    result.entry == receipt and is_valued(result, own, index.listed)
+  }
+
   currency = receipt.foreign_currency(own)
     else return ValuedReceipt { entry: receipt, rate: none, value: receipt.amount, loss: 0 }
-  published = find_rate(by_day, currency, receipt.date)
-    else fail Conflict.no_rate(reference, currency, receipt.date)
+  published =
+    index.find(currency, receipt.date) else fail Conflict.no_rate(reference, currency, receipt.date)
   value = convert(receipt.amount, published.rate)
   loss = if receipt.paid_rate is some(paid) {
     max(convert(receipt.amount, paid) - value, 0)
@@ -167,4 +194,16 @@ table judge_fee(has_authority: Bool, is_any_received: Bool) -> FeeVerdict {
   true  | true  => :proper
   true  | false => :nothing_received
   false | _     => :no_authority
+}
+
+// The transfers are the same, except for the rates that the agent says it used.
+pub spec fn differ_in_paid_rates(one: [Transfer], other: [Transfer]) -> Bool {
+  one.size == other.size and every at, transfer in one {
+    receipts = other[at].receipts
+    other[at] == Transfer { ..transfer, receipts }
+      and receipts.size == transfer.receipts.size
+      and every nth, receipt in transfer.receipts {
+        receipts[nth] == Receipt { ..receipt, paid_rate: receipts[nth].paid_rate }
+      }
+  }
 }

@@ -234,8 +234,24 @@ pub proof fn next_voyage_changes_no_month(
   same_months_in_order(before, after)
 }
 
+pub proof fn transfers_change_no_month(
+  one: Records,
+  other: Records,
+  before: [Month],
+  after: [Month],
+) {
+  require other == Records { ..one, transfers: other.transfers, rates: other.rates }
+  require pay_each_day(before, one), pay_each_day(after, other)
+
+  claim before == after
+
+  same_terms_keep_each_month(one, other, before, after)
+  same_terms_keep_each_month(other, one, after, before)
+  same_months_in_order(before, after)
+}
+
 proof fn same_terms_keep_each_month(one: Records, other: Records, before: [Month], after: [Month]) {
-  require other == Records { ..one, contracts: other.contracts }
+  require other.service == one.service, other.overtime == one.overtime
   require every date in dates_served(one.service) { terms_on(other, date) == terms_on(one, date) }
   require pay_each_day(before, one), pay_each_day(after, other)
 

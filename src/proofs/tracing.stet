@@ -19,26 +19,6 @@ proof fn valued_receipts_add_up(
   }
 }
 
-proof fn paid_rates_change_no_worth(
-  one: [Receipt],
-  other: [Receipt],
-  own: Str,
-  rates: [PublishedRate],
-) {
-  require one.size == other.size
-  require every at, receipt in one {
-    other[at] == Receipt { ..receipt, paid_rate: other[at].paid_rate }
-  }
-
-  decreases one.size
-
-  claim one.sum(each => value_of(each, own, rates)) == other.sum(each => value_of(each, own, rates))
-
-  if one.size > 0 {
-    paid_rates_change_no_worth(one[..one.size - 1], other[..one.size - 1], own, rates)
-  }
-}
-
 proof fn same_credits_add_up(before: [TracedTransfer], after: [TracedTransfer]) {
   require before.size == after.size
   require every at, each in before {
@@ -73,8 +53,6 @@ pub proof fn paid_rates_change_no_credit(
 
   prove every at in 0..one.size {
     worth_of(one[at], own, rates) == worth_of(other[at], own, rates)
-  } by {
-    paid_rates_change_no_worth(one[at].receipts, other[at].receipts, own, rates)
   }
 
   same_credits_add_up(before, after)

@@ -8,10 +8,10 @@ import ./earnings { Month, by_month, work_on }
 import ./overtime { hours_by_day }
 import ./records { Records }
 import ./rules {
-  are_sound, better_terms_lower_no_figure, later_papers_lower_no_day, later_papers_lower_no_month,
-  lowers_no_day, lowers_no_figure, lowers_no_month, meets_minimum_pay, months_follow_records,
-  next_voyage_changes_no_month, pay_each_day, raises_only_added_days, rank_served, show_each_day,
-  temporary_versions_lower_no_day, transfers_change_no_month,
+  are_sound, better_terms_lower_no_figure, later_papers_lower_no_period,
+  later_papers_lower_no_month, lowers_no_day, lowers_no_figure, lowers_no_month, meets_minimum_pay,
+  months_follow_records, next_voyage_changes_no_month, pay_each_day, raises_only_added_days,
+  rank_served, show_each_day, temporary_versions_lower_no_day, transfers_change_no_month,
 }
 import ./service { Ending, Service }
 import ./settlement { Settlement, is_settled, settle }
@@ -198,7 +198,7 @@ pub proof fn later_papers_lower_no_earnings(today: Date, earlier: Records, all: 
 
   if rebuild(earlier) returns before and rebuild(all) returns after {
     later_papers_lower_no_month(today, earlier, all, before.months, after.months)
-    later_papers_lower_no_day(today, earlier, all)
+    later_papers_lower_no_period(today, earlier, all, before.periods, after.periods)
   }
 }
 

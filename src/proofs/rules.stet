@@ -100,7 +100,7 @@ proof fn better_terms_earn_more(dates: [Date], worse: Records, better: Records) 
   better_terms_earn_more(dates[..dates.size - 1], worse, better)
 }
 
-pub proof fn later_papers_lower_no_day(today: Date, earlier: Records, all: Records) {
+proof fn later_papers_lower_no_day(today: Date, earlier: Records, all: Records) {
   require all == Records { ..earlier, contracts: all.contracts }
   require only_adds_from(today, earlier.contracts, all.contracts)
 
@@ -116,6 +116,22 @@ pub proof fn later_papers_lower_no_day(today: Date, earlier: Records, all: Recor
       all.minimums,
     )
   }
+}
+
+pub proof fn later_papers_lower_no_period(
+  today: Date,
+  earlier: Records,
+  all: Records,
+  before: [Period],
+  after: [Period],
+) {
+  require all == Records { ..earlier, contracts: all.contracts }
+  require only_adds_from(today, earlier.contracts, all.contracts)
+  require show_each_day(before, earlier), show_each_day(after, all)
+
+  claim lowers_no_day(today, before, after)
+
+  later_papers_lower_no_day(today, earlier, all)
 }
 
 pub proof fn later_papers_lower_no_month(

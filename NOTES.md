@@ -1,9 +1,7 @@
 # Notes
 
 ## Open questions
-- **Should a foreign receipt be allowed above 1,000,000,000?** Here it has the limit of every amount, in
-  its own currency. At 1,000,000 to the dollar that's just 1,000 dollars, and a larger receipt has to be
-  entered in parts, each of which is rounded.
+None.
 
 ## Rules that must always hold
 1. No contract, however late it was signed, puts my pay for a day beneath the minimum terms for the
@@ -13,7 +11,7 @@
 4. Money sent home counts as paid only as far as its receipt is confirmed.
 5. A deduction that nothing allows is claimed back in full.
 6. My claim's three parts add up exactly to my earnings, less proper deductions and confirmed
-   payments.
+   payments. In another currency, they still add up exactly to what's owed.
 7. Adding a temporary version never lowers anything that I earned, and changes no day's terms outside
    its own dates.
 8. Adding my next voyage's contract changes no figure of this one.
@@ -21,7 +19,10 @@
 10. Each sum sent home splits exactly into its fee, what was received, what was lost on exchange and
     what never arrived, and none of them is negative.
 11. The rate that the agent says it used never changes the total that I'm owed.
-12. No rate, fee or receipt changes my underpayment.
+12. No rate, fee or receipt changes my underpayment. In another currency, only the rate that it's
+    converted at does.
+13. Asking for my claim in another currency changes no figure in the account's own.
+14. Each converted figure is less than a cent from the original figure times the rate.
 
 ## Other rules
 - Ranks, currencies and transfer references are compared by their words, without regard to case, the
@@ -53,6 +54,8 @@
 - Payments, deductions and transfers count even if they're dated before joining or after leaving.
 - A foreign receipt is worth its amount divided by the latest rate for its currency, dated on its day or
   up to 7 days before. Each value is rounded to the cent before any are added up or compared.
+- A foreign receipt has the limit of every amount, 1,000,000,000, in its own currency. A larger one is
+  entered in parts.
 - A transfer's receipts may be worth up to 5% more than its net, which is its amount less any fee. The
   5% isn't rounded. Just the net then counts as received.
 - A fee is proper if it has an authority and at least a cent counts as received, however large the fee
@@ -62,6 +65,14 @@
   doesn't offset a poor one on another. A transfer loses no more than its net less what was received.
 - If a transfer has a foreign receipt, the account lists all of its receipts, so that they can be added
   up. Rates that weren't used aren't shown, but are checked like the others.
+- A `claim_in` takes the rate that a receipt in its currency on its date would take. What's still owed and
+  each part are multiplied by it, and rounded to the nearest cent. Half a cent rounds up, which for a
+  negative figure is toward zero.
+- If the converted parts then miss the total by a cent (rule 6), the improper deductions or the transfers
+  that never arrived make it up: whichever stays nearer its exact figure, and the deductions in a tie.
+  The underpayment never does, since a fee or a receipt could then change it (rule 12).
+- The converted section says that the claim is still owed in the account's currency, even if there's
+  nothing to claim.
 - An authority, a receipt's evidence or a rate's source is refused if it has no letter or digit, or is
   just a word for "none". Any numeral counts as a digit, and an invisible letter doesn't count.
 - Half a cent rounds up. Hundredths of an hour that don't spread evenly go to the first days.
@@ -71,3 +82,5 @@
   more than the net, or receipts that are worth over 5% more than the net.
 - They're also refused for a rate for the account's own currency, two rates for one currency and date,
   a foreign receipt with no rate, or a paid rate on a receipt that isn't foreign.
+- A `claim_in` is refused if its currency is blank or the account's own, if it has no rate, or if any of
+  the four figures times the rate is beyond 1,000,000,000,000,000 either side of zero, before rounding.

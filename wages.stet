@@ -4,6 +4,7 @@ pub module
 
 import ./src/account
 import ./src/contracts
+import ./src/conversion
 import ./src/credits
 import ./src/days
 import ./src/earnings
@@ -61,6 +62,7 @@ pub type PublishedRate = rates.PublishedRate
 pub type Currency = rates.Currency
 pub type Rate = rates.Rate
 pub type Source = rates.Source
+pub type ClaimIn = conversion.ClaimIn
 pub type Citation = credits.Citation
 pub type Authority = credits.Authority
 pub type Evidence = credits.Evidence
@@ -83,6 +85,7 @@ pub type Exchange = tracing.Exchange
 pub type ValuedReceipt = tracing.ValuedReceipt
 pub type Settlement = settlement.Settlement
 pub type Claim = settlement.Claim
+pub type Converted = conversion.Converted
 pub type Money = money.Money
 pub type Hours = overtime.Hours
 

@@ -2,6 +2,7 @@
 import json { Json }
 import time { Date }
 import ./contracts { only_adds_from, only_adds_next, only_adds_temporary }
+import ./conversion { Converted, convert_claim }
 import ./credits { Deduction, Payment, Verdict, is_allowed }
 import ./days { Period, days_served, meets_minimums, periods }
 import ./earnings { Month, by_month, work_on }
@@ -39,6 +40,7 @@ pub data Account {
   deductions: List<JudgedDeduction>,
   transfers: List<TracedTransfer>,
   settlement: Settlement,
+  converted: Converted? = none,  // It's there just if the records have a `claim_in`.
 }
 
 pub Account is Json
@@ -47,6 +49,17 @@ pub data JudgedDeduction { entry: Deduction, verdict: Verdict }
 
 // Fails with a Conflict, a NoMinimum or an OvertimeProblem, each of which prints as a sentence.
 pub fn rebuild(records: Records) -> Account {
+  var account = in_own_currency(records)
+  if records.claim_in is some(wanted) {
+    own = spelling.key(records.currency)
+    account.converted = convert_claim(account.settlement.owed, wanted, own, records.rates)
+  }
+
+  account
+}
+
+// All of the account but `converted`.
+fn in_own_currency(records: Records) -> Account {
   // Records are refused for a listed fault, and for nothing else.
   claim succeeds == are_sound(records)
 

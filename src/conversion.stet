@@ -1,13 +1,30 @@
 // The claim in another currency, for a family that thinks in its own money.
+import time { Date }
 import ./money { Money }
-import ./rates { Rate }
+import ./rates { Currency, PublishedRate, Rate, index_rates }
+import ./records { Conflict }
 import ./settlement { Claim }
+
+// The currency that the claim is wanted in, and the day whose rate it takes.
+pub data ClaimIn { currency: Currency, date: Date }
+
+pub data Converted { rate: PublishedRate, owed: Claim }
 
 // No figure times the rate may be further from zero than this.
 pub const max_converted = 1_000_000_000_000_000
 
 // A figure times a rate is a whole number of millionths of a cent.
 const cent = 1_000_000
+
+// `own` is the key of the account's currency.
+pub fn convert_claim(owed: Claim, wanted: ClaimIn, own: Str, rates: [PublishedRate]) -> Converted {
+  ClaimIn { currency, date } = wanted
+  if currency.key == own { fail Conflict.claim_in_own_currency(currency, date) }
+  rate =
+    index_rates(own, rates).find(currency, date) else fail Conflict.claim_in_no_rate(currency, date)
+  converted = claim_at(owed, rate.rate) else fail Conflict.claim_in_too_large(currency, date)
+  Converted { rate, owed: converted }
+}
 
 // Returns none if a figure times the rate is too large.
 fn claim_at(owed: Claim, rate: Rate) -> Claim? {

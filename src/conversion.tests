@@ -1,8 +1,105 @@
 // The owner's cases on the claim in another currency, and the edges around them.
+import ./account { Account, rebuild }
+import ./credits { Fee, Payment, Receipt, Transfer }
+import ./records { Records }
+import ./samples { ana, currency, day, published }
 
 // The figures are in the statement's order.
 fn owing(total: Money, underpayment: Money, improper: Money, missing: Money) -> Claim {
   Claim { total, underpayment, improper_deductions: improper, missing_transfers: missing }
+}
+
+// Ana is owed 1,126.90, and asks what that comes to.
+fn asking_for(name: Str, date: Str = "2026-02-02") -> Records {
+  receipt = Receipt {
+    date: day("2026-02-02"),
+    amount: 11_200,
+    evidence: "passbook",
+    currency: currency("PHP"),
+    paid_rate: 56,
+  }
+
+  transfer = Transfer {
+    reference: "JAN",
+    date: day("2026-01-31"),
+    amount: 500,
+    receipts: [receipt],
+    fee: Fee { amount: 10 },
+  }
+
+  Records {
+    ..ana("2026-01-31", :resigned),
+    transfers: [transfer],
+    rates: [published("PHP", 58), published("PHP", 57.625, "2026-02-27"), published("EUR", 0.85)],
+    claim_in: ClaimIn { currency: currency(name), date: day(date) },
+  }
+}
+
+test "the claim is converted at the published rate, however the currency is typed" {
+  records = asking_for(each("PHP", " php "))
+  account = rebuild(records)
+  expect account.settlement.owed == owing(1126.90, 820, 16.90, 290)
+  expect account.converted
+    == Converted { rate: published("PHP", 58), owed: owing(65_360.20, 47_560, 980.20, 16_820) }
+  expect rebuild(Records { ..records, claim_in: none }) == Account { ..account, converted: none }
+}
+
+test "the claim takes the rate of its own date, and a receipt keeps its own" {
+  account = rebuild(asking_for("PHP", "2026-03-06"))
+  expect account.converted == Converted {
+    rate: published("PHP", 57.625, "2026-02-27"),
+    owed: owing(64_937.61, 47_252.50, 973.86, 16_711.25),
+  }
+
+  expect account.transfers[0].exchange?.worth == 193.10
+}
+
+test "no receipt needs to be in the currency" {
+  expect rebuild(asking_for("EUR")).converted?.owed == owing(957.87, 697, 14.37, 246.50)
+
+  records = Records { ..asking_for("PHP"), transfers: [] }
+  expect rebuild(records).converted?.owed == owing(76_560, 76_560, 0, 0)
+}
+
+test "a claim that's below zero is converted too" {
+  var records = asking_for("EUR")
+  records.payments = [
+    Payment { date: day("2026-01-31"), kind: :wages, amount: 1200, confirmed: true },
+  ]
+
+  account = rebuild(records)
+  expect account.settlement.owed == owing(-73.10, -380, 16.90, 290)
+  expect account.converted?.owed == owing(-62.13, -323, 14.37, 246.50)
+}
+
+test "the date may be any day" {
+  date = each("0001-01-01", "2025-06-01", "9999-12-31")
+  var records = asking_for("INR", date)
+  records.rates.push(published("INR", 100, date))
+  expect rebuild(records).converted?.owed == owing(112_690, 82_000, 1690, 29_000)
+}
+
+test "a rate that's too old, still to come or for another currency won't do" {
+  (name, date) = each(("PHP", "2026-03-07"), ("PHP", "2026-02-26"), ("INR", "2026-02-02"))
+  expect rebuild(asking_for(name, date)) fails Conflict.claim_in_no_rate(currency(name), day(date))
+}
+
+test "the account's own currency is refused" {
+  expect rebuild(asking_for("usd")) fails Conflict.claim_in_own_currency(
+    currency("usd"),
+    day("2026-02-02"),
+  )
+}
+
+test "a large claim is converted unless it goes beyond the limit" {
+  var records = asking_for("PHP")
+  records.contracts[0].terms.monthly_wage = 1_000_000_000
+  records.rates.push(published("IRR", 10_000_000))
+  expect rebuild(records).converted?.owed
+    == owing(63_799_988_800.20, 63_799_971_000, 980.20, 16_820)
+
+  records.claim_in = asking_for("IRR").claim_in
+  expect rebuild(records) fails Conflict.claim_in_too_large(currency("IRR"), day("2026-02-02"))
 }
 
 test "half a cent rounds up, which is toward zero for a negative figure" {

@@ -269,6 +269,56 @@ test "a receipt that can't be valued is refused, and named" with scenarios {
   })
 }
 
+// The example in two currencies, with a `claim_in` that has these fields.
+fn pesos_asking(fields: Str) -> Text {
+  pesos.replace(`"rates": [`, `"claim_in": {` + fields + `}, "rates": [`)
+}
+
+test "the JSON has the converted claim just if it's asked for" with scenarios {
+  with_tool(() => {
+    asked = run_command("--json", input: pesos_asking(`"currency":" php ","date":"2026-03-06"`))
+    plain = run_command("--json", input: pesos)
+    expect not plain.stdout.contains("converted")
+    expect json.parse(asked.stdout).at("converted").json()
+      == `{"rate":{"currency":"PHP","date":"2026-02-27","rate":57.625000,"source":"Central bank"},`
+        + `"owed":{"underpayment":94505.00,"improper_deductions":1665.36,"missing_transfers":0.00,`
+        + `"total":96170.36}}`
+    expect asked.stdout.starts_with(plain.stdout.trim_suffix("\n}\n") + ",\n  \"converted\"")
+  })
+}
+
+fn expect_not_converted(input: Str, message: Str) {
+  expect run_command("", input: input)
+    == CommandResult { exit_code: 1, stderr: "wages: {message}\n" }
+}
+
+test "a claim_in that can't be met is refused, and named" with scenarios {
+  with_tool(() => {
+    for (name, date) in [("PHP", "2026-03-07"), ("PHP", "2026-02-26"), ("INR", "2026-02-02")] {
+      expect_not_converted(
+        pesos_asking("\"currency\":\"{name}\",\"date\":\"{date}\""),
+        "claim_in asks for {name} on {date}, with no rate on that day or the 7 before",
+      )
+    }
+
+    expect_not_converted(
+      pesos_asking(`"currency":"usd","date":"2026-02-02"`),
+      "claim_in asks for usd on 2026-02-02, which is the account's own currency",
+    )
+    expect_not_converted(
+      pesos_asking(`"currency":" ","date":"2026-02-02"`),
+      `"claim_in.currency": can't be blank`,
+    )
+    expect_not_converted(pesos_asking(`"currency":"PHP"`), `"claim_in.date": is needed`)
+    expect_not_converted(
+      pesos_asking(`"currency":"PHP","date":"2026-02-02"`)
+        .replace(`"monthly_wage": 1200`, `"monthly_wage": 1000000000`)
+        .replace(`"rate": 58`, `"rate": 10000000`),
+      "claim_in asks for PHP on 2026-02-02, which puts a figure beyond 1,000,000,000,000,000",
+    )
+  })
+}
+
 test "unused rates change nothing" with scenarios {
   var records = json.decode_strict<Records>(example)
   records.rates = [

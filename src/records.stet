@@ -2,6 +2,7 @@
 import json { Json }
 import time { Date }
 import ./contracts { Contract }
+import ./conversion { ClaimIn, max_converted }
 import ./credits { Deduction, Payment, Transfer, is_foreign, net_of, receipted }
 import ./days { Minimum }
 import ./overtime { Overtime }
@@ -22,11 +23,13 @@ pub data Records {
   deductions: List<Deduction> = [],
   transfers: List<Transfer> = [],
   rates: List<PublishedRate> = [],
+  claim_in: ClaimIn? = none,
 }
 
 pub Records is Json
 
-// Entries that can't all be true. Those about a transfer hold its reference.
+// Entries that can't all be true, or a `claim_in` that can't be met. Those about a transfer hold
+// its reference.
 pub type Conflict =
   | rank_change_outside_service(Date)
   | two_ranks(Date)
@@ -40,6 +43,9 @@ pub type Conflict =
   | no_rate(Text, Currency, Date)
   | worth_too_much(Text)
   | paid_rate_not_foreign(Text, Date)
+  | claim_in_own_currency(Currency, Date)
+  | claim_in_no_rate(Currency, Date)
+  | claim_in_too_large(Currency, Date)
 
 Conflict is Shown {
   fn text(self) -> Text {
@@ -65,6 +71,12 @@ Conflict is Shown {
         + "less any fee"
       :paid_rate_not_foreign(reference, date) =>
         "transfer {reference} has a paid rate on its receipt of {date}, which isn't foreign"
+      :claim_in_own_currency(currency, date) =>
+        "claim_in asks for {currency} on {date}, which is the account's own currency"
+      :claim_in_no_rate(currency, date) => "claim_in asks for {currency} on {date}, "
+        + "with no rate on that day or the {max_rate_age} before"
+      :claim_in_too_large(currency, date) => "claim_in asks for {currency} on {date}, "
+        + "which puts a figure beyond {max_converted.with_commas()}"
     }
   }
 }

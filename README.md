@@ -42,6 +42,23 @@ wages are in dollars and the passbook is in pesos:
 Its [statement](examples/pesos.txt) splits that 500.00 into a proper fee of 10.00, the 473.10 that the
 pesos were worth at the published rate, and 16.90 that was lost at the agent's.
 
+To tell the family what the claim comes to in their own money, add a `claim_in` to those records:
+
+```json
+"claim_in": { "currency": "PHP", "date": "2026-03-03" }
+```
+
+The statement, in which 1,668.90 is still owed, then ends with one more section:
+
+    CLAIM IN PHP
+    Still owed                      96,170.36
+      Underpayment                  94,505.00
+      Improper deductions            1,665.36
+      Transfers that never arrived       0.00
+    The rate is 57.625 PHP to 1 USD, of 2026-02-27, from Central bank.
+    Each figure is the claim's times the rate, rounded so that the parts add up.
+    The claim is still owed in USD.
+
 The library is [wages.stet](wages.stet), and does no input or output. Add it to another project with
 `stet add THIS_FOLDER mission/wages`. Then build a `Records` or read one from JSON, and pass it to
 `rebuild`. `render` turns the account into the statement.
@@ -74,6 +91,7 @@ out. A range of dates includes both ends, and no list has to be in order. Every 
 | `transfers?` | Money said to be sent home: `reference`, `date`, `amount`, a `fee?` that was taken out of it, with `amount` and `authority?`, and its confirmed `receipts?` |
 | `receipts?`, in a transfer | `date`, `amount`, `evidence` and `currency?`. One that isn't in the account's currency is foreign, and may give the `paid_rate?` that the agent really used |
 | `rates?` | Published rates: `currency`, `date`, `rate` and `source`. A rate, like a paid rate, is how much of that currency one unit of the account's buys, from 0.0001 to 10,000,000 with up to six decimals |
+| `claim_in?` | The `currency` to show the claim in as well, which can't be the account's, and the `date` whose rate it takes |
 
 **The rates that are entered are trusted.** Nothing checks them against their source. The statement
 gives each one that was used, with its date and source, so that the employer can.
@@ -122,12 +140,20 @@ Leave out the authority, the receipt or the rate. Any other text is trusted, eve
 - **The claim.** Whatever is left of a transfer's net counts as never having arrived. Underpayment is
   the earnings that no confirmed payment, deduction or transfer accounts for. If those come to more than
   was earned, it's negative, and offsets the other two parts.
+- **The claim in another currency** takes the rate that a receipt in that currency on that date would.
+  What's still owed and each part are multiplied by it, to the nearest cent, and half a cent rounds up,
+  even below zero. If the parts then miss the total by a cent, the improper deductions or the transfers
+  that never arrived make it up, so that one can be a cent from what a calculator gives. The records are
+  refused if there's no such rate, or if a figure times the rate is beyond 1,000,000,000,000,000 either
+  side of zero.
 
 In the account and its JSON, a transfer that has a fee also has a `fee_verdict`: `proper`, `no_authority`
 or `nothing_received`. One that has a foreign receipt also has an `exchange`, with the transfer's `loss`,
-what its receipts are `worth`, and those `receipts`, each with its `value`, `loss` and any `rate`.
+what its receipts are `worth`, and those `receipts`, each with its `value`, `loss` and any `rate`. With a
+`claim_in`, the account also has `converted`, with the published `rate` and the claim's four figures as
+`owed`.
 
-NOTES.md has the questions that the brief left open.
+NOTES.md has the rules that the brief left open.
 
 ## What's proved, and what's tested
 The proofs start from a `Records` and end at the `Account` that `rebuild` returns. Its claims are in

@@ -2,7 +2,8 @@
 import ./account { Account, rebuild }
 import ./credits { Fee, Payment, Receipt, Transfer }
 import ./records { Records }
-import ./samples { ana, currency, day, published }
+import ./samples { ana, currency, day, has_line, published }
+import ./statement { render }
 
 // The figures are in the statement's order.
 fn owing(total: Money, underpayment: Money, improper: Money, missing: Money) -> Claim {
@@ -70,6 +71,7 @@ test "a claim that's below zero is converted too" {
   account = rebuild(records)
   expect account.settlement.owed == owing(-73.10, -380, 16.90, 290)
   expect account.converted?.owed == owing(-62.13, -323, 14.37, 246.50)
+  expect has_line(render(account), "Still owed -62.13")
 }
 
 test "the date may be any day" {
@@ -100,6 +102,37 @@ test "a large claim is converted unless it goes beyond the limit" {
 
   records.claim_in = asking_for("IRR").claim_in
   expect rebuild(records) fails Conflict.claim_in_too_large(currency("IRR"), day("2026-02-02"))
+}
+
+test "the statement gains one section, with the currency as the rate spells it" {
+  records = asking_for(each("PHP", " php "))
+  section = """
+    CLAIM IN PHP
+    Still owed                      65,360.20
+      Underpayment                  47,560.00
+      Improper deductions              980.20
+      Transfers that never arrived  16,820.00
+    The rate is 58 PHP to 1 USD, of 2026-02-02, from Central bank.
+    Each figure is the claim's times the rate, rounded so that the parts add up.
+    The claim is still owed in USD.
+    """
+
+  plain = render(rebuild(Records { ..records, claim_in: none }))
+  expect render(rebuild(records)) == "{plain}\n{section}\n"
+}
+
+test "the statement gives the rate's date, and not the one that was asked for" {
+  statement = render(rebuild(asking_for("PHP", "2026-03-06")))
+  expect has_line(statement, "The rate is 57.625 PHP to 1 USD, of 2026-02-27, from Central bank.")
+}
+
+test "no name in the converted claim can add a line to the statement" {
+  forged = "x\nStill owed"
+  var records = asking_for(forged)
+  records.currency = "y" + forged
+  records.rates.push(PublishedRate { ..published(forged, 58), source: forged })
+  statement = render(rebuild(records))
+  expect statement.contains("CLAIM IN x") and not statement.contains(forged)
 }
 
 test "half a cent rounds up, which is toward zero for a negative figure" {

@@ -274,6 +274,24 @@ fn pesos_asking(fields: Str) -> Text {
   pesos.replace(`"rates": [`, `"claim_in": {` + fields + `}, "rates": [`)
 }
 
+test "the README's example of a claim in pesos" with scenarios {
+  section = """
+    CLAIM IN PHP
+    Still owed                      96,170.36
+      Underpayment                  94,505.00
+      Improper deductions            1,665.36
+      Transfers that never arrived       0.00
+    The rate is 57.625 PHP to 1 USD, of 2026-02-27, from Central bank.
+    Each figure is the claim's times the rate, rounded so that the parts add up.
+    The claim is still owed in USD.
+    """
+
+  with_tool(() => {
+    expect run_command("", input: pesos_asking(`"currency":"PHP","date":"2026-03-03"`))
+      == CommandResult { stdout: "{pesos_statement}\n{section}\n" }
+  })
+}
+
 test "the JSON has the converted claim just if it's asked for" with scenarios {
   with_tool(() => {
     asked = run_command("--json", input: pesos_asking(`"currency":" php ","date":"2026-03-06"`))

@@ -22,6 +22,7 @@ pub fn render(account: Account) -> Text {
     fees_section(account),
     exchange_section(account),
     claim_section(account),
+    converted_section(account),
   ]
 
   sections.filter(section => not section.is_empty()).join("\n")
@@ -305,6 +306,30 @@ fn claim_section(account: Account) -> Text {
 fn add_share(edit rows: List<List<Text>>, label: Str, share: Money) {
   if share > 0 { rows.push([label, figure(share)]) }
 }
+
+fn converted_section(account: Account) -> Text {
+  converted = account.converted else return ""
+  published = converted.rate
+  owed = converted.owed
+  rows: List<List<Text>> = [
+    ["Still owed", figure(owed.total)],
+    ["  Underpayment", figure(owed.underpayment)],
+    ["  Improper deductions", figure(owed.improper_deductions)],
+    ["  Transfers that never arrived", figure(owed.missing_transfers)],
+  ]
+
+  line("CLAIM IN {published.currency}")
+    + format_table(rows, [:left, :right])
+    + line(
+      "The rate is {rate_figure(published.rate)} {published.currency} to 1 {account.currency}, "
+        + "of {published.date}, from {published.source}."
+    )
+    + "Each figure is the claim's times the rate, rounded so that the parts add up.\n"
+    + line("The claim is still owed in {account.currency}.")
+}
+
+// One line, whatever was typed in the names that it holds.
+fn line(text: Str) -> Text { replace_control_chars(text) + "\n" }
 
 // A section that has no rows is left out.
 fn section(

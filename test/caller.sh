@@ -10,8 +10,8 @@ cat > src/main.stet <<'STET'
 import json
 import time { Date }
 import mission/wages {
-  Contract, Currency, Fee, Minimum, NoMinimum, PublishedRate, Rank, Receipt, Records, Service, Terms,
-  Transfer,
+  ClaimIn, Contract, Converted, Currency, Fee, Minimum, NoMinimum, PublishedRate, Rank, Receipt,
+  Records, Service, Terms, Transfer,
 }
 
 fn january(rank_served: Str) -> Records {
@@ -45,12 +45,20 @@ fn with_transfers(records: Records) -> Records {
   }
 }
 
+fn in_pesos(records: Records) -> Converted {
+  currency = Currency.read("PHP") else panic("it isn't blank")
+  asking = Records { ..records, claim_in: ClaimIn { currency, date: records.service.left } }
+  wages.rebuild(asking).converted else panic("it was asked for")
+}
+
 fn main() {
   account = wages.rebuild(json.decode_strict<Records>(json.encode(january("OS"))))
   Console.print("{account.settlement.owed.total} is owed")
   Console.print(wages.render(account))
   owed = wages.rebuild(with_transfers(january("OS"))).settlement.owed
   Console.print("{owed.improper_deductions} is improper")
+  pesos = in_pesos(with_transfers(january("OS")))
+  Console.print("{pesos.owed.improper_deductions} in {pesos.rate.currency}")
   _ = wages.rebuild(january("AB")) catch NoMinimum(missing) {
     Console.print("{missing.rank} has no minimum")
   }
@@ -61,4 +69,5 @@ stet run src/main.stet > out
 grep -q '^975.00 is owed$' out
 grep -q '^Wage account of Ana' out
 grep -q '^26.90 is improper$' out
+grep -q '^1560.20 in PHP$' out
 grep -q '^AB has no minimum$' out

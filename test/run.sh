@@ -89,6 +89,29 @@ grep -q 'of which losses on exchange  *8,930,605,173,700.00' statement.txt
 "$PROGRAM" --json rates.json > account.json
 grep -q '"improper_deductions": 8948868173700.00' account.json
 
+# The same claim in another currency, just within the limit and then far beyond it.
+ask_for() {
+  python3 - "$1" > asking.json <<'PYTHON'
+import json, sys
+
+records = json.load(open("rates.json"))
+records["rates"].append(dict(currency="NEAR", date="2049-12-24", rate=2.323852, source="Post"))
+print(json.dumps(records | dict(claim_in=dict(currency=sys.argv[1], date="2049-12-31"))))
+PYTHON
+}
+
+ask_for NEAR
+"$PROGRAM" asking.json > converted.txt
+head -n -9 converted.txt | cmp - statement.txt
+tail -n 8 converted.txt | grep -q '^Still owed  *999,999,686,295,189.09$'
+
+ask_for HIGH
+code=0
+"$PROGRAM" asking.json > out 2> err || code=$?
+test "$code" = 1
+test ! -s out
+grep -q 'puts a figure beyond 1,000,000,000,000,000' err
+
 code=0
 echo '{' | "$PROGRAM" > out 2> err || code=$?
 test "$code" = 1

@@ -157,14 +157,14 @@ NOTES.md has the rules that the brief left open.
 
 ## What's proved, and what's tested
 The proofs start from a `Records` and end at the `Account` that `rebuild` returns. Its claims are in
-src/account.stet, and src/rules.stet and src/tracing.stet define most of their terms.
+src/account.stet, and src/rules.stet, src/tracing.stet and src/conversion.stet define most of their terms.
 
 Proved:
 - Records are accepted unless a day has no minimum, a rank change or overtime is outside the service,
   two rank changes share a day, a day has over 24 hours of overtime, a transfer's reference is
   repeated, its fee is too large, its receipts are too early or too large, a foreign receipt has no
-  rate, another has a paid rate, or a rate is repeated or is for the account's own currency. With any of
-  those, they're refused.
+  rate, another has a paid rate, a rate is repeated or is for the account's own currency, or a `claim_in`
+  is for that currency, has no rate or puts a figure beyond the limit. With any of those, they're refused.
 - The periods hold each day from joining to leaving once, with the rank that was served and whether a
   contract covered it. A day's terms are never beneath a minimum for that rank. They're just the best
   of the governing versions and the minimums, in whatever order those are listed.
@@ -195,12 +195,20 @@ Proved:
 - The payments, deductions and transfers that the account lists are those that were entered, and add up
   to its totals. So do its months and termination pay.
 - The claim's three parts add up exactly to earnings, less proper deductions and confirmed payments.
+- Asking for the claim in another currency changes nothing else in the account.
+- The claim is converted just when that's asked for, at the rate that a receipt would take. Each converted
+  figure is less than a cent from the original times the rate, and the parts add up exactly to what's
+  still owed. Each is the nearest cent, except perhaps one of the improper deductions and the transfers
+  that never arrived.
+- The next voyage's contract changes no converted figure, and paid rates don't change the converted total.
+  Rates, fees and receipts don't change the converted underpayment, so long as its own rate is the same.
 
 Only tested:
 - Which spellings are the same rank, currency or reference, which are blank, and which are no authority,
   evidence or source. The proofs take that from the code.
 - Which of the versions that start over 14 days after leaving are this voyage's. That moves the end dates
   that are shown, and no money.
+- Whether the converted improper deductions or the transfers that never arrived make up an odd cent.
 - What the account says in explanation: the ranks that match nothing, the names of the papers behind a
   day's terms, the end dates shown with termination pay, the papers whose signing date is to be checked,
   why a deduction or a fee is improper, and which fault a refusal names.
@@ -208,7 +216,8 @@ Only tested:
   fees and losses.
 
 A slow model, which shares no logic with the library, also checks the periods, the months, the end
-dates and termination pay on generated voyages. Another checks how generated transfers are split.
+dates and termination pay on generated voyages. Two others check how generated transfers are split, and
+how generated claims are converted.
 
 Overflow is checked at run time, and would stop the program before it gave a wrong figure. The proofs
 don't rule that out, or running out of memory.

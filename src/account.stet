@@ -2,11 +2,14 @@
 import json { Json }
 import time { Date }
 import ./contracts { only_adds_from, only_adds_next, only_adds_temporary }
-import ./conversion { Converted, convert_claim }
+import ./conversion {
+  Converted, adds_up, are_rounded, are_within_a_cent, can_convert, convert_claim,
+}
 import ./credits { Deduction, Payment, Verdict, is_allowed }
 import ./days { Period, days_served, meets_minimums, periods }
 import ./earnings { Month, by_month, work_on }
 import ./overtime { hours_by_day }
+import ./rates { rate_due }
 import ./records { Records }
 import ./rules {
   are_sound, better_terms_lower_no_figure, later_papers_lower_no_period,
@@ -49,6 +52,26 @@ pub data JudgedDeduction { entry: Deduction, verdict: Verdict }
 
 // Fails with a Conflict, a NoMinimum or an OvertimeProblem, each of which prints as a sentence.
 pub fn rebuild(records: Records) -> Account {
+  // So all that's claimed of `in_own_currency` holds of the account.
+  claim if in_own_currency(records) returns plain {
+    succeeds == can_meet_claim_in(records, plain.settlement)
+      and if succeeds { result == Account { ..plain, converted: result.converted } }
+  } else {
+    fails
+  }
+
+  claim if succeeds { (result.converted is none) == (records.claim_in is none) }
+  claim if succeeds and records.claim_in is some(wanted) and result.converted is some(converted) {
+    rate_due(records.rates, wanted.currency, wanted.date) == converted.rate
+      and are_rounded(converted.owed, result.settlement.owed, converted.rate.rate)
+  }
+
+  // Whatever the rounding, the family's figures add up, and none of them is a cent out.
+  claim if succeeds and result.converted is some(converted) {
+    adds_up(converted.owed)
+      and are_within_a_cent(converted.owed, result.settlement.owed, converted.rate.rate)
+  }
+
   var account = in_own_currency(records)
   if records.claim_in is some(wanted) {
     own = spelling.key(records.currency)
@@ -58,10 +81,16 @@ pub fn rebuild(records: Records) -> Account {
   account
 }
 
+spec fn can_meet_claim_in(records: Records, settlement: Settlement) -> Bool {
+  wanted = records.claim_in else return true
+  can_convert(settlement.owed, wanted, spelling.key(records.currency), records.rates)
+}
+
 // All of the account but `converted`.
 fn in_own_currency(records: Records) -> Account {
   // Records are refused for a listed fault, and for nothing else.
   claim succeeds == are_sound(records)
+  claim if succeeds { result.converted is none }
 
   claim if succeeds {
     is_settled(
@@ -242,6 +271,7 @@ pub proof fn next_voyage_changes_no_figure(earlier: Records, all: Records) {
     before.months == after.months
       and before.termination.pay == after.termination.pay
       and before.settlement == after.settlement
+      and before.converted == after.converted
   }
 
   if rebuild(earlier) returns before and rebuild(all) returns after {
@@ -257,6 +287,7 @@ pub proof fn paid_rates_change_no_total(one: Records, other: Records) {
 
   claim if rebuild(one) returns before and rebuild(other) returns after {
     before.settlement.owed.total == after.settlement.owed.total
+      and before.converted?.owed.total == after.converted?.owed.total
   }
 
   if rebuild(one) returns before and rebuild(other) returns after {
@@ -282,9 +313,25 @@ pub proof fn only_the_sum_sent_bears_on_underpayment(one: Records, other: Record
     before.settlement.owed.underpayment == after.settlement.owed.underpayment
   }
 
+  // Nor the converted underpayment, unless it's the rate that it's converted at.
+  claim if rebuild(one) returns before
+      and rebuild(other) returns after
+      and before.converted?.rate.rate == after.converted?.rate.rate {
+    before.converted?.owed.underpayment == after.converted?.owed.underpayment
+  }
+
   if rebuild(one) returns before and rebuild(other) returns after {
     transfers_change_no_month(one, other, before.months, after.months)
     same_sum_sent(before.transfers, one.transfers)
     same_sum_sent(after.transfers, other.transfers)
+  }
+}
+
+// Asking for the claim in another currency changes nothing else in the account.
+pub proof fn claim_in_changes_no_figure(plain: Records, asking: Records) {
+  require plain == Records { ..asking, claim_in: none }
+
+  claim if rebuild(asking) returns after {
+    rebuild(plain) returns before and before == Account { ..after, converted: none }
   }
 }

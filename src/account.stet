@@ -277,6 +277,10 @@ pub proof fn next_voyage_changes_no_figure(earlier: Records, all: Records) {
   if rebuild(earlier) returns before and rebuild(all) returns after {
     next_voyage_changes_no_month(earlier, all, before.months, after.months)
     next_voyage_changes_no_pay(all.service, earlier.contracts, all.contracts, all.minimums)
+
+    // The same claim is converted at the same rate.
+    prove before.settlement == after.settlement
+    prove before.converted?.rate == after.converted?.rate
   }
 }
 

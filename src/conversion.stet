@@ -96,6 +96,8 @@ fn claim_at(owed: Claim, rate: Rate) -> Claim? {
   underpayment = try times(owed.underpayment, rate)
   improper = try times(owed.improper_deductions, rate)
   missing = try times(owed.missing_transfers, rate)
+
+  // So only rounding can keep the parts from adding up.
   prove total.exact == underpayment.exact + improper.exact + missing.exact
 
   // The rounded parts can miss the rounded total by a cent. The underpayment never makes that up,

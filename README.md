@@ -159,17 +159,23 @@ NOTES.md has the rules that the brief left open.
 The proofs start from a `Records` and end at the `Account` that `rebuild` returns. Its claims are in
 src/account.stet, and src/rules.stet, src/tracing.stet and src/conversion.stet define most of their terms.
 
+They take the records as entered. So a minimum protects a rank only if the two are spelled alike, and a
+receipt or a payment that's entered twice counts twice.
+
 Proved:
-- Records are accepted unless a day has no minimum, a rank change or overtime is outside the service,
-  two rank changes share a day, a day has over 24 hours of overtime, a transfer's reference is
-  repeated, its fee is too large, its receipts are too early or too large, a foreign receipt has no
-  rate, another has a paid rate, a rate is repeated or is for the account's own currency, or a `claim_in`
-  is for that currency, has no rate or puts a figure beyond the limit. With any of those, they're refused.
+- Once they've been read, records are refused for these faults, and for no others:
+  - A day has no minimum, two rank changes, or over 24 hours of overtime.
+  - A rank change or overtime is outside the service.
+  - A transfer's reference is repeated, its fee is too large, or its receipts are too early or too large.
+  - A foreign receipt has no rate, or a receipt that isn't foreign has a paid rate.
+  - A rate is repeated, or is for the account's own currency.
+  - A `claim_in` is for the account's own currency, has no rate, or puts a figure beyond the limit.
 - The periods hold each day from joining to leaving once, with the rank that was served and whether a
   contract covered it. A day's terms are never beneath a minimum for that rank. They're just the best
   of the governing versions and the minimums, in whatever order those are listed.
 - A version that has stopped governing never governs again. Once a later one has taken effect, an older
-  one governs only if it starts after the later one's end, or if either is temporary.
+  one governs only if it starts after the later one's end, if either is temporary, or if the later one
+  was signed after its own end.
 - Each day is paid for in one month. A month's wages, overtime and leave pay are the exact sums for its
   days, to the nearest cent, and never less than the minimums alone would give.
 - The overtime hours that are paid are the hours that were entered, each on its own day or spread
@@ -179,35 +185,34 @@ Proved:
 - Adding temporary versions lowers no day's terms, no figure of any month and no termination pay, and
   changes no day's terms outside their own dates.
 - Adding the next voyage's contract changes no day's terms, no month's figures, no termination pay and no
-  part of the claim. Nor does any other version that starts more than 14 days after leaving.
-- Termination pay is paid just when it's due, by the rules above, which comes down to the versions that
-  start no more than 14 days after leaving. It's then at least what any minimum for the last day's rank
-  gives. Papers signed on the last day or afterward never lower it, not even what other such papers have
-  added.
+  part of the claim, in either currency. That holds if it starts more than 14 days after leaving, or was
+  both signed and started after leaving. Any other counts as this voyage's, and can earn termination pay.
+- Termination pay is paid just when the rules above make it due. It's then at least what any minimum for
+  the last day's rank gives. Adding a paper that was signed on the last day or afterward never lowers it.
 - A foreign receipt's rate, value and loss are those that the rules above give. Money sent home counts
   for just what its receipts are worth, and never for more than its net.
 - Each sum sent home splits exactly into its fee, what was received, what was lost on exchange and what
   never arrived, and none of them is negative.
-- Of two accepted records that differ only in their paid rates, the total owed is the same. If they
-  differ only in rates, fees and receipts, the underpayment is.
+- A paid rate never changes the total that's owed, in either currency.
+- No rate, fee or receipt changes the underpayment. In another currency, only the rate that it's converted
+  at does.
 - A deduction or a fee is proper just by the rules above, and every other one is claimed in full. So is
   a transfer's loss on exchange.
 - The payments, deductions and transfers that the account lists are those that were entered, and add up
   to its totals. So do its months and termination pay.
-- The claim's three parts add up exactly to earnings, less proper deductions and confirmed payments.
+- The claim's three parts add up exactly to earnings, less proper deductions, confirmed payments and what
+  was received at home.
 - Asking for the claim in another currency changes nothing else in the account.
 - The claim is converted just when that's asked for, at the rate that a receipt would take. Each converted
   figure is less than a cent from the original times the rate, and the parts add up exactly to what's
   still owed. Each is the nearest cent, except perhaps one of the improper deductions and the transfers
   that never arrived.
-- The next voyage's contract changes no converted figure, and paid rates don't change the converted total.
-  Rates, fees and receipts don't change the converted underpayment, so long as its own rate is the same.
 
 Only tested:
 - Which spellings are the same rank, currency or reference, which are blank, and which are no authority,
   evidence or source. The proofs take that from the code.
-- Which of the versions that start over 14 days after leaving are this voyage's. That moves the end dates
-  that are shown, and no money.
+- Whether a version that starts over 14 days after leaving extends this voyage. That can change the end
+  dates that are shown, but no money.
 - Whether the converted improper deductions or the transfers that never arrived make up an odd cent.
 - What the account says in explanation: the ranks that match nothing, the names of the papers behind a
   day's terms, the end dates shown with termination pay, the papers whose signing date is to be checked,

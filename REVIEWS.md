@@ -53,3 +53,54 @@ days. The AB minimum is 600 with 2.5 leave days. In 6 to 9 she resigns on 31 Jan
    has arrived, and none of it is claimed.
 9. **The account's currency may be blank.** With a `claim_in`, the statement then says "58 PHP to 1 ," and
    "The claim is still owed in ."
+
+## 2027-01-09, second review, at d3ef3e1
+
+**No bug found.** The code is as it was at the first review, so this one looked where that one didn't.
+
+### What was tried
+- The explanations, which are only tested, on 20,000 random voyages with many tied dates. The papers
+  named for a period always gave its terms. The late papers, the versions with no minimum and the
+  termination warnings were as NOTES.md says. No paper took termination pay to nothing unremarked.
+- Every field in turn, left out or given 30 odd values, such as null, a number in quotes or a date with
+  a time. Each was accepted where that made sense, or refused in one line with an exit of 1.
+- A byte-order mark, Windows line ends, Latin-1, a million nested brackets, a slow pipe, a file name that
+  isn't UTF-8, a closed input or output, and wrong arguments.
+- Other large shapes: 600 versions signed on one day, 10,000 minimums, a rank change on each day for ten
+  years, 100,000 receipts on one transfer, 100,000 overtime ranges, and very long texts. Each took under
+  2 s. The slowest was 2,000 versions signed in advance, at 3.5 s.
+- README.md's examples, and its library sample in another project. Each gives what it says.
+
+### For the owner to decide
+None of these breaks a written rule, but each could hurt a user. All were seen in the built program.
+Ana is as above, with an overtime rate of 7, and resigns on 31 January unless a case says otherwise.
+
+10. **A version that governs no day vanishes.** She serves until 31 May, with a raise to 1,500 from 1 March
+    that was signed on 20 February. She's owed 7,590.00. That falls to 6,600.00 if the raise's signing year
+    is typed as 2025, or if her first contract is reissued unchanged and signed on 25 February. The
+    statement then never mentions the raise. Should it list each version that set no day's terms?
+11. **A minimum with the wrong dates vanishes too.** Beside the 600 there's an AB minimum of 1,500, from
+    1 January 2027 by a slip for 2026. She's owed 1,320.00 in place of 1,650.00, and it's never mentioned,
+    since its rank matches. Should a minimum that covers no day of service be pointed out?
+12. **A point between the thousands is read as a decimal point.** A wage typed `1.200` is taken for 1.20, so
+    she's paid the minimum, 660.00 in place of 1,320.00. A receipt of `29.000` pesos at 58 is worth 0.50,
+    and 499.50 is claimed as never having arrived. `1200.005` is refused. Should any third decimal be?
+13. **One shared day keeps an ended contract paying.** She serves until 31 May, under two versions that were
+    both signed on 20 December: 1,500 until 31 March, and then 1,200. If the second starts on 1 April, she's
+    owed 7,590.00. If it starts on 31 March, the first pays through May, which makes 8,250.00, and isn't
+    said to have run out. Should it stop at its end, when the other covers the day?
+14. **A published rate far below the real one hides missing money.** Of 500 sent, 1,050,000 MMK arrives at a
+    paid rate of 3,500, so just 300 was changed. At a published 2,100, all 500 counts as received, with no
+    remark. Had the whole 1,750,000 arrived, the records would be refused as over 5% too much.
+15. **A transfer that was sent again is still claimed as missing.** 1,000 never arrives, and is sent again
+    and received. The total of 320.00 is right, but it's split as 1,000.00 that never arrived and an
+    underpayment of -680.00. The records can't say that one transfer makes good another.
+16. **Overtime or a deduction that's entered twice counts twice.** January's 100 hours, entered twice, make
+    the claim 2,720.00 in place of 2,020.00. The statement shows just the month's 200 hours, so the repeat
+    can't be seen there. A tax of 200, entered twice, is listed twice and leaves 920.00.
+17. **The next voyage can supply the end date.** The ship is sold on 31 May. Her next contract was signed on
+    25 May, for 1 August to 30 April 2027. The statement says "The contract was to end on 2027-04-30", and
+    doesn't name that paper. The pay is right, but the employer could dispute the date.
+18. **Arabic text can reverse a row's figures.** A transfer of 500 with 320 received has the reference
+    "حوالة يناير" and the evidence "كشف حساب". The text is in the right order, but laid out by Unicode's
+    rules for direction (tried with FriBidi), it shows 180.00 under Sent and 500.00 under Missing.

@@ -269,6 +269,31 @@ test "a receipt that can't be valued is refused, and named" with scenarios {
   })
 }
 
+// Ana's January, in which 500 was sent home, with these receipts as the worker would type them.
+fn with_receipts(receipts: [Str]) -> Text {
+  transfer =
+    `{"reference":"JAN","date":"2026-01-31","amount":500,"receipts":[` + receipts.join(",") + "]}"
+  json.encode(ana("2026-01-31", :resigned))
+    .replace(`"transfers":[]`, `"transfers":[` + transfer + "]")
+}
+
+const half = `{"date":"2026-02-02","amount":250,"evidence":"passbook"}`
+
+test "a receipt that's entered twice is refused, and named" with scenarios {
+  with_tool(() => {
+    once = run_command("--json", input: with_receipts([half]))
+    expect owed(once, "total") == "1070.00" and owed(once, "missing_transfers") == "250.00"
+
+    retyped = `{"date":"2026-02-02","amount":250,"evidence":" Passbook ","currency":"usd"}`
+    expect run_command("", input: with_receipts([half, each<Str>(half, retyped)]))
+      == CommandResult {
+        exit_code: 1,
+        stderr: "wages: transfer JAN has a receipt of 2026-02-02 that's entered twice. "
+          + "If there were two, tell them apart by their evidence\n",
+      }
+  })
+}
+
 // The example in two currencies, with a `claim_in` that has these fields.
 fn pesos_asking(fields: Str) -> Text {
   pesos.replace(`"rates": [`, `"claim_in": {` + fields + `}, "rates": [`)

@@ -85,6 +85,22 @@ test "receipts in the account's currency can't exceed the net" {
   )
 }
 
+test "two receipts both count if their evidence or their dates differ" {
+  second = each(
+    Receipt { ..dollars(250), evidence: "passbook, line 2" },
+    Receipt { ..dollars(250), date: day("2026-02-03") },
+  )
+
+  expect_owed(rebuild(sent_home([dollars(250), second])), 820)
+}
+
+test "different transfers' receipts aren't compared" {
+  var records = sent_home([dollars(250)])
+  records.transfers.push(Transfer { ..records.transfers[0], reference: "JAN 2" })
+  expect rebuild(records).settlement.owed
+    == Claim { underpayment: 320, improper_deductions: 0, missing_transfers: 500, total: 820 }
+}
+
 test "a foreign receipt is valued at the published rate, however its currency is typed" {
   name = each("PHP", " php ", "P\u{200B}hp\u{A0}")
   account = rebuild(sent_home([receipt_in(name, 29_000)]))

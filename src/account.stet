@@ -5,7 +5,7 @@ import ./contracts { only_adds_from, only_adds_next, only_adds_temporary }
 import ./conversion {
   Converted, adds_up, are_rounded, are_within_a_cent, can_convert, convert_claim,
 }
-import ./credits { Deduction, Payment, Verdict, is_allowed }
+import ./credits { Deduction, Payment, Verdict, has_each_receipt_once, is_allowed }
 import ./days { Period, days_served, meets_minimums, periods }
 import ./earnings { Month, by_month, work_on }
 import ./overtime { hours_by_day }
@@ -102,6 +102,13 @@ fn in_own_currency(records: Records) -> Account {
   // Every cent that was sent is accounted for, so no transfer counts for more than was sent.
   claim if succeeds {
     every each in result.transfers { splits_exactly(each) }
+  }
+
+  // One receipt never counts twice toward a transfer.
+  claim if succeeds {
+    every each in result.transfers {
+      has_each_receipt_once(each.entry, spelling.key(records.currency))
+    }
   }
 
   // The entries that the account shows are those that are settled.

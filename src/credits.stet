@@ -98,6 +98,20 @@ pub fn Receipt.foreign_currency(self, own: Str) -> read Currency? {
   if @currency is some(currency) and currency.key != own { currency } else { none }
 }
 
+// Nothing tells the two apart. A paid rate doesn't, since it's just the agent's word.
+spec fn are_one_receipt(a: Receipt, b: Receipt, own: Str) -> Bool {
+  a.date == b.date
+    and a.amount == b.amount
+    and (a.currency?.key else own) == (b.currency?.key else own)
+    and spelling.key(a.evidence) == spelling.key(b.evidence)
+}
+
+pub spec fn has_each_receipt_once(transfer: Transfer, own: Str) -> Bool {
+  every at, receipt in transfer.receipts {
+    every before in 0..at { not are_one_receipt(transfer.receipts[before], receipt, own) }
+  }
+}
+
 // The cents that a transfer has receipts for in the account's own currency.
 pub spec fn receipted(transfer: Transfer, own: Str) -> Int {
   transfer.receipts.sum(receipt => if is_foreign(receipt, own) { 0 } else { receipt.amount.units })

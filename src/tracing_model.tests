@@ -43,9 +43,13 @@ fn divided(cents: Int, tenths: Int) -> Int {
 fn split(sending: Sending, quotes: [Quote]) -> Split? {
   fee = sending.fee else 0
   net = sending.cents - fee
-  var dollars = 0, foreign = 0, losses = 0
+  var dollars = 0, foreign = 0, losses = 0, counted = List<Arrival>()
   for slot in sending.arrivals {
     arrival = slot else continue
+
+    // They all have the same evidence.
+    if counted.has(Arrival { ..arrival, paid_rate: none }) { return none }
+    counted.push(Arrival { ..arrival, paid_rate: none })
     if arrival.unit is :usd {
       dollars += arrival.cents
       continue
@@ -146,4 +150,38 @@ test "the sums sent home are split and claimed as the model says" (
   expect owed.improper_deductions.units == splits.sum(each => each.improper_fee + each.lost)
   expect owed.missing_transfers.units == splits.sum(each => each.missing)
   expect owed.total.units == 132_000 - splits.sum(each => each.proper_fee + each.received)
+}
+
+// Drawn arrivals seldom repeat, so these have few values, and two ways to type each.
+type Bit = Int where 0 <= it <= 1
+data Entry { unit: Unit, day: Bit, cents: Bit, line: Bit }
+data Typing { entry: Entry, is_retyped: Bool, has_paid_rate: Bool }
+
+fn Typing.entered(self) -> Receipt {
+  unit = @entry.unit
+  name = if @is_retyped { unit.received_as } else { unit.published_as }
+  Receipt {
+    date: date_of(@entry.day),
+    amount: Money.units(@entry.cents),
+    evidence: if @is_retyped { " LINE\u{A0} {@entry.line}\u{200B}" } else { "line {@entry.line}" },
+    currency: if unit is :usd and @is_retyped { none } else { currency(name) },
+    paid_rate: if @has_paid_rate and unit is not :usd { rate_of(16) } else { none },
+  }
+}
+
+test "a transfer is refused just if it has one receipt twice, however that's typed" (
+  typed: [Typing; 5],
+) {
+  receipts = typed.map(each => each.entered())
+  records = Records {
+    ..ana("2026-01-31", :resigned),
+    transfers: [Transfer { reference: "a", date: day("2026-01-31"), amount: 1, receipts }],
+    rates: [true, false].map(is_php => Quote { is_php, day: 0, rate: 16 }.entered()),
+  }
+
+  if typed.any(one => typed.count(other => other.entry == one.entry) > 1) {
+    expect rebuild(records) fails Conflict(_)
+  } else {
+    expect rebuild(records) succeeds
+  }
 }

@@ -23,11 +23,13 @@ None.
     converted at does.
 13. Asking for my claim in another currency changes no figure in the account's own.
 14. Each converted figure is less than a cent from the original figure times the rate.
+15. One receipt never counts twice toward a transfer.
 
 ## Other rules
-- Ranks, currencies and transfer references are compared by their words, without regard to case, the
-  kind or number of spaces, or invisible characters. One that has nothing visible is refused as blank,
-  except for the account's own currency.
+- Ranks, currencies, transfer references and receipts' evidence are compared by their words, without
+  regard to case, the kind or number of spaces, or invisible characters. One that has nothing visible is
+  refused as blank, except for the account's own currency.
+- A different `paid_rate` doesn't tell two receipts apart, and a receipt for nothing can't be repeated either.
 - A minimum is pointed out if its rank was served on no day and no version names it. A version is
   pointed out if no minimum has its rank. Every version and minimum counts for this, whatever its dates.
 - A day before any contract starts is paid at the minimum. With no contract at all, or only temporary

@@ -100,6 +100,11 @@ An `authority`, `evidence` or `source` is refused if it has no letter or digit o
 whole text is `none`, `no`, `nil`, `n/a`, `na` or `unknown`, whatever its case and the spaces around it.
 Leave out the authority, the receipt or the rate. Any other text is trusted, even "none given".
 
+A transfer is refused if two of its receipts have the same date, amount, currency and evidence. Evidence
+is compared as references are, by its words, and no currency means the account's. If there really were
+two, tell them apart by their evidence, as in "passbook, line 2". Different transfers' receipts aren't
+compared.
+
 ## How the account is worked out
 - **Which version governs.** The last one signed governs from its first day, or from its signing if
   that's later. It goes on after its end date until another starts, and a version that it replaced
@@ -160,13 +165,14 @@ The proofs start from a `Records` and end at the `Account` that `rebuild` return
 src/account.stet, and src/rules.stet, src/tracing.stet and src/conversion.stet define most of their terms.
 
 They take the records as entered. So a minimum protects a rank only if the two are spelled alike, and a
-receipt or a payment that's entered twice counts twice.
+payment that's entered twice counts twice, as does a receipt that's entered under two transfers.
 
 Proved:
 - Once they've been read, records are refused for these faults, and for no others:
   - A day has no minimum, two rank changes, or over 24 hours of overtime.
   - A rank change or overtime is outside the service.
-  - A transfer's reference is repeated, its fee is too large, or its receipts are too early or too large.
+  - A transfer's reference is repeated, its fee is too large, or its receipts are repeated, too early or
+    too large.
   - A foreign receipt has no rate, or a receipt that isn't foreign has a paid rate.
   - A rate is repeated, or is for the account's own currency.
   - A `claim_in` is for the account's own currency, has no rate, or puts a figure beyond the limit.
@@ -189,6 +195,7 @@ Proved:
   both signed and started after leaving. Any other counts as this voyage's, and can earn termination pay.
 - Termination pay is paid just when the rules above make it due. It's then at least what any minimum for
   the last day's rank gives. Adding a paper that was signed on the last day or afterward never lowers it.
+- No transfer in the account has two receipts with the same date, amount, currency and evidence.
 - A foreign receipt's rate, value and loss are those that the rules above give. Money sent home counts
   for just what its receipts are worth, and never for more than its net.
 - Each sum sent home splits exactly into its fee, what was received, what was lost on exchange and what
@@ -209,8 +216,8 @@ Proved:
   that never arrived.
 
 Only tested:
-- Which spellings are the same rank, currency or reference, which are blank, and which are no authority,
-  evidence or source. The proofs take that from the code.
+- Which spellings are the same rank, currency, reference or evidence, which are blank, and which are no
+  authority, evidence or source. The proofs take that from the code.
 - Whether a version that starts over 14 days after leaving extends this voyage. That can change the end
   dates that are shown, but no money.
 - Whether the converted improper deductions or the transfers that never arrived make up an odd cent.

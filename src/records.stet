@@ -3,8 +3,11 @@ import json { Json }
 import time { Date }
 import ./contracts { Contract }
 import ./conversion { ClaimIn, max_converted }
-import ./credits { Deduction, Payment, Transfer, is_foreign, net_of, receipted }
+import ./credits {
+  Deduction, Payment, Transfer, has_each_receipt_once, is_foreign, net_of, receipted,
+}
 import ./days { Minimum }
+import ./money { Amount }
 import ./overtime { Overtime }
 import ./rates { Currency, PublishedRate, max_rate_age }
 import ./service { Service }
@@ -34,6 +37,7 @@ pub type Conflict =
   | rank_change_outside_service(Date)
   | two_ranks(Date)
   | repeated_transfer(Text)
+  | repeated_receipt(Text, Date)
   | received_before_sent(Text)
   | received_more_than_sent(Text)
   | fee_above_amount(Text)
@@ -54,6 +58,9 @@ Conflict is Shown {
         "the rank changes on {date}, which isn't a day of service"
       :two_ranks(date) => "the rank changes twice on {date}"
       :repeated_transfer(reference) => "transfer {reference} is entered twice"
+      :repeated_receipt(reference, date) =>
+        "transfer {reference} has a receipt of {date} that's entered twice. "
+          + "If there were two, tell them apart by their evidence"
       :received_before_sent(reference) =>
         "transfer {reference} has a receipt from before it was sent"
       :received_more_than_sent(reference) =>
@@ -91,10 +98,11 @@ pub spec fn rank_changes_agree(service: Service) -> Bool {
 }
 
 // Each transfer has its own reference, no fee or receipts that are too large, and no receipt that's
-// too early, or that has a paid rate and isn't foreign.
+// repeated or too early, or that has a paid rate and isn't foreign.
 pub spec fn transfers_agree(transfers: [Transfer], own: Str) -> Bool {
   every at, transfer in transfers {
     net_of(transfer) >= 0
+      and has_each_receipt_once(transfer, own)
       and receipted(transfer, own) <= net_of(transfer)
       and (every receipt in transfer.receipts { transfer.date <= receipt.date })
       and (every receipt in transfer.receipts {
@@ -130,8 +138,8 @@ fn check_rank_changes(service: Service) {
   }
 }
 
-// A transfer that's entered twice, or a foreign receipt whose currency was left out, would pass for
-// wages that were paid.
+// A transfer or a receipt that's entered twice, or a foreign receipt whose currency was left out,
+// would pass for wages that were paid.
 fn check_transfers(transfers: [Transfer], own: Str) {
   claim succeeds == transfers_agree(transfers, own)
 
@@ -139,6 +147,7 @@ fn check_transfers(transfers: [Transfer], own: Str) {
   for transfer in transfers {
     reference = transfer.reference
     if not seen.add(spelling.key(reference)) { fail Conflict.repeated_transfer(reference) }
+    check_repeated_receipts(transfer, own)
     if transfer.net() < 0 { fail Conflict.fee_above_amount(reference) }
     received = transfer.received_in(own)
     if received > transfer.amount { fail Conflict.received_more_than_sent(reference) }
@@ -154,3 +163,26 @@ fn check_transfers(transfers: [Transfer], own: Str) {
     }
   }
 }
+
+fn check_repeated_receipts(transfer: Transfer, own: Str) {
+  claim succeeds == has_each_receipt_once(transfer, own)
+
+  keys = transfer.receipts.map(receipt => ReceiptKey {
+    date: receipt.date,
+    amount: receipt.amount,
+    currency: receipt.currency?.key else own,
+    evidence: spelling.key(receipt.evidence),
+  })
+
+  prove has_each_receipt_once(transfer, own) == every at, key in keys {
+    every before in 0..at { keys[before] != key }
+  }
+
+  var seen = Set<ReceiptKey>()
+  for key in keys {
+    if not seen.add(key) { fail Conflict.repeated_receipt(transfer.reference, key.date) }
+  }
+}
+
+// What tells one receipt from another.
+data ReceiptKey { date: Date, amount: Amount, currency: Text, evidence: Text }

@@ -29,6 +29,10 @@ fn pesos(amount: Amount, date: Str = "2026-02-02") -> Receipt { receipt_in("PHP"
 
 fn paid_at(paid_rate: Rate, amount: Amount) -> Receipt { Receipt { ..pesos(amount), paid_rate } }
 
+fn many_like(receipt: Receipt) -> List<Receipt> {
+  List.filled_by(10_000, line => Receipt { ..receipt, evidence: "passbook, line {line}" })
+}
+
 fn allowed(amount: Amount) -> Fee { Fee { amount, authority: "CBA art. 6" } }
 
 fn expect_owed(account: Account, total: Money, improper: Money = 0, missing: Money = 0) {
@@ -92,6 +96,13 @@ test "two receipts both count if their evidence or their dates differ" {
   )
 
   expect_owed(rebuild(sent_home([dollars(250), second])), 820)
+}
+
+test "a repeat is named even if it takes the receipts above what was sent" {
+  expect rebuild(sent_home([dollars(500), dollars(500)])) fails Conflict.repeated_receipt(
+    "JAN",
+    day("2026-02-02"),
+  )
 }
 
 test "different transfers' receipts aren't compared" {
@@ -181,7 +192,7 @@ test "a receipt that's worth under half a cent doesn't make a fee proper" {
 }
 
 test "receipts that are worth more than a sum can hold are refused" {
-  var records = sent_home(List.filled(10_000, pesos(1_000_000_000)))
+  var records = sent_home(many_like(pesos(1_000_000_000)))
   records.rates = [published("PHP", 0.0001)]
   expect rebuild(records) fails Conflict.worth_too_much("JAN")
 }
@@ -229,7 +240,8 @@ test "a loss is never below zero, nor above what's left of the net" {
 }
 
 test "a good rate on one receipt doesn't offset a poor one on another" {
-  account = rebuild(sent_home([paid_at(56, 11_200), paid_at(60, 11_200)]))
+  good = Receipt { ..paid_at(60, 11_200), evidence: "passbook, line 2" }
+  account = rebuild(sent_home([paid_at(56, 11_200), good]))
   expect_owed(account, 933.80, improper: 6.90, missing: 106.90)
 }
 
@@ -238,7 +250,7 @@ test "nothing is lost once the whole net was received" {
 }
 
 test "losses that are more than a sum can hold are limited like any others" {
-  var records = sent_home(List.filled(10_000, paid_at(0.0001, 1_000_000_000)))
+  var records = sent_home(many_like(paid_at(0.0001, 1_000_000_000)))
   records.transfers[0].amount = 1_000_001
   records.rates = [published("PHP", 10_000_000)]
   account = rebuild(records)

@@ -294,6 +294,27 @@ test "a receipt that's entered twice is refused, and named" with scenarios {
   })
 }
 
+const third_decimal = "must have at most 2 digits after the point"
+
+test "a point between the thousands is refused, except in a rate" with scenarios {
+  typed = with_receipts([`{"date":"2026-02-02","amount":29000,"currency":"PHP","evidence":"book"}`])
+    .replace(
+      `"rates":[]`,
+      `"rates":[{"currency":"PHP","date":"2026-02-02","rate":58.000,"source":"Post"}]`,
+    )
+  with_tool(() => {
+    expect owed(run_command("--json", input: typed), "total") == "820.00"
+    for (right, wrong, field) in [
+      ("1200.00", "1.200", "contracts[0].terms.monthly_wage"),
+      ("1200.00", "1200.000", "contracts[0].terms.monthly_wage"),
+      ("29000", "29.000", "transfers[0].receipts[0].amount"),
+    ] {
+      expect run_command("", input: typed.replace(right, wrong))
+        == CommandResult { exit_code: 1, stderr: "wages: \"{field}\": {third_decimal}\n" }
+    }
+  })
+}
+
 // The example in two currencies, with a `claim_in` that has these fields.
 fn pesos_asking(fields: Str) -> Text {
   pesos.replace(`"rates": [`, `"claim_in": {` + fields + `}, "rates": [`)

@@ -62,6 +62,10 @@ fn main() {
   _ = wages.rebuild(january("AB")) catch NoMinimum(missing) {
     Console.print("{missing.rank} has no minimum")
   }
+
+  _ = json.decode_strict<Records>(json.encode(january("OS")).replace("900.00", "1.200")) catch e {
+    Console.print("{e}")
+  }
 }
 STET
 
@@ -71,3 +75,4 @@ grep -q '^Wage account of Ana' out
 grep -q '^26.90 is improper$' out
 grep -q '^1560.20 in PHP$' out
 grep -q '^AB has no minimum$' out
+grep -q 'monthly_wage": must have at most 2 digits after the point$' out

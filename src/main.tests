@@ -315,6 +315,48 @@ test "a point between the thousands is refused, except in a rate" with scenarios
   })
 }
 
+// Says what's wrong with the records once the number on one line is typed in another way.
+fn fault_in(lines: [Str], at: Size, number: Str, typed: Str) -> json.Error? {
+  changed = lines[at].replace(": {number}", ": {typed}")
+  _ = json.decode_strict<Records>(
+    lines[..at].join("") + changed + lines[at + 1..].join("")
+  ) catch e {
+    return e
+  }
+
+  none
+}
+
+// The fields are found by how they're written, so one that's added to an example is tried too.
+test "every field that has two decimals refuses a third, and every rate takes one" {
+  written = json.pretty(json.encode(json.decode_strict<Records>(each<Str>(example, pesos))))
+  lines = written.lines()
+  var tried = 0
+  for at, line in lines {
+    (name, value) = line.trim().trim_suffix(",").cut_text(": ")
+    number = value else continue
+    (whole, fraction) = number.cut('.')
+    if whole.to_int() is none or fraction is none { continue }
+
+    tried += 1
+    for typed in ["{number}0", "{number}000000", "\"{number}0\"", "{number}0e0"] {
+      fault = fault_in(lines, at, number, typed)
+      if fraction?.size == 2 {
+        expect fault is some(e) and e.path.ends_with(name.trim_chars(`"`))
+        expect "{fault?.reason else "none"}" == third_decimal
+      } else {
+        expect fault is none
+      }
+    }
+
+    for typed in ["\"{number}\"", "{number}e000"] {
+      expect fault_in(lines, at, number, typed) is none
+    }
+  }
+
+  expect tried > 10
+}
+
 // The example in two currencies, with a `claim_in` that has these fields.
 fn pesos_asking(fields: Str) -> Text {
   pesos.replace(`"rates": [`, `"claim_in": {` + fields + `}, "rates": [`)

@@ -77,6 +77,8 @@ None.
   nothing to claim.
 - An authority, a receipt's evidence or a rate's source is refused if it has no letter or digit, or is
   just a word for "none". Any numeral counts as a digit, and an invisible letter doesn't count.
+- A number's decimals are the digits after its point, even in quotes or before an exponent. So `1.200e3`
+  is refused where two are allowed, and `1.2e3` isn't.
 - Half a cent rounds up. Hundredths of an hour that don't spread evenly go to the first days.
 - Records are refused for an unknown field, a rank change or overtime outside the service, two rank
   changes on one day, over 24 hours of overtime on one day, a repeated transfer reference, a receipt

@@ -78,6 +78,10 @@ Start from a copy of [examples/extended.json](examples/extended.json). A field m
 out. A range of dates includes both ends, and no list has to be in order. Every amount is from 0 to
 1,000,000,000 with up to two decimals, and is in the account's `currency` unless a receipt names another.
 
+An amount, `hours` or `leave_days` that's written with three or more decimals is refused, even if they're
+zeros, since `1.200` may mean twelve hundred. That holds for a caller who reads the JSON too. Rates are
+read by their value, so `58.000` is 58, and a point between a rate's thousands isn't noticed.
+
 | Field | What it holds |
 |-|-|
 | `seafarer`, `currency` | The seafarer's name, and the currency that the account is kept in |

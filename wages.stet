@@ -46,6 +46,7 @@ pub type RankChange = ranks.RankChange
 pub type Contract = contracts.Contract
 pub type Minimum = days.Minimum
 pub type Terms = terms.Terms
+pub type Days = terms.Days
 pub type LeaveDays = terms.LeaveDays
 pub type TerminationDays = terms.TerminationDays
 pub type Overtime = overtime.Overtime

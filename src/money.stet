@@ -1,6 +1,17 @@
 // Exact money, in the one currency that a case is kept in.
+import format
+import json { Json }
+import ./hundredths { read_hundredths }
 
 pub type Money = Decimal(2)
+
+pub Money is Json {
+  fn put_to(self, edit out: json.Out, _: format.Levels) { out.put_units(@units, 2) }
+
+  fn get_from<I: format.Reader of json.In>(edit input: I, _: format.Levels) -> Money? {
+    Money.units(try read_hundredths(edit input))
+  }
+}
 
 // A sum that's entered. The limit lets the overtime of every hour in the calendar add up without
 // overflow.

@@ -1,8 +1,20 @@
 // The hours of overtime on each day of service.
+import format
+import json { Json }
 import time { Date }
+import ./hundredths { read_hundredths }
 import ./service { Service }
 
 pub type Hours = Decimal(2)
+
+pub Hours is Json {
+  fn put_to(self, edit out: json.Out, _: format.Levels) { out.put_units(@units, 2) }
+
+  fn get_from<I: format.Reader of json.In>(edit input: I, _: format.Levels) -> Hours? {
+    Hours.units(try read_hundredths(edit input))
+  }
+}
+
 pub type DailyHours = Hours where 0 <= it <= 24
 pub type LoggedHours = Hours where it >= 0
 

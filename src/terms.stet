@@ -1,7 +1,20 @@
 // The terms of pay, which a contract and a minimum state in the same form.
+import format
+import json { Json }
+import ./hundredths { read_hundredths }
 import ./money { Amount }
 
-pub type LeaveDays = Decimal(2) where 0 <= it <= 31
+pub type Days = Decimal(2)
+
+pub Days is Json {
+  fn put_to(self, edit out: json.Out, _: format.Levels) { out.put_units(@units, 2) }
+
+  fn get_from<I: format.Reader of json.In>(edit input: I, _: format.Levels) -> Days? {
+    Days.units(try read_hundredths(edit input))
+  }
+}
+
+pub type LeaveDays = Days where 0 <= it <= 31
 pub type TerminationDays = Int where 0 <= it <= 3660
 
 pub data Terms {

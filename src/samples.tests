@@ -93,6 +93,29 @@ pub fn ana(left: Str, ending: Ending) -> Records {
   }
 }
 
+// One of Ana's versions in the owner's cases on what goes unremarked, with 30 termination days.
+pub fn paper(
+  name: Str,
+  signed: Str,
+  from: Str,
+  monthly_wage: Amount = 1200,
+  until: Str = "2026-09-30",
+) -> Contract {
+  var made = version(name, signed, from, until, monthly_wage)
+  made.terms.termination_days = 30
+  made
+}
+
+pub fn first_paper() -> Contract { paper("Contract", "2025-12-20", "2026-01-01") }
+
+// Her voyage in those cases, in which the minimum is 600.
+pub fn ana_under(contracts: [Contract], left: Str, ending: Ending) -> Records {
+  var records = Records { ..ana(left, ending), contracts }
+  records.minimums[0].terms.monthly_wage = 600
+  records.minimums[0].terms.leave_days = 2.5
+  records
+}
+
 // Says whether the statement has this line, however its columns are spaced.
 pub fn has_line(statement: Str, line: Str) -> Bool {
   statement.lines().any(each => each.words().list().join(" ") == line)

@@ -20,6 +20,7 @@ import ./src/termination
 import ./src/terms
 import ./src/tracing
 import ./src/unmatched
+import ./src/unused
 
 // Each failure is a mistake in the records, and prints as a sentence. README.md says what's proved
 // of the account.
@@ -76,6 +77,7 @@ pub type RankedPaper = unmatched.RankedPaper
 pub type Period = days.Period
 pub type Basis = days.Basis
 pub type Cover = days.Cover
+pub type UnusedContract = unused.UnusedContract
 pub type Month = earnings.Month
 pub type Termination = termination.Termination
 pub type JudgedDeduction = account.JudgedDeduction

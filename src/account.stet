@@ -29,6 +29,7 @@ import ./tracing {
   splits_exactly, total_fees, trace_each,
 }
 import ./unmatched { Unmatched, find_unmatched }
+import ./unused { UnusedContract, are_unused }
 
 // The claim, with all that a reader needs to check it.
 pub data Account {
@@ -37,6 +38,7 @@ pub data Account {
   service: Service,
   unmatched_ranks: Unmatched,
   periods: List<Period>,
+  unused_contracts: List<UnusedContract>,
   months: List<Month>,
   termination: Termination,
   payments: List<Payment>,
@@ -155,6 +157,11 @@ fn in_own_currency(records: Records) -> Account {
     }
   }
 
+  // Every version either governs a day or is pointed out.
+  claim if succeeds {
+    are_unused(result.unused_contracts, records.contracts, records.service)
+  }
+
   claim if succeeds { pay_each_day(result.months, records) }
 
   // Nor is any month paid beneath the minimums.
@@ -202,6 +209,7 @@ fn in_own_currency(records: Records) -> Account {
     service,
     unmatched_ranks: find_unmatched(ranks_served, records.contracts, records.minimums),
     periods: runs,
+    unused_contracts: [],
     months,
     termination,
     payments: records.payments,

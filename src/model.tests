@@ -9,6 +9,7 @@ import ./ranks { RankChange }
 import ./records { Records }
 import ./samples { day, rank }
 import ./service { Ending, Service }
+import ./statement { render }
 import ./termination { Termination }
 import ./terms { Terms }
 import ./account as wages { Account, rebuild }
@@ -265,6 +266,27 @@ test "the periods show the model's rank, cover and terms for each day" (voyage: 
     expect basis.terms.overtime_rate.units == top(offers, terms => terms.overtime_rate.units)
     expect basis.terms.leave_days.units == top(offers, terms => terms.leave_days.units)
     expect basis.terms.termination_days == top(offers, terms => terms.termination_days)
+  }
+}
+
+test "just the papers that the model uses on no day are listed, in order" (voyage: Voyage) {
+  used = voyage.days().flat_map(today => papers_on(voyage.papers, today))
+  expect rebuild(voyage.records()).unused_contracts
+      .map(each => (each.signed, each.from, each.until))
+    == voyage.papers.filter(paper => not used.has(paper)).map(paper => {
+      (date(paper.signed_on()), date(paper.from()), date(paper.until()))
+    })
+}
+
+test "the statement mentions every paper, either in the terms or as unused" (voyage: Voyage) {
+  var records = voyage.records()
+  for at, edit version in records.contracts { version.name = "<{at}>" }
+  account = rebuild(records)
+  statement = render(account)
+  for version in records.contracts {
+    expect statement.contains(version.name)
+    expect account.periods.any(period => period.basis.contracts.has(version.name))
+      != account.unused_contracts.any(each => each.name == version.name)
   }
 }
 

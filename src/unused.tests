@@ -1,7 +1,6 @@
 // The owner's cases on versions that govern no day, and the edges around them.
 import json
 import ./account { Account, rebuild }
-import ./contracts { Contract }
 import ./samples { ana_under, first_paper, paper }
 import ./statement { render }
 

@@ -24,6 +24,7 @@ None.
 13. Asking for my claim in another currency changes no figure in the account's own.
 14. Each converted figure is less than a cent from the original figure times the rate.
 15. One receipt never counts twice toward a transfer.
+16. Every version that I enter either governs a day or is pointed out.
 
 ## Other rules
 - Ranks, currencies, transfer references and receipts' evidence are compared by their words, without
@@ -32,6 +33,8 @@ None.
 - A different `paid_rate` doesn't tell two receipts apart, and a receipt for nothing can't be repeated either.
 - A minimum is pointed out if its rank was served on no day and no version names it. A version is
   pointed out if no minimum has its rank. Every version and minimum counts for this, whatever its dates.
+- A version that governs no day is listed even if it's the next voyage's, or an extension that sets the
+  agreed end but hadn't started. One that governs a day beside better terms isn't.
 - A day before any contract starts is paid at the minimum. With no contract at all, or only temporary
   ones, there's no agreed end, and so no termination pay.
 - A temporary version governs just its own dates, beside the others. It neither replaces nor is

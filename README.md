@@ -123,6 +123,9 @@ compared.
   whose rank was neither served nor named by any version, and each version whose rank has no minimum,
   and the statement asks for the spelling to be checked. In the account and its JSON they're
   `unmatched_ranks`. No figure changes.
+- **Versions that govern no day** of service are listed straight after the terms, in the order entered,
+  and the statement asks for their dates to be checked if they belong to this voyage. In the account and
+  its JSON they're `unused_contracts`, each with `name`, `signed`, `from` and `until`. No figure changes.
 - **Earnings.** A day earns its share of that calendar month's wage and leave. A day of leave is worth
   a thirtieth of the monthly wage. Each month's three figures are rounded once, to the nearest cent.
 - **Termination pay** is a thirtieth of the last monthly wage for each termination day. It's due if
@@ -186,6 +189,7 @@ Proved:
 - A version that has stopped governing never governs again. Once a later one has taken effect, an older
   one governs only if it starts after the later one's end, if either is temporary, or if the later one
   was signed after its own end.
+- The account lists just the versions that govern no day of service, in the order entered.
 - Each day is paid for in one month. A month's wages, overtime and leave pay are the exact sums for its
   days, to the nearest cent, and never less than the minimums alone would give.
 - The overtime hours that are paid are the hours that were entered, each on its own day or spread

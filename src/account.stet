@@ -29,7 +29,7 @@ import ./tracing {
   splits_exactly, total_fees, trace_each,
 }
 import ./unmatched { Unmatched, find_unmatched }
-import ./unused { UnusedContract, are_unused }
+import ./unused { UnusedContract, are_unused, find_unused }
 
 // The claim, with all that a reader needs to check it.
 pub data Account {
@@ -209,7 +209,7 @@ fn in_own_currency(records: Records) -> Account {
     service,
     unmatched_ranks: find_unmatched(ranks_served, records.contracts, records.minimums),
     periods: runs,
-    unused_contracts: [],
+    unused_contracts: find_unused(records.contracts, service),
     months,
     termination,
     payments: records.payments,

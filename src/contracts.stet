@@ -237,6 +237,26 @@ pub proof fn no_version_comes_back(
   }
 }
 
+// A version that governs a day has governed every day since its start.
+pub proof fn governs_from_its_start(
+  version: Contract,
+  contracts: [Contract],
+  between: Date,
+  last: Date,
+) {
+  claim if governs(version, contracts, last) {
+    version.from <= last
+      and if version.from <= between <= last { governs(version, contracts, between) }
+  }
+
+  if not governs(version, contracts, last) { return }
+  prove version.from <= last
+  prove governs(version, contracts, version.from)
+  if version.from <= between <= last {
+    no_version_comes_back(version, contracts, version.from, between, last)
+  }
+}
+
 // Which versions govern doesn't depend on the order of the list.
 pub proof fn same_versions_govern(some_order: [Contract], other_order: [Contract], date: Date) {
   require has_same_versions(some_order, other_order)

@@ -382,7 +382,12 @@ test "the next voyage's contract changes no figure and no end date" (voyage: Voy
   if not short.is_next(paper, short.own_papers()) { return }
   before = rebuild(short.records())
   after = rebuild(Voyage { ..short, papers: [paper] + short.papers }.records())
-  expect Account { ..after, unmatched_ranks: before.unmatched_ranks } == before
+  expect after.unused_contracts[1..] == before.unused_contracts
+  expect Account {
+    ..after,
+    unmatched_ranks: before.unmatched_ranks,
+    unused_contracts: before.unused_contracts,
+  } == before
 }
 
 test "the order of the papers doesn't matter" (voyage: Voyage) {

@@ -7,6 +7,7 @@ import ./money { Money }
 import ./rates { Rate }
 import ./tracing { FeeVerdict, Exchange, TracedTransfer, ValuedReceipt, total_loss }
 import ./unmatched { Unmatched }
+import ./unused { UnusedContract }
 import ./account as wages { Account }
 
 pub fn render(account: Account) -> Text {
@@ -14,6 +15,7 @@ pub fn render(account: Account) -> Text {
     heading(account),
     unmatched_section(account.unmatched_ranks),
     terms_section(account),
+    unused_section(account.unused_contracts),
     earnings_section(account),
     termination_section(account),
     payments_section(account),
@@ -82,6 +84,16 @@ fn source(basis: Basis) -> Text {
 
   if basis.raised_by.is_empty() { return agreed }
   "{agreed}, raised to meet {basis.raised_by.join(" and ")}"
+}
+
+fn unused_section(unused: [UnusedContract]) -> Text {
+  if unused.is_empty() { return "" }
+  section(
+    "VERSIONS THAT GOVERN NO DAY",
+    ["Name", "Signed", "From", "Until"],
+    [:left],
+    unused.map(each => [each.name, "{each.signed}", "{each.from}", "{each.until}"]),
+  ) + "Check these dates if the version belongs to this voyage.\n"
 }
 
 fn earnings_section(account: Account) -> Text {

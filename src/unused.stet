@@ -1,7 +1,7 @@
 // Versions that govern no day of service. That may be a slip in a date, or a paper that's rightly
 // replaced or for another voyage, so they're pointed out and not refused.
 import time { Date }
-import ./contracts { Contract, governs }
+import ./contracts { Contract, governing, governs, governs_from_its_start }
 import ./service { Service }
 
 pub data UnusedContract { name: Text, signed: Date, from: Date, until: Date }
@@ -17,4 +17,47 @@ pub spec fn are_unused(listed: [UnusedContract], contracts: [Contract], service:
   listed == contracts.filter(each => not governs_a_day(each, contracts, service)).map(each => {
     UnusedContract { name: each.name, signed: each.signed, from: each.from, until: each.until }
   })
+}
+
+pub fn find_unused(contracts: [Contract], service: Service) -> List<UnusedContract> {
+  claim are_unused(result, contracts, service)
+
+  used = versions_used(contracts, service)
+  contracts.filter(each => not used.has(each)).map(each => {
+    UnusedContract { name: each.name, signed: each.signed, from: each.from, until: each.until }
+  })
+}
+
+// A version governs from its start without a break, if at all. So it's enough to look at the days
+// on which one starts, or at the day of joining for one that started earlier.
+fn versions_used(contracts: [Contract], service: Service) -> Set<Contract> {
+  claim every version in contracts {
+    result.has(version) == governs_a_day(version, contracts, service)
+  }
+
+  prove every version in contracts {
+    every date: Date {
+      if service.joined <= date and governs(version, contracts, date) {
+        version.from <= date and governs(version, contracts, max(version.from, service.joined))
+      }
+    }
+  } by {
+    governs_from_its_start(version, contracts, max(version.from, service.joined), date)
+  }
+
+  starts = Set.of(contracts.map(each => max(each.from, service.joined))).keys()
+  prove every date in starts { service.joined <= date }
+  prove every version in contracts { starts.has(max(version.from, service.joined)) }
+  var used = Set<Contract>()
+  for done, date in starts {
+    invariant every version in contracts {
+      used.has(version) == any start in starts[..done] {
+        start <= service.left and governs(version, contracts, start)
+      }
+    }
+
+    if date <= service.left { used.extend(governing(contracts, date)) }
+  }
+
+  used
 }

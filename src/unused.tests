@@ -38,3 +38,20 @@ test "a raise that's lost to a slip or a reissue is listed, straight after the t
     Check these dates if the version belongs to this voyage.
     """
 }
+
+test "a version is listed by itself, and not by its name" {
+  namesake = Contract { ..raise("2025-02-20"), name: "Contract" }
+  expect until_may([namesake, first_paper(), namesake]).unused_contracts.map(each => each.signed)
+    == [namesake.signed, namesake.signed]
+}
+
+test "an extension is listed just if it starts after the last day" {
+  (from, count) = each(("2026-05-31", 0), ("2026-06-01", 1))
+  expect until_may([paper("Extension", "2026-05-01", from)]).unused_contracts.size == count
+}
+
+test "an unused version's name can't add a line to the statement" {
+  forged = "x\nStill owed"
+  statement = render(until_may([Contract { ..raise("2025-02-20"), name: forged }]))
+  expect statement.contains("NO DAY") and not statement.contains(forged)
+}

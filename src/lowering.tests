@@ -1,0 +1,70 @@
+// The owner's cases on termination pay that's lost, and the edges around them.
+import json
+import ./account { Account, rebuild }
+import ./contracts { Contract }
+import ./samples { ana_under, first_paper, paper }
+import ./service { Ending }
+import ./statement { render }
+
+fn until_may(versions: [Contract], ending: Ending = :ship_sold) -> Account {
+  rebuild(ana_under([first_paper()] + versions, "2026-05-31", ending))
+}
+
+fn cut(date: Str = "2026-05-30") -> Contract { paper("Cut", date, date, 600) }
+
+fn expect_lowered(account: Account, outcome: Str) {
+  expect json.encode(account).contains(`"lowered_from":{"pay":1200.00,"until":"2026-05-29"}}`)
+  expect render(account).contains(
+    "The contract was to end on 2026-09-30.\n{outcome}\n"
+      + "The terms that held until 2026-05-29 would have given 1,200.00. "
+      + "Check that whatever lowered them was freely signed.\n\n"
+  )
+}
+
+fn expect_not_lowered(account: Account) {
+  expect not json.encode(account).contains("lowered_from")
+  expect not render(account).contains("lowered")
+}
+
+test "a wage cut on the day before the ship is sold is pointed out" {
+  account = until_may([cut()])
+  expect account.termination.pay == 600 and account.settlement.owed.total == 7157.42
+  expect_lowered(account, "Termination pay for 30 days is 600.00.")
+}
+
+test "so is a cut in termination days" {
+  var no_days = cut()
+  no_days.terms = first_paper().terms
+  no_days.terms.termination_days = 0
+  account = until_may([no_days])
+  expect account.termination.pay == 0 and account.settlement.owed.total == 6600
+  expect_lowered(account, "No termination pay is due.")
+}
+
+test "a cut isn't pointed out if she resigns" {
+  account = until_may([cut()], :resigned)
+  expect account.settlement.owed.total == 6557.42
+  expect_not_lowered(account)
+}
+
+test "nor is one on the last day, which takes nothing away" {
+  account = until_may([cut("2026-05-31")])
+  expect account.termination.pay == 1200 and account.settlement.owed.total == 7778.71
+  expect_not_lowered(account)
+}
+
+test "with no agreed end, an ending that would earn termination pay is told why there's none" {
+  ending = each(Ending.all)
+  only = Contract { ..first_paper(), temporary: true }
+  account = rebuild(ana_under([only], "2026-05-31", ending))
+  expect account.settlement.owed.total == 6600
+  expect_not_lowered(account)
+  statement = render(account)
+  if ending is :completed | :still_aboard | :resigned | :misconduct {
+    expect not statement.contains("TERMINATION")
+  } else {
+    expect statement.contains(
+      "\nTERMINATION\nNo termination pay is due, because no version sets an end date.\n\n"
+    )
+  }
+}

@@ -80,6 +80,7 @@ pub type Cover = days.Cover
 pub type UnusedContract = unused.UnusedContract
 pub type Month = earnings.Month
 pub type Termination = termination.Termination
+pub type LoweredFrom = termination.LoweredFrom
 pub type JudgedDeduction = account.JudgedDeduction
 pub type Verdict = credits.Verdict
 pub type TracedTransfer = tracing.TracedTransfer

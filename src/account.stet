@@ -15,7 +15,8 @@ import ./rules {
   are_sound, better_terms_lower_no_figure, later_papers_lower_no_period,
   later_papers_lower_no_month, lowers_no_day, lowers_no_figure, lowers_no_month, meets_minimum_pay,
   months_follow_records, next_voyage_changes_no_month, pay_each_day, raises_only_added_days,
-  rank_served, show_each_day, temporary_versions_lower_no_day, transfers_change_no_month,
+  rank_served, show_each_day, shows_lowering, temporary_versions_lower_no_day,
+  transfers_change_no_month,
 }
 import ./service { Ending, Service }
 import ./settlement { Settlement, is_settled, settle }
@@ -183,6 +184,9 @@ fn in_own_currency(records: Records) -> Account {
   claim if succeeds and is_due(records.service, records.contracts) {
     pays_minimums(result.termination, records.service, records.minimums)
   }
+
+  // No termination pay that a day's terms promised is lost unremarked.
+  claim if succeeds { shows_lowering(result.termination, records) }
 
   own = spelling.key(records.currency)
   records.refuse_conflicts(own)

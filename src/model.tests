@@ -190,13 +190,38 @@ fn Voyage.is_next(self, paper: Paper, own: [Paper]) -> Bool {
 
 fn Voyage.agreed_end(self) -> Int? { @end_of(@own_papers()) }
 
-fn Voyage.termination_pay(self) -> Int {
-  earlier = @papers.filter(paper => paper.signed_on() < @left())
-  is_early = @agreed_end() is some(end) and end > @left()
-  if not is_early or @ending is :completed | :still_aboard | :resigned | :misconduct { return 0 }
-  offers = @offers_on(@left()) + Voyage { ..self, papers: earlier }.offers_on(@left())
+fn Voyage.is_ended_for_her(self) -> Bool {
+  @ending is not (:completed | :still_aboard | :resigned | :misconduct)
+}
+
+fn Voyage.is_cut_short(self) -> Bool {
+  @is_ended_for_her() and @agreed_end() is some(end) and end > @left()
+}
+
+fn termination_pay_by(offers: [Terms]) -> Int {
   wage = top(offers, terms => terms.monthly_wage.units)
   nearest(wage * top(offers, terms => terms.termination_days), 30)
+}
+
+fn Voyage.termination_pay(self) -> Int {
+  if not @is_cut_short() { return 0 }
+  earlier = @papers.filter(paper => paper.signed_on() < @left())
+  termination_pay_by(@offers_on(@left()) + Voyage { ..self, papers: earlier }.offers_on(@left()))
+}
+
+// Returns the cents, and the day.
+fn Voyage.lowered_from(self) -> (Int, Int)? {
+  if not @is_cut_short() { return none }
+  var most = @termination_pay(), until: Int? = none
+  for today in @days().reversed() {
+    cents = termination_pay_by(@offers_on(today))
+    if cents > most {
+      most = cents
+      until = today
+    }
+  }
+
+  (most, try until)
 }
 
 test "earnings match the model" (voyage: Voyage) {
@@ -224,6 +249,18 @@ fn expect_ends_match(voyage: Voyage) {
     .map(paper => paper.until())
     .filter(until => until > voyage.left() and until > (end else until - 1))
   expect termination.shortened_from == longer.max().map(date)
+}
+
+test "termination pay that's lost is remarked on as the model says" (voyage: Voyage) {
+  account = rebuild(voyage.records())
+  lowered = voyage.lowered_from()
+  expect account.termination.lowered_from.map(was => (was.pay.units, was.until))
+    == lowered.map(was => (was.0, date(was.1)))
+
+  statement = render(account)
+  expect statement.contains("whatever lowered them") == (lowered is not none)
+  expect statement.contains("no version sets an end date")
+    == (voyage.is_ended_for_her() and voyage.agreed_end() is none)
 }
 
 test "late papers never bring the end forward, and are named just when they move it" (

@@ -15,6 +15,7 @@ import ./rates { rates_agree }
 import ./records { Records, rank_changes_agree, transfers_agree }
 import ./service { Service }
 import ./spelling
+import ./termination { Termination, is_due }
 import ./terms { Terms, meets }
 import ./tracing { can_be_traced }
 
@@ -107,6 +108,38 @@ pub spec fn meets_minimum_pay(month: Month, records: Records) -> Bool {
   2 * least.wages < (2 * month.wages.units + 1) * length
     and 2 * least.overtime_pay < (2 * month.overtime_pay.units + 1) * 100
     and 2 * least.leave_pay < (2 * month.leave_pay.units + 1) * 3000 * length
+}
+
+// The cents of termination pay that a day's terms would give. Half a cent rounds up.
+pub spec fn termination_pay_on(records: Records, date: Date) -> Int {
+  terms = terms_on(records, date)
+  (terms.monthly_wage.units * terms.termination_days + 15) / 30
+}
+
+// If termination pay is due and a day's terms would give more, the most that any would give is
+// shown, with the last day that gives it. Otherwise nothing is.
+pub spec fn shows_lowering(termination: Termination, records: Records) -> Bool {
+  opaque
+
+  service = records.service
+  if termination.lowered_from is some(was) {
+    is_due(service, records.contracts)
+      and termination.pay < was.pay
+      and service.joined <= was.until <= service.left
+      and was.pay.units == termination_pay_on(records, was.until)
+      and every date: Date {
+        if service.joined <= date <= service.left {
+          cents = termination_pay_on(records, date)
+          cents < was.pay.units or (cents == was.pay.units and date <= was.until)
+        }
+      }
+  } else {
+    not is_due(service, records.contracts) or every date: Date {
+      if service.joined <= date <= service.left {
+        termination_pay_on(records, date) <= termination.pay.units
+      }
+    }
+  }
 }
 
 // No figure has fallen in a month whose days of service were all before today.

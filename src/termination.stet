@@ -28,7 +28,11 @@ pub data Termination {
   shortened_from: Date?,
   days_paid: Int,
   pay: Money,
+  lowered_from: LoweredFrom? = none,
 }
+
+// The most that any day's terms would have paid, if that's more, and the last day that had them.
+pub data LoweredFrom { pay: Money, until: Date }
 
 spec fn run_past(contracts: [Contract], date: Date) -> Bool {
   opaque

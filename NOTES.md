@@ -53,6 +53,8 @@ None.
 - Termination pay is owed in full, however few days of the contract were left.
 - A shorter contract that was signed before the last day gives up termination pay for leaving at its
   end. The statement points it out, since it may have been signed under pressure.
+- Termination pay that was lowered is pointed out whatever the cause, even if it's just that a temporary
+  version or a higher minimum ended, or that the rank changed.
 - The statement asks for a check if the service is `completed` but ended before the contract did.
 - Only the overtime hours that are entered are paid. None are guaranteed.
 - All leave is valued in money. Leave pay that was handed over is entered as a payment.

@@ -132,6 +132,11 @@ compared.
   service ended before the agreed end, and `ending` is `dismissed`, `ship_sold`, `ship_laid_up`,
   `ship_lost` or `abandoned`. It isn't due for `completed`, `still_aboard`, `resigned` or `misconduct`.
   A paper signed on the last day or afterward can't reduce it, even by naming a lower rank.
+- **Termination pay that's lost.** If it's due, and some day's terms would give more, to the nearest cent,
+  the statement gives the highest such sum and the last day whose terms give it. It asks for a check that
+  whatever lowered them was freely signed. In the account and its JSON, `termination` then has
+  `lowered_from`, with `pay` and `until`. No figure changes. If the ending earns termination pay but
+  there's no agreed end, the statement says that none is due because no version sets an end date.
 - **The agreed end** is where the versions that weren't replaced run out. A paper signed after its own
   end can supply it or make it later, if it covers the last day and isn't temporary. The account then
   names that paper in `signed_late`, and the statement asks for its signing date to be checked.
@@ -203,6 +208,8 @@ Proved:
   both signed and started after leaving. Any other counts as this voyage's, and can earn termination pay.
 - Termination pay is paid just when the rules above make it due. It's then at least what any minimum for
   the last day's rank gives. Adding a paper that was signed on the last day or afterward never lowers it.
+- The account has a `lowered_from` just when termination pay is due and some day's terms would give more.
+  It's then the highest such sum, and the last day that gives it.
 - No transfer in the account has two receipts with the same date, amount, currency and evidence.
 - A foreign receipt's rate, value and loss are those that the rules above give. Money sent home counts
   for just what its receipts are worth, and never for more than its net.

@@ -13,16 +13,16 @@ import ./rates { rate_due }
 import ./records { Records }
 import ./rules {
   are_sound, better_terms_lower_no_figure, later_papers_lower_no_period,
-  later_papers_lower_no_month, lowers_no_day, lowers_no_figure, lowers_no_month, meets_minimum_pay,
-  months_follow_records, next_voyage_changes_no_month, pay_each_day, raises_only_added_days,
-  rank_served, show_each_day, shows_lowering, temporary_versions_lower_no_day,
-  transfers_change_no_month,
+  later_papers_lower_no_month, lowering_follows_records, next_voyage_changes_no_lowering,
+  lowers_no_day, lowers_no_figure, lowers_no_month, meets_minimum_pay, months_follow_records,
+  next_voyage_changes_no_month, pay_each_day, raises_only_added_days, rank_served, show_each_day,
+  shows_lowering, temporary_versions_lower_no_day, transfers_change_no_month,
 }
 import ./service { Ending, Service }
 import ./settlement { Settlement, is_settled, settle }
 import ./spelling
 import ./termination {
-  Termination, assess, is_due, next_voyage_changes_no_pay, pays_minimums,
+  Termination, assess, find_lowering, is_due, next_voyage_changes_no_pay, pays_minimums,
   temporary_versions_lower_no_pay,
 }
 import ./tracing {
@@ -178,7 +178,8 @@ fn in_own_currency(records: Records) -> Account {
 
   // Termination pay is assessed on all of the records, and meets the minimums when it's due.
   claim if succeeds {
-    result.termination == assess(records.service, records.contracts, records.minimums)
+    Termination { ..result.termination, lowered_from: none }
+      == assess(records.service, records.contracts, records.minimums)
   }
 
   claim if succeeds and is_due(records.service, records.contracts) {
@@ -203,9 +204,11 @@ fn in_own_currency(records: Records) -> Account {
   hours = hours_by_day(service, records.overtime)
   months = by_month(days, hours)
   proof months_follow_records(months, work_on(days, hours), records)
-  termination = assess(service, records.contracts, records.minimums)
-  earned = months.sum(month => month.total()) + termination.pay
   runs = periods(days)
+  var termination = assess(service, records.contracts, records.minimums)
+  termination.lowered_from = find_lowering(termination, service, runs)
+  proof lowering_follows_records(termination, runs, records)
+  earned = months.sum(month => month.total()) + termination.pay
   ranks_served = runs.map(period => period.basis.rank)
   Account {
     seafarer: records.seafarer,
@@ -289,6 +292,7 @@ pub proof fn next_voyage_changes_no_figure(earlier: Records, all: Records) {
   claim if rebuild(earlier) returns before and rebuild(all) returns after {
     before.months == after.months
       and before.termination.pay == after.termination.pay
+      and before.termination.lowered_from == after.termination.lowered_from
       and before.settlement == after.settlement
       and before.converted == after.converted
   }
@@ -296,6 +300,7 @@ pub proof fn next_voyage_changes_no_figure(earlier: Records, all: Records) {
   if rebuild(earlier) returns before and rebuild(all) returns after {
     next_voyage_changes_no_month(earlier, all, before.months, after.months)
     next_voyage_changes_no_pay(all.service, earlier.contracts, all.contracts, all.minimums)
+    next_voyage_changes_no_lowering(earlier, all, before.termination, after.termination)
 
     // The same claim is converted at the same rate.
     prove before.settlement == after.settlement

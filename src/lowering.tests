@@ -2,9 +2,11 @@
 import json
 import ./account { Account, rebuild }
 import ./contracts { Contract }
-import ./samples { ana_under, first_paper, paper }
+import ./money { Money }
+import ./samples { ana_under, day, first_paper, paper }
 import ./service { Ending }
 import ./statement { render }
+import ./termination { LoweredFrom }
 
 fn until_may(versions: [Contract], ending: Ending = :ship_sold) -> Account {
   rebuild(ana_under([first_paper()] + versions, "2026-05-31", ending))
@@ -67,4 +69,28 @@ test "with no agreed end, an ending that would earn termination pay is told why 
       "\nTERMINATION\nNo termination pay is due, because no version sets an end date.\n\n"
     )
   }
+}
+
+test "of the days that give the same sum, to the cent, the last is named" {
+  // A day of these wages comes to 40.00 either way.
+  versions = [
+    ("2026-01-01", 120_014),
+    ("2026-02-01", 60_000),
+    ("2026-03-01", 119_985),
+    ("2026-04-01", 119_984),
+  ].map(((date, cents)) => {
+    var version = paper("Version", date, date, Money.units(cents))
+    version.terms.termination_days = 1
+    version
+  })
+
+  termination = rebuild(ana_under(versions, "2026-05-31", :ship_sold)).termination
+  expect termination.pay == 39.99
+  expect termination.lowered_from == LoweredFrom { pay: 40, until: day("2026-03-31") }
+}
+
+test "a cut that was made good, or that ends the contract on the last day, isn't pointed out" {
+  later = paper("Later", "2026-05-01", "2026-05-01")
+  expect_not_lowered(until_may([cut("2026-03-01"), later]))
+  expect_not_lowered(until_may([Contract { ..cut(), until: day("2026-05-31") }]))
 }

@@ -379,8 +379,8 @@ test "a temporary version lowers nothing, and changes no other day and no end da
   }
 
   expect after.termination.pay >= before.termination.pay
-  expect Termination { ..after.termination, days_paid: 0, pay: 0 }
-    == Termination { ..before.termination, days_paid: 0, pay: 0 }
+  expect Termination { ..after.termination, days_paid: 0, pay: 0, lowered_from: none }
+    == Termination { ..before.termination, days_paid: 0, pay: 0, lowered_from: none }
 
   (was_shown, now_shown) = (each_day(before.periods), each_day(after.periods))
   for at, today in voyage.days() {

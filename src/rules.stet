@@ -4,7 +4,7 @@ part proofs/rules
 import time { Date, YearMonth }
 import ./contracts { Contract, adds_cover, only_adds_from, only_adds_next, only_adds_temporary }
 import ./days {
-  Period, cover_due, cover_service, later_papers_lower_nothing, meets_all,
+  Period, cover_due, some_period_holds, cover_service, later_papers_lower_nothing, meets_all,
   next_voyage_changes_no_term, run_unbroken, temporary_versions_lower_no_term, terms_due,
 }
 import ./earnings { Month, Worked, pay_each_month, pays_for }
@@ -15,7 +15,7 @@ import ./rates { rates_agree }
 import ./records { Records, rank_changes_agree, transfers_agree }
 import ./service { Service }
 import ./spelling
-import ./termination { Termination, is_due }
+import ./termination { Termination, cents_by, is_best_above, is_due }
 import ./terms { Terms, meets }
 import ./tracing { can_be_traced }
 
@@ -110,12 +110,6 @@ pub spec fn meets_minimum_pay(month: Month, records: Records) -> Bool {
     and 2 * least.leave_pay < (2 * month.leave_pay.units + 1) * 3000 * length
 }
 
-// The cents of termination pay that a day's terms would give. Half a cent rounds up.
-pub spec fn termination_pay_on(records: Records, date: Date) -> Int {
-  terms = terms_on(records, date)
-  (terms.monthly_wage.units * terms.termination_days + 15) / 30
-}
-
 // If termination pay is due and a day's terms would give more, the most that any would give is
 // shown, with the last day that gives it. Otherwise nothing is.
 pub spec fn shows_lowering(termination: Termination, records: Records) -> Bool {
@@ -126,17 +120,17 @@ pub spec fn shows_lowering(termination: Termination, records: Records) -> Bool {
     is_due(service, records.contracts)
       and termination.pay < was.pay
       and service.joined <= was.until <= service.left
-      and was.pay.units == termination_pay_on(records, was.until)
+      and was.pay.units == cents_by(terms_on(records, was.until))
       and every date: Date {
         if service.joined <= date <= service.left {
-          cents = termination_pay_on(records, date)
+          cents = cents_by(terms_on(records, date))
           cents < was.pay.units or (cents == was.pay.units and date <= was.until)
         }
       }
   } else {
     not is_due(service, records.contracts) or every date: Date {
       if service.joined <= date <= service.left {
-        termination_pay_on(records, date) <= termination.pay.units
+        cents_by(terms_on(records, date)) <= termination.pay.units
       }
     }
   }

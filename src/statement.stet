@@ -115,7 +115,11 @@ fn earnings_section(account: Account) -> Text {
 
 fn termination_section(account: Account) -> Text {
   termination = account.termination
-  end = termination.agreed_end else return ""
+  end = termination.agreed_end else {
+    if not account.service.ending.earns_termination_pay { return "" }
+    return "TERMINATION\nNo termination pay is due, because no version sets an end date.\n"
+  }
+
   var text = "TERMINATION\nThe contract was to end on {end}.\n"
   for name in termination.signed_late {
     text += replace_control_chars("That depends on {name}, which was signed after its own end.")
@@ -130,9 +134,19 @@ fn termination_section(account: Account) -> Text {
     text += "The service is entered as completed, but it ended before then. Check why.\n"
   }
 
-  if termination.days_paid == 0 { return text + "No termination pay is due.\n" }
+  if termination.days_paid == 0 {
+    text += "No termination pay is due.\n"
+  } else {
+    days = termination.days_paid.with_noun("day", "days")
+    text += "Termination pay for {days} is {figure(termination.pay)}.\n"
+  }
+
+  if termination.lowered_from is some(was) {
+    text += "The terms that held until {was.until} would have given {figure(was.pay)}."
+    text += " Check that whatever lowered them was freely signed.\n"
+  }
+
   text
-    + "Termination pay for {termination.days_paid.with_noun("day", "days")} is {figure(termination.pay)}.\n"
 }
 
 fn payments_section(account: Account) -> Text {

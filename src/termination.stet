@@ -8,7 +8,7 @@ import ./contracts {
   stands, todays_papers_displace_only_older,
 }
 import ./days {
-  Minimum, applies, basis_on, meets_all, next_voyage_changes_no_term,
+  Minimum, Period, applies, basis_on, meets_all, next_voyage_changes_no_term,
   temporary_versions_lower_no_term, terms_due,
 }
 import ./earnings { days_in_wage_month }
@@ -98,6 +98,11 @@ pub fn assess(service: Service, contracts: [Contract], minimums: [Minimum]) -> T
       and is_nearest(result.pay.units, wage * result.days_paid, 30)
   }
 
+  claim if succeeds {
+    result.lowered_from is none
+      and is_payable(service, result.agreed_end) == is_due(service, contracts)
+  }
+
   // No contract can sign away the minimum.
   claim if succeeds and is_due(service, contracts) { pays_minimums(result, service, minimums) }
 
@@ -111,10 +116,8 @@ pub fn assess(service: Service, contracts: [Contract], minimums: [Minimum]) -> T
   last = basis_on(service.left, rank, contracts, minimums).terms
   best = best_of([promised, last])
 
-  is_early = end is some(date) and service.left < date
-
   // Stating this apart from the amount keeps the proof quick.
-  prove (is_early and service.ending.earns_termination_pay) == is_due(service, contracts)
+  prove is_payable(service, end) == is_due(service, contracts)
   prove best.termination_days == max(promised.termination_days, last.termination_days)
   prove best.monthly_wage.units == max(promised.monthly_wage.units, last.monthly_wage.units)
   prove every minimum in minimums {
@@ -125,11 +128,7 @@ pub fn assess(service: Service, contracts: [Contract], minimums: [Minimum]) -> T
     }
   }
 
-  days_paid = if is_early and service.ending.earns_termination_pay {
-    best.termination_days
-  } else {
-    0
-  }
+  days_paid = if is_payable(service, end) { best.termination_days } else { 0 }
 
   reached = max(service.left, end else service.left)
   Termination {
@@ -137,8 +136,56 @@ pub fn assess(service: Service, contracts: [Contract], minimums: [Minimum]) -> T
     signed_late: late_papers_behind(end, this_voyage, service.left),
     shortened_from: this_voyage.map(each => each.until).filter(until => until > reached).max(),
     days_paid,
-    pay: Money.units(best.monthly_wage.units * days_paid).div(days_in_wage_month, :half_up),
+    pay: wages_for(days_paid, best),
   }
+}
+
+fn is_payable(service: Service, end: Date?) -> Bool {
+  service.ending.earns_termination_pay and end is some(date) and service.left < date
+}
+
+fn wages_for(days: Int, terms: Terms) -> Money {
+  claim if days == terms.termination_days { result.units == cents_by(terms) }
+
+  Money.units(terms.monthly_wage.units * days).div(days_in_wage_month, :half_up)
+}
+
+// The cents of termination pay that the terms would give. Half a cent rounds up.
+pub spec fn cents_by(terms: Terms) -> Int {
+  opaque
+
+  (terms.monthly_wage.units * terms.termination_days + 15) / 30
+}
+
+// It's the last of the periods that would give most, if that's more than `pay`.
+pub spec fn is_best_above(lowered: LoweredFrom?, pay: Money, periods: [Period]) -> Bool {
+  was = lowered else return every period in periods { cents_by(period.basis.terms) <= pay.units }
+  pay < was.pay
+    and (any period in periods {
+      period.until == was.until and cents_by(period.basis.terms) == was.pay.units
+    })
+    and every period in periods {
+      cents = cents_by(period.basis.terms)
+      cents < was.pay.units or (cents == was.pay.units and period.until <= was.until)
+    }
+}
+
+// Finds the period whose terms would have paid most, if that's more than was assessed.
+pub fn find_lowering(assessed: Termination, service: Service, periods: [Period]) -> LoweredFrom? {
+  claim if is_payable(service, assessed.agreed_end) {
+    is_best_above(result, assessed.pay, periods)
+  } else {
+    result is none
+  }
+
+  if not is_payable(service, assessed.agreed_end) { return none }
+  offers = periods.map(period => {
+    terms = period.basis.terms
+    LoweredFrom { pay: wages_for(terms.termination_days, terms), until: period.until }
+  })
+
+  best = try offers.max_by(offer => (offer.pay, offer.until))
+  if best.pay > assessed.pay { best } else { none }
 }
 
 // Returns the versions that bear on this voyage's end. One that's both signed and started after
@@ -273,6 +320,7 @@ pub proof fn next_voyage_changes_no_pay(
     applies(minimum, rank_on(service.left, service.rank, service.rank_changes), service.left)
   }
 
+  claim is_due(service, earlier) == is_due(service, all)
   claim assess(service, earlier, minimums).pay == assess(service, all, minimums).pay
 
   spec left = service.left

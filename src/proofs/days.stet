@@ -23,3 +23,19 @@ proof fn runs_show_days(days: [Day]) {
   runs_show_days(rest)
   prove run_unbroken(runs_as_periods(days), days[0].date, days[days.size - 1].date)
 }
+
+pub proof fn some_period_holds(periods: [Period], first: Date, last: Date, date: Date) {
+  require run_unbroken(periods, first, last)
+
+  claim if first <= date <= last {
+    any period in periods { period.from <= date <= period.until }
+  }
+
+  at = periods.find_where(period => date <= period.until) else return
+  prove if at > 0 { periods[at - 1].until < date }
+  prove if at > 0 {
+    periods[at].from.day_number() == periods[at - 1].until.day_number() + 1
+  }
+
+  prove if first <= date { periods[at].from <= date }
+}

@@ -100,6 +100,34 @@ proof fn better_terms_earn_more(dates: [Date], worse: Records, better: Records) 
   better_terms_earn_more(dates[..dates.size - 1], worse, better)
 }
 
+pub proof fn lowering_follows_records(
+  termination: Termination,
+  periods: [Period],
+  records: Records,
+) {
+  require show_each_day(periods, records)
+  require if is_due(records.service, records.contracts) {
+    is_best_above(termination.lowered_from, termination.pay, periods)
+  } else {
+    termination.lowered_from is none
+  }
+
+  claim shows_lowering(termination, records)
+
+  spec service = records.service
+  prove every date: Date {
+    if service.joined <= date <= service.left {
+      any period in periods {
+        date <= period.until and period.basis.terms == terms_on(records, date)
+      }
+    }
+  } by {
+    some_period_holds(periods, service.joined, service.left, date)
+  }
+
+  prove every period in periods { period.basis.terms == terms_on(records, period.until) }
+}
+
 proof fn later_papers_lower_no_day(today: Date, earlier: Records, all: Records) {
   require all == Records { ..earlier, contracts: all.contracts }
   require only_adds_from(today, earlier.contracts, all.contracts)
@@ -231,6 +259,7 @@ pub proof fn next_voyage_changes_no_month(
   require pay_each_day(before, earlier), pay_each_day(after, all)
 
   claim before == after
+  claim every date in dates_served(all.service) { terms_on(all, date) == terms_on(earlier, date) }
 
   prove every date in dates_served(all.service) {
     terms_on(all, date) == terms_on(earlier, date)
@@ -248,6 +277,31 @@ pub proof fn next_voyage_changes_no_month(
   same_terms_keep_each_month(earlier, all, before, after)
   same_terms_keep_each_month(all, earlier, after, before)
   same_months_in_order(before, after)
+}
+
+pub proof fn next_voyage_changes_no_lowering(
+  earlier: Records,
+  all: Records,
+  before: Termination,
+  after: Termination,
+) {
+  require all == Records { ..earlier, contracts: all.contracts }
+  require every date in dates_served(all.service) { terms_on(all, date) == terms_on(earlier, date) }
+  require is_due(all.service, earlier.contracts) == is_due(all.service, all.contracts),
+    before.pay == after.pay
+  require shows_lowering(before, earlier), shows_lowering(after, all)
+
+  claim before.lowered_from == after.lowered_from
+
+  prove every date: Date {
+    if all.service.joined <= date <= all.service.left {
+      terms_on(all, date) == terms_on(earlier, date)
+    }
+  } by {
+    if all.service.joined <= date <= all.service.left {
+      prove dates_served(all.service)[date.day_number() - all.service.joined.day_number()] == date
+    }
+  }
 }
 
 pub proof fn transfers_change_no_month(

@@ -2,7 +2,7 @@
 import ./account { rebuild }
 import ./contracts { Contract }
 import ./records { Records }
-import ./samples { ana, day, version }
+import ./samples { ana, ana_under, day, paper, version }
 import ./statement { render }
 
 fn with_versions(records: Records, versions: [Contract]) -> Records {
@@ -87,4 +87,37 @@ test "the next voyage's contract doesn't replace this one's extension" {
 
   expect account.termination.agreed_end == day("2026-12-31")
   expect account.termination.pay == 2400 and account.settlement.owed.total == 9660
+}
+
+fn old_paper(until: Str) -> Contract { paper("Old", "2023-12-20", "2024-01-01", 3000, until) }
+
+fn signed_aboard(old_until: Str) -> Records {
+  versions = [paper("Contract", "2026-01-20", "2026-01-01"), old_paper(old_until)]
+  ana_under(versions, "2026-01-31", :resigned)
+}
+
+test "a contract that ended over 14 days before joining pays for no day, and is listed" {
+  account = rebuild(signed_aboard(each("2024-09-30", "2025-12-17")))
+  expect account.settlement.owed.total == 1320
+  expect account.unused_contracts.map(each => each.name) == ["Old"]
+}
+
+test "one that ended 14 days before joining goes on until another is signed" {
+  account = rebuild(signed_aboard("2025-12-18"))
+  expect account.settlement.owed.total == 2533.55 and account.unused_contracts.is_empty()
+}
+
+test "an earlier voyage's contract sets no agreed end" {
+  account = rebuild(ana_under([old_paper("2024-09-30")], "2026-01-31", :ship_sold))
+  expect account.settlement.owed.total == 650
+  expect account.unused_contracts.map(each => each.name) == ["Old"]
+  expect render(account)
+    .contains("TERMINATION\nNo termination pay is due, because no version sets an end date.\n")
+}
+
+test "nor does it replace a longer one that was signed before it" {
+  versions = [paper("Long", "2023-12-01", "2024-01-01"), old_paper("2024-09-30")]
+  account = rebuild(ana_under(versions, "2026-01-31", :ship_sold))
+  expect account.termination.agreed_end == day("2026-09-30")
+  expect account.settlement.owed.total == 2520
 }

@@ -58,9 +58,10 @@ test "a minimum is matched by a rank that was served on any day" {
 
 test "versions and minimums match whatever their dates" {
   var records = january()
-  next = version("Next", "2027-01-01", "2027-01-01", "2027-06-30")
-  records.contracts.push(Contract { ..next, rank: rank("Bosun") })
-  expect pointed_out(records) == ["Next: Bosun"]
+  year = each(2027, 2024)
+  other = version("Other", "{year}-01-01", "{year}-01-01", "{year}-06-30")
+  records.contracts.push(Contract { ..other, rank: rank("Bosun") })
+  expect pointed_out(records) == ["Other: Bosun"]
 
   records.minimums.push(minimum("Bosun", 1500, "2030-01-01"))
   expect pointed_out(records).is_empty()

@@ -1,7 +1,9 @@
 // A seafarer's wage account, and how it's rebuilt from the records.
 import json { Json }
 import time { Date }
-import ./contracts { only_adds_from, only_adds_next, only_adds_temporary }
+import ./contracts {
+  differ_in_earlier_voyages, only_adds_from, only_adds_next, only_adds_temporary,
+}
 import ./conversion {
   Converted, adds_up, are_rounded, are_within_a_cent, can_convert, convert_claim,
 }
@@ -305,6 +307,20 @@ pub proof fn next_voyage_changes_no_figure(earlier: Records, all: Records) {
     // The same claim is converted at the same rate.
     prove before.settlement == after.settlement
     prove before.converted?.rate == after.converted?.rate
+  }
+}
+
+// Nor do an earlier voyage's. They change just the two lists of papers to check.
+pub proof fn earlier_voyages_change_no_figure(one: Records, other: Records) {
+  require other == Records { ..one, contracts: other.contracts }
+  require differ_in_earlier_voyages(one.service.joined, one.contracts, other.contracts)
+
+  claim if rebuild(one) returns before and rebuild(other) returns after {
+    before == Account {
+      ..after,
+      unmatched_ranks: before.unmatched_ranks,
+      unused_contracts: before.unused_contracts,
+    }
   }
 }
 

@@ -199,6 +199,12 @@ pub spec fn only_adds_next(left: Date, earlier: [Contract], all: [Contract]) -> 
   }
 }
 
+// The lists are the same, apart from versions that ended more than 14 days before joining.
+pub spec fn differ_in_earlier_voyages(joined: Date, one: [Contract], other: [Contract]) -> Bool {
+  one.filter(each => joined.day_number() - each.until.day_number() <= 14)
+    == other.filter(each => joined.day_number() - each.until.day_number() <= 14)
+}
+
 // Whatever else was signed, a version that has stopped governing never governs again.
 pub proof fn no_version_comes_back(
   version: Contract,

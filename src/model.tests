@@ -118,7 +118,10 @@ fn standing(papers: [Paper]) -> List<Paper> {
   kept.filter(paper => not kept.any(other => other.from() > paper.until()))
 }
 
-fn papers_on(papers: [Paper], today: Int) -> List<Paper> {
+fn Voyage.is_past(self, paper: Paper) -> Bool { paper.until() < @joined() - 14 }
+
+fn Voyage.papers_on(self, today: Int) -> List<Paper> {
+  papers = @papers.filter(paper => not @is_past(paper))
   started = papers.filter(paper => not paper.is_temporary() and paper.from() <= today)
   standing(started.filter(paper => paper.signed_on() <= today))
     + started.filter(paper => paper.signed_on() > today and paper.until() >= today)
@@ -126,7 +129,7 @@ fn papers_on(papers: [Paper], today: Int) -> List<Paper> {
 }
 
 fn Voyage.offers_on(self, today: Int) -> List<Terms> {
-  papers = papers_on(@papers, today)
+  papers = @papers_on(today)
   jobs = papers.map(paper => paper.job) + [@job_on(today)]
   scales = @scales.filter(scale => scale.holds_on(today) and jobs.has(scale.job))
   papers.map(paper => paper.terms) + scales.map(scale => scale.terms) + [@base]
@@ -176,7 +179,7 @@ fn Voyage.own_papers(self) -> List<Paper> {
   var own = List<Paper>()
   for paper in @papers.sorted_by(each => each.from()) {
     if paper.is_temporary() or (paper.signed_on() > @left() and paper.from() > @left()) { continue }
-    if not @is_next(paper, own) { own.push(paper) }
+    if not @is_past(paper) and not @is_next(paper, own) { own.push(paper) }
   }
 
   own
@@ -283,7 +286,7 @@ test "the periods hold each day of service once" (voyage: Voyage) {
 }
 
 fn Voyage.cover_on(self, today: Int) -> Cover {
-  last = papers_on(@papers, today).map(paper => paper.until()).max() else return :no_contract
+  last = @papers_on(today).map(paper => paper.until()).max() else return :no_contract
   if last < today { :contract_ran_out } else { :under_contract }
 }
 
@@ -298,7 +301,7 @@ test "the periods show the model's rank, cover and terms for each day" (voyage: 
     offers = voyage.offers_on(today)
     expect basis.rank.matches(rank(voyage.job_on(today).name))
     expect basis.cover == voyage.cover_on(today)
-    expect basis.contracts.size == papers_on(voyage.papers, today).size
+    expect basis.contracts.size == voyage.papers_on(today).size
     expect basis.terms.monthly_wage.units == top(offers, terms => terms.monthly_wage.units)
     expect basis.terms.overtime_rate.units == top(offers, terms => terms.overtime_rate.units)
     expect basis.terms.leave_days.units == top(offers, terms => terms.leave_days.units)
@@ -307,7 +310,7 @@ test "the periods show the model's rank, cover and terms for each day" (voyage: 
 }
 
 test "just the papers that the model uses on no day are listed, in order" (voyage: Voyage) {
-  used = voyage.days().flat_map(today => papers_on(voyage.papers, today))
+  used = voyage.days().flat_map(today => voyage.papers_on(today))
   expect rebuild(voyage.records()).unused_contracts
       .map(each => (each.signed, each.from, each.until))
     == voyage.papers.filter(paper => not used.has(paper)).map(paper => {
@@ -419,12 +422,28 @@ test "the next voyage's contract changes no figure and no end date" (voyage: Voy
   if not short.is_next(paper, short.own_papers()) { return }
   before = rebuild(short.records())
   after = rebuild(Voyage { ..short, papers: [paper] + short.papers }.records())
+  expect_just_listed(before, after)
+}
+
+// The paper that was put first is listed as unused, and changes nothing but the ranks to check.
+fn expect_just_listed(before: Account, after: Account) {
   expect after.unused_contracts[1..] == before.unused_contracts
   expect Account {
     ..after,
     unmatched_ranks: before.unmatched_ranks,
     unused_contracts: before.unused_contracts,
   } == before
+}
+
+test "an earlier voyage's contract changes no figure and no end date" (
+  voyage: Voyage,
+  paper: Paper,
+) {
+  late = Voyage { ..voyage, start: 9 + voyage.start / 2, end: 9 + voyage.end / 2 }
+  past = Paper { ..paper, signed: paper.signed / 2, start: paper.start / 3, end: paper.end / 3 + 1 }
+  before = rebuild(late.records())
+  after = rebuild(Voyage { ..late, papers: [past] + late.papers }.records())
+  expect_just_listed(before, after)
 }
 
 test "the order of the papers doesn't matter" (voyage: Voyage) {

@@ -25,6 +25,7 @@ None.
 14. Each converted figure is less than a cent from the original figure times the rate.
 15. One receipt never counts twice toward a transfer.
 16. Every version that I enter either governs a day or is pointed out.
+17. Adding a contract that ended more than 14 days before I joined changes no figure of this voyage.
 
 ## Other rules
 - Ranks, currencies, transfer references and receipts' evidence are compared by their words, without

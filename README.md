@@ -140,6 +140,9 @@ compared.
 - **The agreed end** is where the versions that weren't replaced run out. A paper signed after its own
   end can supply it or make it later, if it covers the last day and isn't temporary. The account then
   names that paper in `signed_late`, and the statement asks for its signing date to be checked.
+- **An earlier voyage.** A version that ended more than 14 days before joining is for an earlier voyage.
+  It governs no day, replaces nothing and sets no agreed end, so it's listed with the versions that govern
+  no day. It still counts for the ranks that match nothing.
 - **The next voyage.** A version is for another voyage if it starts more than 14 days after both the last
   day of service and the agreed end of this voyage's versions that start before it. So is one that was
   both signed and started after leaving. It replaces nothing, and sets no agreed end.
@@ -193,7 +196,7 @@ Proved:
   of the governing versions and the minimums, in whatever order those are listed.
 - A version that has stopped governing never governs again. Once a later one has taken effect, an older
   one governs only if it starts after the later one's end, if either is temporary, or if the later one
-  was signed after its own end.
+  was signed after its own end or is for an earlier voyage.
 - The account lists just the versions that govern no day of service, in the order entered.
 - Each day is paid for in one month. A month's wages, overtime and leave pay are the exact sums for its
   days, to the nearest cent, and never less than the minimums alone would give.
@@ -206,6 +209,8 @@ Proved:
 - Adding the next voyage's contract changes no day's terms, no month's figures, no termination pay and no
   part of the claim, in either currency. That holds if it starts more than 14 days after leaving, or was
   both signed and started after leaving. Any other counts as this voyage's, and can earn termination pay.
+- Adding a contract that ended more than 14 days before joining changes nothing in the account, except
+  the versions that govern no day and the ranks that match nothing.
 - Termination pay is paid just when the rules above make it due. It's then at least what any minimum for
   the last day's rank gives. Adding a paper that was signed on the last day or afterward never lowers it.
 - The account has a `lowered_from` just when termination pay is due and some day's terms would give more.

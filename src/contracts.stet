@@ -17,6 +17,27 @@ pub data Contract {
   temporary: Bool = false,
 } where from <= until, "a contract can't end before it starts"
 
+// A version that ended more than this many days before joining is for an earlier voyage.
+const longest_lapse = 14
+
+// The versions that aren't for an earlier voyage.
+pub spec fn still_current(contracts: [Contract], joined: Date) -> [Contract] {
+  opaque
+
+  claim every version: Contract {
+    result.has(version)
+      == (contracts.has(version) and joined.day_number() - version.until.day_number() <= 14)
+  }
+
+  contracts.filter(each => joined.day_number() - each.until.day_number() <= 14)
+}
+
+pub fn without_earlier_voyages(contracts: [Contract], joined: Date) -> List<Contract> {
+  claim result == still_current(contracts, joined)
+
+  contracts.filter(each => time.days_between(each.until, joined) <= longest_lapse)
+}
+
 // The version isn't temporary, and wasn't signed after its own end.
 spec fn can_replace(version: Contract) -> Bool {
   not version.temporary and version.signed <= version.until
@@ -197,12 +218,6 @@ pub spec fn only_adds_next(left: Date, earlier: [Contract], all: [Contract]) -> 
       or left.day_number() + 14 < version.from.day_number()
       or left < min(version.signed, version.from)
   }
-}
-
-// The lists are the same, apart from versions that ended more than 14 days before joining.
-pub spec fn differ_in_earlier_voyages(joined: Date, one: [Contract], other: [Contract]) -> Bool {
-  one.filter(each => joined.day_number() - each.until.day_number() <= 14)
-    == other.filter(each => joined.day_number() - each.until.day_number() <= 14)
 }
 
 // Whatever else was signed, a version that has stopped governing never governs again.

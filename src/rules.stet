@@ -2,7 +2,9 @@
 part proofs/rules
 
 import time { Date, YearMonth }
-import ./contracts { Contract, adds_cover, only_adds_from, only_adds_next, only_adds_temporary }
+import ./contracts {
+  Contract, adds_cover, only_adds_from, only_adds_next, only_adds_temporary, still_current,
+}
 import ./days {
   Period, cover_due, some_period_holds, cover_service, later_papers_lower_nothing, meets_all,
   next_voyage_changes_no_term, run_unbroken, temporary_versions_lower_no_term, terms_due,
@@ -34,8 +36,13 @@ pub spec fn rank_served(records: Records, date: Date) -> Rank {
   rank_on(date, records.service.rank, records.service.rank_changes)
 }
 
+// The versions that can govern a day or set the end.
+pub spec fn versions_in(records: Records) -> [Contract] {
+  still_current(records.contracts, records.service.joined)
+}
+
 pub spec fn terms_on(records: Records, date: Date) -> Terms {
-  terms_due(date, rank_served(records, date), records.contracts, records.minimums)
+  terms_due(date, rank_served(records, date), versions_in(records), records.minimums)
 }
 
 // The periods hold each day of service once, with its own rank, terms and cover.
@@ -45,7 +52,7 @@ pub spec fn show_each_day(periods: [Period], records: Records) -> Bool {
       if period.from <= date <= period.until {
         period.basis.rank == rank_served(records, date)
           and period.basis.terms == terms_on(records, date)
-          and period.basis.cover == cover_due(date, records.contracts)
+          and period.basis.cover == cover_due(date, versions_in(records))
       }
     }
   }
@@ -117,7 +124,7 @@ pub spec fn shows_lowering(termination: Termination, records: Records) -> Bool {
 
   service = records.service
   if termination.lowered_from is some(was) {
-    is_due(service, records.contracts)
+    is_due(service, versions_in(records))
       and termination.pay < was.pay
       and service.joined <= was.until <= service.left
       and was.pay.units == cents_by(terms_on(records, was.until))
@@ -128,7 +135,7 @@ pub spec fn shows_lowering(termination: Termination, records: Records) -> Bool {
         }
       }
   } else {
-    not is_due(service, records.contracts) or every date: Date {
+    not is_due(service, versions_in(records)) or every date: Date {
       if service.joined <= date <= service.left {
         cents_by(terms_on(records, date)) <= termination.pay.units
       }

@@ -13,17 +13,27 @@ spec fn governs_a_day(version: Contract, contracts: [Contract], service: Service
 }
 
 // The list has just the versions that govern no day of service, in the order entered.
-pub spec fn are_unused(listed: [UnusedContract], contracts: [Contract], service: Service) -> Bool {
-  listed == contracts.filter(each => not governs_a_day(each, contracts, service)).map(each => {
+pub spec fn are_unused(
+  listed: [UnusedContract],
+  entered: [Contract],
+  contracts: [Contract],
+  service: Service,
+) -> Bool {
+  listed == entered.filter(each => not governs_a_day(each, contracts, service)).map(each => {
     UnusedContract { name: each.name, signed: each.signed, from: each.from, until: each.until }
   })
 }
 
-pub fn find_unused(contracts: [Contract], service: Service) -> List<UnusedContract> {
-  claim are_unused(result, contracts, service)
+// `contracts` are those of the `entered` versions that aren't for an earlier voyage.
+pub fn find_unused(
+  entered: [Contract],
+  contracts: [Contract],
+  service: Service,
+) -> List<UnusedContract> {
+  claim are_unused(result, entered, contracts, service)
 
   used = versions_used(contracts, service)
-  contracts.filter(each => not used.has(each)).map(each => {
+  entered.filter(each => not used.has(each)).map(each => {
     UnusedContract { name: each.name, signed: each.signed, from: each.from, until: each.until }
   })
 }
@@ -31,14 +41,16 @@ pub fn find_unused(contracts: [Contract], service: Service) -> List<UnusedContra
 // A version governs from its start without a break, if at all. So it's enough to look at the days
 // on which one starts, or at the day of joining for one that started earlier.
 fn versions_used(contracts: [Contract], service: Service) -> Set<Contract> {
-  claim every version in contracts {
+  claim every version: Contract {
     result.has(version) == governs_a_day(version, contracts, service)
   }
 
-  prove every version in contracts {
+  prove every version: Contract {
     every date: Date {
       if service.joined <= date and governs(version, contracts, date) {
-        version.from <= date and governs(version, contracts, max(version.from, service.joined))
+        contracts.has(version)
+          and version.from <= date
+          and governs(version, contracts, max(version.from, service.joined))
       }
     }
   } by {
@@ -50,7 +62,7 @@ fn versions_used(contracts: [Contract], service: Service) -> Set<Contract> {
   prove every version in contracts { starts.has(max(version.from, service.joined)) }
   var used = Set<Contract>()
   for done, date in starts {
-    invariant every version in contracts {
+    invariant every version: Contract {
       used.has(version) == any start in starts[..done] {
         start <= service.left and governs(version, contracts, start)
       }

@@ -53,6 +53,39 @@ PYTHON
 grep -q '^The contract was to end on 2049-12-28.$' statement.txt
 test "$(grep -c "this version's rank has no minimum" statement.txt)" = 601
 
+# Just the first version and its twin govern a day.
+test "$(grep -cE '^[0-9]{4}-[0-9]{2} +2000-01-01 ' statement.txt)" = 1200
+
+# Fifty years again, after an earlier voyage, and with the wage cut on the day before the last. One
+# transfer has 100,000 receipts, and then has the first of them again.
+python3 - <<'PYTHON'
+import json
+
+records = json.load(open("records.json"))
+first = records["contracts"][0]
+low = first["terms"] | dict(monthly_wage=600)
+old = first | dict(name="Old", signed="1999-01-01", until="1999-12-17", **{"from": "1999-01-01"})
+cut = first | dict(name="Cut", signed="2049-12-30", terms=low, **{"from": "2049-12-30"})
+receipts = [dict(date="2000-01-01", amount=1, evidence=f"line {line}") for line in range(100_000)]
+records["contracts"] += [old, cut]
+records["minimums"] = [minimum | dict(terms=low) for minimum in records["minimums"]]
+records["transfers"][0]["receipts"] = receipts
+json.dump(records, open("cut.json", "w"))
+receipts.append(receipts[0])
+json.dump(records, open("repeat.json", "w"))
+PYTHON
+
+"$PROGRAM" cut.json > statement.txt
+grep -q '^Old  *1999-01-01  1999-01-01  1999-12-17$' statement.txt
+grep -q '^The terms that held until 2049-12-29 would have given 122,000,000,000.00' statement.txt
+grep -q 'Less received at home  *100,000.00' statement.txt
+
+code=0
+"$PROGRAM" repeat.json > out 2> err || code=$?
+test "$code" = 1
+test ! -s out
+grep -q "has a receipt of 2000-01-01 that's entered twice" err
+
 # Fifty years of daily rates for three currencies, and a transfer on each day with a receipt in each.
 python3 - > rates.json <<'PYTHON'
 import datetime, json

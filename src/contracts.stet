@@ -272,7 +272,6 @@ pub proof fn governs_from_its_start(
 
   if not governs(version, contracts, last) { return }
   prove version.from <= last
-  prove governs(version, contracts, version.from)
   if version.from <= between <= last {
     no_version_comes_back(version, contracts, version.from, between, last)
   }

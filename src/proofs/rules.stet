@@ -124,8 +124,6 @@ pub proof fn lowering_follows_records(
   } by {
     some_period_holds(periods, service.joined, service.left, date)
   }
-
-  prove every period in periods { period.basis.terms == terms_on(records, period.until) }
 }
 
 proof fn later_papers_lower_no_day(today: Date, earlier: Records, all: Records) {
@@ -262,7 +260,6 @@ pub proof fn next_voyage_changes_no_month(
   claim every date in dates_served(all.service) { terms_on(all, date) == terms_on(earlier, date) }
 
   prove only_adds_next(all.service.left, versions_in(earlier), versions_in(all))
-  prove every date in dates_served(all.service) { date <= all.service.left }
   prove every date in dates_served(all.service) {
     terms_on(all, date) == terms_on(earlier, date)
   } by {

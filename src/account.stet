@@ -39,7 +39,7 @@ pub data Account {
   service: Service,
   unmatched_ranks: Unmatched,
   periods: List<Period>,
-  unused_contracts: List<UnusedContract>,
+  unused_contracts: List<UnusedContract> = [],
   months: List<Month>,
   termination: Termination,
   payments: List<Payment>,

@@ -55,3 +55,9 @@ test "an unused version's name can't add a line to the statement" {
   statement = render(until_may([Contract { ..raise("2025-02-20"), name: forged }]))
   expect statement.contains("NO DAY") and not statement.contains(forged)
 }
+
+test "an account that was written without the list still reads" {
+  account = until_may([])
+  written = json.encode(account).replace(`"unused_contracts":[],`, "")
+  expect not written.contains("unused") and json.decode_strict<Account>(written) == account
+}

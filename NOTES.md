@@ -31,13 +31,13 @@ None.
 - Ranks, currencies, transfer references and receipts' evidence are compared by their words, without
   regard to case, the kind or number of spaces, or invisible characters. One that has nothing visible is
   refused as blank, except for the account's own currency.
-- A different `paid_rate` doesn't tell two receipts apart, and a receipt for nothing can't be repeated either.
+- A different `paid_rate` doesn't tell two receipts apart. Even a receipt for nothing can't be repeated.
 - A minimum is pointed out if its rank was served on no day and no version names it. A version is
   pointed out if no minimum has its rank. Every version and minimum counts for this, whatever its dates.
 - A version that governs no day is listed even if it's the next voyage's, or an extension that sets the
   agreed end but hadn't started. One that governs a day beside better terms isn't.
 - A day before any contract starts is paid at the minimum. With no contract at all, or only temporary
-  ones, there's no agreed end, and so no termination pay.
+  ones or an earlier voyage's, there's no agreed end, and so no termination pay.
 - A temporary version governs just its own dates, beside the others. It neither replaces nor is
   replaced, and has no bearing on the agreed end. If it covers the last day, its terms count toward
   termination pay. Without the mark, a short version sets the pay from then on.
@@ -88,8 +88,8 @@ None.
 - Half a cent rounds up. Hundredths of an hour that don't spread evenly go to the first days.
 - Records are refused for an unknown field, a rank change or overtime outside the service, two rank
   changes on one day, over 24 hours of overtime on one day, a repeated transfer reference, a receipt
-  from before its transfer, a fee above its transfer's amount, receipts in the account's currency for
-  more than the net, or receipts that are worth over 5% more than the net.
+  that's repeated in its transfer or is from before it, a fee above its transfer's amount, receipts in
+  the account's currency for more than the net, or receipts that are worth over 5% more than the net.
 - They're also refused for a rate for the account's own currency, two rates for one currency and date,
   a foreign receipt with no rate, or a paid rate on a receipt that isn't foreign.
 - A `claim_in` is refused if its currency is blank or the account's own, if it has no rate, or if any of

@@ -132,11 +132,12 @@ compared.
   service ended before the agreed end, and `ending` is `dismissed`, `ship_sold`, `ship_laid_up`,
   `ship_lost` or `abandoned`. It isn't due for `completed`, `still_aboard`, `resigned` or `misconduct`.
   A paper signed on the last day or afterward can't reduce it, even by naming a lower rank.
-- **Termination pay that's lost.** If it's due, and some day's terms would give more, to the nearest cent,
-  the statement gives the highest such sum and the last day whose terms give it. It asks for a check that
+- **Termination pay that's lost.** If service ended before the agreed end, with an ending that earns
+  termination pay, each day's terms are worked out to the nearest cent. If the highest is more than is
+  paid, the statement gives that sum and the last day whose terms give it, and asks for a check that
   whatever lowered them was freely signed. In the account and its JSON, `termination` then has
-  `lowered_from`, with `pay` and `until`. No figure changes. If the ending earns termination pay but
-  there's no agreed end, the statement says that none is due because no version sets an end date.
+  `lowered_from`, with `pay` and `until`. No figure changes. With such an ending but no agreed end, the
+  statement says that none is due because no version sets an end date.
 - **The agreed end** is where the versions that weren't replaced run out. A paper signed after its own
   end can supply it or make it later, if it covers the last day and isn't temporary. The account then
   names that paper in `signed_late`, and the statement asks for its signing date to be checked.
@@ -213,8 +214,8 @@ Proved:
   the versions that govern no day and the ranks that match nothing.
 - Termination pay is paid just when the rules above make it due. It's then at least what any minimum for
   the last day's rank gives. Adding a paper that was signed on the last day or afterward never lowers it.
-- The account has a `lowered_from` just when termination pay is due and some day's terms would give more.
-  It's then the highest such sum, and the last day that gives it.
+- The account has a `lowered_from` just when service ended early with an ending that earns termination
+  pay, and some day's terms would give more. It's then the highest such sum, and the last day to give it.
 - No transfer in the account has two receipts with the same date, amount, currency and evidence.
 - A foreign receipt's rate, value and loss are those that the rules above give. Money sent home counts
   for just what its receipts are worth, and never for more than its net.
@@ -244,12 +245,12 @@ Only tested:
 - What the account says in explanation: the ranks that match nothing, the names of the papers behind a
   day's terms, the end dates shown with termination pay, the papers whose signing date is to be checked,
   why a deduction or a fee is improper, and which fault a refusal names.
-- Reading the records, and printing the JSON and the statement, with its warnings and its subtotals of
-  fees and losses.
+- Reading the records, which is where a third decimal is refused.
+- Printing the JSON and the statement, with its warnings and its subtotals of fees and losses.
 
-A slow model, which shares no logic with the library, also checks the periods, the months, the end
-dates and termination pay on generated voyages. Two others check how generated transfers are split, and
-how generated claims are converted.
+A slow model, which shares no logic with the library, also checks the periods, the unused versions, the
+months, the end dates and termination pay on generated voyages. Two others check how generated transfers
+are split, and how generated claims are converted.
 
 Overflow is checked at run time, and would stop the program before it gave a wrong figure. The proofs
 don't rule that out, or running out of memory.

@@ -2,7 +2,7 @@ import ./credits { Transfer }
 import ./days { Minimum }
 import ./ranks { RankChange }
 import ./records { Conflict }
-import ./samples { contract, day, minimum, rank, served, transfer }
+import ./samples { contract, day, minimum, os, rank, served, transfer }
 import ./settlement { Claim }
 
 fn two_months() -> Records {
@@ -10,7 +10,7 @@ fn two_months() -> Records {
     seafarer: "Ana",
     currency: "USD",
     service: served("2026-01-01", "2026-02-28", :ship_sold),
-    contracts: [contract("first", "2026-01-01", "2026-06-30", 900)],
+    contracts: [contract("first", from: "2026-01-01", until: "2026-06-30", post: os(900))],
     minimums: [minimum("OS", 700), minimum("AB", 1200)],
   }
 }
@@ -54,7 +54,7 @@ test "a paper signed on leaving can't take termination pay off the minimum for t
   records.contracts[0].rank = rank("AB")
   expect rebuild(records).termination.pay == 2400
 
-  records.contracts.push(contract("waiver", "2026-02-28", "2026-02-28", 100))
+  records.contracts.push(contract("waiver", from: "2026-02-28", until: "2026-02-28", post: os(100)))
   expect rebuild(records).termination.pay == 2400
 }
 

@@ -2,7 +2,7 @@
 import ./account { rebuild }
 import ./contracts { Contract }
 import ./records { Records }
-import ./samples { ana, ana_under, day, paper, version }
+import ./samples { ab, ana, ana_under, contract, day }
 import ./statement { render }
 
 fn with_versions(records: Records, versions: [Contract]) -> Records {
@@ -10,7 +10,15 @@ fn with_versions(records: Records, versions: [Contract]) -> Records {
 }
 
 fn acting() -> Contract {
-  Contract { ..version("Acting", "2026-03-01", "2026-03-01", "2026-03-31", 1500), temporary: true }
+  Contract {
+    ..contract(
+      "Acting",
+      from: "2026-03-01",
+      until: "2026-03-31",
+      post: ab(1500, termination_days: 60),
+    ),
+    temporary: true,
+  }
 }
 
 test "a temporary letter raises its own month, and loses no termination pay" {
@@ -32,7 +40,12 @@ test "without the mark, the letter is a shortened contract" {
 }
 
 test "a cut replaces the contract, and not the temporary letter" {
-  cut = version("Cut", "2026-03-16", "2026-03-16", "2026-09-30", 800)
+  cut = contract(
+    "Cut",
+    from: "2026-03-16",
+    until: "2026-09-30",
+    post: ab(800, termination_days: 60),
+  )
   account = rebuild(with_versions(ana("2026-04-30", :resigned), [acting(), cut]))
   expect account.months.map(month => month.wages) == [1200, 1200, 1500, 800]
   expect account.settlement.owed.total == 5170
@@ -63,7 +76,15 @@ test "a mistyped signing year loses no termination pay, and is pointed out" {
 }
 
 fn sold_before_next(from: Str) -> Records {
-  with_versions(ana("2026-09-30", :ship_sold), [version("Next", "2026-09-20", from, "2027-06-30")])
+  with_versions(ana("2026-09-30", :ship_sold), [
+    contract(
+      "Next",
+      from: from,
+      until: "2027-06-30",
+      signed: "2026-09-20",
+      post: ab(1200, termination_days: 60),
+    ),
+  ])
 }
 
 test "a contract that starts 15 days after the end is for the next voyage" {
@@ -81,18 +102,41 @@ test "a contract that starts 14 days after the end is an extension" {
 
 test "the next voyage's contract doesn't replace this one's extension" {
   account = rebuild(with_versions(ana("2026-06-15", :dismissed), [
-    version("Extension", "2026-06-01", "2026-10-01", "2026-12-31"),
-    version("Next", "2026-06-10", "2027-03-01", "2027-11-30"),
+    contract(
+      "Extension",
+      from: "2026-10-01",
+      until: "2026-12-31",
+      signed: "2026-06-01",
+      post: ab(1200, termination_days: 60),
+    ),
+    contract(
+      "Next",
+      from: "2027-03-01",
+      until: "2027-11-30",
+      signed: "2026-06-10",
+      post: ab(1200, termination_days: 60),
+    ),
   ]))
 
   expect account.termination.agreed_end == day("2026-12-31")
   expect account.termination.pay == 2400 and account.settlement.owed.total == 9660
 }
 
-fn old_paper(until: Str) -> Contract { paper("Old", "2023-12-20", "2024-01-01", 3000, until) }
+fn old_paper(until: Str) -> Contract {
+  contract("Old", from: "2024-01-01", until: until, signed: "2023-12-20", post: ab(3000))
+}
 
 fn signed_aboard(old_until: Str) -> Records {
-  versions = [paper("Contract", "2026-01-20", "2026-01-01"), old_paper(old_until)]
+  versions = [
+    contract(
+      "Contract",
+      from: "2026-01-01",
+      until: "2026-09-30",
+      signed: "2026-01-20",
+      post: ab(1200),
+    ),
+    old_paper(old_until),
+  ]
   ana_under(versions, "2026-01-31", :resigned)
 }
 
@@ -116,7 +160,10 @@ test "an earlier voyage's contract sets no agreed end" {
 }
 
 test "nor does it replace a longer one that was signed before it" {
-  versions = [paper("Long", "2023-12-01", "2024-01-01"), old_paper("2024-09-30")]
+  versions = [
+    contract("Long", from: "2024-01-01", until: "2026-09-30", signed: "2023-12-01", post: ab(1200)),
+    old_paper("2024-09-30"),
+  ]
   account = rebuild(ana_under(versions, "2026-01-31", :ship_sold))
   expect account.termination.agreed_end == day("2026-09-30")
   expect account.settlement.owed.total == 2520

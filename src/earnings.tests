@@ -1,7 +1,7 @@
 import ./contracts { Contract }
 import ./days { days_served }
 import ./money { Amount }
-import ./samples { contract, minimum, served }
+import ./samples { contract, minimum, os, served }
 
 // Every day has the same overtime.
 fn months(joined: Str, left: Str, contracts: [Contract], overtime: DailyHours = 0) -> List<Month> {
@@ -10,24 +10,24 @@ fn months(joined: Str, left: Str, contracts: [Contract], overtime: DailyHours = 
 }
 
 test "a whole month of any length earns the monthly wage" (monthly_wage: Amount) {
-  first = contract("first", "2027-01-01", "2027-02-10", monthly_wage)
-  renewed = contract("renewed", "2027-02-11", "2028-02-29", monthly_wage)
+  first = contract("first", from: "2027-01-01", until: "2027-02-10", post: os(monthly_wage))
+  renewed = contract("renewed", from: "2027-02-11", until: "2028-02-29", post: os(monthly_wage))
   expect months("2027-01-01", "2028-02-29", [first, renewed]).map(month => month.wages)
     == List.filled(14, Money(monthly_wage))
 }
 
 test "part of a month is paid by its days" {
   [january, february] = months("2026-01-22", "2026-02-07", [
-    contract("a", "2026-01-01", "2026-06-30"),
+    contract("a", from: "2026-01-01", until: "2026-06-30"),
   ]) else panic("there are two months")
   expect (january.days, january.wages, january.leave_pay) == (10, 290.32, 24.19)
   expect (february.days, february.wages, february.leave_pay) == (7, 225, 18.75)
 }
 
 test "each day is paid by its own terms" {
-  first = contract("first", "2026-04-01", "2026-06-30", 900)
+  first = contract("first", from: "2026-04-01", until: "2026-06-30", post: os(900))
   raise = Contract {
-    ..contract("raise", "2026-04-21", "2026-06-30"),
+    ..contract("raise", from: "2026-04-21", until: "2026-06-30"),
     terms: Terms { monthly_wage: 1200, overtime_rate: 7.25, leave_days: 3, termination_days: 60 },
   }
 

@@ -3,7 +3,7 @@ import json
 import ./account { Account, rebuild }
 import ./contracts { Contract }
 import ./money { Money }
-import ./samples { ana_under, day, first_paper, paper }
+import ./samples { ab, ana_under, contract, day, first_paper }
 import ./service { Ending }
 import ./statement { render }
 import ./termination { LoweredFrom }
@@ -12,7 +12,9 @@ fn until_may(versions: [Contract], ending: Ending = :ship_sold) -> Account {
   rebuild(ana_under([first_paper()] + versions, "2026-05-31", ending))
 }
 
-fn cut(date: Str = "2026-05-30") -> Contract { paper("Cut", date, date, 600) }
+fn cut(date: Str = "2026-05-30") -> Contract {
+  contract("Cut", from: date, until: "2026-09-30", post: ab(600))
+}
 
 fn expect_lowered(account: Account, outcome: Str) {
   expect json.encode(account).contains(`"lowered_from":{"pay":1200.00,"until":"2026-05-29"}}`)
@@ -35,9 +37,7 @@ test "a wage cut on the day before the ship is sold is pointed out" {
 }
 
 test "so is a cut in termination days" {
-  var no_days = cut()
-  no_days.terms = first_paper().terms
-  no_days.terms.termination_days = 0
+  no_days = Contract { ..cut(), terms: ab(1200, termination_days: 0).terms }
   account = until_may([no_days])
   expect account.termination.pay == 0 and account.settlement.owed.total == 6600
   expect_lowered(account, "No termination pay is due.")
@@ -79,9 +79,8 @@ test "of the days that give the same sum, to the cent, the last is named" {
     ("2026-03-01", 119_985),
     ("2026-04-01", 119_984),
   ].map(((date, cents)) => {
-    var version = paper("Version", date, date, Money.units(cents))
-    version.terms.termination_days = 1
-    version
+    post = ab(Money.units(cents), termination_days: 1)
+    contract("Version", from: date, until: "2026-09-30", post: post)
   })
 
   termination = rebuild(ana_under(versions, "2026-05-31", :ship_sold)).termination
@@ -90,7 +89,7 @@ test "of the days that give the same sum, to the cent, the last is named" {
 }
 
 test "a cut that was made good, or that ends the contract on the last day, isn't pointed out" {
-  later = paper("Later", "2026-05-01", "2026-05-01")
+  later = contract("Later", from: "2026-05-01", until: "2026-09-30", post: ab(1200))
   expect_not_lowered(until_may([cut("2026-03-01"), later]))
   expect_not_lowered(until_may([Contract { ..cut(), until: day("2026-05-31") }]))
 }

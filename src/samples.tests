@@ -9,7 +9,7 @@ import ./rates { Currency, PublishedRate, Rate }
 import ./records { Records }
 import ./service { Ending, Service }
 import ./spelling
-import ./terms { Terms }
+import ./terms { TerminationDays, Terms }
 
 pub fn day(text: Str) -> Date { Date.read(text) else panic("a test's date is valid") }
 
@@ -23,34 +23,48 @@ pub fn published(name: Str, rate: Rate, date: Str = "2026-02-02") -> PublishedRa
   PublishedRate { currency: currency(name), date: day(date), rate, source: "Central bank" }
 }
 
-pub fn wage(monthly_wage: Amount) -> Terms {
-  Terms { monthly_wage, overtime_rate: 5, leave_days: 2.5, termination_days: 60 }
+// The rank that a contract names, with the terms that it gives.
+pub data Post { rank: Rank, terms: Terms }
+
+pub fn os(monthly_wage: Amount) -> Post {
+  Post {
+    rank: rank("OS"),
+    terms: Terms { monthly_wage, overtime_rate: 5, leave_days: 2.5, termination_days: 60 },
+  }
 }
 
-// An ordinary seafarer's contract, which is signed on its first day unless `signed` is given.
+pub fn ab(monthly_wage: Amount, termination_days: TerminationDays = 30) -> Post {
+  Post {
+    rank: rank("AB"),
+    terms: Terms { monthly_wage, overtime_rate: 4, leave_days: 3, termination_days },
+  }
+}
+
+// It's signed on its first day unless `signed` is given. Label the dates in each call.
 pub fn contract(
   name: Str,
   from: Str,
   until: Str,
-  monthly_wage: Amount = 900,
   signed: Str? = none,
+  post: Post = os(900),
 ) -> Contract {
   Contract {
     name,
     signed: day(signed else from),
     from: day(from),
     until: day(until),
-    rank: rank("OS"),
-    terms: wage(monthly_wage),
+    rank: post.rank,
+    terms: post.terms,
   }
 }
 
+// Whatever its rank, its terms besides the wage are those of `os`.
 pub fn minimum(rank_name: Str, monthly_wage: Amount, from: Str = "2000-01-01") -> Minimum {
   Minimum {
     name: "{rank_name} scale",
     rank: rank(rank_name),
     from: day(from),
-    terms: wage(monthly_wage),
+    terms: os(monthly_wage).terms,
   }
 }
 
@@ -66,21 +80,6 @@ pub fn transfer(reference: Str, amount: Amount, received: [Amount]) -> Transfer 
   Transfer { reference, date, amount, receipts }
 }
 
-// One of Ana's versions, as an AB.
-pub fn version(
-  name: Str,
-  signed: Str,
-  from: Str,
-  until: Str,
-  monthly_wage: Amount = 1200,
-) -> Contract {
-  Contract {
-    ..contract(name, from, until, signed: signed),
-    rank: rank("AB"),
-    terms: Terms { monthly_wage, overtime_rate: 4, leave_days: 3, termination_days: 60 },
-  }
-}
-
 // The voyage that the owner's cases start from. Ana earns 1,320 a month, with her leave pay.
 pub fn ana(left: Str, ending: Ending) -> Records {
   terms = Terms { monthly_wage: 673, overtime_rate: 4, leave_days: 3, termination_days: 0 }
@@ -88,25 +87,28 @@ pub fn ana(left: Str, ending: Ending) -> Records {
     seafarer: "Ana",
     currency: "USD",
     service: Service { joined: day("2026-01-01"), left: day(left), ending, rank: rank("AB") },
-    contracts: [version("Original", "2025-12-20", "2026-01-01", "2026-09-30")],
+    contracts: [
+      contract(
+        "Original",
+        from: "2026-01-01",
+        until: "2026-09-30",
+        signed: "2025-12-20",
+        post: ab(1200, termination_days: 60),
+      ),
+    ],
     minimums: [Minimum { name: "ILO", rank: rank("AB"), from: day("2025-01-01"), terms }],
   }
 }
 
-// One of Ana's versions in the owner's cases on what goes unremarked, with 30 termination days.
-pub fn paper(
-  name: Str,
-  signed: Str,
-  from: Str,
-  monthly_wage: Amount = 1200,
-  until: Str = "2026-09-30",
-) -> Contract {
-  var made = version(name, signed, from, until, monthly_wage)
-  made.terms.termination_days = 30
-  made
+pub fn first_paper() -> Contract {
+  contract(
+    "Contract",
+    from: "2026-01-01",
+    until: "2026-09-30",
+    signed: "2025-12-20",
+    post: ab(1200),
+  )
 }
-
-pub fn first_paper() -> Contract { paper("Contract", "2025-12-20", "2026-01-01") }
 
 // Her voyage in those cases, in which the minimum is 600.
 pub fn ana_under(contracts: [Contract], left: Str, ending: Ending) -> Records {

@@ -1,7 +1,7 @@
 import ./credits { Authority, Deduction, Payment }
 import ./money { Amount }
 import ./records { Records }
-import ./samples { contract, day, has_line, minimum, rank, served, transfer }
+import ./samples { contract, day, has_line, minimum, os, rank, served, transfer }
 import ./service { Ending }
 import ./account as wages { rebuild }
 
@@ -11,7 +11,7 @@ fn january() -> Records {
     seafarer: "Ana",
     currency: "USD",
     service: served("2026-01-01", "2026-01-31", :resigned),
-    contracts: [contract("first", "2026-01-01", "2026-06-30", 900)],
+    contracts: [contract("first", from: "2026-01-01", until: "2026-06-30", post: os(900))],
     minimums: [minimum("OS", 700)],
   }
 }
@@ -25,7 +25,7 @@ test "a plain account has no warnings and no empty sections" {
 
 test "a shortened contract is pointed out" {
   var records = january()
-  records.contracts.push(contract("shorter", "2026-01-20", "2026-01-31"))
+  records.contracts.push(contract("shorter", from: "2026-01-20", until: "2026-01-31"))
   expect shows(records, "to end on 2026-01-31.\nAnother version ran to 2026-06-30.")
 }
 
@@ -120,7 +120,7 @@ test "the claim is printed with each figure on its own line, and the remarks tha
 
 test "every version that governs a day is named, and every receipt's evidence" {
   var records = january()
-  records.contracts.push(contract("side", "2026-01-01", "2026-06-30"))
+  records.contracts.push(contract("side", from: "2026-01-01", until: "2026-06-30"))
   records.transfers = [transfer("a", 100, [60, 40])]
   records.transfers[0].receipts[1].evidence = "letter"
   expect shows(records, each("first and side\n", "bank statement; letter\n"))
@@ -151,7 +151,7 @@ test "nor can a paper that was signed after its own end" {
   forged = "x\nStill owed"
   records = Records {
     ..january(),
-    contracts: [contract(forged, "2026-01-01", "2026-06-30", signed: "2026-07-01")],
+    contracts: [contract(forged, from: "2026-01-01", until: "2026-06-30", signed: "2026-07-01")],
   }
 
   expect shows(records, "Check its signing date.") and not shows(records, forged)

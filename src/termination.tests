@@ -1,7 +1,9 @@
-import ./samples { contract, day, minimum, served }
+import ./samples { contract, day, minimum, os, served }
 import ./service { Ending }
 
-fn first() -> Contract { contract("first", "2026-01-01", "2026-06-30", 900) }
+fn first() -> Contract {
+  contract("first", from: "2026-01-01", until: "2026-06-30", post: os(900))
+}
 
 fn leaving(left: Str, contracts: [Contract], ending: Ending = :dismissed) -> Termination {
   assess(served("2026-01-01", left, ending), contracts, [minimum("OS", 100)])
@@ -20,13 +22,13 @@ test "nothing is due once the contract has run its course, or if there's none" {
 }
 
 test "an extension moves the end, even before it starts" {
-  extension = contract("extension", "2026-07-01", "2026-09-30", signed: "2026-06-01")
+  extension = contract("extension", from: "2026-07-01", until: "2026-09-30", signed: "2026-06-01")
   expect leaving(each("2026-06-30", "2026-08-01"), [first(), extension])
     == Termination { agreed_end: day("2026-09-30"), shortened_from: none, days_paid: 60, pay: 1800 }
 }
 
 test "a contract that was shortened beforehand ends on its new date, and that's pointed out" {
-  shorter = contract("shorter", "2026-03-01", "2026-03-31")
+  shorter = contract("shorter", from: "2026-03-01", until: "2026-03-31")
   expect leaving("2026-03-31", [first(), shorter]) == Termination {
     agreed_end: day("2026-03-31"),
     shortened_from: day("2026-06-30"),
@@ -36,30 +38,31 @@ test "a contract that was shortened beforehand ends on its new date, and that's 
 }
 
 test "the latest end that was promised and not reached is the one pointed out" {
-  longer = contract("longer", "2026-02-01", "2026-08-31")
-  shorter = contract("shorter", "2026-03-01", "2026-03-31")
+  longer = contract("longer", from: "2026-02-01", until: "2026-08-31")
+  shorter = contract("shorter", from: "2026-03-01", until: "2026-03-31")
   expect leaving("2026-03-31", [first(), longer, shorter]).shortened_from == day("2026-08-31")
   expect leaving("2026-08-31", [first(), longer, shorter]).shortened_from is none
 }
 
 test "an extension that's signed on the last day moves the end" {
-  extension = contract("extension", "2026-06-30", "2026-09-30")
+  extension = contract("extension", from: "2026-06-30", until: "2026-09-30")
   expect leaving("2026-06-30", [first(), extension])
     == Termination { agreed_end: day("2026-09-30"), shortened_from: none, days_paid: 60, pay: 1800 }
 
-  shorter = contract("shorter", "2026-06-30", "2026-07-31", signed: "2026-07-05")
+  shorter = contract("shorter", from: "2026-06-30", until: "2026-07-31", signed: "2026-07-05")
   expect leaving("2026-06-30", [first(), extension, shorter]).shortened_from == day("2026-09-30")
 }
 
 test "a paper signed on leaving or afterward takes nothing away" {
   signed = each("2026-03-31", "2026-04-05")
-  waiver = contract("waiver", "2026-01-01", "2026-03-31", 100, signed)
+  waiver =
+    contract("waiver", from: "2026-01-01", until: "2026-03-31", signed: signed, post: os(100))
   expect leaving("2026-03-31", [first(), waiver])
     == Termination { agreed_end: day("2026-06-30"), shortened_from: none, days_paid: 60, pay: 1800 }
 }
 
 test "a contract for the next voyage doesn't make this one end early" {
-  next = contract("next", "2026-10-01", "2027-03-31")
+  next = contract("next", from: "2026-10-01", until: "2027-03-31")
   expect leaving("2026-08-01", [first(), next])
     == Termination { agreed_end: day("2026-06-30"), shortened_from: none, days_paid: 0, pay: 0 }
 }
@@ -70,7 +73,7 @@ test "the pay follows the last day's terms, where a minimum has raised them" {
 }
 
 fn late(name: Str, from: Str, until: Str) -> Contract {
-  contract(name, from, until, signed: "2027-01-01")
+  contract(name, from: from, until: until, signed: "2027-01-01")
 }
 
 test "a paper signed after its own end can make the agreed end later, and is then named" {
@@ -110,7 +113,9 @@ test "it sets no end if it misses the last day, or is temporary" {
 }
 
 // A version that's signed in February, for the rest of the year.
-fn sequel(from: Str) -> Contract { contract("sequel", from, "2026-12-31", signed: "2026-02-01") }
+fn sequel(from: Str) -> Contract {
+  contract("sequel", from: from, until: "2026-12-31", signed: "2026-02-01")
+}
 
 test "the gap before an extension counts from the later of leaving and the agreed end" {
   (left, last_start, too_late) =
@@ -126,7 +131,7 @@ test "with no agreed end, the gap counts from leaving" {
 }
 
 test "only an extension of this voyage bridges a gap" {
-  bridge = contract("bridge", "2026-07-01", "2026-09-30", signed: "2026-01-15")
+  bridge = contract("bridge", from: "2026-07-01", until: "2026-09-30", signed: "2026-01-15")
   expect leaving("2026-03-31", [sequel("2026-10-01"), bridge, first()]).agreed_end
     == day("2026-12-31")
 
@@ -141,7 +146,7 @@ test "only an extension of this voyage bridges a gap" {
 }
 
 test "a shorter contract cuts off an extension only if it's signed before the last day" {
-  shorter = contract("shorter", "2026-03-01", "2026-03-31")
+  shorter = contract("shorter", from: "2026-03-01", until: "2026-03-31")
   expect leaving("2026-03-31", [first(), sequel("2026-07-01"), shorter])
     == leaving("2026-03-31", [first(), shorter])
 
@@ -158,7 +163,7 @@ test "a paper signed after its own end is named if the extension hangs on it" {
 }
 
 test "the last day of the calendar is no trouble" {
-  last = contract("last", "9999-12-31", "9999-12-31", signed: "2026-02-01")
+  last = contract("last", from: "9999-12-31", until: "9999-12-31", signed: "2026-02-01")
   expect leaving("2026-03-31", [first(), last]) == leaving("2026-03-31", [first()])
   expect leaving("9999-12-30", [first(), last]).agreed_end == day("9999-12-31")
 }

@@ -2,7 +2,7 @@ import json
 import ./account { rebuild }
 import ./ranks { RankChange }
 import ./records { Records }
-import ./samples { ana, day, minimum, rank, version }
+import ./samples { ab, ana, contract, day, minimum, rank }
 import ./statement { render }
 
 fn january() -> Records { ana("2026-01-31", :resigned) }
@@ -59,7 +59,7 @@ test "a minimum is matched by a rank that was served on any day" {
 test "versions and minimums match whatever their dates" {
   var records = january()
   year = each(2027, 2024)
-  other = version("Other", "{year}-01-01", "{year}-01-01", "{year}-06-30")
+  other = contract("Other", from: "{year}-01-01", until: "{year}-06-30", post: ab(1200))
   records.contracts.push(Contract { ..other, rank: rank("Bosun") })
   expect pointed_out(records) == ["Other: Bosun"]
 

@@ -1,14 +1,16 @@
 // The owner's cases on versions that govern no day, and the edges around them.
 import json
 import ./account { Account, rebuild }
-import ./samples { ana_under, first_paper, paper }
+import ./samples { ab, ana_under, contract, first_paper }
 import ./statement { render }
 
 fn until_may(versions: [Contract]) -> Account {
   rebuild(ana_under([first_paper()] + versions, "2026-05-31", :resigned))
 }
 
-fn raise(signed: Str) -> Contract { paper("Raise", signed, "2026-03-01", 1500) }
+fn raise(signed: Str) -> Contract {
+  contract("Raise", from: "2026-03-01", until: "2026-09-30", signed: signed, post: ab(1500))
+}
 
 test "a raise that governs isn't listed" {
   account = until_may([raise("2026-02-20")])
@@ -18,7 +20,13 @@ test "a raise that governs isn't listed" {
 }
 
 test "a raise that's lost to a slip or a reissue is listed, straight after the terms" {
-  reissue = paper("Reissue", "2026-02-25", "2026-01-01")
+  reissue = contract(
+    "Reissue",
+    from: "2026-01-01",
+    until: "2026-09-30",
+    signed: "2026-02-25",
+    post: ab(1200),
+  )
   versions = each<List<Contract>>([raise("2025-02-20")], [raise("2026-02-20"), reissue])
   signed = versions[0].signed
   account = until_may(versions)
@@ -47,7 +55,9 @@ test "a version is listed by itself, and not by its name" {
 
 test "an extension is listed just if it starts after the last day" {
   (from, count) = each(("2026-05-31", 0), ("2026-06-01", 1))
-  expect until_may([paper("Extension", "2026-05-01", from)]).unused_contracts.size == count
+  expect until_may([
+    contract("Extension", from: from, until: "2026-09-30", signed: "2026-05-01", post: ab(1200)),
+  ]).unused_contracts.size == count
 }
 
 test "an unused version's name can't add a line to the statement" {

@@ -2,17 +2,11 @@ import ./credits { Transfer }
 import ./days { Minimum }
 import ./ranks { RankChange }
 import ./records { Conflict }
-import ./samples { contract, day, minimum, os, rank, served, transfer }
+import ./samples { ben, contract, day, minimum, os, rank, transfer }
 import ./settlement { Claim }
 
 fn two_months() -> Records {
-  Records {
-    seafarer: "Ana",
-    currency: "USD",
-    service: served("2026-01-01", "2026-02-28", :ship_sold),
-    contracts: [contract("first", from: "2026-01-01", until: "2026-06-30", post: os(900))],
-    minimums: [minimum("OS", 700), minimum("AB", 1200)],
-  }
+  Records { ..ben("2026-02-28", :ship_sold), minimums: [minimum("OS", 700), minimum("AB", 1200)] }
 }
 
 test "a promotion, an early end and a short transfer all reach the claim" {

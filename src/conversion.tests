@@ -29,7 +29,7 @@ fn asking_for(name: Str, date: Str = "2026-02-02") -> Records {
   }
 
   Records {
-    ..ana("2026-01-31", :resigned),
+    ..ana(),
     transfers: [transfer],
     rates: [published("PHP", 58), published("PHP", 57.625, "2026-02-27"), published("EUR", 0.85)],
     claim_in: ClaimIn { currency: currency(name), date: day(date) },

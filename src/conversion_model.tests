@@ -58,7 +58,7 @@ fn Owing.entered(self) -> Records {
   date = day("2026-01-31")
   paid = Money.units(132_000 - @underpayment - @improper - @missing)
   Records {
-    ..ana("2026-01-31", :resigned),
+    ..ana(),
     payments: [Payment { date, kind: :wages, amount: paid, confirmed: true }],
     deductions: [Deduction { date, kind: :food, amount: Money.units(@improper) }],
     transfers: [Transfer { reference: "JAN", date, amount: Money.units(@missing) }],

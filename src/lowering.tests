@@ -3,14 +3,11 @@ import json
 import ./account { Account, rebuild }
 import ./contracts { Contract }
 import ./money { Money }
-import ./samples { ab, ana_under, contract, day, first_paper }
+import ./records { Records }
+import ./samples { ab, ana, anas_contract, contract, day, until_may }
 import ./service { Ending }
 import ./statement { render }
 import ./termination { LoweredFrom }
-
-fn until_may(versions: [Contract], ending: Ending = :ship_sold) -> Account {
-  rebuild(ana_under([first_paper()] + versions, "2026-05-31", ending))
-}
 
 fn cut(date: Str = "2026-05-30") -> Contract {
   contract("Cut", from: date, until: "2026-09-30", post: ab(600))
@@ -31,34 +28,34 @@ fn expect_not_lowered(account: Account) {
 }
 
 test "a wage cut on the day before the ship is sold is pointed out" {
-  account = until_may([cut()])
+  account = until_may(:ship_sold, [cut()])
   expect account.termination.pay == 600 and account.settlement.owed.total == 7157.42
   expect_lowered(account, "Termination pay for 30 days is 600.00.")
 }
 
 test "so is a cut in termination days" {
   no_days = Contract { ..cut(), terms: ab(1200, termination_days: 0).terms }
-  account = until_may([no_days])
+  account = until_may(:ship_sold, [no_days])
   expect account.termination.pay == 0 and account.settlement.owed.total == 6600
   expect_lowered(account, "No termination pay is due.")
 }
 
 test "a cut isn't pointed out if she resigns" {
-  account = until_may([cut()], :resigned)
+  account = until_may(:resigned, [cut()])
   expect account.settlement.owed.total == 6557.42
   expect_not_lowered(account)
 }
 
 test "nor is one on the last day, which takes nothing away" {
-  account = until_may([cut("2026-05-31")])
+  account = until_may(:ship_sold, [cut("2026-05-31")])
   expect account.termination.pay == 1200 and account.settlement.owed.total == 7778.71
   expect_not_lowered(account)
 }
 
 test "with no agreed end, an ending that would earn termination pay is told why there's none" {
   ending = each(Ending.all)
-  only = Contract { ..first_paper(), temporary: true }
-  account = rebuild(ana_under([only], "2026-05-31", ending))
+  only = Contract { ..anas_contract(), temporary: true }
+  account = rebuild(Records { ..ana("2026-05-31", ending), contracts: [only] })
   expect account.settlement.owed.total == 6600
   expect_not_lowered(account)
   statement = render(account)
@@ -83,13 +80,14 @@ test "of the days that give the same sum, to the cent, the last is named" {
     contract("Version", from: date, until: "2026-09-30", post: post)
   })
 
-  termination = rebuild(ana_under(versions, "2026-05-31", :ship_sold)).termination
+  termination =
+    rebuild(Records { ..ana("2026-05-31", :ship_sold), contracts: versions }).termination
   expect termination.pay == 39.99
   expect termination.lowered_from == LoweredFrom { pay: 40, until: day("2026-03-31") }
 }
 
 test "a cut that was made good, or that ends the contract on the last day, isn't pointed out" {
   later = contract("Later", from: "2026-05-01", until: "2026-09-30", post: ab(1200))
-  expect_not_lowered(until_may([cut("2026-03-01"), later]))
-  expect_not_lowered(until_may([Contract { ..cut(), until: day("2026-05-31") }]))
+  expect_not_lowered(until_may(:ship_sold, [cut("2026-03-01"), later]))
+  expect_not_lowered(until_may(:ship_sold, [Contract { ..cut(), until: day("2026-05-31") }]))
 }

@@ -135,7 +135,7 @@ fn owed(result: CommandResult, part: Str) -> Text {
 }
 
 test "none isn't an authority" with scenarios {
-  var records = ana("2026-01-31", :resigned)
+  var records = ana()
   records.deductions = [
     Deduction { date: day("2026-01-31"), kind: :other, amount: 100, authority: "TYPED" },
   ]
@@ -154,7 +154,7 @@ test "none isn't an authority" with scenarios {
 
 test "none isn't evidence, though it may be a transfer's reference" with scenarios {
   with_tool(() => {
-    var records = ana("2026-01-31", :resigned)
+    var records = ana()
     receipts: List<Receipt> = [Receipt { date: day("2026-02-02"), amount: 500, evidence: "TYPED" }]
     records.transfers = [
       Transfer { reference: "TYPED", date: day("2026-01-31"), amount: 500, receipts },
@@ -184,7 +184,7 @@ fn two_currencies() -> Text {
     + `"fee":{"amount":10,"authority":"CBA art. 6"},`
     + `"receipts":[{"date":"2026-02-02","amount":490,"evidence":"passbook"}]}`
   rate = `{"currency":"PHP","date":"2026-02-02","rate":58,"source":"Central bank"}`
-  json.encode(ana("2026-01-31", :resigned))
+  json.encode(ana())
     .replace(`"transfers":[]`, `"transfers":[` + transfer + "]")
     .replace(`"rates":[]`, `"rates":[` + rate + "]")
 }
@@ -273,8 +273,7 @@ test "a receipt that can't be valued is refused, and named" with scenarios {
 fn with_receipts(receipts: [Str]) -> Text {
   transfer =
     `{"reference":"JAN","date":"2026-01-31","amount":500,"receipts":[` + receipts.join(",") + "]}"
-  json.encode(ana("2026-01-31", :resigned))
-    .replace(`"transfers":[]`, `"transfers":[` + transfer + "]")
+  json.encode(ana()).replace(`"transfers":[]`, `"transfers":[` + transfer + "]")
 }
 
 const half = `{"date":"2026-02-02","amount":250,"evidence":"passbook"}`

@@ -1,5 +1,6 @@
 // Short ways to write the values that tests need.
 import time { Date }
+import ./account { Account, rebuild }
 import ./contracts { Contract }
 import ./credits { Receipt, Transfer }
 import ./days { Minimum }
@@ -80,42 +81,38 @@ pub fn transfer(reference: Str, amount: Amount, received: [Amount]) -> Transfer 
   Transfer { reference, date, amount, receipts }
 }
 
-// The voyage that the owner's cases start from. Ana earns 1,320 a month, with her leave pay.
-pub fn ana(left: Str, ending: Ending) -> Records {
-  terms = Terms { monthly_wage: 673, overtime_rate: 4, leave_days: 3, termination_days: 0 }
+// The seafarer of the owner's cases, an AB who joins on 1 January. Her contract earns her 1,320 a
+// month, with her leave pay.
+pub fn ana(left: Str = "2026-01-31", ending: Ending = :resigned) -> Records {
+  terms = Terms { monthly_wage: 600, overtime_rate: 4, leave_days: 2.5, termination_days: 0 }
   Records {
     seafarer: "Ana",
     currency: "USD",
     service: Service { joined: day("2026-01-01"), left: day(left), ending, rank: rank("AB") },
-    contracts: [
-      contract(
-        "Original",
-        from: "2026-01-01",
-        until: "2026-09-30",
-        signed: "2025-12-20",
-        post: ab(1200, termination_days: 60),
-      ),
-    ],
-    minimums: [Minimum { name: "ILO", rank: rank("AB"), from: day("2025-01-01"), terms }],
+    contracts: [anas_contract()],
+    minimums: [Minimum { name: "ILO", rank: rank("AB"), from: day("2020-01-01"), terms }],
   }
 }
 
-pub fn first_paper() -> Contract {
-  contract(
-    "Contract",
-    from: "2026-01-01",
-    until: "2026-09-30",
-    signed: "2025-12-20",
-    post: ab(1200),
-  )
+pub fn anas_contract(termination_days: TerminationDays = 30) -> Contract {
+  post = ab(1200, termination_days)
+  contract("Contract", from: "2026-01-01", until: "2026-09-30", signed: "2025-12-20", post: post)
 }
 
-// Her voyage in those cases, in which the minimum is 600.
-pub fn ana_under(contracts: [Contract], left: Str, ending: Ending) -> Records {
-  var records = Records { ..ana(left, ending), contracts }
-  records.minimums[0].terms.monthly_wage = 600
-  records.minimums[0].terms.leave_days = 2.5
-  records
+// Ana's account if she serves until 31 May, with these versions beside her contract.
+pub fn until_may(ending: Ending, added: [Contract]) -> Account {
+  rebuild(Records { ..ana("2026-05-31", ending), contracts: [anas_contract()] + added })
+}
+
+// An OS who joins on 1 January. He earns 975 a month, on a contract that runs to 30 June.
+pub fn ben(left: Str = "2026-01-31", ending: Ending = :resigned) -> Records {
+  Records {
+    seafarer: "Ben",
+    currency: "USD",
+    service: served("2026-01-01", left, ending),
+    contracts: [contract("first", from: "2026-01-01", until: "2026-06-30", post: os(900))],
+    minimums: [minimum("OS", 700)],
+  }
 }
 
 // Says whether the statement has this line, however its columns are spaced.

@@ -3,7 +3,7 @@ import unicode
 import ./credits { Authority, Citation, Evidence }
 import ./ranks { Rank }
 import ./records { Conflict, Records }
-import ./samples { minimum, rank, served, transfer }
+import ./samples { ben, minimum, rank, transfer }
 import ./account { rebuild }
 
 // Any two of these are different words, though some are close.
@@ -49,16 +49,6 @@ fn Typing.typed(self, words: [Str]) -> Text {
   chars.map(char => "{char}").join("")
 }
 
-fn january() -> Records {
-  Records {
-    seafarer: "Ana",
-    currency: "USD",
-    service: served("2026-01-01", "2026-01-31"),
-    contracts: [],
-    minimums: [minimum("OS", 700)],
-  }
-}
-
 // The other text often has the same words, or all but one.
 data Pair {
   first: Word,
@@ -73,14 +63,14 @@ fn Pair.other(self) -> Text { @other_typing.text_of([@other_first else @first] +
 fn Pair.reads_the_same(self) -> Bool { (@other_first else @first) == @first }
 
 test "a minimum counts just when its rank reads the same as the one served" (pair: Pair) {
-  var records = january()
+  var records = Records { ..ben(), contracts: [] }
   records.service.rank = rank(pair.one())
   records.minimums = [minimum(pair.one(), 700), minimum(pair.other(), 1200)]
   expect rebuild(records).months[0].wages == if pair.reads_the_same() { 1200 } else { 700 }
 }
 
 test "two transfers are one just when their references read the same" (pair: Pair) {
-  var records = january()
+  var records = Records { ..ben(), contracts: [] }
   records.transfers = [transfer(pair.one(), 100, [100]), transfer(pair.other(), 100, [100])]
   if pair.reads_the_same() {
     expect rebuild(records) fails Conflict.repeated_transfer(pair.other())

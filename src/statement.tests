@@ -1,56 +1,45 @@
 import ./credits { Authority, Deduction, Payment }
 import ./money { Amount }
 import ./records { Records }
-import ./samples { contract, day, has_line, minimum, os, rank, served, transfer }
+import ./samples { ben, contract, day, has_line, minimum, rank, transfer }
 import ./service { Ending }
 import ./account as wages { rebuild }
-
-// Ana earns 975 in January, on a contract that runs to June.
-fn january() -> Records {
-  Records {
-    seafarer: "Ana",
-    currency: "USD",
-    service: served("2026-01-01", "2026-01-31", :resigned),
-    contracts: [contract("first", from: "2026-01-01", until: "2026-06-30", post: os(900))],
-    minimums: [minimum("OS", 700)],
-  }
-}
 
 fn shows(records: Records, text: Str) -> Bool { render(rebuild(records)).contains(text) }
 
 test "a plain account has no warnings and no empty sections" {
-  expect not shows(january(), each("Check", "negative", "nothing to claim", "SENT HOME"))
-  expect shows(january(), "No termination pay is due.")
+  expect not shows(ben(), each("Check", "negative", "nothing to claim", "SENT HOME"))
+  expect shows(ben(), "No termination pay is due.")
 }
 
 test "a shortened contract is pointed out" {
-  var records = january()
+  var records = ben()
   records.contracts.push(contract("shorter", from: "2026-01-20", until: "2026-01-31"))
   expect shows(records, "to end on 2026-01-31.\nAnother version ran to 2026-06-30.")
 }
 
 test "a contract that's said to be completed too soon is pointed out" {
-  var records = january()
+  var records = ben()
   records.service.ending = :completed
   expect shows(records, "entered as completed, but it ended before then")
 }
 
 test "service with no contract is paid at the minimum" {
-  expect shows(Records { ..january(), contracts: [] }, "No contract, raised to meet OS scale")
+  expect shows(Records { ..ben(), contracts: [] }, "No contract, raised to meet OS scale")
 }
 
 test "an overpayment isn't shown as a claim" {
-  records = Records { ..january(), transfers: [transfer("a", 1000, [1000])] }
+  records = Records { ..ben(), transfers: [transfer("a", 1000, [1000])] }
   expect shows(records, each("-25.00", "Underpayment is negative", "There is nothing to claim."))
 }
 
 test "right wages that never reached home are a claim" {
-  records = Records { ..january(), transfers: [transfer("a", 975, [each(0, 974.99)])] }
+  records = Records { ..ben(), transfers: [transfer("a", 975, [each(0, 974.99)])] }
   expect not shows(records, each("nothing to claim", "negative"))
 }
 
 test "there's nothing to claim once just what was earned has arrived" {
-  records = Records { ..january(), transfers: [transfer("a", 975, [975])] }
+  records = Records { ..ben(), transfers: [transfer("a", 975, [975])] }
   expect shows(records, "There is nothing to claim.")
   expect not shows(records, "negative")
 }
@@ -62,7 +51,7 @@ test "a deduction's finding agrees with the claim" {
     (:resigned, "clause 9", "improper: the employer's cost clause 9", "0.00", "300.00"),
   )
 
-  var records = january()
+  var records = ben()
   records.service.ending = ending
   records.deductions = [
     Deduction { date: day("2026-01-31"), kind: :repatriation, amount: 300, authority },
@@ -89,7 +78,7 @@ test "the claim is printed with each figure on its own line, and the remarks tha
   date = day("2026-01-31")
   arrived = min(sent, receipted)
   records = Records {
-    ..january(),
+    ..ben(),
     payments: [Payment { date, kind: :wages, amount: thirds(paid), confirmed: true }],
     deductions: [
       Deduction { date, kind: :tax, amount: thirds(proper), authority: "Income Tax Act" },
@@ -119,7 +108,7 @@ test "the claim is printed with each figure on its own line, and the remarks tha
 }
 
 test "every version that governs a day is named, and every receipt's evidence" {
-  var records = january()
+  var records = ben()
   records.contracts.push(contract("side", from: "2026-01-01", until: "2026-06-30"))
   records.transfers = [transfer("a", 100, [60, 40])]
   records.transfers[0].receipts[1].evidence = "letter"
@@ -127,7 +116,7 @@ test "every version that governs a day is named, and every receipt's evidence" {
 }
 
 test "termination pay for a single day is shown" {
-  var records = january()
+  var records = ben()
   records.service.ending = :dismissed
   records.contracts[0].terms.termination_days = 1
   records.minimums[0].terms.termination_days = 0
@@ -135,7 +124,7 @@ test "termination pay for a single day is shown" {
 }
 
 test "a contract that ran its course raises no warning" {
-  var records = january()
+  var records = ben()
   records.service.ending = :completed
   records.contracts[0].until = day("2026-01-31")
   expect not shows(records, "Check")
@@ -143,14 +132,14 @@ test "a contract that ran its course raises no warning" {
 
 test "a name can't add a line to the statement" {
   forged = "x\nStill owed"
-  records = Records { ..january(), seafarer: forged, transfers: [transfer(forged, 1, [])] }
+  records = Records { ..ben(), seafarer: forged, transfers: [transfer(forged, 1, [])] }
   expect not shows(records, forged)
 }
 
 test "nor can a paper that was signed after its own end" {
   forged = "x\nStill owed"
   records = Records {
-    ..january(),
+    ..ben(),
     contracts: [contract(forged, from: "2026-01-01", until: "2026-06-30", signed: "2026-07-01")],
   }
 
@@ -159,7 +148,7 @@ test "nor can a paper that was signed after its own end" {
 
 test "nor can a paper whose rank is pointed out" {
   forged = "x\nStill owed"
-  var records = january()
+  var records = ben()
   records.minimums.push(minimum(forged, 700))
   records.contracts[0].name = forged
   records.contracts[0].rank = rank("y\nStill owed")

@@ -11,7 +11,7 @@ import ./statement { render }
 // Ana has earned 1,320, and 500 of it was sent home.
 fn sent_home(receipts: [Receipt], fee: Fee? = none) -> Records {
   Records {
-    ..ana("2026-01-31", :resigned),
+    ..ana(),
     transfers: [Transfer { reference: "JAN", date: day("2026-01-31"), amount: 500, receipts, fee }],
     rates: [published("PHP", 58)],
   }

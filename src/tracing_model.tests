@@ -125,7 +125,7 @@ test "the sums sent home are split and claimed as the model says" (
   }
 
   records = Records {
-    ..ana("2026-01-31", :resigned),
+    ..ana(),
     transfers: [first.entered("a"), second.entered("b")],
     rates: quotes.map(quote => quote.entered()),
   }
@@ -174,7 +174,7 @@ test "a transfer is refused just if it has one receipt twice, however that's typ
 ) {
   receipts = typed.map(each => each.entered())
   records = Records {
-    ..ana("2026-01-31", :resigned),
+    ..ana(),
     transfers: [Transfer { reference: "a", date: day("2026-01-31"), amount: 1, receipts }],
     rates: [true, false].map(is_php => Quote { is_php, day: 0, rate: 16 }.entered()),
   }

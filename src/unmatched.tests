@@ -5,15 +5,13 @@ import ./records { Records }
 import ./samples { ab, ana, contract, day, minimum, rank }
 import ./statement { render }
 
-fn january() -> Records { ana("2026-01-31", :resigned) }
-
 fn pointed_out(records: Records) -> List<Text> {
   found = rebuild(records).unmatched_ranks
   (found.minimums + found.contracts).map(each => "{each.name}: {each.rank}")
 }
 
 test "a minimum for a rank that's spelled another way is pointed out, and changes no figure" {
-  var records = january()
+  var records = ana()
   var union = Minimum { ..records.minimums[0], name: "Union", rank: rank("A.B.") }
   union.terms.monthly_wage = 1500
   records.minimums.push(union)
@@ -28,26 +26,26 @@ test "a minimum for a rank that's spelled another way is pointed out, and change
 }
 
 test "a version whose rank has no minimum is pointed out, and changes no figure" {
-  var records = january()
+  var records = ana()
   records.contracts[0].rank = rank("Able Seaman")
   account = rebuild(records)
   expect account.settlement.owed.total == 1320
   expect json.encode(account).contains(
-    `"unmatched_ranks":{"minimums":[],"contracts":[{"name":"Original","rank":"Able Seaman"}]}`
+    `"unmatched_ranks":{"minimums":[],"contracts":[{"name":"Contract","rank":"Able Seaman"}]}`
   )
   expect render(account)
-    .contains("Original  Able Seaman  this version's rank has no minimum\nCheck the spelling")
+    .contains("Contract  Able Seaman  this version's rank has no minimum\nCheck the spelling")
 }
 
 test "nothing is pointed out if the ranks read the same" {
-  var records = january()
+  var records = ana()
   records.contracts[0].rank = rank(each("AB", " a\u{200B}b"))
   expect pointed_out(records).is_empty()
   expect not render(rebuild(records)).contains(each("RANKS", "spelling"))
 }
 
 test "a minimum is matched by a rank that was served on any day" {
-  var records = Records { ..january(), contracts: [] }
+  var records = Records { ..ana(), contracts: [] }
   records.minimums += [minimum("Bosun", 1500), minimum("Cook", 1500)]
   records.service.rank_changes = [RankChange { from: day("2026-01-31"), rank: rank("bosun") }]
   expect pointed_out(records) == ["Cook scale: Cook"]
@@ -57,7 +55,7 @@ test "a minimum is matched by a rank that was served on any day" {
 }
 
 test "versions and minimums match whatever their dates" {
-  var records = january()
+  var records = ana()
   year = each(2027, 2024)
   other = contract("Other", from: "{year}-01-01", until: "{year}-06-30", post: ab(1200))
   records.contracts.push(Contract { ..other, rank: rank("Bosun") })

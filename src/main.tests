@@ -70,58 +70,77 @@ const no_authority =
 const no_evidence = `"transfers[0].receipts[0].evidence": `
   + "can't be blank, bare marks or a word for none. If nothing confirms it, leave out the receipt"
 
-fn expect_refusal(right: Str, wrong: Str, message: Str) {
-  expect run_command("", input: example.replace(right, wrong))
+fn expect_refusal(input: Str, message: Str) {
+  expect run_command("", input: input)
     == CommandResult { exit_code: 1, stderr: "wages: {message}\n" }
 }
 
 test "a mistake in the records is refused, and named" with scenarios {
   with_tool(() => {
     wage = `"contracts[0].terms.monthly_wage"`
-    expect_refusal("620", "-620", "{wage}: must be 0 to 1000000000")
-    expect_refusal("620", "620.005", "{wage}: must have at most 2 digits after the point")
+    expect_refusal(example.replace("620", "-620"), "{wage}: must be 0 to 1000000000")
     expect_refusal(
-      "transfers",
-      "transfer",
+      example.replace("620", "620.005"),
+      "{wage}: must have at most 2 digits after the point",
+    )
+    expect_refusal(
+      example.replace("transfers", "transfer"),
       "line 43: transfer isn't allowed here. Did you mean transfers?",
     )
-    expect_refusal("2026-05-20", "2025-05-20", `"service": service can't end before it starts`)
     expect_refusal(
-      "2026-07-31",
-      "2026-01-31",
+      example.replace("2026-05-20", "2025-05-20"),
+      `"service": service can't end before it starts`,
+    )
+    expect_refusal(
+      example.replace("2026-07-31", "2026-01-31"),
       `"contracts[1]": a contract can't end before it starts`,
     )
-    expect_refusal(`"AB" }`, `"Bosun" }`, "no minimum terms cover the rank Bosun on 2026-03-01")
-    expect_refusal(`, "confirmed": true`, "", `"payments[0].confirmed": is needed`)
-    expect_refusal("Social Security Act", " ", `"deductions[1].authority": ` + no_authority)
-    expect_refusal("bank statement", "", no_evidence)
-    expect_refusal("320", "3200", "transfer MAR has receipts for more than was sent")
-    expect_refusal("APR", "MAR", "transfer MAR is entered twice")
-    expect_refusal("6.5", "65", "overtime on 2026-04-20 comes to more than 24 hours")
     expect_refusal(
-      "2026-04-20",
-      "2026-05-21",
+      example.replace(`"AB" }`, `"Bosun" }`),
+      "no minimum terms cover the rank Bosun on 2026-03-01",
+    )
+    expect_refusal(example.replace(`, "confirmed": true`, ""), `"payments[0].confirmed": is needed`)
+    expect_refusal(
+      example.replace("Social Security Act", " "),
+      `"deductions[1].authority": ` + no_authority,
+    )
+    expect_refusal(example.replace("bank statement", ""), no_evidence)
+    expect_refusal(
+      example.replace("320", "3200"),
+      "transfer MAR has receipts for more than was sent",
+    )
+    expect_refusal(example.replace("APR", "MAR"), "transfer MAR is entered twice")
+    expect_refusal(
+      example.replace("6.5", "65"),
+      "overtime on 2026-04-20 comes to more than 24 hours",
+    )
+    expect_refusal(
+      example.replace("2026-04-20", "2026-05-21"),
       "overtime is entered for 2026-05-21, which isn't a day of service",
     )
     expect_refusal(
-      "2026-03-01",
-      "2026-05-21",
+      example.replace("2026-03-01", "2026-05-21"),
       "the rank changes on 2026-05-21, which isn't a day of service",
     )
     expect_refusal(
-      `"AB" }`,
-      `"AB" }, { "from": "2026-03-01", "rank": "OS" }`,
+      example.replace(`"AB" }`, `"AB" }, { "from": "2026-03-01", "rank": "OS" }`),
       "the rank changes twice on 2026-03-01",
     )
-    expect_refusal("2026-03-04", "2026-02-27", "transfer FEB has a receipt from before it was sent")
+    expect_refusal(
+      example.replace("2026-03-04", "2026-02-27"),
+      "transfer FEB has a receipt from before it was sent",
+    )
   })
 }
 
 test "an authority or evidence that can't be seen is blank" with scenarios {
   with_tool(() => {
     unseen = "\u{200B}"
-    expect_refusal("Social Security Act", unseen, `"deductions[1].authority": ` + no_authority)
-    expect_refusal("bank statement", unseen, no_evidence)
+    expect_refusal(
+      example.replace("Social Security Act", unseen),
+      `"deductions[1].authority": ` + no_authority,
+    )
+    expect_refusal(example.replace("bank statement", unseen), no_evidence)
   })
 }
 
@@ -178,50 +197,55 @@ test "a version may be marked temporary" with scenarios {
   })
 }
 
-// Ana's January, with a fee and a rate, as the worker would type it.
-fn two_currencies() -> Text {
-  transfer = `{"reference":"JAN","date":"2026-01-31","amount":500,`
-    + `"fee":{"amount":10,"authority":"CBA art. 6"},`
-    + `"receipts":[{"date":"2026-02-02","amount":490,"evidence":"passbook"}]}`
-  rate = `{"currency":"PHP","date":"2026-02-02","rate":58,"source":"Central bank"}`
+// Ana's January, in which 500 was sent home, with these entries as the worker would type them.
+fn typed_transfer(receipts: [Str], fee: Str? = none, rate: Str = "") -> Text {
+  var fields = `"reference":"JAN","date":"2026-01-31","amount":500`
+  if fee is some(typed) { fields += `,"fee":` + typed }
+  fields += `,"receipts":[` + receipts.join(",") + "]"
   json.encode(ana())
-    .replace(`"transfers":[]`, `"transfers":[` + transfer + "]")
+    .replace(`"transfers":[]`, `"transfers":[{` + fields + "}]")
     .replace(`"rates":[]`, `"rates":[` + rate + "]")
 }
 
-fn expect_named(right: Str, wrong: Str, message: Str) {
-  expect run_command("", input: two_currencies().replace(right, wrong))
-    == CommandResult { exit_code: 1, stderr: "wages: {message}\n" }
-}
+const with_fee: Text = typed_transfer(
+  [`{"date":"2026-02-02","amount":490,"evidence":"passbook"}`],
+  fee: `{"amount":10,"authority":"CBA art. 6"}`,
+  rate: `{"currency":"PHP","date":"2026-02-02","rate":58,"source":"Central bank"}`,
+)
 
 test "a rate that can't be right is refused, and named" with scenarios {
   with_tool(() => {
-    expect_named(
-      `bank"}`,
-      `bank"},{"currency":"php","date":"2026-02-02","rate":58,"source":"Post"}`,
+    expect_refusal(
+      with_fee.replace(
+        `bank"}`,
+        `bank"},{"currency":"php","date":"2026-02-02","rate":58,"source":"Post"}`,
+      ),
       "there are two rates for php on 2026-02-02",
     )
     for own in ["USD", "usd"] {
-      expect_named(
-        `"PHP","date"`,
-        "\" {own}\",\"date\"",
+      expect_refusal(
+        with_fee.replace(`"PHP","date"`, "\" {own}\",\"date\""),
         "the rate for {own} on 2026-02-02 is for the account's own currency",
       )
     }
 
-    expect_named(`"PHP","date"`, `" ","date"`, `"rates[0].currency": can't be blank`)
+    expect_refusal(
+      with_fee.replace(`"PHP","date"`, `" ","date"`),
+      `"rates[0].currency": can't be blank`,
+    )
     for rate in ["0", "0.000099", "10000000.000001"] {
-      expect_named(":58,", ":{rate},", `"rates[0].rate": must be 0.0001 to 10000000`)
+      expect_refusal(
+        with_fee.replace(":58,", ":{rate},"),
+        `"rates[0].rate": must be 0.0001 to 10000000`,
+      )
     }
 
-    expect_named(
-      ":58,",
-      ":58.0000001,",
+    expect_refusal(
+      with_fee.replace(":58,", ":58.0000001,"),
       `"rates[0].rate": must have at most 6 digits after the point`,
     )
-    expect_named(
-      "Central bank",
-      "n/a",
+    expect_refusal(
+      with_fee.replace("Central bank", "n/a"),
       `"rates[0].source": can't be blank, bare marks or a word for none. Say who published the rate`,
     )
   })
@@ -229,11 +253,16 @@ test "a rate that can't be right is refused, and named" with scenarios {
 
 test "a fee that can't be right is refused, and named" with scenarios {
   with_tool(() => {
-    expect_named(`"amount":10,`, `"amount":500.01,`, "transfer JAN has a fee above its amount")
-    expect_named("CBA art. 6", "none", `"transfers[0].fee.authority": ` + no_authority)
-    expect_named(
-      `"amount":10,`,
-      `"amount":10.01,`,
+    expect_refusal(
+      with_fee.replace(`"amount":10,`, `"amount":500.01,`),
+      "transfer JAN has a fee above its amount",
+    )
+    expect_refusal(
+      with_fee.replace("CBA art. 6", "none"),
+      `"transfers[0].fee.authority": ` + no_authority,
+    )
+    expect_refusal(
+      with_fee.replace(`"amount":10,`, `"amount":10.01,`),
       "transfer JAN has receipts for more than was sent, less its fee",
     )
   })
@@ -241,66 +270,53 @@ test "a fee that can't be right is refused, and named" with scenarios {
 
 test "a receipt that can't be valued is refused, and named" with scenarios {
   with_tool(() => {
-    expect_named(
-      ":490,",
-      `:490,"currency":"EUR",`,
+    expect_refusal(
+      with_fee.replace(":490,", `:490,"currency":"EUR",`),
       "transfer JAN has a receipt in EUR on 2026-02-02, with no rate on that day or the 7 before",
     )
-    expect_named(
-      ":490,",
-      `:30000,"currency":"PHP",`,
+    expect_refusal(
+      with_fee.replace(":490,", `:30000,"currency":"PHP",`),
       "transfer JAN has receipts that are worth over 5% more than was sent, less any fee",
     )
-    expect_named(
-      ":490,",
-      `:490,"currency":"",`,
+    expect_refusal(
+      with_fee.replace(":490,", `:490,"currency":"",`),
       `"transfers[0].receipts[0].currency": can't be blank`,
     )
-    expect_named(
-      ":490,",
-      `:490,"currency":"USD","paid_rate":1,`,
+    expect_refusal(
+      with_fee.replace(":490,", `:490,"currency":"USD","paid_rate":1,`),
       "transfer JAN has a paid rate on its receipt of 2026-02-02, which isn't foreign",
     )
-    expect_named(
-      ":490,",
-      `:490,"currency":"PHP","paid_rate":0,`,
+    expect_refusal(
+      with_fee.replace(":490,", `:490,"currency":"PHP","paid_rate":0,`),
       `"transfers[0].receipts[0].paid_rate": must be 0.0001 to 10000000`,
     )
   })
-}
-
-// Ana's January, in which 500 was sent home, with these receipts as the worker would type them.
-fn with_receipts(receipts: [Str]) -> Text {
-  transfer =
-    `{"reference":"JAN","date":"2026-01-31","amount":500,"receipts":[` + receipts.join(",") + "]}"
-  json.encode(ana()).replace(`"transfers":[]`, `"transfers":[` + transfer + "]")
 }
 
 const half = `{"date":"2026-02-02","amount":250,"evidence":"passbook"}`
 
 test "a receipt that's entered twice is refused, and named" with scenarios {
   with_tool(() => {
-    once = run_command("--json", input: with_receipts([half]))
+    once = run_command("--json", input: typed_transfer([half]))
     expect owed(once, "total") == "1070.00" and owed(once, "missing_transfers") == "250.00"
 
     retyped = `{"date":"2026-02-02","amount":250,"evidence":" Passbook ","currency":"usd"}`
-    expect run_command("", input: with_receipts([half, each<Str>(half, retyped)]))
-      == CommandResult {
-        exit_code: 1,
-        stderr: "wages: transfer JAN has a receipt of 2026-02-02 that's entered twice. "
-          + "If there were two, tell them apart by their evidence\n",
-      }
+    expect_refusal(
+      typed_transfer([half, each<Str>(half, retyped)]),
+      "transfer JAN has a receipt of 2026-02-02 that's entered twice. "
+        + "If there were two, tell them apart by their evidence",
+    )
   })
 }
 
 const third_decimal = "must have at most 2 digits after the point"
 
 test "a point between the thousands is refused, except in a rate" with scenarios {
-  typed = with_receipts([`{"date":"2026-02-02","amount":29000,"currency":"PHP","evidence":"book"}`])
-    .replace(
-      `"rates":[]`,
-      `"rates":[{"currency":"PHP","date":"2026-02-02","rate":58.000,"source":"Post"}]`,
-    )
+  typed = typed_transfer(
+    [`{"date":"2026-02-02","amount":29000,"currency":"PHP","evidence":"book"}`],
+    rate: `{"currency":"PHP","date":"2026-02-02","rate":58.000,"source":"Post"}`,
+  )
+
   with_tool(() => {
     expect owed(run_command("--json", input: typed), "total") == "820.00"
     for (right, wrong, field) in [
@@ -308,8 +324,7 @@ test "a point between the thousands is refused, except in a rate" with scenarios
       ("1200.00", "1200.000", "contracts[0].terms.monthly_wage"),
       ("29000", "29.000", "transfers[0].receipts[0].amount"),
     ] {
-      expect run_command("", input: typed.replace(right, wrong))
-        == CommandResult { exit_code: 1, stderr: "wages: \"{field}\": {third_decimal}\n" }
+      expect_refusal(typed.replace(right, wrong), "\"{field}\": {third_decimal}")
     }
   })
 }
@@ -392,30 +407,25 @@ test "the JSON has the converted claim just if it's asked for" with scenarios {
   })
 }
 
-fn expect_not_converted(input: Str, message: Str) {
-  expect run_command("", input: input)
-    == CommandResult { exit_code: 1, stderr: "wages: {message}\n" }
-}
-
 test "a claim_in that can't be met is refused, and named" with scenarios {
   with_tool(() => {
     for (name, date) in [("PHP", "2026-03-07"), ("PHP", "2026-02-26"), ("INR", "2026-02-02")] {
-      expect_not_converted(
+      expect_refusal(
         pesos_asking("\"currency\":\"{name}\",\"date\":\"{date}\""),
         "claim_in asks for {name} on {date}, with no rate on that day or the 7 before",
       )
     }
 
-    expect_not_converted(
+    expect_refusal(
       pesos_asking(`"currency":"usd","date":"2026-02-02"`),
       "claim_in asks for usd on 2026-02-02, which is the account's own currency",
     )
-    expect_not_converted(
+    expect_refusal(
       pesos_asking(`"currency":" ","date":"2026-02-02"`),
       `"claim_in.currency": can't be blank`,
     )
-    expect_not_converted(pesos_asking(`"currency":"PHP"`), `"claim_in.date": is needed`)
-    expect_not_converted(
+    expect_refusal(pesos_asking(`"currency":"PHP"`), `"claim_in.date": is needed`)
+    expect_refusal(
       pesos_asking(`"currency":"PHP","date":"2026-02-02"`)
         .replace(`"monthly_wage": 1200`, `"monthly_wage": 1000000000`)
         .replace(`"rate": 58`, `"rate": 10000000`),

@@ -1,8 +1,10 @@
-import ./credits { Transfer }
-import ./days { Minimum }
+import ./conversion { ClaimIn }
+import ./credits { Fee, Receipt, Transfer }
+import ./days { Minimum, NoMinimum }
+import ./overtime { Overtime, OvertimeProblem }
 import ./ranks { RankChange }
 import ./records { Conflict }
-import ./samples { ben, contract, day, minimum, os, rank, transfer }
+import ./samples { ana, ben, contract, currency, day, minimum, os, published, rank, transfer }
 import ./settlement { Claim }
 
 fn two_months() -> Records {
@@ -71,4 +73,44 @@ test "a transfer isn't counted twice because one reference has a zero-width spac
   var records = two_months()
   records.transfers = [transfer("T1", 100, [100]), transfer("T1\u{200B}", 100, [100])]
   expect rebuild(records) fails Conflict.repeated_transfer("T1\u{200B}")
+}
+
+test "of seven faults, each is named once those before it are mended" {
+  (sent, later) = (day("2026-01-31"), day("2026-02-02"))
+  euros = Receipt { date: later, amount: 100, evidence: "passbook", currency: currency("EUR") }
+  var records = Records {
+    ..ana(),
+    overtime: [Overtime { date: later, hours: 1 }],
+    transfers: [
+      Transfer { reference: "A", date: sent, amount: 500, receipts: [euros] },
+      Transfer { reference: "B", date: sent, amount: 500, fee: Fee { amount: 501 } },
+    ],
+    rates: [published("PHP", 58), published("PHP", 57)],
+    claim_in: ClaimIn { currency: currency("USD"), date: later },
+  }
+
+  records.service.rank_changes = [RankChange { from: later, rank: rank("AB") }]
+  records.minimums[0].until = day("2026-01-30")
+  expect rebuild(records) fails Conflict.rank_change_outside_service(later)
+
+  records.service.rank_changes = []
+  expect rebuild(records) fails Conflict.fee_above_amount("B")
+
+  records.transfers[1].fee = none
+  expect rebuild(records) fails Conflict.two_rates(currency("PHP"), later)
+
+  records.rates.truncate(1)
+  expect rebuild(records) fails Conflict.no_rate("A", currency("EUR"), later)
+
+  records.transfers[0].receipts = []
+  expect rebuild(records) fails NoMinimum { rank: rank("AB"), date: sent }
+
+  records.minimums[0].until = none
+  expect rebuild(records) fails OvertimeProblem.outside_service(later)
+
+  records.overtime = []
+  expect rebuild(records) fails Conflict.claim_in_own_currency(currency("USD"), later)
+
+  records.claim_in = none
+  expect rebuild(records) succeeds
 }

@@ -91,3 +91,28 @@ test "a cut that was made good, or that ends the contract on the last day, isn't
   expect_not_lowered(until_may(:ship_sold, [cut("2026-03-01"), later]))
   expect_not_lowered(until_may(:ship_sold, [Contract { ..cut(), until: day("2026-05-31") }]))
 }
+
+test "a late paper, a shorter one and lowered pay are all pointed out, in that order" {
+  shorter = Contract { ..cut(), until: day("2026-07-31") }
+  late =
+    contract("Late", from: "2026-05-01", until: "2026-08-31", signed: "2026-12-20", post: ab(600))
+  account = until_may(:ship_sold, [shorter, late])
+  section = """
+    TERMINATION
+    The contract was to end on 2026-08-31.
+    That depends on Late, which was signed after its own end. Check its signing date.
+    Another version ran to 2026-09-30. Check that the shorter one was freely signed.
+    Termination pay for 30 days is 600.00.
+    The terms that held until 2026-05-29 would have given 1,200.00. Check that whatever lowered them was freely signed.
+    """
+
+  expect account.settlement.owed.total == 7157.42
+  expect render(account).contains("\n\n{section}\n\n")
+}
+
+test "better terms are pointed out even if it's just that a temporary letter ended" {
+  acting = contract("Acting", from: "2026-03-01", until: "2026-03-31", post: ab(1500))
+  account = until_may(:ship_sold, [Contract { ..acting, temporary: true }])
+  expect account.termination.pay == 1200 and account.settlement.owed.total == 8130
+  expect account.termination.lowered_from == LoweredFrom { pay: 1500, until: day("2026-03-31") }
+}

@@ -329,6 +329,18 @@ test "a point between the thousands is refused, except in a rate" with scenarios
   })
 }
 
+test "the digits before an exponent count as decimals" with scenarios {
+  typed = json.encode(ana())
+  with_tool(() => {
+    result = run_command("--json", input: typed.replace("1200.00", "1.2e3"))
+    expect owed(result, "total") == "1320.00"
+    expect_refusal(
+      typed.replace("1200.00", "1.200e3"),
+      `"contracts[0].terms.monthly_wage": ` + third_decimal,
+    )
+  })
+}
+
 // Says what's wrong with the records once the number on one line is typed in another way.
 fn fault_in(lines: [Str], at: Size, number: Str, typed: Str) -> json.Error? {
   changed = lines[at].replace(": {number}", ": {typed}")

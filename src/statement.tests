@@ -1,7 +1,10 @@
-import ./credits { Authority, Deduction, Payment }
+import ./conversion { ClaimIn }
+import ./credits { Authority, Deduction, Fee, Payment, Receipt, Transfer }
 import ./money { Amount }
 import ./records { Records }
-import ./samples { ben, contract, day, has_line, minimum, rank, transfer }
+import ./samples {
+  ab, ana, ben, contract, currency, day, has_line, minimum, published, rank, transfer,
+}
 import ./service { Ending }
 import ./account as wages { rebuild }
 
@@ -10,6 +13,51 @@ fn shows(records: Records, text: Str) -> Bool { render(rebuild(records)).contain
 test "a plain account has no warnings and no empty sections" {
   expect not shows(ben(), each("Check", "negative", "nothing to claim", "SENT HOME"))
   expect shows(ben(), "No termination pay is due.")
+}
+
+test "an account that has every section shows them in order" {
+  (date, later) = (day("2026-01-31"), day("2026-02-02"))
+  fee = Fee { amount: 10, authority: "CBA art. 6" }
+  receipt = Receipt {
+    date: later,
+    amount: 27_440,
+    evidence: "passbook",
+    currency: currency("PHP"),
+    paid_rate: 56,
+  }
+
+  var records = Records {
+    ..ana(ending: :ship_sold),
+    payments: [Payment { date, kind: :wages, amount: 200, confirmed: true }],
+    deductions: [Deduction { date, kind: :tax, amount: 45, authority: "Income Tax Act" }],
+    transfers: [Transfer { reference: "JAN", date, amount: 500, receipts: [receipt], fee }],
+    rates: [published("PHP", 58)],
+    claim_in: ClaimIn { currency: currency("PHP"), date: later },
+  }
+
+  records.minimums.push(minimum("Cook", 700))
+  records.contracts.push(
+    contract("Old", from: "2024-01-01", until: "2024-09-30", signed: "2023-12-20", post: ab(1200))
+  )
+  account = rebuild(records)
+  expect account.settlement.owed.total == 1791.90 and account.converted?.owed.total == 103_930.20
+
+  titles = render(account).split_text("\n\n").map(each => Text(each.lines()[0]))
+  expect titles == [
+    "Wage account of Ana, in USD",
+    "RANKS THAT MATCH NOTHING",
+    "TERMS",
+    "VERSIONS THAT GOVERN NO DAY",
+    "EARNINGS",
+    "TERMINATION",
+    "PAID TO THE SEAFARER",
+    "DEDUCTIONS",
+    "SENT HOME",
+    "FEES",
+    "EXCHANGE",
+    "CLAIM",
+    "CLAIM IN PHP",
+  ]
 }
 
 test "a shortened contract is pointed out" {

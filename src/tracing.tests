@@ -4,7 +4,7 @@ import ./credits { Fee }
 import ./money { Amount }
 import ./rates { Rate }
 import ./records { Records }
-import ./samples { ana, currency, day, has_line, published }
+import ./samples { ana, currency, day, has_line, published, transfer }
 import ./settlement { Claim }
 import ./statement { render }
 
@@ -110,6 +110,12 @@ test "different transfers' receipts aren't compared" {
   records.transfers.push(Transfer { ..records.transfers[0], reference: "JAN 2" })
   expect rebuild(records).settlement.owed
     == Claim { underpayment: 320, improper_deductions: 0, missing_transfers: 500, total: 820 }
+}
+
+test "a transfer that never arrived is still missing once it's been sent again" {
+  transfers = [transfer("first", 1000, []), transfer("again", 1000, [1000])]
+  expect rebuild(Records { ..ana(), transfers }).settlement.owed
+    == Claim { underpayment: -680, improper_deductions: 0, missing_transfers: 1000, total: 320 }
 }
 
 test "a foreign receipt is valued at the published rate, however its currency is typed" {

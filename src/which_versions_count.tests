@@ -68,6 +68,16 @@ test "a mistyped signing year loses no termination pay, and is pointed out" {
   )
 }
 
+test "a contract that was signed after its own end stops at that end" {
+  late = Contract { ..anas_contract(), signed: day("2026-04-05"), until: day("2026-03-31") }
+  account = rebuild(Records { ..ana("2026-05-31"), contracts: [late] })
+  [_, rest] = account.periods else panic("there are two periods")
+  expect rest.from == day("2026-04-01") and rest.until == day("2026-05-31")
+  expect rest.basis.cover is :no_contract and rest.basis.terms == ana().minimums[0].terms
+  expect account.settlement.owed.total == 5260
+  expect not render(account).contains("TERMINATION")
+}
+
 fn sold_before_next(from: Str) -> Account {
   leaving("2026-09-30", :ship_sold, [
     contract("Next", from: from, until: "2027-06-30", signed: "2026-09-20", post: sixty_days(1200)),

@@ -1,7 +1,7 @@
 // A seafarer's wage account, and how it's rebuilt from the records.
 import json { Json }
 import time { Date }
-import ./contracts { only_adds_from, only_adds_next, only_adds_temporary, without_earlier_voyages }
+import ./contracts { only_adds_from, only_adds_temporary }
 import ./conversion {
   Converted, adds_up, are_rounded, are_within_a_cent, can_convert, convert_claim,
 }
@@ -16,7 +16,7 @@ import ./rules {
   later_papers_lower_no_month, lowering_follows_records, next_voyage_changes_no_lowering,
   lowers_no_day, lowers_no_figure, lowers_no_month, meets_minimum_pay, months_follow_records,
   next_voyage_changes_no_month, pay_each_day, raises_only_added_days, rank_served, show_each_day,
-  shows_lowering, temporary_versions_lower_no_day, transfers_change_no_month, versions_in,
+  shows_lowering, temporary_versions_lower_no_day, transfers_change_no_month, recent_versions_in,
 }
 import ./service { Ending, Service }
 import ./settlement { Settlement, is_settled, settle }
@@ -31,6 +31,7 @@ import ./tracing {
 }
 import ./unmatched { Unmatched, find_unmatched }
 import ./unused { UnusedContract, are_unused, find_unused }
+import ./voyage { find_recent_versions, only_adds_next }
 
 // The claim, with all that a reader needs to check it.
 pub data Account {
@@ -160,7 +161,12 @@ fn in_own_currency(records: Records) -> Account {
 
   // Every version either governs a day or is pointed out.
   claim if succeeds {
-    are_unused(result.unused_contracts, records.contracts, versions_in(records), records.service)
+    are_unused(
+      result.unused_contracts,
+      records.contracts,
+      recent_versions_in(records),
+      records.service,
+    )
   }
 
   claim if succeeds { pay_each_day(result.months, records) }
@@ -180,10 +186,10 @@ fn in_own_currency(records: Records) -> Account {
   // due.
   claim if succeeds {
     Termination { ..result.termination, lowered_from: none }
-      == assess(records.service, versions_in(records), records.minimums)
+      == assess(records.service, recent_versions_in(records), records.minimums)
   }
 
-  claim if succeeds and is_due(records.service, versions_in(records)) {
+  claim if succeeds and is_due(records.service, recent_versions_in(records)) {
     pays_minimums(result.termination, records.service, records.minimums)
   }
 
@@ -195,8 +201,8 @@ fn in_own_currency(records: Records) -> Account {
   transfers = trace_each(records.transfers, own, records.rates)
 
   service = records.service
-  versions = without_earlier_voyages(records.contracts, service.joined)
-  days = days_served(service, versions, records.minimums)
+  recent = find_recent_versions(records.contracts, service.joined)
+  days = days_served(service, recent, records.minimums)
   prove every date: Date {
     if service.joined <= date <= service.left {
       days[date.day_number() - service.joined.day_number()].date == date
@@ -207,7 +213,7 @@ fn in_own_currency(records: Records) -> Account {
   months = by_month(days, hours)
   proof months_follow_records(months, work_on(days, hours), records)
   runs = periods(days)
-  var termination = assess(service, versions, records.minimums)
+  var termination = assess(service, recent, records.minimums)
   termination.lowered_from = find_lowering(termination, service, runs)
   proof lowering_follows_records(termination, runs, records)
   earned = months.sum(month => month.total()) + termination.pay
@@ -218,7 +224,7 @@ fn in_own_currency(records: Records) -> Account {
     service,
     unmatched_ranks: find_unmatched(ranks_served, records.contracts, records.minimums),
     periods: runs,
-    unused_contracts: find_unused(records.contracts, versions, service),
+    unused_contracts: find_unused(records.contracts, recent, service),
     months,
     termination,
     payments: records.payments,
@@ -284,8 +290,8 @@ pub proof fn temporary_versions_lower_no_earnings(earlier: Records, all: Records
     better_terms_lower_no_figure(earlier, all, before.months, after.months)
     temporary_versions_lower_no_pay(
       all.service,
-      versions_in(earlier),
-      versions_in(all),
+      recent_versions_in(earlier),
+      recent_versions_in(all),
       all.minimums,
     )
   }
@@ -306,7 +312,12 @@ pub proof fn next_voyage_changes_no_figure(earlier: Records, all: Records) {
 
   if rebuild(earlier) returns before and rebuild(all) returns after {
     next_voyage_changes_no_month(earlier, all, before.months, after.months)
-    next_voyage_changes_no_pay(all.service, versions_in(earlier), versions_in(all), all.minimums)
+    next_voyage_changes_no_pay(
+      all.service,
+      recent_versions_in(earlier),
+      recent_versions_in(all),
+      all.minimums,
+    )
     next_voyage_changes_no_lowering(earlier, all, before.termination, after.termination)
 
     // The same claim is converted at the same rate.
@@ -318,7 +329,7 @@ pub proof fn next_voyage_changes_no_figure(earlier: Records, all: Records) {
 // Nor do an earlier voyage's. They change just the two lists of papers to check.
 pub proof fn earlier_voyages_change_no_figure(one: Records, other: Records) {
   require other == Records { ..one, contracts: other.contracts }
-  require versions_in(one) == versions_in(other)
+  require recent_versions_in(one) == recent_versions_in(other)
 
   claim if rebuild(one) returns before and rebuild(other) returns after {
     before == Account {

@@ -17,27 +17,6 @@ pub data Contract {
   temporary: Bool = false,
 } where from <= until, "a contract can't end before it starts"
 
-// A version that ended more than this many days before joining is for an earlier voyage.
-const longest_lapse = 14
-
-// The versions that aren't for an earlier voyage.
-pub spec fn still_current(contracts: [Contract], joined: Date) -> [Contract] {
-  opaque
-
-  claim every version: Contract {
-    result.has(version)
-      == (contracts.has(version) and joined.day_number() - version.until.day_number() <= 14)
-  }
-
-  contracts.filter(each => joined.day_number() - each.until.day_number() <= 14)
-}
-
-pub fn without_earlier_voyages(contracts: [Contract], joined: Date) -> List<Contract> {
-  claim result == still_current(contracts, joined)
-
-  contracts.filter(each => time.days_between(each.until, joined) <= longest_lapse)
-}
-
 // The version isn't temporary, and wasn't signed after its own end.
 spec fn can_replace(version: Contract) -> Bool {
   not version.temporary and version.signed <= version.until
@@ -208,16 +187,6 @@ pub proof fn temporary_versions_displace_nothing(earlier: [Contract], all: [Cont
   prove only_adds_temporary(was, now)
   prove every version: Contract { survives(version, was) == survives(version, now) }
   prove every version: Contract { stands(version, was) == stands(version, now) }
-}
-
-// `all` has the `earlier` papers in any order. Any others in it start over 14 days after leaving,
-// or were both signed and started after leaving, as every contract for another voyage does.
-pub spec fn only_adds_next(left: Date, earlier: [Contract], all: [Contract]) -> Bool {
-  (every version in earlier { all.has(version) }) and every version in all {
-    earlier.has(version)
-      or left.day_number() + 14 < version.from.day_number()
-      or left < min(version.signed, version.from)
-  }
 }
 
 // Whatever else was signed, a version that has stopped governing never governs again.

@@ -4,12 +4,13 @@ part proofs/days
 import time { Date }
 import ./contracts {
   Contract, adds_cover, governing, governs, later_papers_displace_nothing, only_adds_from,
-  only_adds_next, same_versions_stand, only_adds_temporary, same_versions_govern,
+  same_versions_stand, only_adds_temporary, same_versions_govern,
   temporary_versions_displace_nothing,
 }
 import ./ranks { Rank, rank_on }
 import ./service { Service }
 import ./terms { Terms, best_of, lowest_meeting, meets }
+import ./voyage { only_adds_next }
 
 // The least that a rank may be paid under a law or a collective agreement.
 pub data Minimum { name: Text, rank: Rank, from: Date, until: Date? = none, terms: Terms }

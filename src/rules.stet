@@ -2,9 +2,7 @@
 part proofs/rules
 
 import time { Date, YearMonth }
-import ./contracts {
-  Contract, adds_cover, only_adds_from, only_adds_next, only_adds_temporary, still_current,
-}
+import ./contracts { Contract, adds_cover, only_adds_from, only_adds_temporary }
 import ./days {
   Period, cover_due, some_period_holds, cover_service, later_papers_lower_nothing, meets_all,
   next_voyage_changes_no_term, run_unbroken, temporary_versions_lower_no_term, terms_due,
@@ -20,6 +18,7 @@ import ./spelling
 import ./termination { Termination, cents_by, is_best_above, is_due }
 import ./terms { Terms, meets }
 import ./tracing { can_be_traced }
+import ./voyage { only_adds_next, recent_versions }
 
 // The records have none of the faults that are listed in NOTES.md, and every day has a minimum.
 pub spec fn are_sound(records: Records) -> Bool {
@@ -36,13 +35,12 @@ pub spec fn rank_served(records: Records, date: Date) -> Rank {
   rank_on(date, records.service.rank, records.service.rank_changes)
 }
 
-// The versions that can govern a day or set the end.
-pub spec fn versions_in(records: Records) -> [Contract] {
-  still_current(records.contracts, records.service.joined)
+pub spec fn recent_versions_in(records: Records) -> [Contract] {
+  recent_versions(records.contracts, records.service.joined)
 }
 
 pub spec fn terms_on(records: Records, date: Date) -> Terms {
-  terms_due(date, rank_served(records, date), versions_in(records), records.minimums)
+  terms_due(date, rank_served(records, date), recent_versions_in(records), records.minimums)
 }
 
 // The periods hold each day of service once, with its own rank, terms and cover.
@@ -52,7 +50,7 @@ pub spec fn show_each_day(periods: [Period], records: Records) -> Bool {
       if period.from <= date <= period.until {
         period.basis.rank == rank_served(records, date)
           and period.basis.terms == terms_on(records, date)
-          and period.basis.cover == cover_due(date, versions_in(records))
+          and period.basis.cover == cover_due(date, recent_versions_in(records))
       }
     }
   }
@@ -124,7 +122,7 @@ pub spec fn shows_lowering(termination: Termination, records: Records) -> Bool {
 
   service = records.service
   if termination.lowered_from is some(was) {
-    is_due(service, versions_in(records))
+    is_due(service, recent_versions_in(records))
       and termination.pay < was.pay
       and service.joined <= was.until <= service.left
       and was.pay.units == cents_by(terms_on(records, was.until))
@@ -135,7 +133,7 @@ pub spec fn shows_lowering(termination: Termination, records: Records) -> Bool {
         }
       }
   } else {
-    not is_due(service, versions_in(records)) or every date: Date {
+    not is_due(service, recent_versions_in(records)) or every date: Date {
       if service.joined <= date <= service.left {
         cents_by(terms_on(records, date)) <= termination.pay.units
       }

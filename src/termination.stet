@@ -3,9 +3,8 @@ part proofs/termination
 
 import time { Date }
 import ./contracts {
-  Contract, agreed_end, has_same_versions, later_papers_keep_the_end, later_starts_keep_the_end,
-  only_adds_from, only_adds_next, only_adds_temporary, same_versions_govern, same_versions_stand,
-  stands, todays_papers_displace_only_older,
+  Contract, only_adds_from, only_adds_temporary, same_versions_govern,
+  todays_papers_displace_only_older,
 }
 import ./days {
   Minimum, Period, applies, basis_on, meets_all, next_voyage_changes_no_term,
@@ -16,9 +15,10 @@ import ./money { Money, is_nearest }
 import ./ranks { Rank, rank_on }
 import ./service { Service }
 import ./terms { Terms, best_of, meets }
-
-// The most days after the last day or the agreed end that an extension can start.
-const longest_gap = 14
+import ./voyage {
+  are_cut_short, end_of, is_at_stake, late_papers_behind, only_adds_next,
+  same_versions_are_cut_short, stays_cut_short, versions_bearing_on_end,
+}
 
 pub data Termination {
   agreed_end: Date?,
@@ -33,35 +33,6 @@ pub data Termination {
 
 // The most that any day's terms would have paid, if that's more, and the last day that had them.
 pub data LoweredFrom { pay: Money, until: Date }
-
-spec fn run_past(contracts: [Contract], date: Date) -> Bool {
-  opaque
-
-  any version in contracts { stands(version, contracts) and date < version.until }
-}
-
-// The versions run past the last day if one that stands does, either among those signed before that
-// day or among them all. So they do if one that covers that day and the next was signed after its
-// own end.
-spec fn are_cut_short(versions: [Contract], left: Date) -> Bool {
-  opaque
-
-  run_past(versions.filter(each => each.signed < left), left)
-    or run_past(versions, left)
-    or any version in versions { version.from <= left < version.until < version.signed }
-}
-
-spec fn starts_soon(start: Date, left: Date) -> Bool {
-  start.day_number() <= left.day_number() + 14
-}
-
-// A version that starts more than 14 days after leaving can only be this voyage's if the others run
-// past the last day already. So it may move the agreed end, but never decides what's paid.
-spec fn is_at_stake(version: Contract, left: Date) -> Bool {
-  not version.temporary
-    and min(version.signed, version.from) <= left
-    and starts_soon(version.from, left)
-}
 
 // The employer or the ship ended the service before this voyage's versions ran out.
 pub spec fn is_due(service: Service, contracts: [Contract]) -> Bool {
@@ -107,8 +78,8 @@ pub fn assess(service: Service, contracts: [Contract], minimums: [Minimum]) -> T
   claim if succeeds and is_due(service, contracts) { pays_minimums(result, service, minimums) }
 
   signed_before_leaving = contracts.filter(each => each.signed < service.left)
-  this_voyage = of_this_voyage(contracts, service.left)
-  end = end_of(this_voyage, service.left)
+  bearing_on_end = versions_bearing_on_end(contracts, service.left)
+  end = end_of(bearing_on_end, service.left)
 
   // What was promised includes the minimum for the rank that the earlier papers name.
   rank = rank_on(service.left, service.rank, service.rank_changes)
@@ -133,8 +104,8 @@ pub fn assess(service: Service, contracts: [Contract], minimums: [Minimum]) -> T
   reached = max(service.left, end else service.left)
   Termination {
     agreed_end: end,
-    signed_late: late_papers_behind(end, this_voyage, service.left),
-    shortened_from: this_voyage.map(each => each.until).filter(until => until > reached).max(),
+    signed_late: late_papers_behind(end, bearing_on_end, service.left),
+    shortened_from: bearing_on_end.map(each => each.until).filter(until => until > reached).max(),
     days_paid,
     pay: wages_for(days_paid, best),
   }
@@ -186,70 +157,6 @@ pub fn find_lowering(assessed: Termination, service: Service, periods: [Period])
 
   best = try offers.max_by(offer => (offer.pay, offer.until))
   if best.pay > assessed.pay { best } else { none }
-}
-
-// Returns the versions that bear on this voyage's end. One that's both signed and started after
-// leaving is for another voyage. So is the first to start after a gap, and all that start after it.
-fn of_this_voyage(contracts: [Contract], left: Date) -> List<Contract> {
-  spec at_stake = contracts.filter(each => is_at_stake(each, left))
-
-  claim are_cut_short(result, left) == are_cut_short(at_stake, left)
-
-  versions = contracts.filter(each => not each.temporary and min(each.signed, each.from) <= left)
-  after_gaps = versions.filter(each => follows_gap(each.from, versions, left))
-  next_voyage = after_gaps.map(each => each.from).min()
-  kept = versions.filter(each => not (next_voyage is some(start) and start <= each.from))
-  proof far_versions_decide_nothing(left, at_stake, versions, kept)
-  kept
-}
-
-fn follows_gap(start: Date, versions: [Contract], left: Date) -> Bool {
-  claim if result { not starts_soon(start, left) }
-  claim result
-    or starts_soon(start, left)
-    or are_cut_short(versions.filter(each => each.from < start), left)
-
-  is_long_after(start, left)
-    and is_long_after(start, end_of(versions.filter(each => each.from < start), left) else left)
-}
-
-fn is_long_after(start: Date, end: Date) -> Bool {
-  start.day_number() - end.day_number() > longest_gap
-}
-
-// Returns the agreed end of some of this voyage's versions.
-fn end_of(versions: [Contract], left: Date) -> Date? {
-  claim every date: Date {
-    (result is some(end) and date < end)
-      == (run_past(versions.filter(each => each.signed < left), date)
-        or run_past(versions, date)
-        or any version in versions {
-          version.from <= left <= version.until < version.signed and date < version.until
-        })
-  }
-
-  claim (result is some(end) and left < end) == are_cut_short(versions, left)
-
-  late_end = versions.filter(each => is_late_cover(each, left)).map(each => each.until).max()
-  [agreed_end(versions.filter(each => each.signed < left)), agreed_end(versions), late_end]
-    .filter_map(each => each)
-    .max()
-}
-
-// The version covers the last day, and was signed after its own end, perhaps by a slip in the year.
-fn is_late_cover(version: Contract, left: Date) -> Bool {
-  version.from <= left <= version.until < version.signed
-}
-
-// Names the last to end of those versions, if the agreed end would be another without them.
-fn late_papers_behind(end: Date?, versions: [Contract], left: Date) -> List<Text> {
-  late = versions.filter(each => is_late_cover(each, left))
-  last = late.map(each => each.until).max() else return []
-
-  // Without them, an extension that follows one may be for another voyage.
-  others = of_this_voyage(versions.filter(each => not is_late_cover(each, left)), left)
-  if end_of(others, left) == end { return [] }
-  late.filter(each => each.until == last).map(each => each.name)
 }
 
 // Papers that are signed on the last day or afterward never lower termination pay, even what other

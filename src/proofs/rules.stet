@@ -106,7 +106,7 @@ pub proof fn lowering_follows_records(
   records: Records,
 ) {
   require show_each_day(periods, records)
-  require if is_due(records.service, versions_in(records)) {
+  require if is_due(records.service, recent_versions_in(records)) {
     is_best_above(termination.lowered_from, termination.pay, periods)
   } else {
     termination.lowered_from is none
@@ -135,8 +135,8 @@ proof fn later_papers_lower_no_day(today: Date, earlier: Records, all: Records) 
   } by {
     later_papers_lower_nothing(
       today,
-      versions_in(earlier),
-      versions_in(all),
+      recent_versions_in(earlier),
+      recent_versions_in(all),
       date,
       rank_served(all, date),
       all.minimums,
@@ -208,8 +208,8 @@ pub proof fn temporary_versions_lower_no_day(
         or adds_cover(earlier.contracts, all.contracts, date))
   } by {
     temporary_versions_lower_no_term(
-      versions_in(earlier),
-      versions_in(all),
+      recent_versions_in(earlier),
+      recent_versions_in(all),
       date,
       rank_served(all, date),
       all.minimums,
@@ -259,14 +259,14 @@ pub proof fn next_voyage_changes_no_month(
   claim before == after
   claim every date in dates_served(all.service) { terms_on(all, date) == terms_on(earlier, date) }
 
-  prove only_adds_next(all.service.left, versions_in(earlier), versions_in(all))
+  prove only_adds_next(all.service.left, recent_versions_in(earlier), recent_versions_in(all))
   prove every date in dates_served(all.service) {
     terms_on(all, date) == terms_on(earlier, date)
   } by {
     next_voyage_changes_no_term(
       all.service.left,
-      versions_in(earlier),
-      versions_in(all),
+      recent_versions_in(earlier),
+      recent_versions_in(all),
       date,
       rank_served(all, date),
       all.minimums,
@@ -286,7 +286,8 @@ pub proof fn next_voyage_changes_no_lowering(
 ) {
   require all == Records { ..earlier, contracts: all.contracts }
   require every date in dates_served(all.service) { terms_on(all, date) == terms_on(earlier, date) }
-  require is_due(all.service, versions_in(earlier)) == is_due(all.service, versions_in(all)),
+  require is_due(all.service, recent_versions_in(earlier))
+      == is_due(all.service, recent_versions_in(all)),
     before.pay == after.pay
   require shows_lowering(before, earlier), shows_lowering(after, all)
 

@@ -37,74 +37,74 @@ pub spec fn stands(version: Contract, versions: [Contract]) -> Bool {
     and every other in versions { other.from <= version.until or not survives(other, versions) }
 }
 
-pub spec fn governs(version: Contract, contracts: [Contract], date: Date) -> Bool {
+pub spec fn governs(version: Contract, versions: [Contract], date: Date) -> Bool {
   opaque
 
   if version.temporary or date < version.signed {
-    contracts.has(version) and version.from <= date <= version.until
+    versions.has(version) and version.from <= date <= version.until
   } else {
-    stands(version, contracts.filter(each => each.from <= date and each.signed <= date))
+    stands(version, versions.filter(each => each.from <= date and each.signed <= date))
   }
 }
 
 // Returns the version in force on the date, and those over it that are temporary or were signed
 // later. The seafarer gets the best of them, so those can raise a day's pay but can't lower it.
-pub fn governing(contracts: [Contract], date: Date) -> List<Contract> {
-  claim every version in result { contracts.has(version) and governs(version, contracts, date) }
-  claim every version in contracts {
-    if governs(version, contracts, date) { result.has(version) }
+pub fn governing(versions: [Contract], date: Date) -> List<Contract> {
+  claim every version in result { versions.has(version) and governs(version, versions, date) }
+  claim every version in versions {
+    if governs(version, versions, date) { result.has(version) }
   }
 
   // No other paper leaves a day that a version covers with no contract at all.
-  claim if any version in contracts { version.from <= date <= version.until } { result.size > 0 }
+  claim if any version in versions { version.from <= date <= version.until } { result.size > 0 }
 
   // Once a version has taken effect, nothing that was signed earlier for its days governs, unless
   // one of them is temporary.
   claim every older in result {
-    every newer in contracts {
+    every newer in versions {
       if older.signed < newer.signed and max(newer.from, newer.signed) <= min(date, newer.until) {
         newer.until < older.from or older.temporary or newer.temporary
       }
     }
   }
 
-  beside = contracts.filter(each => {
+  beside = versions.filter(each => {
     each.from <= date <= each.until and (each.temporary or date < each.signed)
   })
 
-  in_force(contracts, date) + beside
+  in_force(versions, date) + beside
 }
 
 // Returns the end date that the versions come to, once they've all started.
-pub fn agreed_end(contracts: [Contract]) -> Date? {
-  claim every version in contracts {
-    if stands(version, contracts) { result is some(end) and version.until <= end }
+pub fn agreed_end(versions: [Contract]) -> Date? {
+  claim every version in versions {
+    if stands(version, versions) { result is some(end) and version.until <= end }
   }
 
   claim if result is some(end) {
-    any version in contracts { stands(version, contracts) and version.until == end }
+    any version in versions { stands(version, versions) and version.until == end }
   }
 
-  not_replaced(contracts).map(each => each.until).max()
+  not_replaced(versions).map(each => each.until).max()
 }
 
-fn in_force(contracts: [Contract], date: Date) -> List<Contract> {
-  not_replaced(contracts.filter(each => each.from <= date and each.signed <= date))
+fn in_force(versions: [Contract], date: Date) -> List<Contract> {
+  not_replaced(versions.filter(each => each.from <= date and each.signed <= date))
 }
 
 // Returns the last version to be signed, or an extension of it that was signed in advance, or
 // several if they were signed on the same day. A version outlasts its end date until another one
 // starts that hasn't been replaced. One that was signed after its own end only speaks of the past,
 // and replaces nothing. Nor does a temporary one.
-fn not_replaced(contracts: [Contract]) -> List<Contract> {
-  claim every version in result { stands(version, contracts) }
-  claim every version in contracts {
-    if stands(version, contracts) { result.has(version) }
+fn not_replaced(versions: [Contract]) -> List<Contract> {
+  claim every version in result { stands(version, versions) }
+  claim every version in versions {
+    if stands(version, versions) { result.has(version) }
   }
 
-  claim if any version in contracts { can_replace(version) } { result.size > 0 }
+  claim if any version in versions { can_replace(version) } { result.size > 0 }
 
-  effective = contracts.filter(each => not each.temporary and each.signed <= each.until)
+  effective = versions.filter(each => not each.temporary and each.signed <= each.until)
   latest = effective.max_by(each => each.signed) else return []
 
   // The latest usually replaces all the rest, so trying it first saves comparing every pair.
@@ -113,17 +113,17 @@ fn not_replaced(contracts: [Contract]) -> List<Contract> {
   })
 
   // Setting the temporary and the late ones aside first shortens the search.
-  prove every version in contracts { effective.has(version) == can_replace(version) }
-  prove every version in surviving { survives(version, contracts) }
-  prove every version in contracts { surviving.has(version) or not survives(version, contracts) }
+  prove every version in versions { effective.has(version) == can_replace(version) }
+  prove every version in surviving { survives(version, versions) }
+  prove every version in versions { surviving.has(version) or not survives(version, versions) }
   newest_start = surviving.map(each => each.from).max() else panic("the latest version survives")
 
   // Naming the version that starts last keeps the proof quick.
-  prove any newest in contracts { survives(newest, contracts) and newest.from == newest_start }
+  prove any newest in versions { survives(newest, versions) and newest.from == newest_start }
 
   // So does saying that none starts later.
   prove every other in surviving { other.from <= newest_start }
-  prove every other in contracts { other.from <= newest_start or not survives(other, contracts) }
+  prove every other in versions { other.from <= newest_start or not survives(other, versions) }
   surviving.filter(each => each.until >= newest_start)
 }
 
@@ -192,19 +192,19 @@ pub proof fn temporary_versions_displace_nothing(earlier: [Contract], all: [Cont
 // Whatever else was signed, a version that has stopped governing never governs again.
 pub proof fn no_version_comes_back(
   version: Contract,
-  contracts: [Contract],
+  versions: [Contract],
   first: Date,
   between: Date,
   last: Date,
 ) {
   require first <= between <= last
-  require governs(version, contracts, first) and governs(version, contracts, last)
+  require governs(version, versions, first) and governs(version, versions, last)
 
-  claim governs(version, contracts, between)
+  claim governs(version, versions, between)
 
   if version.temporary or between < version.signed { return }
-  spec then = contracts.filter(each => each.from <= between and each.signed <= between)
-  spec later = contracts.filter(each => each.from <= last and each.signed <= last)
+  spec then = versions.filter(each => each.from <= between and each.signed <= between)
+  spec later = versions.filter(each => each.from <= last and each.signed <= last)
   prove every each in then { later.has(each) }
   prove stands(version, later)
   prove then.has(version) and survives(version, then)
@@ -230,19 +230,19 @@ pub proof fn no_version_comes_back(
 // A version that governs a day has governed every day since its start.
 pub proof fn governs_from_its_start(
   version: Contract,
-  contracts: [Contract],
+  versions: [Contract],
   between: Date,
   last: Date,
 ) {
-  claim if governs(version, contracts, last) {
+  claim if governs(version, versions, last) {
     version.from <= last
-      and if version.from <= between <= last { governs(version, contracts, between) }
+      and if version.from <= between <= last { governs(version, versions, between) }
   }
 
-  if not governs(version, contracts, last) { return }
+  if not governs(version, versions, last) { return }
   prove version.from <= last
   if version.from <= between <= last {
-    no_version_comes_back(version, contracts, version.from, between, last)
+    no_version_comes_back(version, versions, version.from, between, last)
   }
 }
 

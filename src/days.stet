@@ -10,7 +10,7 @@ import ./contracts {
 import ./ranks { Rank, rank_on }
 import ./service { Service }
 import ./terms { Terms, best_of, lowest_meeting, meets }
-import ./voyage { only_adds_next }
+import ./voyage { are_recent, only_adds_next }
 
 // The least that a rank may be paid under a law or a collective agreement.
 pub data Minimum { name: Text, rank: Rank, from: Date, until: Date? = none, terms: Terms }
@@ -64,7 +64,9 @@ pub spec fn cover_service(minimums: [Minimum], service: Service) -> Bool {
   }
 }
 
-pub fn days_served(service: Service, contracts: [Contract], minimums: [Minimum]) -> List<Day> {
+pub fn days_served(service: Service, recent: [Contract], minimums: [Minimum]) -> List<Day> {
+  proved require are_recent(recent, service.joined)
+
   claim succeeds == cover_service(minimums, service)
 
   // Each day from joining to leaving is there once, whatever the contracts say.
@@ -86,20 +88,20 @@ pub fn days_served(service: Service, contracts: [Contract], minimums: [Minimum])
   // So all that's proved of `basis_on` holds for each day.
   claim if succeeds {
     every day in result {
-      day.basis == basis_on(day.date, day.basis.rank, contracts, minimums)
+      day.basis == basis_on(day.date, day.basis.rank, recent, minimums)
     }
   }
 
   claim if succeeds {
     every day in result {
-      day.basis.terms == terms_due(day.date, day.basis.rank, contracts, minimums)
-        and day.basis.cover == cover_due(day.date, contracts)
+      day.basis.terms == terms_due(day.date, day.basis.rank, recent, minimums)
+        and day.basis.cover == cover_due(day.date, recent)
     }
   }
 
   service.joined.through(service.left).map(date => {
     rank = rank_on(date, service.rank, service.rank_changes)
-    Day { date, basis: basis_on(date, rank, contracts, minimums) }
+    Day { date, basis: basis_on(date, rank, recent, minimums) }
   })
 }
 
@@ -141,86 +143,85 @@ pub spec fn meets_all(
   offer: Terms,
   date: Date,
   rank: Rank,
-  contracts: [Contract],
+  versions: [Contract],
   minimums: [Minimum],
 ) -> Bool {
-  meets_minimums(offer, date, rank, minimums) and every version in contracts {
-    if governs(version, contracts, date) {
+  meets_minimums(offer, date, rank, minimums) and every version in versions {
+    if governs(version, versions, date) {
       meets(offer, version.terms) and meets_minimums(offer, date, version.rank, minimums)
     }
   }
 }
 
 // The terms that the records call for on a day: they meet all of that, and are no higher.
-pub spec fn terms_due(date: Date, rank: Rank, contracts: [Contract], minimums: [Minimum]) -> Terms {
+pub spec fn terms_due(date: Date, rank: Rank, versions: [Contract], minimums: [Minimum]) -> Terms {
   opaque
 
-  claim meets_all(result, date, rank, contracts, minimums)
+  claim meets_all(result, date, rank, versions, minimums)
   claim every other: Terms {
-    if meets_all(other, date, rank, contracts, minimums) { meets(other, result) }
+    if meets_all(other, date, rank, versions, minimums) { meets(other, result) }
   }
 
-  versions = contracts.filter(version => governs(version, contracts, date))
+  in_effect = versions.filter(version => governs(version, versions, date))
   floors = minimums.filter(minimum => {
-    applies(minimum, rank, date) or versions.any(version => applies(minimum, version.rank, date))
+    applies(minimum, rank, date) or in_effect.any(version => applies(minimum, version.rank, date))
   })
 
-  lowest_meeting(versions.map(version => version.terms) + floors.map(floor => floor.terms))
+  lowest_meeting(in_effect.map(version => version.terms) + floors.map(floor => floor.terms))
 }
 
 // A day is under contract just when a version that governs it runs that far.
-pub spec fn cover_due(date: Date, contracts: [Contract]) -> Cover {
+pub spec fn cover_due(date: Date, versions: [Contract]) -> Cover {
   opaque
 
-  if any version in contracts { governs(version, contracts, date) and date <= version.until } {
+  if any version in versions { governs(version, versions, date) and date <= version.until } {
     return :under_contract
   }
 
-  if any version in contracts { governs(version, contracts, date) } {
+  if any version in versions { governs(version, versions, date) } {
     :contract_ran_out
   } else {
     :no_contract
   }
 }
 
-pub fn basis_on(date: Date, rank: Rank, contracts: [Contract], minimums: [Minimum]) -> Basis {
+pub fn basis_on(date: Date, rank: Rank, versions: [Contract], minimums: [Minimum]) -> Basis {
   claim fails == not (any minimum in minimums { applies(minimum, rank, date) })
   claim if succeeds {
     result.rank == rank and meets_minimums(result.terms, date, rank, minimums)
   }
 
-  claim if succeeds { meets_all(result.terms, date, rank, contracts, minimums) }
+  claim if succeeds { meets_all(result.terms, date, rank, versions, minimums) }
 
   // The terms are no higher than the papers call for.
   claim if succeeds {
     every other: Terms {
-      if meets_all(other, date, rank, contracts, minimums) { meets(other, result.terms) }
+      if meets_all(other, date, rank, versions, minimums) { meets(other, result.terms) }
     }
   }
 
-  claim if succeeds { result.terms == terms_due(date, rank, contracts, minimums) }
+  claim if succeeds { result.terms == terms_due(date, rank, versions, minimums) }
 
-  claim if succeeds { result.cover == cover_due(date, contracts) }
+  claim if succeeds { result.cover == cover_due(date, versions) }
 
   if not minimums.any(minimum => minimum.covers(rank, date)) { fail NoMinimum { rank, date } }
 
   // A contract for a higher rank than was served still has to meet that rank's minimum.
-  versions = governing(contracts, date)
-  prove cover_on(date, versions) == cover_due(date, contracts) by {
-    // `versions` holds just those that govern.
-    prove versions.is_empty()
-      == not (any version in contracts { governs(version, contracts, date) })
+  in_effect = governing(versions, date)
+  prove cover_on(date, in_effect) == cover_due(date, versions) by {
+    // `in_effect` holds just those that govern.
+    prove in_effect.is_empty() == not (any version in versions { governs(version, versions, date) })
   }
 
   floors = minimums.filter(minimum => {
-    minimum.covers(rank, date) or versions.any(version => minimum.covers(version.rank, date))
+    minimum.covers(rank, date) or in_effect.any(version => minimum.covers(version.rank, date))
   })
 
-  agreed = best_of(versions.map(version => version.terms))
+  agreed = best_of(in_effect.map(version => version.terms))
   Basis {
     rank,
-    cover: cover_on(date, versions),
-    contracts: versions.map(version => version.name),
+    cover: cover_on(date, in_effect),
+    contracts: in_effect.map(version => version.name),
     raised_by: floors.filter(floor => not agreed.is_at_least(floor.terms)).map(floor => floor.name),
     terms: best_of([agreed, best_of(floors.map(floor => floor.terms))]),
   }
@@ -230,9 +231,9 @@ fn Minimum.covers(self, rank: Rank, date: Date) -> Bool {
   @rank.matches(rank) and @from <= date <= (@until else date)
 }
 
-fn cover_on(date: Date, versions: [Contract]) -> Cover {
-  if versions.is_empty() { return :no_contract }
-  if versions.any(version => date <= version.until) { :under_contract } else { :contract_ran_out }
+fn cover_on(date: Date, in_effect: [Contract]) -> Cover {
+  if in_effect.is_empty() { return :no_contract }
+  if in_effect.any(version => date <= version.until) { :under_contract } else { :contract_ran_out }
 }
 
 // Versions that are signed after a day lower none of that day's terms, wherever they're listed.
@@ -301,15 +302,15 @@ pub proof fn next_voyage_changes_no_term(
 pub proof fn order_is_ignored(
   date: Date,
   rank: Rank,
-  contracts: [Contract],
+  versions: [Contract],
   minimums: [Minimum],
-  shuffled_contracts: [Contract],
+  shuffled_versions: [Contract],
   shuffled_minimums: [Minimum],
 ) {
-  require is_permutation(contracts, shuffled_contracts), is_permutation(minimums, shuffled_minimums)
+  require is_permutation(versions, shuffled_versions), is_permutation(minimums, shuffled_minimums)
 
-  claim terms_due(date, rank, contracts, minimums)
-    == terms_due(date, rank, shuffled_contracts, shuffled_minimums)
+  claim terms_due(date, rank, versions, minimums)
+    == terms_due(date, rank, shuffled_versions, shuffled_minimums)
 
-  same_versions_govern(contracts, shuffled_contracts, date)
+  same_versions_govern(versions, shuffled_versions, date)
 }

@@ -35,9 +35,9 @@ pub data Termination {
 pub data LoweredFrom { pay: Money, until: Date }
 
 // The employer or the ship ended the service before this voyage's versions ran out.
-pub spec fn is_due(service: Service, contracts: [Contract]) -> Bool {
+pub spec fn is_due(service: Service, recent: [Contract]) -> Bool {
   service.ending is (:dismissed | :ship_sold | :ship_laid_up | :ship_lost | :abandoned)
-    and are_cut_short(contracts.filter(each => is_at_stake(each, service.left)), service.left)
+    and are_cut_short(recent.filter(each => is_at_stake(each, service.left)), service.left)
 }
 
 // It's at least what each minimum for the last day's rank would give, to the nearest cent.
@@ -53,17 +53,17 @@ pub spec fn pays_minimums(termination: Termination, service: Service, minimums: 
 
 // A paper that's signed on the way off the ship, or afterward, can add to termination pay but can't
 // take any away, either by its end date or by its terms.
-pub fn assess(service: Service, contracts: [Contract], minimums: [Minimum]) -> Termination {
+pub fn assess(service: Service, recent: [Contract], minimums: [Minimum]) -> Termination {
   spec last_rank = rank_on(service.left, service.rank, service.rank_changes)
 
   claim fails == not (any minimum in minimums { applies(minimum, last_rank, service.left) })
-  claim if succeeds and not is_due(service, contracts) { result.days_paid == 0 and result.pay == 0 }
+  claim if succeeds and not is_due(service, recent) { result.days_paid == 0 and result.pay == 0 }
 
   // It goes by the last day's terms, with or without the papers from that day on.
-  claim if succeeds and is_due(service, contracts) {
-    earlier = contracts.filter(each => each.signed < service.left)
+  claim if succeeds and is_due(service, recent) {
+    earlier = recent.filter(each => each.signed < service.left)
     before = terms_due(service.left, last_rank, earlier, minimums)
-    after = terms_due(service.left, last_rank, contracts, minimums)
+    after = terms_due(service.left, last_rank, recent, minimums)
     wage = max(before.monthly_wage.units, after.monthly_wage.units)
     result.days_paid == max(before.termination_days, after.termination_days)
       and is_nearest(result.pay.units, wage * result.days_paid, 30)
@@ -71,24 +71,24 @@ pub fn assess(service: Service, contracts: [Contract], minimums: [Minimum]) -> T
 
   claim if succeeds {
     result.lowered_from is none
-      and is_payable(service, result.agreed_end) == is_due(service, contracts)
+      and is_payable(service, result.agreed_end) == is_due(service, recent)
   }
 
   // No contract can sign away the minimum.
-  claim if succeeds and is_due(service, contracts) { pays_minimums(result, service, minimums) }
+  claim if succeeds and is_due(service, recent) { pays_minimums(result, service, minimums) }
 
-  signed_before_leaving = contracts.filter(each => each.signed < service.left)
-  bearing_on_end = versions_bearing_on_end(contracts, service.left)
+  signed_before_leaving = recent.filter(each => each.signed < service.left)
+  bearing_on_end = versions_bearing_on_end(recent, service.left)
   end = end_of(bearing_on_end, service.left)
 
   // What was promised includes the minimum for the rank that the earlier papers name.
   rank = rank_on(service.left, service.rank, service.rank_changes)
   promised = basis_on(service.left, rank, signed_before_leaving, minimums).terms
-  last = basis_on(service.left, rank, contracts, minimums).terms
+  last = basis_on(service.left, rank, recent, minimums).terms
   best = best_of([promised, last])
 
   // Stating this apart from the amount keeps the proof quick.
-  prove is_payable(service, end) == is_due(service, contracts)
+  prove is_payable(service, end) == is_due(service, recent)
   prove best.termination_days == max(promised.termination_days, last.termination_days)
   prove best.monthly_wage.units == max(promised.monthly_wage.units, last.monthly_wage.units)
   prove every minimum in minimums {

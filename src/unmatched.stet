@@ -13,13 +13,13 @@ pub data Unmatched {
 
 pub data RankedPaper { name: Text, rank: Rank }
 
-pub fn find_unmatched(served: [Rank], contracts: [Contract], minimums: [Minimum]) -> Unmatched {
-  named = served + contracts.map(version => version.rank)
+pub fn find_unmatched(served: [Rank], entered: [Contract], minimums: [Minimum]) -> Unmatched {
+  named = served + entered.map(version => version.rank)
   Unmatched {
     minimums: minimums
       .filter(minimum => not named.any(rank => rank.matches(minimum.rank)))
       .map(minimum => RankedPaper { name: minimum.name, rank: minimum.rank }),
-    contracts: contracts
+    contracts: entered
       .filter(version => not minimums.any(minimum => minimum.rank.matches(version.rank)))
       .map(version => RankedPaper { name: version.name, rank: version.rank }),
   }

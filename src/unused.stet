@@ -6,9 +6,9 @@ import ./service { Service }
 
 pub data UnusedContract { name: Text, signed: Date, from: Date, until: Date }
 
-spec fn governs_a_day(version: Contract, contracts: [Contract], service: Service) -> Bool {
+spec fn governs_a_day(version: Contract, recent: [Contract], service: Service) -> Bool {
   any date: Date {
-    service.joined <= date <= service.left and governs(version, contracts, date)
+    service.joined <= date <= service.left and governs(version, recent, date)
   }
 }
 
@@ -16,23 +16,23 @@ spec fn governs_a_day(version: Contract, contracts: [Contract], service: Service
 pub spec fn are_unused(
   listed: [UnusedContract],
   entered: [Contract],
-  contracts: [Contract],
+  recent: [Contract],
   service: Service,
 ) -> Bool {
-  listed == entered.filter(each => not governs_a_day(each, contracts, service)).map(each => {
+  listed == entered.filter(each => not governs_a_day(each, recent, service)).map(each => {
     UnusedContract { name: each.name, signed: each.signed, from: each.from, until: each.until }
   })
 }
 
-// `contracts` are those of the `entered` versions that aren't for an earlier voyage.
+// An earlier voyage's version is `entered` but isn't `recent`, so it's always listed.
 pub fn find_unused(
   entered: [Contract],
-  contracts: [Contract],
+  recent: [Contract],
   service: Service,
 ) -> List<UnusedContract> {
-  claim are_unused(result, entered, contracts, service)
+  claim are_unused(result, entered, recent, service)
 
-  used = versions_used(contracts, service)
+  used = versions_used(recent, service)
   entered.filter(each => not used.has(each)).map(each => {
     UnusedContract { name: each.name, signed: each.signed, from: each.from, until: each.until }
   })
@@ -40,35 +40,34 @@ pub fn find_unused(
 
 // A version governs from its start without a break, if at all. So it's enough to look at the days
 // on which one starts, or at the day of joining for one that started earlier.
-fn versions_used(contracts: [Contract], service: Service) -> Set<Contract> {
+fn versions_used(recent: [Contract], service: Service) -> Set<Contract> {
   claim every version: Contract {
-    result.has(version) == governs_a_day(version, contracts, service)
+    result.has(version) == governs_a_day(version, recent, service)
   }
 
   prove every version: Contract {
     every date: Date {
-      if service.joined <= date and governs(version, contracts, date) {
-        contracts.has(version)
+      if service.joined <= date and governs(version, recent, date) {
+        recent.has(version)
           and version.from <= date
-          and governs(version, contracts, max(version.from, service.joined))
+          and governs(version, recent, max(version.from, service.joined))
       }
     }
   } by {
-    governs_from_its_start(version, contracts, max(version.from, service.joined), date)
+    governs_from_its_start(version, recent, max(version.from, service.joined), date)
   }
 
-  starts = Set.of(contracts.map(each => max(each.from, service.joined))).keys()
+  starts = Set.of(recent.map(each => max(each.from, service.joined))).keys()
   prove every date in starts { service.joined <= date }
-  prove every version in contracts { starts.has(max(version.from, service.joined)) }
+  prove every version in recent { starts.has(max(version.from, service.joined)) }
   var used = Set<Contract>()
   for done, date in starts {
     invariant every version: Contract {
-      used.has(version) == any start in starts[..done] {
-        start <= service.left and governs(version, contracts, start)
-      }
+      used.has(version)
+        == any start in starts[..done] { start <= service.left and governs(version, recent, start) }
     }
 
-    if date <= service.left { used.extend(governing(contracts, date)) }
+    if date <= service.left { used.extend(governing(recent, date)) }
   }
 
   used

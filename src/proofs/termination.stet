@@ -3,9 +3,9 @@
 part of termination
 
 // The best of the last day's terms, with and without the papers from that day on.
-spec fn parting_terms(left: Date, rank: Rank, contracts: [Contract], minimums: [Minimum]) -> Terms {
-  before = terms_due(left, rank, contracts.filter(each => each.signed < left), minimums)
-  after = terms_due(left, rank, contracts, minimums)
+spec fn parting_terms(left: Date, rank: Rank, recent: [Contract], minimums: [Minimum]) -> Terms {
+  before = terms_due(left, rank, recent.filter(each => each.signed < left), minimums)
+  after = terms_due(left, rank, recent, minimums)
   Terms {
     ..after,
     monthly_wage: max(before.monthly_wage, after.monthly_wage),

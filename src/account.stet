@@ -22,7 +22,7 @@ import ./service { Ending, Service }
 import ./settlement { Settlement, is_settled, settle }
 import ./spelling
 import ./termination {
-  Termination, assess, find_lowering, is_due, next_voyage_changes_no_pay, pays_minimums,
+  Termination, assess, is_due, next_voyage_changes_no_pay, pays_minimums,
   temporary_versions_lower_no_pay,
 }
 import ./tracing {
@@ -185,8 +185,8 @@ fn in_own_currency(records: Records) -> Account {
   // Termination pay is assessed on all of the versions that count, and meets the minimums when it's
   // due.
   claim if succeeds {
-    Termination { ..result.termination, lowered_from: none }
-      == assess(records.service, recent_versions_in(records), records.minimums)
+    result.termination
+      == assess(records.service, recent_versions_in(records), records.minimums, result.periods)
   }
 
   claim if succeeds and is_due(records.service, recent_versions_in(records)) {
@@ -213,8 +213,7 @@ fn in_own_currency(records: Records) -> Account {
   months = by_month(days, hours)
   proof months_follow_records(months, work_on(days, hours), records)
   runs = periods(days)
-  var termination = assess(service, recent, records.minimums)
-  termination.lowered_from = find_lowering(termination, service, runs)
+  termination = assess(service, recent, records.minimums, runs)
   proof lowering_follows_records(termination, runs, records)
   earned = months.sum(month => month.total()) + termination.pay
   ranks_served = runs.map(period => period.basis.rank)

@@ -16,7 +16,7 @@ import ./ranks { Rank, rank_on }
 import ./service { Service }
 import ./terms { Terms, best_of, meets }
 import ./voyage {
-  are_cut_short, end_of, is_at_stake, late_papers_behind, only_adds_next,
+  are_cut_short, are_recent, end_of, is_at_stake, late_papers_behind, only_adds_next,
   same_versions_are_cut_short, stays_cut_short, versions_bearing_on_end,
 }
 
@@ -40,6 +40,26 @@ pub spec fn is_due(service: Service, recent: [Contract]) -> Bool {
     and are_cut_short(recent.filter(each => is_at_stake(each, service.left)), service.left)
 }
 
+// The best of the last day's terms, with and without the papers from that day on.
+spec fn parting_terms(left: Date, rank: Rank, recent: [Contract], minimums: [Minimum]) -> Terms {
+  before = terms_due(left, rank, recent.filter(each => each.signed < left), minimums)
+  after = terms_due(left, rank, recent, minimums)
+  Terms {
+    ..after,
+    monthly_wage: max(before.monthly_wage, after.monthly_wage),
+    termination_days: max(before.termination_days, after.termination_days),
+  }
+}
+
+// The cents of termination pay that the records call for.
+pub spec fn cents_due(service: Service, recent: [Contract], minimums: [Minimum]) -> Int {
+  opaque
+
+  if not is_due(service, recent) { return 0 }
+  rank = rank_on(service.left, service.rank, service.rank_changes)
+  cents_by(parting_terms(service.left, rank, recent, minimums))
+}
+
 // It's at least what each minimum for the last day's rank would give, to the nearest cent.
 pub spec fn pays_minimums(termination: Termination, service: Service, minimums: [Minimum]) -> Bool {
   every minimum in minimums {
@@ -53,7 +73,14 @@ pub spec fn pays_minimums(termination: Termination, service: Service, minimums: 
 
 // A paper that's signed on the way off the ship, or afterward, can add to termination pay but can't
 // take any away, either by its end date or by its terms.
-pub fn assess(service: Service, recent: [Contract], minimums: [Minimum]) -> Termination {
+pub fn assess(
+  service: Service,
+  recent: [Contract],
+  minimums: [Minimum],
+  periods: [Period],
+) -> Termination {
+  proved require are_recent(recent, service.joined)
+
   spec last_rank = rank_on(service.left, service.rank, service.rank_changes)
 
   claim fails == not (any minimum in minimums { applies(minimum, last_rank, service.left) })
@@ -69,9 +96,18 @@ pub fn assess(service: Service, recent: [Contract], minimums: [Minimum]) -> Term
       and is_nearest(result.pay.units, wage * result.days_paid, 30)
   }
 
+  // So all that's proved of `cents_due` holds of the pay.
+  claim if succeeds { result.pay.units == cents_due(service, recent, minimums) }
   claim if succeeds {
-    result.lowered_from is none
-      and is_payable(service, result.agreed_end) == is_due(service, recent)
+    is_payable(service, result.agreed_end) == is_due(service, recent)
+  }
+
+  claim if succeeds {
+    if is_due(service, recent) {
+      is_best_above(result.lowered_from, result.pay, periods)
+    } else {
+      result.lowered_from is none
+    }
   }
 
   // No contract can sign away the minimum.
@@ -100,6 +136,7 @@ pub fn assess(service: Service, recent: [Contract], minimums: [Minimum]) -> Term
   }
 
   days_paid = if is_payable(service, end) { best.termination_days } else { 0 }
+  pay = wages_for(days_paid, best)
 
   reached = max(service.left, end else service.left)
   Termination {
@@ -107,7 +144,8 @@ pub fn assess(service: Service, recent: [Contract], minimums: [Minimum]) -> Term
     signed_late: late_papers_behind(end, bearing_on_end, service.left),
     shortened_from: bearing_on_end.map(each => each.until).filter(until => until > reached).max(),
     days_paid,
-    pay: wages_for(days_paid, best),
+    pay,
+    lowered_from: if is_payable(service, end) { find_lowering(pay, periods) } else { none },
   }
 }
 
@@ -141,22 +179,17 @@ pub spec fn is_best_above(lowered: LoweredFrom?, pay: Money, periods: [Period]) 
     }
 }
 
-// Finds the period whose terms would have paid most, if that's more than was assessed.
-pub fn find_lowering(assessed: Termination, service: Service, periods: [Period]) -> LoweredFrom? {
-  claim if is_payable(service, assessed.agreed_end) {
-    is_best_above(result, assessed.pay, periods)
-  } else {
-    result is none
-  }
+// Finds the period whose terms would have paid most, if that's more than `pay`.
+fn find_lowering(pay: Money, periods: [Period]) -> LoweredFrom? {
+  claim is_best_above(result, pay, periods)
 
-  if not is_payable(service, assessed.agreed_end) { return none }
   offers = periods.map(period => {
     terms = period.basis.terms
     LoweredFrom { pay: wages_for(terms.termination_days, terms), until: period.until }
   })
 
   best = try offers.max_by(offer => (offer.pay, offer.until))
-  if best.pay > assessed.pay { best } else { none }
+  if best.pay > pay { best } else { none }
 }
 
 // Papers that are signed on the last day or afterward never lower termination pay, even what other
@@ -168,11 +201,8 @@ pub proof fn parting_papers_lower_nothing(
   minimums: [Minimum],
 ) {
   require only_adds_from(service.left, earlier, all)
-  require any minimum in minimums {
-    applies(minimum, rank_on(service.left, service.rank, service.rank_changes), service.left)
-  }
 
-  claim assess(service, earlier, minimums).pay <= assess(service, all, minimums).pay
+  claim cents_due(service, earlier, minimums) <= cents_due(service, all, minimums)
 
   spec rank = rank_on(service.left, service.rank, service.rank_changes)
   stays_due(service, earlier, all)
@@ -188,12 +218,9 @@ pub proof fn temporary_versions_lower_no_pay(
   minimums: [Minimum],
 ) {
   require only_adds_temporary(earlier, all)
-  require any minimum in minimums {
-    applies(minimum, rank_on(service.left, service.rank, service.rank_changes), service.left)
-  }
 
   claim is_due(service, earlier) == is_due(service, all)
-  claim assess(service, earlier, minimums).pay <= assess(service, all, minimums).pay
+  claim cents_due(service, earlier, minimums) <= cents_due(service, all, minimums)
 
   spec left = service.left
   spec rank = rank_on(left, service.rank, service.rank_changes)
@@ -223,12 +250,9 @@ pub proof fn next_voyage_changes_no_pay(
   minimums: [Minimum],
 ) {
   require only_adds_next(service.left, earlier, all)
-  require any minimum in minimums {
-    applies(minimum, rank_on(service.left, service.rank, service.rank_changes), service.left)
-  }
 
   claim is_due(service, earlier) == is_due(service, all)
-  claim assess(service, earlier, minimums).pay == assess(service, all, minimums).pay
+  claim cents_due(service, earlier, minimums) == cents_due(service, all, minimums)
 
   spec left = service.left
   spec rank = rank_on(left, service.rank, service.rank_changes)

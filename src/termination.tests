@@ -5,8 +5,9 @@ fn first() -> Contract {
   contract("first", from: "2026-01-01", until: "2026-06-30", post: os(900))
 }
 
+// With no periods, no pay is found to be lowered. src/lowering.tests tries that.
 fn leaving(left: Str, contracts: [Contract], ending: Ending = :dismissed) -> Termination {
-  assess(served("2026-01-01", left, ending), contracts, [minimum("OS", 100)])
+  assess(served("2026-01-01", left, ending), contracts, [minimum("OS", 100)], periods: [])
 }
 
 test "an early end is paid for unless the seafarer chose or caused it" {
@@ -69,7 +70,7 @@ test "a contract for the next voyage doesn't make this one end early" {
 
 test "the pay follows the last day's terms, where a minimum has raised them" {
   service = served("2026-01-01", "2026-03-31", :ship_sold)
-  expect assess(service, [first()], [minimum("OS", 1100)]).pay == 2200
+  expect assess(service, [first()], [minimum("OS", 1100)], periods: []).pay == 2200
 }
 
 fn late(name: Str, from: Str, until: Str) -> Contract {

@@ -2,17 +2,6 @@
 // voyage's make no difference to it.
 part of termination
 
-// The best of the last day's terms, with and without the papers from that day on.
-spec fn parting_terms(left: Date, rank: Rank, recent: [Contract], minimums: [Minimum]) -> Terms {
-  before = terms_due(left, rank, recent.filter(each => each.signed < left), minimums)
-  after = terms_due(left, rank, recent, minimums)
-  Terms {
-    ..after,
-    monthly_wage: max(before.monthly_wage, after.monthly_wage),
-    termination_days: max(before.termination_days, after.termination_days),
-  }
-}
-
 proof fn parting_terms_only_rise(
   left: Date,
   rank: Rank,
@@ -56,11 +45,10 @@ proof fn better_terms_pay_more(
   spec low = parting_terms(service.left, rank, earlier, minimums)
   spec high = parting_terms(service.left, rank, all, minimums)
 
-  require any minimum in minimums { applies(minimum, rank, service.left) }
   require if is_due(service, earlier) { is_due(service, all) }
   require low.monthly_wage <= high.monthly_wage and low.termination_days <= high.termination_days
 
-  claim assess(service, earlier, minimums).pay <= assess(service, all, minimums).pay
+  claim cents_due(service, earlier, minimums) <= cents_due(service, all, minimums)
 
   prove low.monthly_wage.units * low.termination_days
     <= high.monthly_wage.units * high.termination_days

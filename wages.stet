@@ -3,6 +3,7 @@
 pub module
 
 import ./src/account
+import ./src/comparisons  // So that whatever proves the library proves these rules too.
 import ./src/contracts
 import ./src/conversion
 import ./src/credits

@@ -1,7 +1,6 @@
 // A seafarer's wage account, and how it's rebuilt from the records.
 import json { Json }
 import time { Date }
-import ./contracts { only_adds_from, only_adds_temporary }
 import ./conversion {
   Converted, adds_up, are_rounded, are_within_a_cent, can_convert, convert_claim,
 }
@@ -12,26 +11,17 @@ import ./overtime { hours_by_day }
 import ./rates { rate_due }
 import ./records { Records }
 import ./rules {
-  are_sound, better_terms_lower_no_figure, later_papers_lower_no_period,
-  later_papers_lower_no_month, lowering_follows_records, next_voyage_changes_no_lowering,
-  lowers_no_day, lowers_no_figure, lowers_no_month, meets_minimum_pay, months_follow_records,
-  next_voyage_changes_no_month, pay_each_day, raises_only_added_days, rank_served, show_each_day,
-  shows_lowering, temporary_versions_lower_no_day, transfers_change_no_month, recent_versions_in,
+  are_sound, lowering_follows_records, meets_minimum_pay, months_follow_records, pay_each_day,
+  rank_served, recent_versions_in, show_each_day, shows_lowering,
 }
 import ./service { Ending, Service }
 import ./settlement { Settlement, is_settled, settle }
 import ./spelling
-import ./termination {
-  Termination, assess, is_due, next_voyage_changes_no_pay, pays_minimums,
-  temporary_versions_lower_no_pay,
-}
-import ./tracing {
-  TracedTransfer, are_traced, differ_in_paid_rates, paid_rates_change_no_credit, same_sum_sent,
-  splits_exactly, total_fees, trace_each,
-}
+import ./termination { Termination, assess, is_due, pays_minimums }
+import ./tracing { TracedTransfer, are_traced, splits_exactly, total_fees, trace_each }
 import ./unmatched { Unmatched, find_unmatched }
 import ./unused { UnusedContract, are_unused, find_unused }
-import ./voyage { find_recent_versions, only_adds_next }
+import ./voyage { find_recent_versions }
 
 // The claim, with all that a reader needs to check it.
 pub data Account {
@@ -255,149 +245,4 @@ fn judge_each(deductions: [Deduction], ending: Ending) -> List<JudgedDeduction> 
     == deductions.sum(each => if is_allowed(each, ending) { 0 } else { each.amount.units })
 
   deductions.map(entry => JudgedDeduction { entry, verdict: entry.verdict(ending) })
-}
-
-// Papers that are signed today or later lower nothing that was earned before today.
-pub proof fn later_papers_lower_no_earnings(today: Date, earlier: Records, all: Records) {
-  require all == Records { ..earlier, contracts: all.contracts }
-  require only_adds_from(today, earlier.contracts, all.contracts)
-
-  claim if rebuild(earlier) returns before and rebuild(all) returns after {
-    lowers_no_month(today, all.service, before.months, after.months)
-      and lowers_no_day(today, before.periods, after.periods)
-  }
-
-  if rebuild(earlier) returns before and rebuild(all) returns after {
-    later_papers_lower_no_month(today, earlier, all, before.months, after.months)
-    later_papers_lower_no_period(today, earlier, all, before.periods, after.periods)
-  }
-}
-
-// Temporary versions lower nothing that was earned, and change no day outside their own dates.
-pub proof fn temporary_versions_lower_no_earnings(earlier: Records, all: Records) {
-  require all == Records { ..earlier, contracts: all.contracts }
-  require only_adds_temporary(earlier.contracts, all.contracts)
-
-  claim if rebuild(earlier) returns before and rebuild(all) returns after {
-    lowers_no_figure(before.months, after.months)
-      and before.termination.pay <= after.termination.pay
-      and raises_only_added_days(earlier.contracts, all.contracts, before.periods, after.periods)
-  }
-
-  if rebuild(earlier) returns before and rebuild(all) returns after {
-    temporary_versions_lower_no_day(earlier, all, before.periods, after.periods)
-    better_terms_lower_no_figure(earlier, all, before.months, after.months)
-    temporary_versions_lower_no_pay(
-      all.service,
-      recent_versions_in(earlier),
-      recent_versions_in(all),
-      all.minimums,
-    )
-  }
-}
-
-// The next voyage's contracts change no figure of this one.
-pub proof fn next_voyage_changes_no_figure(earlier: Records, all: Records) {
-  require all == Records { ..earlier, contracts: all.contracts }
-  require only_adds_next(all.service.left, earlier.contracts, all.contracts)
-
-  claim if rebuild(earlier) returns before and rebuild(all) returns after {
-    before.months == after.months
-      and before.termination.pay == after.termination.pay
-      and before.termination.lowered_from == after.termination.lowered_from
-      and before.settlement == after.settlement
-      and before.converted == after.converted
-  }
-
-  if rebuild(earlier) returns before and rebuild(all) returns after {
-    next_voyage_changes_no_month(earlier, all, before.months, after.months)
-    next_voyage_changes_no_pay(
-      all.service,
-      recent_versions_in(earlier),
-      recent_versions_in(all),
-      all.minimums,
-    )
-    next_voyage_changes_no_lowering(earlier, all, before.termination, after.termination)
-
-    // The same claim is converted at the same rate.
-    prove before.settlement == after.settlement
-    prove before.converted?.rate == after.converted?.rate
-  }
-}
-
-// Nor do an earlier voyage's. They change just the two lists of papers to check.
-pub proof fn earlier_voyages_change_no_figure(one: Records, other: Records) {
-  require other == Records { ..one, contracts: other.contracts }
-  require recent_versions_in(one) == recent_versions_in(other)
-
-  claim if rebuild(one) returns before and rebuild(other) returns after {
-    before == Account {
-      ..after,
-      unmatched_ranks: before.unmatched_ranks,
-      unused_contracts: before.unused_contracts,
-    }
-  }
-
-  if rebuild(one) returns before and rebuild(other) returns after {
-    // The same claim is converted at the same rate.
-    prove before.settlement == after.settlement
-    prove before.converted?.rate == after.converted?.rate
-    prove before.converted == after.converted
-  }
-}
-
-// The rate that the agent says it used never changes the total that's owed.
-pub proof fn paid_rates_change_no_total(one: Records, other: Records) {
-  require other == Records { ..one, transfers: other.transfers }
-  require differ_in_paid_rates(one.transfers, other.transfers)
-
-  claim if rebuild(one) returns before and rebuild(other) returns after {
-    before.settlement.owed.total == after.settlement.owed.total
-      and before.converted?.owed.total == after.converted?.owed.total
-  }
-
-  if rebuild(one) returns before and rebuild(other) returns after {
-    transfers_change_no_month(one, other, before.months, after.months)
-    paid_rates_change_no_credit(
-      one.transfers,
-      other.transfers,
-      spelling.key(one.currency),
-      one.rates,
-      before.transfers,
-      after.transfers,
-    )
-  }
-}
-
-// So long as as much was sent, no rate, fee or receipt changes the underpayment.
-pub proof fn only_the_sum_sent_bears_on_underpayment(one: Records, other: Records) {
-  require other == Records { ..one, transfers: other.transfers, rates: other.rates }
-  require one.transfers.sum(each => each.amount.units)
-    == other.transfers.sum(each => each.amount.units)
-
-  claim if rebuild(one) returns before and rebuild(other) returns after {
-    before.settlement.owed.underpayment == after.settlement.owed.underpayment
-  }
-
-  // Nor the converted underpayment, unless it's the rate that it's converted at.
-  claim if rebuild(one) returns before
-      and rebuild(other) returns after
-      and before.converted?.rate.rate == after.converted?.rate.rate {
-    before.converted?.owed.underpayment == after.converted?.owed.underpayment
-  }
-
-  if rebuild(one) returns before and rebuild(other) returns after {
-    transfers_change_no_month(one, other, before.months, after.months)
-    same_sum_sent(before.transfers, one.transfers)
-    same_sum_sent(after.transfers, other.transfers)
-  }
-}
-
-// Asking for the claim in another currency changes nothing else in the account.
-pub proof fn claim_in_changes_no_figure(plain: Records, asking: Records) {
-  require plain == Records { ..asking, claim_in: none }
-
-  claim if rebuild(asking) returns after {
-    rebuild(plain) returns before and before == Account { ..after, converted: none }
-  }
 }

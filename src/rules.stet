@@ -2,11 +2,8 @@
 part proofs/rules
 
 import time { Date, YearMonth }
-import ./contracts { Contract, adds_cover, only_adds_from, only_adds_temporary }
-import ./days {
-  Period, cover_due, some_period_holds, cover_service, later_papers_lower_nothing, meets_all,
-  next_voyage_changes_no_term, run_unbroken, temporary_versions_lower_no_term, terms_due,
-}
+import ./contracts { Contract }
+import ./days { Period, cover_due, cover_service, run_unbroken, some_period_holds, terms_due }
 import ./earnings { Month, Worked, pay_each_month, pays_for }
 import ./money { is_nearest }
 import ./overtime { could_be_worked, entered_on }
@@ -18,7 +15,7 @@ import ./spelling
 import ./termination { Termination, cents_by, is_best_above, is_due }
 import ./terms { Terms, meets }
 import ./tracing { can_be_traced }
-import ./voyage { only_adds_next, recent_versions }
+import ./voyage { recent_versions }
 
 // The records have none of the faults that are listed in NOTES.md, and every day has a minimum.
 pub spec fn are_sound(records: Records) -> Bool {
@@ -136,69 +133,6 @@ pub spec fn shows_lowering(termination: Termination, records: Records) -> Bool {
     not is_due(service, recent_versions_in(records)) or every date: Date {
       if service.joined <= date <= service.left {
         cents_by(terms_on(records, date)) <= termination.pay.units
-      }
-    }
-  }
-}
-
-// No figure has fallen in a month whose days of service were all before today.
-pub spec fn lowers_no_month(
-  today: Date,
-  service: Service,
-  before: [Month],
-  after: [Month],
-) -> Bool {
-  every was in before {
-    every now in after {
-      if was.month == now.month and every date in dates_in(was.month, service) { date < today } {
-        was.wages <= now.wages
-          and was.overtime_pay <= now.overtime_pay
-          and was.leave_pay <= now.leave_pay
-      }
-    }
-  }
-}
-
-// No term has fallen on a day before today.
-pub spec fn lowers_no_day(today: Date, before: [Period], after: [Period]) -> Bool {
-  every was in before {
-    every now in after {
-      every date: Date {
-        if was.from <= date <= was.until and now.from <= date <= now.until and date < today {
-          meets(now.basis.terms, was.basis.terms)
-        }
-      }
-    }
-  }
-}
-
-// No figure has fallen in any month.
-pub spec fn lowers_no_figure(before: [Month], after: [Month]) -> Bool {
-  every was in before {
-    every now in after {
-      if was.month == now.month {
-        was.wages <= now.wages
-          and was.overtime_pay <= now.overtime_pay
-          and was.leave_pay <= now.leave_pay
-      }
-    }
-  }
-}
-
-// No day's terms have fallen, and they've changed only within the dates of a version that's added.
-pub spec fn raises_only_added_days(
-  earlier: [Contract],
-  all: [Contract],
-  before: [Period],
-  after: [Period],
-) -> Bool {
-  every was in before {
-    every now in after {
-      every date: Date {
-        if was.from <= date <= was.until and now.from <= date <= now.until {
-          meets(now.basis.terms, was.basis.terms)
-            and (now.basis.terms == was.basis.terms or adds_cover(earlier, all, date))
-        }
       }
     }
   }

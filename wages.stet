@@ -4,9 +4,11 @@ pub module
 
 import ./src/account
 import ./src/comparisons  // So that whatever proves the library proves these rules too.
+import ./src/conflict
 import ./src/contracts
 import ./src/conversion
 import ./src/credits
+import ./src/currencies
 import ./src/days
 import ./src/earnings
 import ./src/money
@@ -62,7 +64,7 @@ pub type Transfer = credits.Transfer
 pub type Fee = credits.Fee
 pub type Receipt = credits.Receipt
 pub type PublishedRate = rates.PublishedRate
-pub type Currency = rates.Currency
+pub type Currency = currencies.Currency
 pub type Rate = rates.Rate
 pub type Source = rates.Source
 pub type ClaimIn = conversion.ClaimIn
@@ -95,6 +97,6 @@ pub type Money = money.Money
 pub type Hours = overtime.Hours
 
 // Why records are refused.
-pub type Conflict = records.Conflict
+pub type Conflict = conflict.Conflict
 pub type NoMinimum = days.NoMinimum
 pub type OvertimeProblem = overtime.OvertimeProblem

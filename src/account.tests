@@ -1,9 +1,9 @@
+import ./conflict { Conflict }
 import ./conversion { ClaimIn }
 import ./credits { Fee, Receipt, Transfer }
 import ./days { Minimum, NoMinimum }
 import ./overtime { Overtime, OvertimeProblem }
 import ./ranks { RankChange }
-import ./records { Conflict }
 import ./samples { ana, ben, contract, currency, day, minimum, os, published, rank, transfer }
 import ./settlement { Claim }
 

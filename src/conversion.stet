@@ -1,17 +1,16 @@
 // The claim in another currency, for a family that thinks in its own money.
 import time { Date }
+import ./conflict { Conflict }
+import ./currencies { Currency }
+import ./exchange_limits { max_converted }
 import ./money { Money, is_nearest }
-import ./rates { Currency, PublishedRate, Rate, index_rates, rate_due, rates_agree }
-import ./records { Conflict }
+import ./rates { PublishedRate, Rate, index_rates, rate_due, rates_agree }
 import ./settlement { Claim }
 
 // The currency that the claim is wanted in, and the day whose rate it takes.
 pub data ClaimIn { currency: Currency, date: Date }
 
 pub data Converted { rate: PublishedRate, owed: Claim }
-
-// No figure times the rate may be further from zero than this.
-pub const max_converted = 1_000_000_000_000_000
 
 // A figure times a rate is a whole number of millionths of a cent.
 const cent = 1_000_000

@@ -3,11 +3,12 @@
 // calls none of the library's logic.
 import time { Date }
 import ./account { rebuild }
+import ./conflict { Conflict }
 import ./conversion { ClaimIn }
 import ./credits { Deduction, Payment, Transfer }
 import ./money { Money }
 import ./rates { PublishedRate, Rate }
-import ./records { Conflict, Records }
+import ./records { Records }
 import ./samples { ana, currency, day, published }
 
 // The ranges are narrow, so that ties and odd cents are common.

@@ -1,7 +1,8 @@
 // What the employer says it has paid or may keep, and how much of that counts.
 import time { Date }
+import ./currencies { Currency }
 import ./money { Amount, Money }
-import ./rates { Currency, Rate }
+import ./rates { Rate }
 import ./service { Ending }
 import ./spelling
 

@@ -1,6 +1,7 @@
 // Compares whole accounts with a slow model that's written from the rules in README.md. The model
 // counts days from 1 January 2028 and money in cents, and calls none of the library's logic.
 import time { Date }
+import ./account as wages { Account, rebuild }
 import ./contracts { Contract }
 import ./days { Basis, Cover, Minimum, NoMinimum, Period }
 import ./money { Money }
@@ -12,7 +13,6 @@ import ./service { Ending, Service }
 import ./statement { render }
 import ./termination { Termination }
 import ./terms { Terms }
-import ./account as wages { Account, rebuild }
 
 // Dates fall on every fifth day, so that they often coincide.
 type Step = Int where 0 <= it <= 17

@@ -1,29 +1,13 @@
-// Currencies, and the exchange rates that were published for them.
+// The exchange rates that were published, and which one a day takes.
 import time { Date }
-import unicode
+import ./conflict { Conflict }
+import ./currencies { Currency }
+import ./exchange_limits { max_rate_age }
 import ./money { Amount, Money, is_nearest }
-import ./records { Conflict }
 import ./spelling
-
-// A currency as it was typed. Two are the same if their keys are, as with ranks.
-pub type Currency { name: Text, pub readonly key: Text }
-
-pub Currency is Shown, FromText {
-  misfit = "can't be blank"
-
-  fn text(self) -> Text { @name }
-
-  fn read(text: Str) -> Currency? {
-    if spelling.is_blank(text) { return none }
-    Currency { name: unicode.trim(text), key: spelling.key(text) }
-  }
-}
 
 // How much of another currency one unit of the account's buys.
 pub type Rate = Decimal(6) where 0.0001 <= it <= 10_000_000
-
-// A rate is used for up to this many days after its date.
-pub const max_rate_age = 7
 
 // Who published a rate.
 pub type Source = Text

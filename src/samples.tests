@@ -3,10 +3,11 @@ import time { Date }
 import ./account { Account, rebuild }
 import ./contracts { Contract }
 import ./credits { Receipt, Transfer }
+import ./currencies { Currency }
 import ./days { Minimum }
 import ./money { Amount }
 import ./ranks { Rank }
-import ./rates { Currency, PublishedRate, Rate }
+import ./rates { PublishedRate, Rate }
 import ./records { Records }
 import ./service { Ending, Service }
 import ./spelling

@@ -1,10 +1,11 @@
 // Ranks, references and citations go by what a reader sees, however they were typed or pasted.
 import unicode
+import ./account { rebuild }
+import ./conflict { Conflict }
 import ./credits { Authority, Citation, Evidence }
 import ./ranks { Rank }
-import ./records { Conflict, Records }
+import ./records { Records }
 import ./samples { ben, minimum, rank, transfer }
-import ./account { rebuild }
 
 // Any two of these are different words, though some are close.
 table Word   | lower: Str   | upper: Str {

@@ -1,6 +1,7 @@
 // The account as a statement that the worker can go through with the seafarer.
 import printf { replace_control_chars }
 import unicode { Align, format_table }
+import ./account as wages { Account }
 import ./credits { Verdict }
 import ./days { Basis }
 import ./money { Money }
@@ -8,7 +9,6 @@ import ./rates { Rate }
 import ./tracing { FeeVerdict, Exchange, TracedTransfer, ValuedReceipt, total_loss }
 import ./unmatched { Unmatched }
 import ./unused { UnusedContract }
-import ./account as wages { Account }
 
 pub fn render(account: Account) -> Text {
   sections = [

@@ -1,3 +1,4 @@
+import ./account as wages { rebuild }
 import ./conversion { ClaimIn }
 import ./credits { Authority, Deduction, Fee, Payment, Receipt, Transfer }
 import ./money { Amount }
@@ -6,7 +7,6 @@ import ./samples {
   ab, ana, ben, contract, currency, day, has_line, minimum, published, rank, transfer,
 }
 import ./service { Ending }
-import ./account as wages { rebuild }
 
 fn shows(records: Records, text: Str) -> Bool { render(rebuild(records)).contains(text) }
 

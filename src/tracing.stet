@@ -1,13 +1,11 @@
 // What became of each sum that was sent home.
 part proofs/tracing
 
+import ./conflict { Conflict }
 import ./credits { Receipt, Transfer, fee_of, is_foreign, net_of }
+import ./exchange_limits { margin_percent }
 import ./money { Money }
 import ./rates { PublishedRate, RateIndex, cents_at, convert, index_rates, rate_due, rates_agree }
-import ./records { Conflict }
-
-// Rates move, so a transfer's receipts may be worth this much more than its net.
-pub const margin_percent = 5
 
 pub data TracedTransfer {
   entry: Transfer,

@@ -3,10 +3,11 @@
 // library's logic.
 import time { Date }
 import ./account { rebuild }
+import ./conflict { Conflict }
 import ./credits { Fee, Receipt, Transfer }
 import ./money { Money }
 import ./rates { PublishedRate, Rate }
-import ./records { Conflict, Records }
+import ./records { Records }
 import ./samples { ana, currency, day }
 
 table Unit | published_as: Str | received_as: Str {

@@ -21,7 +21,7 @@ import ./src/settlement
 import ./src/statement
 import ./src/termination
 import ./src/terms
-import ./src/tracing
+import ./src/transfers
 import ./src/unmatched
 import ./src/unused
 
@@ -60,17 +60,17 @@ pub type PaymentKind = credits.PaymentKind
 pub type Deduction = credits.Deduction
 pub type DeductionKind = credits.DeductionKind
 pub type Chargeable = credits.Chargeable
-pub type Transfer = credits.Transfer
-pub type Fee = credits.Fee
-pub type Receipt = credits.Receipt
+pub type Transfer = transfers.Transfer
+pub type Fee = transfers.Fee
+pub type Receipt = transfers.Receipt
 pub type PublishedRate = rates.PublishedRate
 pub type Currency = currencies.Currency
 pub type Rate = rates.Rate
 pub type Source = rates.Source
 pub type ClaimIn = conversion.ClaimIn
-pub type Citation = credits.Citation
+pub type Citation = transfers.Citation
 pub type Authority = credits.Authority
-pub type Evidence = credits.Evidence
+pub type Evidence = transfers.Evidence
 pub type Amount = money.Amount
 
 // What's returned.
@@ -86,10 +86,10 @@ pub type Termination = termination.Termination
 pub type LoweredFrom = termination.LoweredFrom
 pub type JudgedDeduction = account.JudgedDeduction
 pub type Verdict = credits.Verdict
-pub type TracedTransfer = tracing.TracedTransfer
-pub type FeeVerdict = tracing.FeeVerdict
-pub type Exchange = tracing.Exchange
-pub type ValuedReceipt = tracing.ValuedReceipt
+pub type TracedTransfer = transfers.TracedTransfer
+pub type FeeVerdict = transfers.FeeVerdict
+pub type Exchange = transfers.Exchange
+pub type ValuedReceipt = transfers.ValuedReceipt
 pub type Settlement = settlement.Settlement
 pub type Claim = settlement.Claim
 pub type Converted = conversion.Converted

@@ -4,7 +4,7 @@ import time { Date }
 import ./conversion {
   Converted, adds_up, are_rounded, are_within_a_cent, can_convert, convert_claim,
 }
-import ./credits { Deduction, Payment, Verdict, has_each_receipt_once, is_allowed }
+import ./credits { Deduction, Payment, Verdict, is_allowed }
 import ./days { Period, days_served, meets_minimums, periods }
 import ./earnings { Month, by_month, work_on }
 import ./overtime { hours_by_day }
@@ -14,11 +14,13 @@ import ./rules {
   are_sound, lowering_follows_records, meets_minimum_pay, months_follow_records, pay_each_day,
   rank_served, recent_versions_in, show_each_day, shows_lowering,
 }
-import ./service { Ending, Service }
+import ./service { Ending, Service, check_rank_changes }
 import ./settlement { Settlement, is_settled, settle }
 import ./spelling
 import ./termination { Termination, assess, is_due, pays_minimums }
-import ./tracing { TracedTransfer, are_traced, splits_exactly, total_fees, trace_each }
+import ./transfers {
+  TracedTransfer, are_traced, has_each_receipt_once, splits_exactly, total_fees, trace_each,
+}
 import ./unmatched { Unmatched, find_unmatched }
 import ./unused { UnusedContract, are_unused, find_unused }
 import ./voyage { find_recent_versions }
@@ -187,7 +189,7 @@ fn in_own_currency(records: Records) -> Account {
   claim if succeeds { shows_lowering(result.termination, records) }
 
   own = spelling.key(records.currency)
-  records.refuse_conflicts(own)
+  check_rank_changes(records.service)
   transfers = trace_each(records.transfers, own, records.rates)
 
   service = records.service

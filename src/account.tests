@@ -1,11 +1,11 @@
 import ./conflict { Conflict }
 import ./conversion { ClaimIn }
-import ./credits { Fee, Receipt, Transfer }
 import ./days { Minimum, NoMinimum }
 import ./overtime { Overtime, OvertimeProblem }
 import ./ranks { RankChange }
 import ./samples { ana, ben, contract, currency, day, minimum, os, published, rank, transfer }
 import ./settlement { Claim }
+import ./transfers { Fee, Receipt, Transfer }
 
 fn two_months() -> Records {
   Records { ..ben("2026-02-28", :ship_sold), minimums: [minimum("OS", 700), minimum("AB", 1200)] }

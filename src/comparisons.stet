@@ -20,7 +20,7 @@ import ./termination {
   Termination, is_due, next_voyage_changes_no_pay, temporary_versions_lower_no_pay,
 }
 import ./terms { meets }
-import ./tracing { differ_in_paid_rates, paid_rates_change_no_credit, same_sum_sent }
+import ./transfers { differ_in_paid_rates, paid_rates_change_no_credit, same_sum_sent }
 import ./voyage { only_adds_next }
 
 // Papers that are signed today or later lower nothing that was earned before today.

@@ -1,9 +1,10 @@
 // The owner's cases on the claim in another currency, and the edges around them.
 import ./account { Account, rebuild }
-import ./credits { Fee, Payment, Receipt, Transfer }
+import ./credits { Payment }
 import ./records { Records }
 import ./samples { ana, currency, day, has_line, published }
 import ./statement { render }
+import ./transfers { Fee, Receipt, Transfer }
 
 // The figures are in the statement's order.
 fn owing(total: Money, underpayment: Money, improper: Money, missing: Money) -> Claim {

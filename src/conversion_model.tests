@@ -5,11 +5,12 @@ import time { Date }
 import ./account { rebuild }
 import ./conflict { Conflict }
 import ./conversion { ClaimIn }
-import ./credits { Deduction, Payment, Transfer }
+import ./credits { Deduction, Payment }
 import ./money { Money }
 import ./rates { PublishedRate, Rate }
 import ./records { Records }
 import ./samples { ana, currency, day, published }
+import ./transfers { Transfer }
 
 // The ranges are narrow, so that ties and odd cents are common.
 type Day = Int where 0 <= it <= 9

@@ -1,8 +1,9 @@
 // These tests run the real main on a simulated machine.
 import json
 import server/scenarios { CommandResult, run_command, start_command }
-import ./credits { Deduction, Receipt, Transfer }
+import ./credits { Deduction }
 import ./samples { ana, day, published }
+import ./transfers { Receipt, Transfer }
 
 const example: Str = embed "../examples/extended.json"
 const example_statement: Str = embed "../examples/extended.txt"

@@ -9,12 +9,12 @@ import ./money { is_nearest }
 import ./overtime { could_be_worked, entered_on }
 import ./ranks { Rank, rank_on }
 import ./rates { rates_agree }
-import ./records { Records, rank_changes_agree, transfers_agree }
-import ./service { Service }
+import ./records { Records }
+import ./service { Service, rank_changes_agree }
 import ./spelling
 import ./termination { Termination, cents_by, is_best_above, is_due }
 import ./terms { Terms, meets }
-import ./tracing { can_be_traced }
+import ./transfers { can_be_traced, transfers_agree }
 import ./voyage { recent_versions }
 
 // The records have none of the faults that are listed in NOTES.md, and every day has a minimum.

@@ -2,7 +2,6 @@
 import time { Date }
 import ./account { Account, rebuild }
 import ./contracts { Contract }
-import ./credits { Receipt, Transfer }
 import ./currencies { Currency }
 import ./days { Minimum }
 import ./money { Amount }
@@ -12,6 +11,7 @@ import ./records { Records }
 import ./service { Ending, Service }
 import ./spelling
 import ./terms { TerminationDays, Terms }
+import ./transfers { Receipt, Transfer }
 
 pub fn day(text: Str) -> Date { Date.read(text) else panic("a test's date is valid") }
 

@@ -2,7 +2,7 @@
 import ./credits { Deduction, Payment, is_allowed }
 import ./money { Money }
 import ./service { Ending }
-import ./tracing { TracedTransfer, splits_exactly, total_fees }
+import ./transfers { TracedTransfer, splits_exactly, total_fees }
 
 pub data Settlement {
   earned: Money,

@@ -1,5 +1,5 @@
 import ./samples { day, transfer }
-import ./tracing { trace_each }
+import ./transfers { trace_each }
 
 test "the claim separates its three causes" {
   date = day("2026-01-31")

@@ -2,10 +2,11 @@
 import unicode
 import ./account { rebuild }
 import ./conflict { Conflict }
-import ./credits { Authority, Citation, Evidence }
+import ./credits { Authority }
 import ./ranks { Rank }
 import ./records { Records }
 import ./samples { ben, minimum, rank, transfer }
+import ./transfers { Citation, Evidence }
 
 // Any two of these are different words, though some are close.
 table Word   | lower: Str   | upper: Str {

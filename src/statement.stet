@@ -6,7 +6,7 @@ import ./credits { Verdict }
 import ./days { Basis }
 import ./money { Money }
 import ./rates { Rate }
-import ./tracing { FeeVerdict, Exchange, TracedTransfer, ValuedReceipt, total_loss }
+import ./transfers { FeeVerdict, Exchange, TracedTransfer, ValuedReceipt, total_loss }
 import ./unmatched { Unmatched }
 import ./unused { UnusedContract }
 

@@ -1,12 +1,13 @@
 import ./account as wages { rebuild }
 import ./conversion { ClaimIn }
-import ./credits { Authority, Deduction, Fee, Payment, Receipt, Transfer }
+import ./credits { Authority, Deduction, Payment }
 import ./money { Amount }
 import ./records { Records }
 import ./samples {
   ab, ana, ben, contract, currency, day, has_line, minimum, published, rank, transfer,
 }
 import ./service { Ending }
+import ./transfers { Fee, Receipt, Transfer }
 
 fn shows(records: Records, text: Str) -> Bool { render(rebuild(records)).contains(text) }
 

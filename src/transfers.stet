@@ -1,11 +1,94 @@
-// What became of each sum that was sent home.
-part proofs/tracing
+// Money sent home: what's entered, what's refused, and what became of each sum.
+part proofs/transfers
 
+import time { Date }
 import ./conflict { Conflict }
-import ./credits { Receipt, Transfer, fee_of, is_foreign, net_of }
+import ./credits { Authority }
+import ./currencies { Currency }
 import ./exchange_limits { margin_percent }
-import ./money { Money }
-import ./rates { PublishedRate, RateIndex, cents_at, convert, index_rates, rate_due, rates_agree }
+import ./money { Amount, Money }
+import ./rates {
+  PublishedRate, Rate, RateIndex, cents_at, convert, index_rates, rate_due, rates_agree,
+}
+import ./spelling
+
+// A transfer's reference, which tells it from the others.
+pub type Citation = Text where not spelling.is_blank(it), "can't be blank"
+
+// How a receipt was confirmed, such as by the family's bank statement.
+pub type Evidence = Text
+  where not spelling.says_nothing(it),
+    "can't be blank, bare marks or a word for none. If nothing confirms it, leave out the receipt"
+
+// Money that's said to have been sent home. It may arrive in parts, or not at all.
+pub data Transfer {
+  reference: Citation,
+  date: Date,
+  amount: Amount,
+  receipts: List<Receipt> = [],
+  fee: Fee? = none,
+}
+
+// A charge that was taken out of a transfer's amount.
+pub data Fee { amount: Amount, authority: Authority? = none }
+
+// Its amount is in the account's currency, unless it names another.
+pub data Receipt {
+  date: Date,
+  amount: Amount,
+  evidence: Evidence,
+  currency: Currency? = none,
+  paid_rate: Rate? = none,  // The rate that the agent really used, for a foreign receipt.
+}
+
+// `own` is the key of the account's currency.
+spec fn is_foreign(receipt: Receipt, own: Str) -> Bool {
+  receipt.currency is some(currency) and currency.key != own
+}
+
+fn Receipt.foreign_currency(self, own: Str) -> read Currency? {
+  claim result == if is_foreign(self, own) { @currency } else { none }
+
+  if @currency is some(currency) and currency.key != own { currency } else { none }
+}
+
+// Nothing tells the two apart. A paid rate doesn't, since it's just the agent's word.
+spec fn are_one_receipt(a: Receipt, b: Receipt, own: Str) -> Bool {
+  a.date == b.date
+    and a.amount == b.amount
+    and (a.currency?.key else own) == (b.currency?.key else own)
+    and spelling.key(a.evidence) == spelling.key(b.evidence)
+}
+
+pub spec fn has_each_receipt_once(transfer: Transfer, own: Str) -> Bool {
+  every at, receipt in transfer.receipts {
+    every before in 0..at { not are_one_receipt(transfer.receipts[before], receipt, own) }
+  }
+}
+
+// The cents that a transfer has receipts for in the account's own currency.
+spec fn receipted(transfer: Transfer, own: Str) -> Int {
+  transfer.receipts.sum(receipt => if is_foreign(receipt, own) { 0 } else { receipt.amount.units })
+}
+
+fn Transfer.received_in(self, own: Str) -> Money {
+  claim result.units == receipted(self, own)
+
+  @receipts.sum(each => if each.foreign_currency(own) is none { Money(each.amount) } else { 0 })
+}
+
+spec fn fee_of(transfer: Transfer) -> Int {
+  if transfer.fee is some(fee) { fee.amount.units } else { 0 }
+}
+
+spec fn net_of(transfer: Transfer) -> Int { transfer.amount.units - fee_of(transfer) }
+
+pub fn Transfer.fee_amount(self) -> Money {
+  if @fee is some(fee) { fee.amount } else { 0 }
+}
+
+// What should have reached home.
+pub fn Transfer.net(self) -> Money { Money(@amount) - @fee_amount() }
 
 pub data TracedTransfer {
   entry: Transfer,
@@ -72,6 +155,23 @@ spec fn worth_of(transfer: Transfer, own: Str, rates: [PublishedRate]) -> Int {
   transfer.receipts.sum(receipt => value_of(receipt, own, rates))
 }
 
+// Each transfer has its own reference, no fee or receipts that are too large, and no receipt that's
+// repeated or too early, or that has a paid rate and isn't foreign.
+pub spec fn transfers_agree(transfers: [Transfer], own: Str) -> Bool {
+  every at, transfer in transfers {
+    net_of(transfer) >= 0
+      and has_each_receipt_once(transfer, own)
+      and receipted(transfer, own) <= net_of(transfer)
+      and (every receipt in transfer.receipts { transfer.date <= receipt.date })
+      and (every receipt in transfer.receipts {
+        receipt.paid_rate is none or is_foreign(receipt, own)
+      })
+      and every before in 0..at {
+        spelling.key(transfers[before].reference) != spelling.key(transfer.reference)
+      }
+  }
+}
+
 // Each foreign receipt has a rate, and together the receipts aren't over 5% above the net.
 pub spec fn can_be_traced(transfer: Transfer, own: Str, rates: [PublishedRate]) -> Bool {
   100 * worth_of(transfer, own, rates) <= 105 * net_of(transfer)
@@ -96,7 +196,7 @@ spec fn shows_exchange(traced: TracedTransfer, own: Str, rates: [PublishedRate])
     and every each in exchange.receipts { is_valued(each, own, rates) }
 }
 
-pub spec fn is_traced(traced: TracedTransfer, own: Str, rates: [PublishedRate]) -> Bool {
+spec fn is_traced(traced: TracedTransfer, own: Str, rates: [PublishedRate]) -> Bool {
   transfer = traced.entry
   has_authority = transfer.fee is some(fee) and fee.authority is not none
   losses = transfer.receipts.sum(receipt => loss_of(receipt, own, rates))
@@ -119,19 +219,68 @@ pub spec fn are_traced(
 }
 
 pub fn trace_each(transfers: [Transfer], own: Str, rates: [PublishedRate]) -> List<TracedTransfer> {
-  proved require every transfer in transfers { net_of(transfer) >= 0 }
-
   claim succeeds
-    == (rates_agree(own, rates)
+    == (transfers_agree(transfers, own)
+      and rates_agree(own, rates)
       and every transfer in transfers { can_be_traced(transfer, own, rates) })
   claim if succeeds { are_traced(result, transfers, own, rates) }
   claim if succeeds {
     every each in result { splits_exactly(each) }
   }
 
+  check_transfers(transfers, own)
   index = index_rates(own, rates)
   transfers.map(transfer => trace_one(transfer, own, index))
 }
+
+// A transfer or a receipt that's entered twice, or a foreign receipt whose currency was left out,
+// would pass for wages that were paid.
+fn check_transfers(transfers: [Transfer], own: Str) {
+  claim succeeds == transfers_agree(transfers, own)
+
+  var seen = Set<Text>()
+  for transfer in transfers {
+    reference = transfer.reference
+    if not seen.add(spelling.key(reference)) { fail Conflict.repeated_transfer(reference) }
+    check_repeated_receipts(transfer, own)
+    if transfer.net() < 0 { fail Conflict.fee_above_amount(reference) }
+    received = transfer.received_in(own)
+    if received > transfer.amount { fail Conflict.received_more_than_sent(reference) }
+    if received > transfer.net() { fail Conflict.received_more_than_net(reference) }
+    if transfer.receipts.any(receipt => receipt.date < transfer.date) {
+      fail Conflict.received_before_sent(reference)
+    }
+
+    for receipt in transfer.receipts {
+      if receipt.paid_rate is not none and receipt.foreign_currency(own) is none {
+        fail Conflict.paid_rate_not_foreign(reference, receipt.date)
+      }
+    }
+  }
+}
+
+fn check_repeated_receipts(transfer: Transfer, own: Str) {
+  claim succeeds == has_each_receipt_once(transfer, own)
+
+  keys = transfer.receipts.map(receipt => ReceiptKey {
+    date: receipt.date,
+    amount: receipt.amount,
+    currency: receipt.currency?.key else own,
+    evidence: spelling.key(receipt.evidence),
+  })
+
+  prove has_each_receipt_once(transfer, own) == every at, key in keys {
+    every before in 0..at { keys[before] != key }
+  }
+
+  var seen = Set<ReceiptKey>()
+  for key in keys {
+    if not seen.add(key) { fail Conflict.repeated_receipt(transfer.reference, key.date) }
+  }
+}
+
+// What tells one receipt from another.
+data ReceiptKey { date: Date, amount: Amount, currency: Text, evidence: Text }
 
 fn trace_one(transfer: Transfer, own: Str, index: RateIndex) -> TracedTransfer {
   proved require net_of(transfer) >= 0

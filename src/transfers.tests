@@ -1,6 +1,5 @@
 // The owner's cases on money sent home, and the edges around them.
 import ./account { Account, rebuild }
-import ./credits { Fee }
 import ./money { Amount }
 import ./rates { Rate }
 import ./records { Records }

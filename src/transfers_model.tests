@@ -4,11 +4,11 @@
 import time { Date }
 import ./account { rebuild }
 import ./conflict { Conflict }
-import ./credits { Fee, Receipt, Transfer }
 import ./money { Money }
 import ./rates { PublishedRate, Rate }
 import ./records { Records }
 import ./samples { ana, currency, day }
+import ./transfers { Fee, Receipt, Transfer }
 
 table Unit | published_as: Str | received_as: Str {
   php      | "PHP"             | " php"

@@ -1,5 +1,5 @@
 // Why sums over what was traced are the sums that the entries call for.
-part of tracing
+part of transfers
 
 proof fn valued_receipts_add_up(
   valued: [ValuedReceipt],

@@ -5,6 +5,7 @@ import ./conversion {
   Converted, adds_up, are_rounded, are_within_a_cent, can_convert, convert_claim,
 }
 import ./credits { Deduction, Payment, Verdict, is_allowed }
+import ./currencies { OwnCurrency }
 import ./days { Period, days_served, meets_minimums, periods }
 import ./earnings { Month, by_month, work_on }
 import ./overtime { hours_by_day }
@@ -16,7 +17,6 @@ import ./rules {
 }
 import ./service { Ending, Service, check_rank_changes }
 import ./settlement { Settlement, is_settled, settle }
-import ./spelling
 import ./termination { Termination, assess, is_due, pays_minimums }
 import ./transfers {
   TracedTransfer, are_traced, has_each_receipt_once, splits_exactly, total_fees, trace_each,
@@ -70,7 +70,7 @@ pub fn rebuild(records: Records) -> Account {
 
   var account = in_own_currency(records)
   if records.claim_in is some(wanted) {
-    own = spelling.key(records.currency)
+    own = OwnCurrency(records.currency)
     account.converted = convert_claim(account.settlement.owed, wanted, own, records.rates)
   }
 
@@ -79,7 +79,7 @@ pub fn rebuild(records: Records) -> Account {
 
 spec fn can_meet_claim_in(records: Records, settlement: Settlement) -> Bool {
   wanted = records.claim_in else return true
-  can_convert(settlement.owed, wanted, spelling.key(records.currency), records.rates)
+  can_convert(settlement.owed, wanted, OwnCurrency(records.currency), records.rates)
 }
 
 // All of the account but `converted`.
@@ -103,7 +103,7 @@ fn in_own_currency(records: Records) -> Account {
   // One receipt never counts twice toward a transfer.
   claim if succeeds {
     every each in result.transfers {
-      has_each_receipt_once(each.entry, spelling.key(records.currency))
+      has_each_receipt_once(each.entry, OwnCurrency(records.currency))
     }
   }
 
@@ -123,7 +123,7 @@ fn in_own_currency(records: Records) -> Account {
   }
 
   claim if succeeds {
-    are_traced(result.transfers, records.transfers, spelling.key(records.currency), records.rates)
+    are_traced(result.transfers, records.transfers, OwnCurrency(records.currency), records.rates)
       and result.transfers.sum(each => each.received.units)
         == result.settlement.received_at_home.units
       and result.transfers.sum(each => each.missing.units)
@@ -188,7 +188,7 @@ fn in_own_currency(records: Records) -> Account {
   // No termination pay that a day's terms promised is lost unremarked.
   claim if succeeds { shows_lowering(result.termination, records) }
 
-  own = spelling.key(records.currency)
+  own = OwnCurrency(records.currency)
   check_rank_changes(records.service)
   transfers = trace_each(records.transfers, own, records.rates)
 

@@ -5,6 +5,7 @@ part proofs/comparisons
 import time { Date }
 import ./account { Account, rebuild }
 import ./contracts { Contract, adds_cover, only_adds_from, only_adds_temporary }
+import ./currencies { OwnCurrency }
 import ./days {
   Period, later_papers_lower_nothing, next_voyage_changes_no_term, temporary_versions_lower_no_term,
 }
@@ -15,7 +16,6 @@ import ./rules {
   recent_versions_in, show_each_day, shows_lowering, terms_on,
 }
 import ./service { Service }
-import ./spelling
 import ./termination {
   Termination, is_due, next_voyage_changes_no_pay, temporary_versions_lower_no_pay,
 }
@@ -127,7 +127,7 @@ pub proof fn paid_rates_change_no_total(one: Records, other: Records) {
     paid_rates_change_no_credit(
       one.transfers,
       other.transfers,
-      spelling.key(one.currency),
+      OwnCurrency(one.currency),
       one.rates,
       before.transfers,
       after.transfers,

@@ -1,7 +1,7 @@
 // The claim in another currency, for a family that thinks in its own money.
 import time { Date }
 import ./conflict { Conflict }
-import ./currencies { Currency }
+import ./currencies { Currency, OwnCurrency }
 import ./exchange_limits { max_converted }
 import ./money { Money, is_nearest }
 import ./rates { PublishedRate, Rate, index_rates, rate_due, rates_agree }
@@ -27,10 +27,14 @@ spec fn are_in_range(owed: Claim, rate: Rate) -> Bool {
     and is_in_range(owed.missing_transfers, rate)
 }
 
-// Here and below, `own` is the key of the account's currency.
-pub spec fn can_convert(owed: Claim, wanted: ClaimIn, own: Str, rates: [PublishedRate]) -> Bool {
+pub spec fn can_convert(
+  owed: Claim,
+  wanted: ClaimIn,
+  own: OwnCurrency,
+  rates: [PublishedRate],
+) -> Bool {
   published = rate_due(rates, wanted.currency, wanted.date) else return false
-  wanted.currency.key != own and are_in_range(owed, published.rate)
+  wanted.currency.key != own.key and are_in_range(owed, published.rate)
 }
 
 pub spec fn adds_up(owed: Claim) -> Bool {
@@ -61,7 +65,12 @@ pub spec fn are_rounded(converted: Claim, owed: Claim, rate: Rate) -> Bool {
       or is_rounded(converted.missing_transfers, owed.missing_transfers, rate))
 }
 
-pub fn convert_claim(owed: Claim, wanted: ClaimIn, own: Str, rates: [PublishedRate]) -> Converted {
+pub fn convert_claim(
+  owed: Claim,
+  wanted: ClaimIn,
+  own: OwnCurrency,
+  rates: [PublishedRate],
+) -> Converted {
   proved require adds_up(owed)
 
   claim succeeds == (rates_agree(own, rates) and can_convert(owed, wanted, own, rates))
@@ -73,7 +82,7 @@ pub fn convert_claim(owed: Claim, wanted: ClaimIn, own: Str, rates: [PublishedRa
   }
 
   ClaimIn { currency, date } = wanted
-  if currency.key == own { fail Conflict.claim_in_own_currency(currency, date) }
+  if currency.key == own.key { fail Conflict.claim_in_own_currency(currency, date) }
   rate =
     index_rates(own, rates).find(currency, date) else fail Conflict.claim_in_no_rate(currency, date)
   converted = claim_at(owed, rate.rate) else fail Conflict.claim_in_too_large(currency, date)

@@ -15,3 +15,13 @@ pub Currency is Shown, FromText {
     Currency { name: unicode.trim(text), key: spelling.key(text) }
   }
 }
+
+// The currency that the account is kept in, for comparing others with. It isn't a Currency, since
+// its name may be blank.
+pub type OwnCurrency { pub readonly key: Text }
+
+pub fn OwnCurrency.new(name: Str) -> OwnCurrency {
+  claim result.key == spelling.key(name)
+
+  OwnCurrency { key: spelling.key(name) }
+}

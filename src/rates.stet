@@ -1,7 +1,7 @@
 // The exchange rates that were published, and which one a day takes.
 import time { Date }
 import ./conflict { Conflict }
-import ./currencies { Currency }
+import ./currencies { Currency, OwnCurrency }
 import ./exchange_limits { max_rate_age }
 import ./money { Amount, Money, is_nearest }
 import ./spelling
@@ -23,11 +23,10 @@ pub type RateIndex { pub readonly listed: [PublishedRate], by_day: RatesByDay }
 // The rates by their currency's key and their day's number.
 type RatesByDay = Map<(Text, Int), PublishedRate>
 
-// No rate is for the account's own currency, whose key is `own`, and none shares its currency and
-// date with another.
-pub spec fn rates_agree(own: Str, rates: [PublishedRate]) -> Bool {
+// No rate is for the account's own currency, and none shares its currency and date with another.
+pub spec fn rates_agree(own: OwnCurrency, rates: [PublishedRate]) -> Bool {
   every at, rate in rates {
-    rate.currency.key != own and every before in 0..at {
+    rate.currency.key != own.key and every before in 0..at {
       rates[before].currency.key != rate.currency.key or rates[before].date != rate.date
     }
   }
@@ -43,7 +42,7 @@ spec fn is_index_of(by_day: RatesByDay, rates: [PublishedRate]) -> Bool {
     }
 }
 
-pub fn index_rates(own: Str, rates: [PublishedRate]) -> RateIndex {
+pub fn index_rates(own: OwnCurrency, rates: [PublishedRate]) -> RateIndex {
   claim succeeds == rates_agree(own, rates)
   claim if succeeds { result.listed == rates }
 
@@ -51,7 +50,7 @@ pub fn index_rates(own: Str, rates: [PublishedRate]) -> RateIndex {
   for at, rate in rates {
     invariant rates_agree(own, rates[..at]) and is_index_of(by_day, rates[..at])
 
-    if rate.currency.key == own {
+    if rate.currency.key == own.key {
       fail Conflict.rate_for_own_currency(rate.currency, rate.date)
     }
 

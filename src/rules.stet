@@ -3,6 +3,7 @@ part proofs/rules
 
 import time { Date, YearMonth }
 import ./contracts { Contract }
+import ./currencies { OwnCurrency }
 import ./days { Period, cover_due, cover_service, run_unbroken, some_period_holds, terms_due }
 import ./earnings { Month, Worked, pay_each_month, pays_for }
 import ./money { is_nearest }
@@ -11,7 +12,6 @@ import ./ranks { Rank, rank_on }
 import ./rates { rates_agree }
 import ./records { Records }
 import ./service { Service, rank_changes_agree }
-import ./spelling
 import ./termination { Termination, cents_by, is_best_above, is_due }
 import ./terms { Terms, meets }
 import ./transfers { can_be_traced, transfers_agree }
@@ -19,7 +19,7 @@ import ./voyage { recent_versions }
 
 // The records have none of the faults that are listed in NOTES.md, and every day has a minimum.
 pub spec fn are_sound(records: Records) -> Bool {
-  own = spelling.key(records.currency)
+  own = OwnCurrency(records.currency)
   rank_changes_agree(records.service)
     and transfers_agree(records.transfers, own)
     and rates_agree(own, records.rates)

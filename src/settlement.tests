@@ -1,3 +1,4 @@
+import ./currencies { OwnCurrency }
 import ./samples { day, transfer }
 import ./transfers { trace_each }
 
@@ -14,7 +15,13 @@ test "the claim separates its three causes" {
   ]
 
   transfers = [transfer("a", 500, [500]), transfer("b", 500, [300, 180]), transfer("c", 500, [])]
-  expect settle(3000, :completed, payments, deductions, trace_each(transfers, "usd", []))
+  expect settle(
+    3000,
+    :completed,
+    payments,
+    deductions,
+    trace_each(transfers, OwnCurrency("USD"), []),
+  )
     == Settlement {
       earned: 3000,
       proper_deductions: 40,
@@ -30,7 +37,13 @@ test "the claim separates its three causes" {
 }
 
 test "nothing is claimed beyond what was earned, even if more was said to be sent" {
-  owed = settle(1000, :completed, [], [], trace_each([transfer("a", 1200, [500])], "usd", [])).owed
+  owed = settle(
+    1000,
+    :completed,
+    [],
+    [],
+    trace_each([transfer("a", 1200, [500])], OwnCurrency("USD"), []),
+  ).owed
   expect owed
     == Claim { underpayment: -200, improper_deductions: 0, missing_transfers: 700, total: 500 }
 }

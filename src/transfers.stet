@@ -4,7 +4,7 @@ part proofs/transfers
 import time { Date }
 import ./conflict { Conflict }
 import ./credits { Authority }
-import ./currencies { Currency }
+import ./currencies { Currency, OwnCurrency }
 import ./exchange_limits { margin_percent }
 import ./money { Amount, Money }
 import ./rates {
@@ -41,38 +41,37 @@ pub data Receipt {
   paid_rate: Rate? = none,  // The rate that the agent really used, for a foreign receipt.
 }
 
-// `own` is the key of the account's currency.
-spec fn is_foreign(receipt: Receipt, own: Str) -> Bool {
-  receipt.currency is some(currency) and currency.key != own
+spec fn is_foreign(receipt: Receipt, own: OwnCurrency) -> Bool {
+  receipt.currency is some(currency) and currency.key != own.key
 }
 
-fn Receipt.foreign_currency(self, own: Str) -> read Currency? {
+fn Receipt.foreign_currency(self, own: OwnCurrency) -> read Currency? {
   claim result == if is_foreign(self, own) { @currency } else { none }
 
-  if @currency is some(currency) and currency.key != own { currency } else { none }
+  if @currency is some(currency) and currency.key != own.key { currency } else { none }
 }
 
 // Nothing tells the two apart. A paid rate doesn't, since it's just the agent's word.
-spec fn are_one_receipt(a: Receipt, b: Receipt, own: Str) -> Bool {
+spec fn are_one_receipt(a: Receipt, b: Receipt, own: OwnCurrency) -> Bool {
   a.date == b.date
     and a.amount == b.amount
-    and (a.currency?.key else own) == (b.currency?.key else own)
+    and (a.currency?.key else own.key) == (b.currency?.key else own.key)
     and spelling.key(a.evidence) == spelling.key(b.evidence)
 }
 
-pub spec fn has_each_receipt_once(transfer: Transfer, own: Str) -> Bool {
+pub spec fn has_each_receipt_once(transfer: Transfer, own: OwnCurrency) -> Bool {
   every at, receipt in transfer.receipts {
     every before in 0..at { not are_one_receipt(transfer.receipts[before], receipt, own) }
   }
 }
 
-// The cents that a transfer has receipts for in the account's own currency.
-spec fn receipted(transfer: Transfer, own: Str) -> Int {
+// What the receipts that aren't foreign add up to.
+spec fn cents_in_own_currency(transfer: Transfer, own: OwnCurrency) -> Int {
   transfer.receipts.sum(receipt => if is_foreign(receipt, own) { 0 } else { receipt.amount.units })
 }
 
-fn Transfer.received_in(self, own: Str) -> Money {
-  claim result.units == receipted(self, own)
+fn Transfer.total_in_own_currency(self, own: OwnCurrency) -> Money {
+  claim result.units == cents_in_own_currency(self, own)
 
   @receipts.sum(each => if each.foreign_currency(own) is none { Money(each.amount) } else { 0 })
 }
@@ -135,33 +134,33 @@ pub spec fn splits_exactly(traced: TracedTransfer) -> Bool {
     and traced.missing >= 0
 }
 
-// Here and below, `own` is the key of the account's currency, and sums are in cents.
-spec fn rate_for(receipt: Receipt, own: Str, rates: [PublishedRate]) -> PublishedRate? {
+// Here and below, sums are in cents.
+spec fn rate_for(receipt: Receipt, own: OwnCurrency, rates: [PublishedRate]) -> PublishedRate? {
   if is_foreign(receipt, own) { rate_due(rates, try receipt.currency, receipt.date) } else { none }
 }
 
-spec fn value_of(receipt: Receipt, own: Str, rates: [PublishedRate]) -> Int {
+spec fn value_of(receipt: Receipt, own: OwnCurrency, rates: [PublishedRate]) -> Int {
   published = rate_for(receipt, own, rates) else return receipt.amount.units
   cents_at(receipt.amount, published.rate)
 }
 
-spec fn loss_of(receipt: Receipt, own: Str, rates: [PublishedRate]) -> Int {
+spec fn loss_of(receipt: Receipt, own: OwnCurrency, rates: [PublishedRate]) -> Int {
   paid_rate = receipt.paid_rate else return 0
   if not is_foreign(receipt, own) { return 0 }
   max(cents_at(receipt.amount, paid_rate) - value_of(receipt, own, rates), 0)
 }
 
-spec fn worth_of(transfer: Transfer, own: Str, rates: [PublishedRate]) -> Int {
+spec fn worth_of(transfer: Transfer, own: OwnCurrency, rates: [PublishedRate]) -> Int {
   transfer.receipts.sum(receipt => value_of(receipt, own, rates))
 }
 
 // Each transfer has its own reference, no fee or receipts that are too large, and no receipt that's
 // repeated or too early, or that has a paid rate and isn't foreign.
-pub spec fn transfers_agree(transfers: [Transfer], own: Str) -> Bool {
+pub spec fn transfers_agree(transfers: [Transfer], own: OwnCurrency) -> Bool {
   every at, transfer in transfers {
     net_of(transfer) >= 0
       and has_each_receipt_once(transfer, own)
-      and receipted(transfer, own) <= net_of(transfer)
+      and cents_in_own_currency(transfer, own) <= net_of(transfer)
       and (every receipt in transfer.receipts { transfer.date <= receipt.date })
       and (every receipt in transfer.receipts {
         receipt.paid_rate is none or is_foreign(receipt, own)
@@ -173,20 +172,20 @@ pub spec fn transfers_agree(transfers: [Transfer], own: Str) -> Bool {
 }
 
 // Each foreign receipt has a rate, and together the receipts aren't over 5% above the net.
-pub spec fn can_be_traced(transfer: Transfer, own: Str, rates: [PublishedRate]) -> Bool {
+pub spec fn can_be_traced(transfer: Transfer, own: OwnCurrency, rates: [PublishedRate]) -> Bool {
   100 * worth_of(transfer, own, rates) <= 105 * net_of(transfer)
     and every receipt in transfer.receipts {
       if is_foreign(receipt, own) { rate_for(receipt, own, rates) is not none }
     }
 }
 
-spec fn is_valued(valued: ValuedReceipt, own: Str, rates: [PublishedRate]) -> Bool {
+spec fn is_valued(valued: ValuedReceipt, own: OwnCurrency, rates: [PublishedRate]) -> Bool {
   valued.rate == rate_for(valued.entry, own, rates)
     and valued.value.units == value_of(valued.entry, own, rates)
     and valued.loss.units == loss_of(valued.entry, own, rates)
 }
 
-spec fn shows_exchange(traced: TracedTransfer, own: Str, rates: [PublishedRate]) -> Bool {
+spec fn shows_exchange(traced: TracedTransfer, own: OwnCurrency, rates: [PublishedRate]) -> Bool {
   receipts = traced.entry.receipts
   has_foreign = receipts.any(receipt => is_foreign(receipt, own))
   exchange = traced.exchange else return not has_foreign
@@ -196,7 +195,7 @@ spec fn shows_exchange(traced: TracedTransfer, own: Str, rates: [PublishedRate])
     and every each in exchange.receipts { is_valued(each, own, rates) }
 }
 
-spec fn is_traced(traced: TracedTransfer, own: Str, rates: [PublishedRate]) -> Bool {
+spec fn is_traced(traced: TracedTransfer, own: OwnCurrency, rates: [PublishedRate]) -> Bool {
   transfer = traced.entry
   has_authority = transfer.fee is some(fee) and fee.authority is not none
   losses = transfer.receipts.sum(receipt => loss_of(receipt, own, rates))
@@ -211,14 +210,18 @@ spec fn is_traced(traced: TracedTransfer, own: Str, rates: [PublishedRate]) -> B
 pub spec fn are_traced(
   listed: [TracedTransfer],
   transfers: [Transfer],
-  own: Str,
+  own: OwnCurrency,
   rates: [PublishedRate],
 ) -> Bool {
   listed.map(each => each.entry) == transfers
     and every each in listed { is_traced(each, own, rates) }
 }
 
-pub fn trace_each(transfers: [Transfer], own: Str, rates: [PublishedRate]) -> List<TracedTransfer> {
+pub fn trace_each(
+  transfers: [Transfer],
+  own: OwnCurrency,
+  rates: [PublishedRate],
+) -> List<TracedTransfer> {
   claim succeeds
     == (transfers_agree(transfers, own)
       and rates_agree(own, rates)
@@ -235,7 +238,7 @@ pub fn trace_each(transfers: [Transfer], own: Str, rates: [PublishedRate]) -> Li
 
 // A transfer or a receipt that's entered twice, or a foreign receipt whose currency was left out,
 // would pass for wages that were paid.
-fn check_transfers(transfers: [Transfer], own: Str) {
+fn check_transfers(transfers: [Transfer], own: OwnCurrency) {
   claim succeeds == transfers_agree(transfers, own)
 
   var seen = Set<Text>()
@@ -244,9 +247,9 @@ fn check_transfers(transfers: [Transfer], own: Str) {
     if not seen.add(spelling.key(reference)) { fail Conflict.repeated_transfer(reference) }
     check_repeated_receipts(transfer, own)
     if transfer.net() < 0 { fail Conflict.fee_above_amount(reference) }
-    received = transfer.received_in(own)
-    if received > transfer.amount { fail Conflict.received_more_than_sent(reference) }
-    if received > transfer.net() { fail Conflict.received_more_than_net(reference) }
+    in_own_currency = transfer.total_in_own_currency(own)
+    if in_own_currency > transfer.amount { fail Conflict.received_more_than_sent(reference) }
+    if in_own_currency > transfer.net() { fail Conflict.received_more_than_net(reference) }
     if transfer.receipts.any(receipt => receipt.date < transfer.date) {
       fail Conflict.received_before_sent(reference)
     }
@@ -259,13 +262,13 @@ fn check_transfers(transfers: [Transfer], own: Str) {
   }
 }
 
-fn check_repeated_receipts(transfer: Transfer, own: Str) {
+fn check_repeated_receipts(transfer: Transfer, own: OwnCurrency) {
   claim succeeds == has_each_receipt_once(transfer, own)
 
   keys = transfer.receipts.map(receipt => ReceiptKey {
     date: receipt.date,
     amount: receipt.amount,
-    currency: receipt.currency?.key else own,
+    currency: receipt.currency?.key else own.key,
     evidence: spelling.key(receipt.evidence),
   })
 
@@ -282,7 +285,7 @@ fn check_repeated_receipts(transfer: Transfer, own: Str) {
 // What tells one receipt from another.
 data ReceiptKey { date: Date, amount: Amount, currency: Text, evidence: Text }
 
-fn trace_one(transfer: Transfer, own: Str, index: RateIndex) -> TracedTransfer {
+fn trace_one(transfer: Transfer, own: OwnCurrency, index: RateIndex) -> TracedTransfer {
   proved require net_of(transfer) >= 0
 
   claim succeeds == can_be_traced(transfer, own, index.listed)
@@ -317,7 +320,12 @@ fn trace_one(transfer: Transfer, own: Str, index: RateIndex) -> TracedTransfer {
 // The cents that the receipts lost. At the lowest paid rate, they could overflow a Money.
 pub fn total_loss(receipts: [ValuedReceipt]) -> i128 { receipts.sum(each => i128(each.loss.units)) }
 
-fn value_receipt(receipt: Receipt, reference: Str, own: Str, index: RateIndex) -> ValuedReceipt {
+fn value_receipt(
+  receipt: Receipt,
+  reference: Str,
+  own: OwnCurrency,
+  index: RateIndex,
+) -> ValuedReceipt {
   claim fails == (is_foreign(receipt, own) and rate_for(receipt, own, index.listed) is none)
   claim if succeeds {
     result.entry == receipt and is_valued(result, own, index.listed)

@@ -4,7 +4,7 @@ part of transfers
 proof fn valued_receipts_add_up(
   valued: [ValuedReceipt],
   receipts: [Receipt],
-  own: Str,
+  own: OwnCurrency,
   rates: [PublishedRate],
 ) {
   require valued.size == receipts.size
@@ -40,7 +40,7 @@ proof fn same_credits_add_up(before: [TracedTransfer], after: [TracedTransfer]) 
 pub proof fn paid_rates_change_no_credit(
   one: [Transfer],
   other: [Transfer],
-  own: Str,
+  own: OwnCurrency,
   rates: [PublishedRate],
   before: [TracedTransfer],
   after: [TracedTransfer],

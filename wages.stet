@@ -84,7 +84,7 @@ pub type UnusedContract = unused.UnusedContract
 pub type Month = earnings.Month
 pub type Termination = termination.Termination
 pub type LoweredFrom = termination.LoweredFrom
-pub type JudgedDeduction = account.JudgedDeduction
+pub type JudgedDeduction = credits.JudgedDeduction
 pub type Verdict = credits.Verdict
 pub type TracedTransfer = transfers.TracedTransfer
 pub type FeeVerdict = transfers.FeeVerdict

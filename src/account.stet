@@ -4,7 +4,7 @@ import time { Date }
 import ./conversion {
   Converted, adds_up, are_rounded, are_within_a_cent, can_convert, convert_claim,
 }
-import ./credits { Deduction, Payment, Verdict, is_allowed }
+import ./credits { JudgedDeduction, Payment, are_judged, judge_each, total_judged }
 import ./currencies { OwnCurrency }
 import ./days { Period, days_served, meets_minimums, periods }
 import ./earnings { Month, by_month, work_on }
@@ -15,7 +15,7 @@ import ./rules {
   are_sound, lowering_follows_records, meets_minimum_pay, months_follow_records, pay_each_day,
   rank_served, recent_versions_in, show_each_day, shows_lowering,
 }
-import ./service { Ending, Service, check_rank_changes }
+import ./service { Service, check_rank_changes }
 import ./settlement { Settlement, is_settled, settle }
 import ./termination { Termination, assess, is_due, pays_minimums }
 import ./transfers {
@@ -43,8 +43,6 @@ pub data Account {
 }
 
 pub Account is Json
-
-pub data JudgedDeduction { entry: Deduction, verdict: Verdict }
 
 // Fails with a Conflict, a NoMinimum or an OvertimeProblem, each of which prints as a sentence.
 pub fn rebuild(records: Records) -> Account {
@@ -223,28 +221,4 @@ fn in_own_currency(records: Records) -> Account {
     transfers,
     settlement: settle(earned, service.ending, records.payments, records.deductions, transfers),
   }
-}
-
-spec fn are_judged(listed: [JudgedDeduction], deductions: [Deduction], ending: Ending) -> Bool {
-  listed.map(each => each.entry) == deductions
-    and every each in listed { (each.verdict is :proper) == is_allowed(each.entry, ending) }
-}
-
-// The cents of the deductions that are listed as proper, or of those that aren't.
-spec fn total_judged(listed: [JudgedDeduction], is_proper: Bool) -> Int {
-  listed.sum(each => if (each.verdict is :proper) == is_proper {
-    each.entry.amount.units
-  } else {
-    0
-  })
-}
-
-fn judge_each(deductions: [Deduction], ending: Ending) -> List<JudgedDeduction> {
-  claim are_judged(result, deductions, ending)
-  claim total_judged(result, true)
-    == deductions.sum(each => if is_allowed(each, ending) { each.amount.units } else { 0 })
-  claim total_judged(result, false)
-    == deductions.sum(each => if is_allowed(each, ending) { 0 } else { each.amount.units })
-
-  deductions.map(entry => JudgedDeduction { entry, verdict: entry.verdict(ending) })
 }

@@ -56,3 +56,29 @@ table judge(chargeable: Chargeable, has_authority: Bool, ending: Ending) -> Verd
   :only_after_misconduct | false | :misconduct => :no_authority
   _                      | _     | _           => :employers_cost
 }
+
+pub data JudgedDeduction { entry: Deduction, verdict: Verdict }
+
+pub spec fn are_judged(listed: [JudgedDeduction], deductions: [Deduction], ending: Ending) -> Bool {
+  listed.map(each => each.entry) == deductions
+    and every each in listed { (each.verdict is :proper) == is_allowed(each.entry, ending) }
+}
+
+// The cents of the deductions that are listed as proper, or of those that aren't.
+pub spec fn total_judged(listed: [JudgedDeduction], is_proper: Bool) -> Int {
+  listed.sum(each => if (each.verdict is :proper) == is_proper {
+    each.entry.amount.units
+  } else {
+    0
+  })
+}
+
+pub fn judge_each(deductions: [Deduction], ending: Ending) -> List<JudgedDeduction> {
+  claim are_judged(result, deductions, ending)
+  claim total_judged(result, true)
+    == deductions.sum(each => if is_allowed(each, ending) { each.amount.units } else { 0 })
+  claim total_judged(result, false)
+    == deductions.sum(each => if is_allowed(each, ending) { 0 } else { each.amount.units })
+
+  deductions.map(entry => JudgedDeduction { entry, verdict: entry.verdict(ending) })
+}

@@ -1,14 +1,15 @@
 // A seafarer's wage account, and how it's rebuilt from the records.
 import json { Json }
 import time { Date }
+import ./contracts { Contract }
 import ./conversion {
   Converted, adds_up, are_rounded, are_within_a_cent, can_convert, convert_claim,
 }
 import ./credits { JudgedDeduction, Payment, are_judged, judge_each, total_judged }
 import ./currencies { OwnCurrency }
-import ./days { Period, days_served, meets_minimums, periods }
+import ./days { Period, by_period, cover_service, days_served, meets_minimums }
 import ./earnings { Month, by_month, work_on }
-import ./overtime { hours_by_day }
+import ./overtime { could_be_worked, hours_by_day }
 import ./rates { rate_due }
 import ./records { Records }
 import ./rules {
@@ -17,7 +18,7 @@ import ./rules {
 }
 import ./service { Service, check_rank_changes }
 import ./settlement { Settlement, is_settled, settle }
-import ./termination { Termination, assess, is_due, pays_minimums }
+import ./termination { Termination, assess, cents_due, is_due, pays_minimums }
 import ./transfers {
   TracedTransfer, are_traced, has_each_receipt_once, splits_exactly, total_fees, trace_each,
 }
@@ -46,8 +47,8 @@ pub Account is Json
 
 // Fails with a Conflict, a NoMinimum or an OvertimeProblem, each of which prints as a sentence.
 pub fn rebuild(records: Records) -> Account {
-  // So all that's claimed of `in_own_currency` holds of the account.
-  claim if in_own_currency(records) returns plain {
+  // So all that's claimed of `draw_up` holds of the account.
+  claim if draw_up(records) returns plain {
     succeeds == can_meet_claim_in(records, plain.settlement)
       and if succeeds { result == Account { ..plain, converted: result.converted } }
   } else {
@@ -66,7 +67,7 @@ pub fn rebuild(records: Records) -> Account {
       and are_within_a_cent(converted.owed, result.settlement.owed, converted.rate.rate)
   }
 
-  var account = in_own_currency(records)
+  var account = draw_up(records)
   if records.claim_in is some(wanted) {
     own = OwnCurrency(records.currency)
     account.converted = convert_claim(account.settlement.owed, wanted, own, records.rates)
@@ -75,123 +76,59 @@ pub fn rebuild(records: Records) -> Account {
   account
 }
 
-spec fn can_meet_claim_in(records: Records, settlement: Settlement) -> Bool {
-  wanted = records.claim_in else return true
-  can_convert(settlement.owed, wanted, OwnCurrency(records.currency), records.rates)
-}
-
-// All of the account but `converted`.
-fn in_own_currency(records: Records) -> Account {
+// Works out what was earned, what counts against it and what's still owed. Of several faults, the
+// order of these steps decides which is named.
+fn draw_up(records: Records) -> Account {
   // Records are refused for a listed fault, and for nothing else.
   claim succeeds == are_sound(records)
-  claim if succeeds { result.converted is none }
-
   claim if succeeds {
-    is_settled(
-      result.settlement, records.service.ending, records.payments, records.deductions,
-      result.transfers,
-    )
+    follows_records(result, records) and result.converted is none
   }
 
-  // Every cent that was sent is accounted for, so no transfer counts for more than was sent.
-  claim if succeeds {
-    every each in result.transfers { splits_exactly(each) }
-  }
-
-  // One receipt never counts twice toward a transfer.
-  claim if succeeds {
-    every each in result.transfers {
-      has_each_receipt_once(each.entry, OwnCurrency(records.currency))
-    }
-  }
-
-  // The entries that the account shows are those that are settled.
-  claim if succeeds {
-    result.service == records.service and result.payments == records.payments
-  }
-
-  claim if succeeds {
-    are_judged(result.deductions, records.deductions, records.service.ending)
-      and total_judged(result.deductions, true) + total_fees(result.transfers, true)
-        == result.settlement.proper_deductions.units
-      and total_judged(result.deductions, false)
-          + total_fees(result.transfers, false)
-          + result.transfers.sum(each => each.lost().units)
-        == result.settlement.owed.improper_deductions.units
-  }
-
-  claim if succeeds {
-    are_traced(result.transfers, records.transfers, OwnCurrency(records.currency), records.rates)
-      and result.transfers.sum(each => each.received.units)
-        == result.settlement.received_at_home.units
-      and result.transfers.sum(each => each.missing.units)
-        == result.settlement.owed.missing_transfers.units
-  }
-
-  // The earnings that are settled are those that the account shows.
-  claim if succeeds {
-    result.settlement.earned.units
-      == result.termination.pay.units + result.months.sum(
-        month => month.wages.units + month.overtime_pay.units + month.leave_pay.units
-      )
-  }
-
-  claim if succeeds { show_each_day(result.periods, records) }
-
-  // No day is shown beneath a minimum in the records for the rank that was served.
-  claim if succeeds {
-    every period in result.periods {
-      every date: Date {
-        if period.from <= date <= period.until {
-          meets_minimums(period.basis.terms, date, rank_served(records, date), records.minimums)
-        }
-      }
-    }
-  }
-
-  // Every version either governs a day or is pointed out.
-  claim if succeeds {
-    are_unused(
-      result.unused_contracts,
-      records.contracts,
-      recent_versions_in(records),
-      records.service,
-    )
-  }
-
-  claim if succeeds { pay_each_day(result.months, records) }
-
-  // Nor is any month paid beneath the minimums.
-  claim if succeeds {
-    every month in result.months { meets_minimum_pay(month, records) }
-  }
-
-  // The hours that are paid are the hours that were entered.
-  claim if succeeds {
-    result.months.sum(month => month.overtime_hours.units)
-      == records.overtime.sum(entry => entry.hours.units)
-  }
-
-  // Termination pay is assessed on all of the versions that count, and meets the minimums when it's
-  // due.
+  // So all that's proved of `assess` holds of the account.
   claim if succeeds {
     result.termination
       == assess(records.service, recent_versions_in(records), records.minimums, result.periods)
   }
 
-  claim if succeeds and is_due(records.service, recent_versions_in(records)) {
-    pays_minimums(result.termination, records.service, records.minimums)
+  service = records.service
+  check_rank_changes(service)
+  transfers = trace_each(records.transfers, OwnCurrency(records.currency), records.rates)
+
+  recent = find_recent_versions(records.contracts, service.joined)
+  (periods, months) = periods_and_months(records, recent)
+  termination = assess(service, recent, records.minimums, periods)
+  proof lowering_follows_records(termination, periods, records)
+  earned = months.sum(month => month.total()) + termination.pay
+  ranks_served = periods.map(period => period.basis.rank)
+  Account {
+    seafarer: records.seafarer,
+    currency: records.currency,
+    service,
+    unmatched_ranks: find_unmatched(ranks_served, records.contracts, records.minimums),
+    periods,
+    unused_contracts: find_unused(records.contracts, recent, service),
+    months,
+    termination,
+    payments: records.payments,
+    deductions: judge_each(records.deductions, service.ending),
+    transfers,
+    settlement: settle(earned, service.ending, records.payments, records.deductions, transfers),
+  }
+}
+
+// Returns the days of service twice over: grouped by their terms, and paid by the month.
+fn periods_and_months(records: Records, recent: [Contract]) -> (List<Period>, List<Month>) {
+  proved require recent == recent_versions_in(records)
+
+  claim succeeds
+    == (cover_service(records.minimums, records.service)
+      and could_be_worked(records.service, records.overtime))
+  claim if succeeds {
+    show_terms(result.0, records) and pay_for_service(result.1, records)
   }
 
-  // No termination pay that a day's terms promised is lost unremarked.
-  claim if succeeds { shows_lowering(result.termination, records) }
-
-  own = OwnCurrency(records.currency)
-  check_rank_changes(records.service)
-  transfers = trace_each(records.transfers, own, records.rates)
-
   service = records.service
-  recent = find_recent_versions(records.contracts, service.joined)
   days = days_served(service, recent, records.minimums)
   prove every date: Date {
     if service.joined <= date <= service.left {
@@ -202,23 +139,88 @@ fn in_own_currency(records: Records) -> Account {
   hours = hours_by_day(service, records.overtime)
   months = by_month(days, hours)
   proof months_follow_records(months, work_on(days, hours), records)
-  runs = periods(days)
-  termination = assess(service, recent, records.minimums, runs)
-  proof lowering_follows_records(termination, runs, records)
-  earned = months.sum(month => month.total()) + termination.pay
-  ranks_served = runs.map(period => period.basis.rank)
-  Account {
-    seafarer: records.seafarer,
-    currency: records.currency,
-    service,
-    unmatched_ranks: find_unmatched(ranks_served, records.contracts, records.minimums),
-    periods: runs,
-    unused_contracts: find_unused(records.contracts, recent, service),
-    months,
-    termination,
-    payments: records.payments,
-    deductions: judge_each(records.deductions, service.ending),
-    transfers,
-    settlement: settle(earned, service.ending, records.payments, records.deductions, transfers),
+  (by_period(days), months)
+}
+
+spec fn can_meet_claim_in(records: Records, settlement: Settlement) -> Bool {
+  wanted = records.claim_in else return true
+  can_convert(settlement.owed, wanted, OwnCurrency(records.currency), records.rates)
+}
+
+// All that's claimed of an account in its own currency, a subject at a time.
+spec fn follows_records(account: Account, records: Records) -> Bool {
+  show_terms(account.periods, records)
+    and pay_for_service(account.months, records)
+    and pays_termination(account, records)
+    and lists_entries(account, records)
+    and settles_what_it_shows(account, records)
+}
+
+// Each day is shown with its own terms, and none beneath a minimum for the rank that was served.
+spec fn show_terms(periods: [Period], records: Records) -> Bool {
+  show_each_day(periods, records) and every period in periods {
+    every date: Date {
+      if period.from <= date <= period.until {
+        meets_minimums(period.basis.terms, date, rank_served(records, date), records.minimums)
+      }
+    }
   }
+}
+
+// Each day is paid for, no month is paid beneath the minimums, and the hours that are paid are the
+// hours that were entered.
+spec fn pay_for_service(months: [Month], records: Records) -> Bool {
+  pay_each_day(months, records)
+    and (every month in months { meets_minimum_pay(month, records) })
+    and months.sum(month => month.overtime_hours.units)
+      == records.overtime.sum(entry => entry.hours.units)
+}
+
+// Termination pay is what the recent versions call for, and meets the minimums when it's due.
+// None that a day's terms promised is lost unremarked.
+spec fn pays_termination(account: Account, records: Records) -> Bool {
+  (service, termination) = (records.service, account.termination)
+  recent = recent_versions_in(records)
+  termination.pay.units == cents_due(service, recent, records.minimums)
+    and shows_lowering(termination, records)
+    and if is_due(service, recent) { pays_minimums(termination, service, records.minimums) }
+}
+
+// The account lists what was entered, with its finding on each entry. Every version either governs
+// a day or is pointed out. Every cent that was sent is accounted for, so no transfer counts for
+// more than was sent, and one receipt never counts twice toward a transfer.
+spec fn lists_entries(account: Account, records: Records) -> Bool {
+  own = OwnCurrency(records.currency)
+  service = records.service
+  account.service == service
+    and are_unused(
+      account.unused_contracts,
+      records.contracts,
+      recent_versions_in(records),
+      service,
+    )
+    and account.payments == records.payments
+    and are_judged(account.deductions, records.deductions, service.ending)
+    and are_traced(account.transfers, records.transfers, own, records.rates)
+    and every each in account.transfers {
+      splits_exactly(each) and has_each_receipt_once(each.entry, own)
+    }
+}
+
+// The earnings, deductions and transfers that the account shows add up to those that are settled.
+spec fn settles_what_it_shows(account: Account, records: Records) -> Bool {
+  (settlement, transfers) = (account.settlement, account.transfers)
+  is_settled(settlement, records.service.ending, records.payments, records.deductions, transfers)
+    and settlement.earned.units
+      == account.termination.pay.units + account.months.sum(
+        month => month.wages.units + month.overtime_pay.units + month.leave_pay.units
+      )
+    and settlement.proper_deductions.units
+      == total_judged(account.deductions, true) + total_fees(transfers, true)
+    and settlement.owed.improper_deductions.units
+      == total_judged(account.deductions, false)
+        + total_fees(transfers, false)
+        + transfers.sum(each => each.lost().units)
+    and settlement.received_at_home.units == transfers.sum(each => each.received.units)
+    and settlement.owed.missing_transfers.units == transfers.sum(each => each.missing.units)
 }

@@ -50,6 +50,9 @@ pub proof fn temporary_versions_lower_no_earnings(earlier: Records, all: Records
       and raises_only_added_days(earlier.contracts, all.contracts, before.periods, after.periods)
   }
 
+  // Stating this before the accounts come in keeps the proof quick.
+  prove only_adds_temporary(recent_versions_in(earlier), recent_versions_in(all))
+
   if rebuild(earlier) returns before and rebuild(all) returns after {
     temporary_versions_lower_no_day(earlier, all, before.periods, after.periods)
     better_terms_lower_no_figure(earlier, all, before.months, after.months)
@@ -74,6 +77,9 @@ pub proof fn next_voyage_changes_no_figure(earlier: Records, all: Records) {
       and before.settlement == after.settlement
       and before.converted == after.converted
   }
+
+  // Stating this before the accounts come in keeps the proof quick.
+  prove only_adds_next(all.service.left, recent_versions_in(earlier), recent_versions_in(all))
 
   if rebuild(earlier) returns before and rebuild(all) returns after {
     next_voyage_changes_no_month(earlier, all, before.months, after.months)

@@ -128,7 +128,7 @@ spec fn show(periods: [Period], days: [Day]) -> Bool {
   }
 }
 
-pub fn periods(days: [Day]) -> List<Period> {
+pub fn by_period(days: [Day]) -> List<Period> {
   claim if days.size > 0 and are_consecutive(days) { show(result, days) }
 
   proof runs_show_days(days)

@@ -2,7 +2,7 @@ import ./ranks { RankChange }
 import ./samples { contract, day, minimum, os, rank, served }
 
 fn outline(service: Service, contracts: [Contract], minimums: [Minimum]) -> List<Text> {
-  periods(days_served(service, contracts, minimums)).map(period => {
+  by_period(days_served(service, contracts, minimums)).map(period => {
     basis = period.basis
     "{period.from} {period.until} {basis.rank} {basis.cover} {basis.terms.monthly_wage}"
       + basis.raised_by.map(name => ", {name}").join("")

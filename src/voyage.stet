@@ -32,6 +32,7 @@ pub spec fn are_recent(versions: [Contract], joined: Date) -> Bool {
 pub spec fn recent_versions(entered: [Contract], joined: Date) -> [Contract] {
   opaque
 
+  claim are_recent(result, joined)
   claim every version: Contract {
     result.has(version) == (entered.has(version) and is_recent(version, joined))
   }
@@ -40,7 +41,7 @@ pub spec fn recent_versions(entered: [Contract], joined: Date) -> [Contract] {
 }
 
 pub fn find_recent_versions(entered: [Contract], joined: Date) -> List<Contract> {
-  claim result == recent_versions(entered, joined) and are_recent(result, joined)
+  claim result == recent_versions(entered, joined)
 
   entered.filter(each => time.days_between(each.until, joined) <= longest_lapse)
 }

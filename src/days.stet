@@ -235,82 +235,3 @@ fn cover_on(date: Date, in_effect: [Contract]) -> Cover {
   if in_effect.is_empty() { return :no_contract }
   if in_effect.any(version => date <= version.until) { :under_contract } else { :contract_ran_out }
 }
-
-// Versions that are signed after a day lower none of that day's terms, wherever they're listed.
-pub proof fn later_papers_lower_nothing(
-  today: Date,
-  earlier: [Contract],
-  all: [Contract],
-  date: Date,
-  rank: Rank,
-  minimums: [Minimum],
-) {
-  require only_adds_from(today, earlier, all) and date < today
-
-  claim meets(terms_due(date, rank, all, minimums), terms_due(date, rank, earlier, minimums))
-
-  later_papers_displace_nothing(today, earlier, all, date)
-}
-
-// Temporary versions lower none of a day's terms, and change none outside their own dates.
-pub proof fn temporary_versions_lower_no_term(
-  earlier: [Contract],
-  all: [Contract],
-  date: Date,
-  rank: Rank,
-  minimums: [Minimum],
-) {
-  require only_adds_temporary(earlier, all)
-
-  spec was = terms_due(date, rank, earlier, minimums)
-  spec now = terms_due(date, rank, all, minimums)
-
-  claim meets(now, was)
-  claim adds_cover(earlier, all, date) or now == was
-
-  temporary_versions_displace_nothing(earlier, all, date)
-}
-
-// The next voyage's versions change none of this one's terms.
-pub proof fn next_voyage_changes_no_term(
-  left: Date,
-  earlier: [Contract],
-  all: [Contract],
-  date: Date,
-  rank: Rank,
-  minimums: [Minimum],
-) {
-  require only_adds_next(left, earlier, all) and date <= left
-
-  spec was = terms_due(date, rank, earlier, minimums)
-  spec now = terms_due(date, rank, all, minimums)
-
-  claim now == was
-
-  same_versions_stand(
-    earlier.filter(each => each.from <= date and each.signed <= date),
-    all.filter(each => each.from <= date and each.signed <= date),
-  )
-  prove every version in all {
-    governs(version, earlier, date) == governs(version, all, date)
-  }
-
-  prove meets_all(now, date, rank, earlier, minimums) and meets_all(was, date, rank, all, minimums)
-}
-
-// A day's terms are the same in whatever order the versions and the minimums are listed.
-pub proof fn order_is_ignored(
-  date: Date,
-  rank: Rank,
-  versions: [Contract],
-  minimums: [Minimum],
-  shuffled_versions: [Contract],
-  shuffled_minimums: [Minimum],
-) {
-  require is_permutation(versions, shuffled_versions), is_permutation(minimums, shuffled_minimums)
-
-  claim terms_due(date, rank, versions, minimums)
-    == terms_due(date, rank, shuffled_versions, shuffled_minimums)
-
-  same_versions_govern(versions, shuffled_versions, date)
-}

@@ -1,5 +1,146 @@
-// What becomes of a version when more papers are signed or start.
+// What becomes of a version as days pass, as papers are added and as the list is reordered.
 part of contracts
+
+// `all` has the `earlier` papers in any order, and any others in it were signed on `today` or
+// later.
+pub spec fn only_adds_from(today: Date, earlier: [Contract], all: [Contract]) -> Bool {
+  (every version in earlier { all.has(version) })
+    and every version in all { earlier.has(version) or today <= version.signed }
+}
+
+// Versions that are signed after a day displace none of those that governed it.
+pub proof fn later_papers_displace_nothing(
+  today: Date,
+  earlier: [Contract],
+  all: [Contract],
+  date: Date,
+) {
+  require only_adds_from(today, earlier, all) and date < today
+
+  claim every version in earlier {
+    if governs(version, earlier, date) { governs(version, all, date) }
+  }
+
+  same_versions_stand(
+    earlier.filter(each => each.from <= date and each.signed <= date),
+    all.filter(each => each.from <= date and each.signed <= date),
+  )
+}
+
+// `all` has the `earlier` papers in any order, and any others in it are temporary.
+pub spec fn only_adds_temporary(earlier: [Contract], all: [Contract]) -> Bool {
+  (every version in earlier { all.has(version) })
+    and every version in all { earlier.has(version) or version.temporary }
+}
+
+// The date is within the dates of a version that `all` adds.
+pub spec fn adds_cover(earlier: [Contract], all: [Contract], date: Date) -> Bool {
+  any version in all {
+    not earlier.has(version) and version.from <= date <= version.until
+  }
+}
+
+// Temporary versions displace nothing, and govern no day outside their own dates.
+pub proof fn temporary_versions_displace_nothing(earlier: [Contract], all: [Contract], date: Date) {
+  require only_adds_temporary(earlier, all)
+
+  claim every version in earlier {
+    governs(version, earlier, date) == governs(version, all, date)
+  }
+
+  claim every version in all {
+    if governs(version, all, date) { earlier.has(version) or adds_cover(earlier, all, date) }
+  }
+
+  spec was = earlier.filter(each => each.from <= date and each.signed <= date)
+  spec now = all.filter(each => each.from <= date and each.signed <= date)
+  prove only_adds_temporary(was, now)
+  prove every version: Contract { survives(version, was) == survives(version, now) }
+  prove every version: Contract { stands(version, was) == stands(version, now) }
+}
+
+// Whatever else was signed, a version that has stopped governing never governs again.
+pub proof fn no_version_comes_back(
+  version: Contract,
+  versions: [Contract],
+  first: Date,
+  between: Date,
+  last: Date,
+) {
+  require first <= between <= last
+  require governs(version, versions, first) and governs(version, versions, last)
+
+  claim governs(version, versions, between)
+
+  if version.temporary or between < version.signed { return }
+  spec then = versions.filter(each => each.from <= between and each.signed <= between)
+  spec later = versions.filter(each => each.from <= last and each.signed <= last)
+  prove every each in then { later.has(each) }
+  prove stands(version, later)
+  prove then.has(version) and survives(version, then)
+
+  // Suppose that a successor had started, and was replaced later. The last version to replace it
+  // would be a successor too.
+  prove every successor in then {
+    successor.from <= version.until or not survives(successor, then)
+  } by {
+    if version.until < successor.from and survives(successor, then) {
+      // Whatever replaced it hadn't started then, though it had been signed.
+      prove every each in later {
+        if can_replace(each) and successor.signed < each.signed and successor.from <= each.until {
+          between < each.from
+        }
+      }
+
+      last_replacement_survives(successor, later)
+    }
+  }
+}
+
+// A version that governs a day has governed every day since its start.
+pub proof fn governs_from_its_start(
+  version: Contract,
+  versions: [Contract],
+  between: Date,
+  last: Date,
+) {
+  claim if governs(version, versions, last) {
+    version.from <= last
+      and if version.from <= between <= last { governs(version, versions, between) }
+  }
+
+  if not governs(version, versions, last) { return }
+  prove version.from <= last
+  if version.from <= between <= last {
+    no_version_comes_back(version, versions, version.from, between, last)
+  }
+}
+
+// Which versions govern doesn't depend on the order of the list.
+pub proof fn same_versions_govern(some_order: [Contract], other_order: [Contract], date: Date) {
+  require has_same_versions(some_order, other_order)
+
+  claim every version in some_order {
+    governs(version, some_order, date) == governs(version, other_order, date)
+  }
+
+  same_versions_stand(
+    some_order.filter(each => each.from <= date and each.signed <= date),
+    other_order.filter(each => each.from <= date and each.signed <= date),
+  )
+}
+
+pub spec fn has_same_versions(a: [Contract], b: [Contract]) -> Bool {
+  (every version in a { b.has(version) }) and every version in b { a.has(version) }
+}
+
+pub proof fn same_versions_stand(a: [Contract], b: [Contract]) {
+  require has_same_versions(a, b)
+
+  claim every version: Contract { stands(version, a) == stands(version, b) }
+
+  prove every version: Contract { survives(version, a) == survives(version, b) }
+}
 
 // A version that today's papers displace today is one that the older papers alone would give.
 pub proof fn todays_papers_displace_only_older(today: Date, earlier: [Contract], all: [Contract]) {

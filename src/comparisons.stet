@@ -7,7 +7,7 @@ import ./account { Account, rebuild }
 import ./contracts { Contract, adds_cover, only_adds_from, only_adds_temporary }
 import ./currencies { OwnCurrency }
 import ./days {
-  Period, later_papers_lower_nothing, next_voyage_changes_no_term, temporary_versions_lower_no_term,
+  Period, later_papers_lower_no_term, next_voyage_changes_no_term, temporary_versions_lower_no_term,
 }
 import ./earnings { Month }
 import ./records { Records }
@@ -17,7 +17,8 @@ import ./rules {
 }
 import ./service { Service }
 import ./termination {
-  Termination, is_due, next_voyage_changes_no_pay, temporary_versions_lower_no_pay,
+  Termination, is_due, next_voyage_changes_no_termination_pay,
+  temporary_versions_lower_no_termination_pay,
 }
 import ./terms { meets }
 import ./transfers { differ_in_paid_rates, paid_rates_change_no_credit, same_sum_sent }
@@ -29,8 +30,8 @@ pub proof fn later_papers_lower_no_earnings(today: Date, earlier: Records, all: 
   require only_adds_from(today, earlier.contracts, all.contracts)
 
   claim if rebuild(earlier) returns before and rebuild(all) returns after {
-    lowers_no_month(today, all.service, before.months, after.months)
-      and lowers_no_day(today, before.periods, after.periods)
+    lowers_no_past_month(today, all.service, before.months, after.months)
+      and lowers_no_past_period(today, before.periods, after.periods)
   }
 
   if rebuild(earlier) returns before and rebuild(all) returns after {
@@ -45,7 +46,7 @@ pub proof fn temporary_versions_lower_no_earnings(earlier: Records, all: Records
   require only_adds_temporary(earlier.contracts, all.contracts)
 
   claim if rebuild(earlier) returns before and rebuild(all) returns after {
-    lowers_no_figure(before.months, after.months)
+    lowers_no_month(before.months, after.months)
       and before.termination.pay <= after.termination.pay
       and raises_only_added_days(earlier.contracts, all.contracts, before.periods, after.periods)
   }
@@ -54,9 +55,9 @@ pub proof fn temporary_versions_lower_no_earnings(earlier: Records, all: Records
   prove only_adds_temporary(recent_versions_in(earlier), recent_versions_in(all))
 
   if rebuild(earlier) returns before and rebuild(all) returns after {
-    temporary_versions_lower_no_day(earlier, all, before.periods, after.periods)
-    better_terms_lower_no_figure(earlier, all, before.months, after.months)
-    temporary_versions_lower_no_pay(
+    temporary_versions_lower_no_period(earlier, all, before.periods, after.periods)
+    better_terms_lower_no_month(earlier, all, before.months, after.months)
+    temporary_versions_lower_no_termination_pay(
       all.service,
       recent_versions_in(earlier),
       recent_versions_in(all),
@@ -83,7 +84,7 @@ pub proof fn next_voyage_changes_no_figure(earlier: Records, all: Records) {
 
   if rebuild(earlier) returns before and rebuild(all) returns after {
     next_voyage_changes_no_month(earlier, all, before.months, after.months)
-    next_voyage_changes_no_pay(
+    next_voyage_changes_no_termination_pay(
       all.service,
       recent_versions_in(earlier),
       recent_versions_in(all),
@@ -175,7 +176,12 @@ pub proof fn claim_in_changes_no_figure(plain: Records, asking: Records) {
 }
 
 // No figure has fallen in a month whose days of service were all before today.
-spec fn lowers_no_month(today: Date, service: Service, before: [Month], after: [Month]) -> Bool {
+spec fn lowers_no_past_month(
+  today: Date,
+  service: Service,
+  before: [Month],
+  after: [Month],
+) -> Bool {
   every was in before {
     every now in after {
       if was.month == now.month and every date in dates_in(was.month, service) { date < today } {
@@ -188,7 +194,7 @@ spec fn lowers_no_month(today: Date, service: Service, before: [Month], after: [
 }
 
 // No term has fallen on a day before today.
-spec fn lowers_no_day(today: Date, before: [Period], after: [Period]) -> Bool {
+spec fn lowers_no_past_period(today: Date, before: [Period], after: [Period]) -> Bool {
   every was in before {
     every now in after {
       every date: Date {
@@ -201,7 +207,7 @@ spec fn lowers_no_day(today: Date, before: [Period], after: [Period]) -> Bool {
 }
 
 // No figure has fallen in any month.
-spec fn lowers_no_figure(before: [Month], after: [Month]) -> Bool {
+spec fn lowers_no_month(before: [Month], after: [Month]) -> Bool {
   every was in before {
     every now in after {
       if was.month == now.month {

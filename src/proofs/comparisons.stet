@@ -1,15 +1,16 @@
 // Why what a change does to each day's terms carries over to the periods, the months and the
-// termination pay that was lowered.
+// termination pay that was lowered. Here and in the other parts, a lemma about a change is named
+// for the change and then for what it keeps: a term, a period, a month or termination pay.
 part of comparisons
 
-proof fn later_papers_lower_no_day(today: Date, earlier: Records, all: Records) {
+proof fn later_papers_lower_no_term_in_records(today: Date, earlier: Records, all: Records) {
   require all == Records { ..earlier, contracts: all.contracts }
   require only_adds_from(today, earlier.contracts, all.contracts)
 
   claim every date: Date {
     if date < today { meets(terms_on(all, date), terms_on(earlier, date)) }
   } by {
-    later_papers_lower_nothing(
+    later_papers_lower_no_term(
       today,
       recent_versions_in(earlier),
       recent_versions_in(all),
@@ -31,9 +32,9 @@ proof fn later_papers_lower_no_period(
   require only_adds_from(today, earlier.contracts, all.contracts)
   require show_each_day(before, earlier), show_each_day(after, all)
 
-  claim lowers_no_day(today, before, after)
+  claim lowers_no_past_period(today, before, after)
 
-  later_papers_lower_no_day(today, earlier, all)
+  later_papers_lower_no_term_in_records(today, earlier, all)
 }
 
 proof fn later_papers_lower_no_month(
@@ -47,9 +48,9 @@ proof fn later_papers_lower_no_month(
   require only_adds_from(today, earlier.contracts, all.contracts)
   require pay_each_day(before, earlier), pay_each_day(after, all)
 
-  claim lowers_no_month(today, all.service, before, after)
+  claim lowers_no_past_month(today, all.service, before, after)
 
-  later_papers_lower_no_day(today, earlier, all)
+  later_papers_lower_no_term_in_records(today, earlier, all)
   prove every was in before {
     every now in after {
       if was.month == now.month
@@ -65,7 +66,7 @@ proof fn later_papers_lower_no_month(
   }
 }
 
-proof fn temporary_versions_lower_no_day(
+proof fn temporary_versions_lower_no_period(
   earlier: Records,
   all: Records,
   before: [Period],
@@ -93,7 +94,7 @@ proof fn temporary_versions_lower_no_day(
   }
 }
 
-proof fn better_terms_lower_no_figure(
+proof fn better_terms_lower_no_month(
   worse: Records,
   better: Records,
   before: [Month],
@@ -106,7 +107,7 @@ proof fn better_terms_lower_no_figure(
 
   require pay_each_day(before, worse), pay_each_day(after, better)
 
-  claim lowers_no_figure(before, after)
+  claim lowers_no_month(before, after)
 
   prove every was in before {
     every now in after {

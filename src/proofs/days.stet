@@ -3,7 +3,7 @@
 part of days
 
 // Versions that are signed after a day lower none of that day's terms, wherever they're listed.
-pub proof fn later_papers_lower_nothing(
+pub proof fn later_papers_lower_no_term(
   today: Date,
   earlier: [Contract],
   all: [Contract],

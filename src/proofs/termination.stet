@@ -4,7 +4,7 @@ part of termination
 
 // Papers that are signed on the last day or afterward never lower termination pay, even what other
 // such papers have added.
-pub proof fn parting_papers_lower_nothing(
+pub proof fn parting_papers_lower_no_termination_pay(
   service: Service,
   earlier: [Contract],
   all: [Contract],
@@ -21,7 +21,7 @@ pub proof fn parting_papers_lower_nothing(
 }
 
 // Nor do temporary versions, which have no bearing on whether it's due.
-pub proof fn temporary_versions_lower_no_pay(
+pub proof fn temporary_versions_lower_no_termination_pay(
   service: Service,
   earlier: [Contract],
   all: [Contract],
@@ -53,7 +53,7 @@ pub proof fn temporary_versions_lower_no_pay(
 }
 
 // The next voyage's versions neither raise termination pay nor lower it.
-pub proof fn next_voyage_changes_no_pay(
+pub proof fn next_voyage_changes_no_termination_pay(
   service: Service,
   earlier: [Contract],
   all: [Contract],

@@ -187,21 +187,8 @@ pub spec fn cover_due(date: Date, versions: [Contract]) -> Cover {
 
 pub fn basis_on(date: Date, rank: Rank, versions: [Contract], minimums: [Minimum]) -> Basis {
   claim fails == not (any minimum in minimums { applies(minimum, rank, date) })
-  claim if succeeds {
-    result.rank == rank and meets_minimums(result.terms, date, rank, minimums)
-  }
-
-  claim if succeeds { meets_all(result.terms, date, rank, versions, minimums) }
-
-  // The terms are no higher than the papers call for.
-  claim if succeeds {
-    every other: Terms {
-      if meets_all(other, date, rank, versions, minimums) { meets(other, result.terms) }
-    }
-  }
-
+  claim if succeeds { result.rank == rank }
   claim if succeeds { result.terms == terms_due(date, rank, versions, minimums) }
-
   claim if succeeds { result.cover == cover_due(date, versions) }
 
   if not minimums.any(minimum => minimum.covers(rank, date)) { fail NoMinimum { rank, date } }
@@ -218,12 +205,20 @@ pub fn basis_on(date: Date, rank: Rank, versions: [Contract], minimums: [Minimum
   })
 
   agreed = best_of(in_effect.map(version => version.terms))
+  terms = best_of([agreed, best_of(floors.map(floor => floor.terms))])
+
+  // The proof that these are the `terms_due` needs both halves: they're enough, and no higher.
+  prove meets_all(terms, date, rank, versions, minimums)
+  prove every other: Terms {
+    if meets_all(other, date, rank, versions, minimums) { meets(other, terms) }
+  }
+
   Basis {
     rank,
     cover: cover_on(date, in_effect),
     contracts: in_effect.map(version => version.name),
     raised_by: floors.filter(floor => not agreed.is_at_least(floor.terms)).map(floor => floor.name),
-    terms: best_of([agreed, best_of(floors.map(floor => floor.terms))]),
+    terms,
   }
 }
 

@@ -1,8 +1,8 @@
 // The currencies that the records name.
-import unicode
 import ./spelling
 
-// A currency as it was typed. Two are the same if their keys are, as with ranks.
+// A currency as it was typed. Two are the same if their keys are, as with ranks. It's a type of its
+// own so that a rank can't be passed for one.
 pub type Currency { name: Text, pub readonly key: Text }
 
 pub Currency is Shown, FromText {
@@ -11,8 +11,8 @@ pub Currency is Shown, FromText {
   fn text(self) -> Text { @name }
 
   fn read(text: Str) -> Currency? {
-    if spelling.is_blank(text) { return none }
-    Currency { name: unicode.trim(text), key: spelling.key(text) }
+    (name, key) = try spelling.name_and_key(text)
+    Currency { name, key }
   }
 }
 

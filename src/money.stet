@@ -1,15 +1,15 @@
 // Exact money, in the one currency that a case is kept in.
 import format
 import json { Json }
-import ./hundredths { read_hundredths }
+import ./hundredths
 
 pub type Money = Decimal(2)
 
 pub Money is Json {
-  fn put_to(self, edit out: json.Out, _: format.Levels) { out.put_units(@units, 2) }
+  fn put_to(self, edit out: json.Out, _: format.Levels) { hundredths.put(self, edit out) }
 
   fn get_from<I: format.Reader of json.In>(edit input: I, _: format.Levels) -> Money? {
-    Money.units(try read_hundredths(edit input))
+    hundredths.get(edit input)
   }
 }
 

@@ -2,16 +2,16 @@
 import format
 import json { Json }
 import time { Date }
-import ./hundredths { read_hundredths }
+import ./hundredths
 import ./service { Service }
 
 pub type Hours = Decimal(2)
 
 pub Hours is Json {
-  fn put_to(self, edit out: json.Out, _: format.Levels) { out.put_units(@units, 2) }
+  fn put_to(self, edit out: json.Out, _: format.Levels) { hundredths.put(self, edit out) }
 
   fn get_from<I: format.Reader of json.In>(edit input: I, _: format.Levels) -> Hours? {
-    Hours.units(try read_hundredths(edit input))
+    hundredths.get(edit input)
   }
 }
 

@@ -1,6 +1,5 @@
 // Ranks, and which one the seafarer served in on a day.
 import time { Date }
-import unicode
 import ./spelling
 
 // A rank as it was typed. Compare two with `matches`, which goes by the words that can be seen.
@@ -12,8 +11,8 @@ pub Rank is Shown, FromText {
   fn text(self) -> Text { @name }
 
   fn read(text: Str) -> Rank? {
-    if spelling.is_blank(text) { return none }
-    Rank { name: unicode.trim(text), key: spelling.key(text) }
+    (name, key) = try spelling.name_and_key(text)
+    Rank { name, key }
   }
 }
 

@@ -12,6 +12,12 @@ pub fn key(text: Str) -> Text {
   unicode.name_key(unicode.words(seen).join(" "))
 }
 
+// Returns a name without the spaces around it, and its key, unless it's blank.
+pub fn name_and_key(text: Str) -> (Text, Text)? {
+  if is_blank(text) { return none }
+  (Text(unicode.trim(text)), key(text))
+}
+
 pub fn is_blank(text: Str) -> Bool { not text.chars.any(char => is_visible(char)) }
 
 // Says whether the text has no letter or digit, or is just a word for "none".

@@ -1,16 +1,16 @@
 // The terms of pay, which a contract and a minimum state in the same form.
 import format
 import json { Json }
-import ./hundredths { read_hundredths }
+import ./hundredths
 import ./money { Amount }
 
 pub type Days = Decimal(2)
 
 pub Days is Json {
-  fn put_to(self, edit out: json.Out, _: format.Levels) { out.put_units(@units, 2) }
+  fn put_to(self, edit out: json.Out, _: format.Levels) { hundredths.put(self, edit out) }
 
   fn get_from<I: format.Reader of json.In>(edit input: I, _: format.Levels) -> Days? {
-    Days.units(try read_hundredths(edit input))
+    hundredths.get(edit input)
   }
 }
 

@@ -6,6 +6,7 @@ import ./credits { Verdict }
 import ./days { Basis }
 import ./money { Money }
 import ./rates { Rate }
+import ./settlement { Claim }
 import ./transfers { FeeVerdict, Exchange, TracedTransfer, ValuedReceipt, total_loss }
 import ./unmatched { Unmatched }
 import ./unused { UnusedContract }
@@ -32,8 +33,8 @@ pub fn render(account: Account) -> Text {
 
 fn heading(account: Account) -> Text {
   service = account.service
-  replace_control_chars("Wage account of {account.seafarer}, in {account.currency}")
-    + "\nServed from {service.joined} to {service.left} ({in_words(service.ending.name)})\n"
+  line("Wage account of {account.seafarer}, in {account.currency}")
+    + "Served from {service.joined} to {service.left} ({in_words(service.ending.name)})\n"
 }
 
 fn unmatched_section(unmatched: Unmatched) -> Text {
@@ -122,8 +123,9 @@ fn termination_section(account: Account) -> Text {
 
   var text = "TERMINATION\nThe contract was to end on {end}.\n"
   for name in termination.signed_late {
-    text += replace_control_chars("That depends on {name}, which was signed after its own end.")
-    text += " Check its signing date.\n"
+    text += line(
+      "That depends on {name}, which was signed after its own end. Check its signing date."
+    )
   }
 
   if termination.shortened_from is some(promised) {
@@ -269,16 +271,20 @@ fn exchange_section(account: Account) -> Text {
 
 // Says why a transfer's figures are less than those of its receipts add up to.
 fn limits_reached(traced: TracedTransfer, exchange: Exchange) -> Text {
-  name = replace_control_chars(traced.entry.reference)
+  name = traced.entry.reference
   var text = ""
   if exchange.worth > traced.received {
-    text += "The receipts for {name} are worth {figure(exchange.worth)}, which is above its net."
-    text += " Just {figure(traced.received)} counts as received.\n"
+    text += line(
+      "The receipts for {name} are worth {figure(exchange.worth)}, which is above its net."
+        + " Just {figure(traced.received)} counts as received."
+    )
   }
 
   if total_loss(exchange.receipts) > exchange.loss.units {
-    text += "The loss on {name} is limited to {figure(exchange.loss)},"
-    text += " which is its net less what was received.\n"
+    text += line(
+      "The loss on {name} is limited to {figure(exchange.loss)},"
+        + " which is its net less what was received."
+    )
   }
 
   text
@@ -297,27 +303,21 @@ fn receipt_cells(valued: ValuedReceipt, own_currency: Str) -> List<Text> {
 fn claim_section(account: Account) -> Text {
   settlement = account.settlement
   owed = settlement.owed
+  transfers = account.transfers
   var rows: List<List<Text>> = [
     ["Earned", figure(settlement.earned)],
     ["Less proper deductions", figure(settlement.proper_deductions)],
   ]
 
-  add_share(edit rows, "  of which fees", account.transfers.sum(each => each.proper_fee()))
+  rows += share_row("  of which fees", transfers.sum(each => each.proper_fee()))
   rows += [
     ["Less paid to the seafarer", figure(settlement.paid_to_seafarer)],
     ["Less received at home", figure(settlement.received_at_home)],
-    ["Still owed", figure(owed.total)],
-    ["  Underpayment", figure(owed.underpayment)],
-    ["  Improper deductions", figure(owed.improper_deductions)],
   ]
 
-  add_share(edit rows, "    of which fees", account.transfers.sum(each => each.improper_fee()))
-  add_share(
-    edit rows,
-    "    of which losses on exchange",
-    account.transfers.sum(each => each.lost()),
-  )
-  rows.push(["  Transfers that never arrived", figure(owed.missing_transfers)])
+  improper_shares = share_row("    of which fees", transfers.sum(each => each.improper_fee()))
+    + share_row("    of which losses on exchange", transfers.sum(each => each.lost()))
+  rows += claim_rows(owed, improper_shares)
 
   var text = "CLAIM\n" + format_table(rows, [:left, :right])
   if owed.underpayment < 0 {
@@ -328,24 +328,29 @@ fn claim_section(account: Account) -> Text {
   text
 }
 
-// Adds a row for a share of the figure above it, unless the share is nothing.
-fn add_share(edit rows: List<List<Text>>, label: Str, share: Money) {
-  if share > 0 { rows.push([label, figure(share)]) }
+// What's still owed and its three parts, with any shares of the improper deductions beneath those.
+fn claim_rows(owed: Claim, take improper_shares: List<List<Text>> = []) -> List<List<Text>> {
+  var rows: List<List<Text>> = [
+    ["Still owed", figure(owed.total)],
+    ["  Underpayment", figure(owed.underpayment)],
+    ["  Improper deductions", figure(owed.improper_deductions)],
+  ]
+
+  rows += improper_shares
+  rows.push(["  Transfers that never arrived", figure(owed.missing_transfers)])
+  rows
+}
+
+// A row for a share of the figure above it, or no row if the share is nothing.
+fn share_row(label: Str, share: Money) -> List<List<Text>> {
+  if share > 0 { [[label, figure(share)]] } else { [] }
 }
 
 fn converted_section(account: Account) -> Text {
   converted = account.converted else return ""
   published = converted.rate
-  owed = converted.owed
-  rows: List<List<Text>> = [
-    ["Still owed", figure(owed.total)],
-    ["  Underpayment", figure(owed.underpayment)],
-    ["  Improper deductions", figure(owed.improper_deductions)],
-    ["  Transfers that never arrived", figure(owed.missing_transfers)],
-  ]
-
   line("CLAIM IN {published.currency}")
-    + format_table(rows, [:left, :right])
+    + format_table(claim_rows(converted.owed), [:left, :right])
     + line(
       "The rate is {rate_figure(published.rate)} {published.currency} to 1 {account.currency}, "
         + "of {published.date}, from {published.source}."
@@ -354,7 +359,8 @@ fn converted_section(account: Account) -> Text {
     + line("The claim is still owed in {account.currency}.")
 }
 
-// One line, whatever was typed in the names that it holds.
+// One line, whatever was typed in the names that it holds. Every sentence with such a name goes
+// through here, and `format_table` does the same for a table's cells.
 fn line(text: Str) -> Text { replace_control_chars(text) + "\n" }
 
 // A section that has no rows is left out.

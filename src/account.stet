@@ -33,6 +33,8 @@ pub data Account {
   service: Service,
   unmatched_ranks: Unmatched,
   periods: List<Period>,
+  // `rebuild` always fills this in. The default is for accounts that were saved as JSON, or are
+  // built in a caller's code, from before the list was added.
   unused_contracts: List<UnusedContract> = [],
   months: List<Month>,
   termination: Termination,

@@ -28,69 +28,70 @@ None.
 17. Adding a contract that ended more than 14 days before I joined changes no figure of this voyage.
 
 ## Other rules
-- Ranks, currencies, transfer references and receipts' evidence are compared by their words, without
-  regard to case, the kind or number of spaces, or invisible characters. One that has nothing visible is
-  refused as blank, except for the account's own currency.
-- A different `paid_rate` doesn't tell two receipts apart. Even a receipt for nothing can't be repeated.
-- A minimum is pointed out if its rank was served on no day and no version names it. A version is
-  pointed out if no minimum has its rank. Every version and minimum counts for this, whatever its dates.
-- A version that governs no day is listed even if it's the next voyage's, or an extension that sets the
-  agreed end but hadn't started. One that governs a day beside better terms isn't.
-- A day before any contract starts is paid at the minimum. With no contract at all, or only temporary
-  ones or an earlier voyage's, there's no agreed end, and so no termination pay.
-- A temporary version governs just its own dates, beside the others. It neither replaces nor is
-  replaced, and has no bearing on the agreed end. If it covers the last day, its terms count toward
-  termination pay. Without the mark, a short version sets the pay from then on.
-- A version that was signed after its own end date can raise the days that it covers, and replaces
-  nothing. If it covers the last day and isn't temporary, it can supply the agreed end or make it later,
-  by its own end or by leading on to an extension. The statement then asks for its signing date to be
-  checked. Of several such versions, it names those that end last.
+Versions and pay:
+- Versions signed on one day govern together, and a backdated one stands beside the old one for the days
+  before it was signed. A day that no version governs is paid at the minimum.
 - An extension that was signed in advance survives a later version that ends before it starts, unless
-  the gap puts it in another voyage, as shortening a contract can. Any other later version replaces it,
-  and then nothing changes on the day that it would have started.
-- A version is for another voyage if it starts more than 14 days after both the last day of service and
+  the gap puts it in the next voyage. Any other later version replaces it.
+- A temporary version, whenever it was signed, neither replaces nor is replaced. If it covers the last
+  day, its terms count toward termination pay.
+- A version that was signed after its own end can raise the days that it covers, and replaces nothing. If
+  it covers the last day and isn't temporary, it can supply the agreed end or make it later, by its own end
+  or by leading on to an extension. The account then names, in `signed_late`, those of them that end last,
+  and the statement asks for their signing dates to be checked.
+- A version is for the next voyage if it starts more than 14 days after both the last day of service and
   the agreed end, if any, of this voyage's versions that start before it. So is one that was both signed
-  and started after leaving. It replaces nothing, sets no agreed end, and isn't said to have run longer.
-- Termination pay is owed in full, however few days of the contract were left.
-- A shorter contract that was signed before the last day gives up termination pay for leaving at its
-  end. The statement points it out, since it may have been signed under pressure.
-- Termination pay that was lowered is pointed out whatever the cause, even if it's just that a temporary
-  version or a higher minimum ended, or that the rank changed.
-- The statement asks for a check if the service is `completed` but ended before the contract did.
-- Only the overtime hours that are entered are paid. None are guaranteed.
-- All leave is valued in money. Leave pay that was handed over is entered as a payment.
-- Payments, deductions and transfers count even if they're dated before joining or after leaving.
-- A foreign receipt is worth its amount divided by the latest rate for its currency, dated on its day or
-  up to 7 days before. Each value is rounded to the cent before any are added up or compared.
-- A foreign receipt has the limit of every amount, 1,000,000,000, in its own currency. A larger one is
-  entered in parts.
+  and started after leaving. No other voyage's version replaces anything, or is said to have run longer.
+- The agreed end is where this voyage's versions run out, leaving aside the replaced and the temporary
+  ones. With none, there's no termination pay, and the statement says why if the ending would earn it.
+- Termination pay is owed in full, however few days were left. A shorter contract that was signed before
+  the last day gives it up for leaving at that contract's end.
+- Each month's three figures, each receipt's value and each converted figure are rounded once, to the
+  nearest cent, before they're added up or compared. Half a cent rounds up, which below zero is toward
+  zero. Hundredths of an hour that don't spread evenly go to the first days.
+
+Warnings:
+- `unmatched_ranks` has each minimum whose rank was neither served nor named by a version, and each
+  version whose rank has no minimum. Every version and minimum counts for this, whatever its dates.
+- `unused_contracts` has each version that governs no day, in the order entered, even another voyage's or
+  an extension that hadn't started. One that governs a day beside better terms isn't listed.
+- The statement asks for a check if another version ran past both the agreed end and the last day, or if
+  the service is `completed` but ended before the contract did.
+- If termination pay is due and some day's terms would give more, to the nearest cent, `lowered_from` has
+  the highest sum and the last day that gives it. The cause doesn't matter, even if it's just that a
+  temporary version or a higher minimum ended, or that the rank changed.
+
+Money sent home, and other currencies:
 - A transfer's receipts may be worth up to 5% more than its net, which is its amount less any fee. The
   5% isn't rounded. Just the net then counts as received.
-- A fee is proper if it has an authority and at least a cent counts as received, however large the fee
-  is. So a fee that takes the whole sum is never proper. One that fails both tests is said to have no
-  authority.
 - A receipt's loss is what it's worth at the paid rate, less its value. A good rate on one receipt
   doesn't offset a poor one on another. A transfer loses no more than its net less what was received.
-- If a transfer has a foreign receipt, the account lists all of its receipts, so that they can be added
-  up. Rates that weren't used aren't shown, but are checked like the others.
-- A `claim_in` takes the rate that a receipt in its currency on its date would take. What's still owed and
-  each part are multiplied by it, and rounded to the nearest cent. Half a cent rounds up, which for a
-  negative figure is toward zero.
-- If the converted parts then miss the total by a cent (rule 6), the improper deductions or the transfers
-  that never arrived make it up: whichever stays nearer its exact figure, and the deductions in a tie.
-  The underpayment never does, since a fee or a receipt could then change it (rule 12).
-- The converted section says that the claim is still owed in the account's currency, even if there's
-  nothing to claim.
-- An authority, a receipt's evidence or a rate's source is refused if it has no letter or digit, or is
-  just a word for "none". Any numeral counts as a digit, and an invisible letter doesn't count.
-- A number's decimals are the digits after its point, even in quotes or before an exponent. So `1.200e3`
-  is refused where two are allowed, and `1.2e3` isn't.
-- Half a cent rounds up. Hundredths of an hour that don't spread evenly go to the first days.
-- Records are refused for an unknown field, a rank change or overtime outside the service, two rank
-  changes on one day, over 24 hours of overtime on one day, a repeated transfer reference, a receipt
-  that's repeated in its transfer or is from before it, a fee above its transfer's amount, receipts in
-  the account's currency for more than the net, or receipts that are worth over 5% more than the net.
-- They're also refused for a rate for the account's own currency, two rates for one currency and date,
-  a foreign receipt with no rate, or a paid rate on a receipt that isn't foreign.
-- A `claim_in` is refused if its currency is blank or the account's own, if it has no rate, or if any of
-  the four figures times the rate is beyond 1,000,000,000,000,000 either side of zero, before rounding.
+- A fee that has no authority is said to lack one, even if nothing was received either.
+- If a transfer has a foreign receipt, the account lists all of its receipts, with the date and source of
+  each rate. Rates that weren't used aren't shown, but are checked like the others.
+- A `claim_in` takes the rate that a receipt in its currency on its date would take. If the converted parts
+  miss the total by a cent, the improper deductions or the transfers that never arrived make it up:
+  whichever stays nearer its exact figure, and the deductions in a tie. The statement says that the claim
+  is still owed in the account's currency, even if there's nothing to claim.
+
+Reading and refusing records:
+- Ranks, currencies, references and evidence are compared by their words, without regard to case, the kind
+  or number of spaces, or invisible characters. One that has nothing visible is refused as blank, except
+  for the account's own currency.
+- An authority, evidence or a rate's source is refused if it has no visible letter or numeral of any
+  script, or if its only word is `none`, `no`, `nil`, `n/a`, `na` or `unknown`.
+- A number's decimals are the digits after its point, even if they're zeros, in quotes or before an
+  exponent. So `1.200e3` is refused where two are allowed, and `1.2e3` isn't. A rate goes by its value,
+  which is from 0.0001 to 10,000,000 with up to six decimals.
+- An unknown field is refused as the records are read. Payments, deductions and transfers are accepted,
+  and count, even if they're dated outside the service. Once read, records are refused for these faults:
+  - A day has no minimum, two rank changes or over 24 hours of overtime, or a rank change or overtime is
+    outside the service.
+  - A transfer's reference is repeated, or its fee is above its amount. Or its receipts in the account's
+    currency are for more than its net, or all of them together are worth over 5% more.
+  - A receipt is from before its transfer, is foreign and has no rate, or isn't foreign and has a paid rate.
+  - Two receipts of one transfer have the same date, amount, currency and evidence, even if they're for
+    nothing or their paid rates differ. No currency means the account's.
+  - A rate is for the account's own currency, or shares its currency and date with another.
+  - A `claim_in` is for the account's own currency, has no rate, or puts any of the four figures beyond
+    1,000,000,000,000,000 either side of zero, before rounding.

@@ -1,19 +1,22 @@
 # Seafarer's Final Wages Rechecked
 
-A library, with a small command, that rebuilds a seafarer's wage account after an extended, shortened
-or replaced contract. It decides which terms govern each day, works out wages, overtime, leave pay and
-termination pay, and splits what's still owed into underpayment, improper deductions and transfers
-that never arrived.
+This program is for a welfare worker who is helping a seafarer to claim unpaid wages, after a contract was
+extended, shortened or replaced. The worker enters each signed version, the minimum terms, the overtime,
+and whatever was paid, deducted or said to be sent home. The program decides which terms govern each day,
+and works out wages, overtime, leave pay and termination pay. It then splits what's still owed into
+underpayment, improper deductions and transfers that never arrived.
 
-## Running it
+## Rebuilding an account
+
+Run these commands in this folder. The second prints a statement to go through with the seafarer, and the
+third prints the same account as JSON.
 
     stet build
-    tmp/main examples/extended.json           # a statement to read
-    tmp/main --json examples/extended.json    # the same account as JSON
+    tmp/main examples/extended.json
+    tmp/main --json examples/extended.json
 
-With no file, it reads standard input. It exits with 1 for a mistake in the records, which it names,
-with 2 if it can't read them, with 3 if it can't write, and with 141 if its reader goes away. The
-example's [statement](examples/extended.txt) ends:
+In that example, Ramon was promoted with no new paper, signed an extension at a lower wage, and left early
+when the ship was sold. His [statement](examples/extended.txt) ends with his claim:
 
     CLAIM
     Earned                          4,742.58
@@ -25,8 +28,95 @@ example's [statement](examples/extended.txt) ends:
       Improper deductions             250.00
       Transfers that never arrived    680.00
 
-The family's receipts may be in their own currency. In [examples/pesos.json](examples/pesos.json), the
-wages are in dollars and the passbook is in pesos:
+With no file, the command reads standard input. It exits with 1 for a mistake in the records, which it
+names, with 2 if it can't read them, with 3 if it can't write, and with 141 if its reader goes away.
+
+### What you enter
+Start from a copy of [examples/extended.json](examples/extended.json). A field marked `?` may be left
+out. A range of dates includes both ends, and no list has to be in order. Write an amount, `hours` or
+`leave_days` with at most two decimals. A third is refused, since `1.200` may mean twelve hundred.
+
+| Field | What it holds |
+|-|-|
+| `seafarer`, `currency` | The seafarer's name, and the currency that the account is kept in |
+| `service` | `joined`, `left`, `ending`, the `rank` on joining, and `rank_changes?`, each with `from` and `rank`. These are the ranks really served, with or without a paper |
+| `contracts` | Each signed version: `name`, `signed`, `from`, `until`, `rank`, `terms`, and `temporary?`, which is `true` for one such as an acting letter |
+| `minimums` | Each minimum scale: `name`, `rank`, `from`, `until?`, `terms`. Every day needs one for the rank that was served |
+| `terms`, in both | `monthly_wage`, the hourly `overtime_rate`, `leave_days` a month, and `termination_days` of wages |
+| `overtime?` | `date`, `hours`, and `until?` if the hours are a total to spread evenly over those days |
+| `payments?` | Money paid to the seafarer: `date`, `kind` (`cash_advance`, `wages`, `leave_pay` or `termination_pay`), `amount`, and whether the seafarer has `confirmed` it |
+| `deductions?` | `date`, `kind`, `amount`, and the `authority?` that allows it, if anything does. An advance or a sum sent home goes in its own list, even if the pay slip calls it a deduction |
+| `transfers?` | Money said to be sent home: `reference`, `date`, `amount`, and a `fee?` that was taken out of it, with `amount` and `authority?` |
+| `receipts?`, in a transfer | What the family is confirmed to have received: `date`, `amount` and `evidence` |
+
+### How the account is worked out
+**The last version to be signed governs** from its first day, or from its signing if that's later. It goes
+on after its end date until another starts. A temporary version governs just its own dates, beside the
+others. Without that mark, a short version is taken for a shortened contract. A version that ended more
+than 14 days before joining is set aside as an earlier voyage's, and the next voyage's is set aside too.
+
+**Each day gets the best of each term** among the governing versions and the minimums, both for the rank
+served and for the ranks that those versions name. It earns its share of that calendar month's wage and
+leave, and a day of leave is worth a thirtieth of the monthly wage.
+
+**Termination pay** is a thirtieth of the last monthly wage for each termination day. It's due if service
+ended before the agreed end, and `ending` is `dismissed`, `ship_sold`, `ship_laid_up`, `ship_lost` or
+`abandoned`. It isn't due for `completed`, `still_aboard`, `resigned` or `misconduct`.
+
+**Deductions** for `tax`, `social_security`, `union_dues`, `purchases` or `other` are proper if they have
+an authority. `repatriation` also needs an ending of `misconduct`. A `recruitment_fee`, `food`,
+`medical_care` or `protective_equipment` is never proper. A transfer's fee is a proper deduction if it has
+an authority and something was received, and otherwise it's an improper one.
+
+**The claim** counts whatever is left of a transfer, after its fee and its receipts, as never having
+arrived. Underpayment is the earnings that no confirmed payment, deduction or transfer accounts for. If
+those come to more than was earned, it's negative, and offsets the other two parts.
+
+**The statement asks you to check** a rank that matches nothing, a version that governs no day, a doubtful
+end date, and termination pay that was lowered. These warnings change no figure.
+[NOTES.md](NOTES.md) has the finer rules.
+
+## Limits to know before you rely on a claim
+It doesn't work out everything that may be owed.
+- Sick pay and guaranteed overtime aren't worked out. Only the overtime hours that you enter are paid.
+- An amount can be from 0 to 1,000,000,000, so enter a larger receipt in parts. Leave can be up to 31 days
+  a month, and termination pay up to 3,660 days.
+
+It believes what you enter.
+- It doesn't check evidence, authorities, rates or the dates of payments, so "none given" confirms a
+  receipt, "N.A." allows a deduction, and a payment from a year before joining counts.
+- A rate of 5.8 typed for 58 can make a short transfer look settled, and a rate typed `16.000` is read as 16.
+- A published rate that's far below the one really paid can hide missing money, or get a full receipt refused.
+- A fee with an authority is proper once a single cent has arrived, even if it took all the rest.
+- Overtime, a deduction or a payment that's entered twice counts twice, as does a receipt that's entered
+  under two transfers. The statement shows only each month's hours, so look for repeats in the records.
+- One transfer counts twice if its two references only look alike, as with "NİSAN" and "Nisan", two kinds
+  of hyphen, or a braille blank.
+- The account's currency may be left blank, and the statement then has gaps where it should be named.
+
+Some slips in the papers bring no warning.
+- A minimum for "A.B." doesn't protect an "AB", and isn't pointed out if any version also says "A.B.", so
+  spell each rank one way throughout.
+- A minimum with the wrong dates is never mentioned, so long as another covers those days.
+- A contract that's entered as signed after its own end stops at that end, so the days after it can fall
+  to the minimum.
+- If two versions were signed on one day and the second starts on the first's last day, the first keeps
+  paying after its end.
+- The next voyage's contract can earn termination pay on this one, if it was signed by the last day and
+  starts within 14 days of it.
+- The next voyage's contract can also supply the end date on the statement, without being named, if it
+  starts before this one's agreed end or within 14 days of it.
+
+The statement can mislead even when its total is right.
+- A lost transfer that was sent again is still shown as never having arrived, and the underpayment is
+  lower by as much.
+- Arabic or other right-to-left text can make a row's figures appear under the wrong headings, so check
+  that row against the JSON.
+
+## Other currencies
+A receipt may name the family's own `currency`, and the `paid_rate` that the agent really used. The records
+then need published `rates`. A rate is how much of that currency one unit of the account's buys. In
+[examples/pesos.json](examples/pesos.json), the wages are in dollars and the passbook is in pesos:
 
 ```json
 "transfers": [{
@@ -39,8 +129,9 @@ wages are in dollars and the passbook is in pesos:
 "rates": [{ "currency": "PHP", "date": "2026-02-02", "rate": 58, "source": "Central bank" }]
 ```
 
-Its [statement](examples/pesos.txt) splits that 500.00 into a proper fee of 10.00, the 473.10 that the
-pesos were worth at the published rate, and 16.90 that was lost at the agent's.
+A receipt is valued at the latest published rate of its day or the 7 days before. What the agent's poorer
+rate kept back is claimed as an improper deduction. So the [statement](examples/pesos.txt) splits that
+500.00 into a proper fee of 10.00, 473.10 that was received, and 16.90 that was lost on exchange.
 
 To tell the family what the claim comes to in their own money, add a `claim_in` to those records:
 
@@ -59,9 +150,11 @@ The statement, in which 1,668.90 is still owed, then ends with one more section:
     Each figure is the claim's times the rate, rounded so that the parts add up.
     The claim is still owed in USD.
 
+## Using it as a library
 The library is [wages.stet](wages.stet), and does no input or output. Add it to another project with
 `stet add THIS_FOLDER mission/wages`. Then build a `Records` or read one from JSON, and pass it to
-`rebuild`. `render` turns the account into the statement.
+`rebuild`. That returns an `Account`, whose fields are those of the JSON, and `render` turns it into the
+statement.
 
 ```stet
 import json
@@ -73,184 +166,45 @@ pub fn summary(records_json: Str) -> Text {
 }
 ```
 
-## The records
-Start from a copy of [examples/extended.json](examples/extended.json). A field marked `?` may be left
-out. A range of dates includes both ends, and no list has to be in order. Every amount is from 0 to
-1,000,000,000 with up to two decimals, and is in the account's `currency` unless a receipt names another.
+## What's proved, and what's only tested
+The proofs start from the records, once they've been read, and end at the account. The claims on one
+account are in src/account.stet, those that compare two are in src/comparisons.stet, and those on adding or
+reordering versions are in src/proofs. `stet prove` checks them, and `stet test --scripts` runs the tests.
 
-An amount, `hours` or `leave_days` that's written with three or more decimals is refused, even if they're
-zeros, since `1.200` may mean twelve hundred. That holds for a caller who reads the JSON too. Rates are
-read by their value, so `58.000` is 58, and a point between a rate's thousands isn't noticed.
+These things are proved for all records:
+- Records that have been read are refused for the faults that NOTES.md lists, and for no others.
+- Each day of service is shown once, with the rank that was served. Its terms are just the best of the
+  governing versions and the minimums, in whatever order those are listed.
+- A version that has stopped governing never governs again, and the account lists just the versions that
+  govern no day.
+- A month's wages, overtime and leave pay are the exact sums for its days, to the nearest cent, and never
+  less than the minimums alone would give. The hours that are paid are the hours that were entered.
+- Termination pay is paid just when it's due, and is then at least what the minimums give. If it's due and
+  some day's terms would give more, the account has the highest such sum.
+- A paper lowers no terms of a day before it was signed, nor any figure of a month that was already over.
+  One that's signed on the last day or afterward never lowers termination pay.
+- Adding a temporary version lowers nothing that was earned, and changes no terms outside its own dates.
+- Adding a contract changes no earnings and no part of the claim if it ended more than 14 days before
+  joining, starts more than 14 days after leaving, or was both signed and started after leaving.
+- Money sent home counts for just what its receipts are worth, up to the sum sent less its fee, and no
+  receipt counts twice toward one transfer. Each sum splits exactly into its fee, what was received, what
+  was lost on exchange and what never arrived, and none of them is negative.
+- A paid rate never changes the total that's owed. No rate, fee or receipt changes the underpayment in the
+  account's own currency.
+- A deduction or a fee is proper just by the rules above, and every other one is claimed in full.
+- The entries and earnings that the account lists add up to its totals. The claim's three parts add up
+  exactly to earnings, less proper deductions, confirmed payments and what was received at home.
+- Asking for the claim in another currency changes nothing else. Each converted figure is less than a cent
+  from the original times the rate, and the parts still add up exactly.
 
-| Field | What it holds |
-|-|-|
-| `seafarer`, `currency` | The seafarer's name, and the currency that the account is kept in |
-| `service` | `joined`, `left`, `ending`, the `rank` on joining, and `rank_changes?`, each with `from` and `rank`. These are the ranks really served, with or without a paper |
-| `contracts` | Each signed version: `name`, `signed`, `from`, `until`, `rank`, `terms`, and `temporary?`, which is `true` for one such as an acting letter |
-| `minimums` | Each minimum scale: `name`, `rank`, `from`, `until?`, `terms`. Every day needs one for the rank that was served |
-| `terms`, in both | `monthly_wage`, the hourly `overtime_rate`, `leave_days` a month (up to 31), and `termination_days` of wages (up to 3,660) |
-| `overtime?` | `date`, `hours`, and `until?` if the hours are a total to spread evenly over those days |
-| `payments?` | Money paid to the seafarer: `date`, `kind` (`cash_advance`, `wages`, `leave_pay` or `termination_pay`), `amount`, and whether the seafarer has `confirmed` it |
-| `deductions?` | `date`, `kind`, `amount`, and the `authority?` that allows it, which is left out if nothing does. An advance or a sum sent home goes in its own list, even if the pay slip calls it a deduction |
-| `transfers?` | Money said to be sent home: `reference`, `date`, `amount`, a `fee?` that was taken out of it, with `amount` and `authority?`, and its confirmed `receipts?` |
-| `receipts?`, in a transfer | `date`, `amount`, `evidence` and `currency?`. One that isn't in the account's currency is foreign, and may give the `paid_rate?` that the agent really used |
-| `rates?` | Published rates: `currency`, `date`, `rate` and `source`. A rate, like a paid rate, is how much of that currency one unit of the account's buys, from 0.0001 to 10,000,000 with up to six decimals |
-| `claim_in?` | The `currency` to show the claim in as well, which can't be the account's, and the `date` whose rate it takes |
+These things are only tested:
+- Reading the records, and printing the JSON and the statement, are tested. That includes refusing a third
+  decimal, and the statement's warnings and subtotals.
+- The proofs rely on the code to say which spellings are the same, and which texts are blank or mean "none".
+- The account's explanations are tested. They are the ranks that match nothing, the names of the papers, the
+  end dates, why a deduction or a fee is improper, and which fault a refusal names.
+- Tests check which part of a converted claim makes up an odd cent.
 
-**The rates that are entered are trusted.** Nothing checks them against their source. The statement
-gives each one that was used, with its date and source, so that the employer can.
-
-An `authority`, `evidence` or `source` is refused if it has no letter or digit of any script, or if its
-whole text is `none`, `no`, `nil`, `n/a`, `na` or `unknown`, whatever its case and the spaces around it.
-Leave out the authority, the receipt or the rate. Any other text is trusted, even "none given".
-
-A transfer is refused if two of its receipts have the same date, amount, currency and evidence. Evidence
-is compared as references are, by its words, and no currency means the account's. If there really were
-two, tell them apart by their evidence, as in "passbook, line 2". Different transfers' receipts aren't
-compared.
-
-## How the account is worked out
-- **Which version governs.** The last one signed governs from its first day, or from its signing if
-  that's later. It goes on after its end date until another starts, and a version that it replaced
-  never comes back. Versions signed on one day govern together, and a backdated one stands beside the
-  old one for the days before it was signed.
-- **A temporary version** governs just from its `from` to its `until`, whenever it was signed, beside
-  whatever else governs. It replaces nothing, nothing replaces it, and it has no bearing on the agreed
-  end. Without the mark, a short version is taken for a shortened contract.
-- **A day's terms.** Each term is the best among the governing versions and the minimums, both for the
-  rank served and for the ranks that those versions name.
-- **Ranks that match nothing.** The program doesn't guess that "A.B." means "AB". It names each minimum
-  whose rank was neither served nor named by any version, and each version whose rank has no minimum,
-  and the statement asks for the spelling to be checked. In the account and its JSON they're
-  `unmatched_ranks`. No figure changes.
-- **Versions that govern no day** of service are listed straight after the terms, in the order entered,
-  and the statement asks for their dates to be checked if they belong to this voyage. In the account and
-  its JSON they're `unused_contracts`, each with `name`, `signed`, `from` and `until`. No figure changes.
-- **Earnings.** A day earns its share of that calendar month's wage and leave. A day of leave is worth
-  a thirtieth of the monthly wage. Each month's three figures are rounded once, to the nearest cent.
-- **Termination pay** is a thirtieth of the last monthly wage for each termination day. It's due if
-  service ended before the agreed end, and `ending` is `dismissed`, `ship_sold`, `ship_laid_up`,
-  `ship_lost` or `abandoned`. It isn't due for `completed`, `still_aboard`, `resigned` or `misconduct`.
-  A paper signed on the last day or afterward can't reduce it, even by naming a lower rank.
-- **Termination pay that's lost.** If service ended before the agreed end, with an ending that earns
-  termination pay, each day's terms are worked out to the nearest cent. If the highest is more than is
-  paid, the statement gives that sum and the last day whose terms give it, and asks for a check that
-  whatever lowered them was freely signed. In the account and its JSON, `termination` then has
-  `lowered_from`, with `pay` and `until`. No figure changes. With such an ending but no agreed end, the
-  statement says that none is due because no version sets an end date.
-- **The agreed end** is where the versions that weren't replaced run out. A paper signed after its own
-  end can supply it or make it later, if it covers the last day and isn't temporary. The account then
-  names that paper in `signed_late`, and the statement asks for its signing date to be checked.
-- **An earlier voyage.** A version that ended more than 14 days before joining is for an earlier voyage.
-  It governs no day, replaces nothing and sets no agreed end, so it's listed with the versions that govern
-  no day. It still counts for the ranks that match nothing.
-- **The next voyage.** A version is for another voyage if it starts more than 14 days after both the last
-  day of service and the agreed end of this voyage's versions that start before it. So is one that was
-  both signed and started after leaving. It replaces nothing, and sets no agreed end.
-- **Deductions** for `tax`, `social_security`, `union_dues`, `purchases` or `other` are proper if they
-  have an authority. `repatriation` also needs an ending of `misconduct`. A `recruitment_fee`, `food`,
-  `medical_care` or `protective_equipment` is never proper.
-- **A foreign receipt** is worth its amount divided by its currency's latest rate, dated on its day or up
-  to 7 days before, to the nearest cent. With no such rate, the records are refused.
-- **A fee** is a proper deduction if it has an authority and something was received of that transfer.
-  Otherwise it's an improper one. The transfer's net is its amount less the fee.
-- **Receipts above the net** may be worth up to 5% more, since rates move, and just the net then counts
-  as received. Those in the account's own currency can't exceed the net by themselves.
-- **A loss on exchange** is how much more a receipt comes to at its paid rate than at the published one.
-  A transfer's losses are an improper deduction, up to its net less what was received.
-- **The claim.** Whatever is left of a transfer's net counts as never having arrived. Underpayment is
-  the earnings that no confirmed payment, deduction or transfer accounts for. If those come to more than
-  was earned, it's negative, and offsets the other two parts.
-- **The claim in another currency** takes the rate that a receipt in that currency on that date would.
-  What's still owed and each part are multiplied by it, to the nearest cent, and half a cent rounds up,
-  even below zero. If the parts then miss the total by a cent, the improper deductions or the transfers
-  that never arrived make it up, so that one can be a cent from what a calculator gives. The records are
-  refused if there's no such rate, or if a figure times the rate is beyond 1,000,000,000,000,000 either
-  side of zero.
-
-In the account and its JSON, a transfer that has a fee also has a `fee_verdict`: `proper`, `no_authority`
-or `nothing_received`. One that has a foreign receipt also has an `exchange`, with the transfer's `loss`,
-what its receipts are `worth`, and those `receipts`, each with its `value`, `loss` and any `rate`. With a
-`claim_in`, the account also has `converted`, with the published `rate` and the claim's four figures as
-`owed`.
-
-NOTES.md has the rules that the brief left open.
-
-## What's proved, and what's tested
-The proofs start from a `Records` and end at the `Account` that `rebuild` returns. Its claims are in
-src/account.stet, and src/rules.stet, src/tracing.stet and src/conversion.stet define most of their terms.
-
-They take the records as entered. So a minimum protects a rank only if the two are spelled alike, and a
-payment that's entered twice counts twice, as does a receipt that's entered under two transfers.
-
-Proved:
-- Once they've been read, records are refused for these faults, and for no others:
-  - A day has no minimum, two rank changes, or over 24 hours of overtime.
-  - A rank change or overtime is outside the service.
-  - A transfer's reference is repeated, its fee is too large, or its receipts are repeated, too early or
-    too large.
-  - A foreign receipt has no rate, or a receipt that isn't foreign has a paid rate.
-  - A rate is repeated, or is for the account's own currency.
-  - A `claim_in` is for the account's own currency, has no rate, or puts a figure beyond the limit.
-- The periods hold each day from joining to leaving once, with the rank that was served and whether a
-  contract covered it. A day's terms are never beneath a minimum for that rank. They're just the best
-  of the governing versions and the minimums, in whatever order those are listed.
-- A version that has stopped governing never governs again. Once a later one has taken effect, an older
-  one governs only if it starts after the later one's end, if either is temporary, or if the later one
-  was signed after its own end or is for an earlier voyage.
-- The account lists just the versions that govern no day of service, in the order entered.
-- Each day is paid for in one month. A month's wages, overtime and leave pay are the exact sums for its
-  days, to the nearest cent, and never less than the minimums alone would give.
-- The overtime hours that are paid are the hours that were entered, each on its own day or spread
-  evenly over its days.
-- Papers that are signed after a day lower none of that day's terms, nor any figure of a month whose
-  service was already over, wherever they're listed.
-- Adding temporary versions lowers no day's terms, no figure of any month and no termination pay, and
-  changes no day's terms outside their own dates.
-- Adding the next voyage's contract changes no day's terms, no month's figures, no termination pay and no
-  part of the claim, in either currency. That holds if it starts more than 14 days after leaving, or was
-  both signed and started after leaving. Any other counts as this voyage's, and can earn termination pay.
-- Adding a contract that ended more than 14 days before joining changes nothing in the account, except
-  the versions that govern no day and the ranks that match nothing.
-- Termination pay is paid just when the rules above make it due. It's then at least what any minimum for
-  the last day's rank gives. Adding a paper that was signed on the last day or afterward never lowers it.
-- The account has a `lowered_from` just when service ended early with an ending that earns termination
-  pay, and some day's terms would give more. It's then the highest such sum, and the last day to give it.
-- No transfer in the account has two receipts with the same date, amount, currency and evidence.
-- A foreign receipt's rate, value and loss are those that the rules above give. Money sent home counts
-  for just what its receipts are worth, and never for more than its net.
-- Each sum sent home splits exactly into its fee, what was received, what was lost on exchange and what
-  never arrived, and none of them is negative.
-- A paid rate never changes the total that's owed, in either currency.
-- No rate, fee or receipt changes the underpayment. In another currency, only the rate that it's converted
-  at does.
-- A deduction or a fee is proper just by the rules above, and every other one is claimed in full. So is
-  a transfer's loss on exchange.
-- The payments, deductions and transfers that the account lists are those that were entered, and add up
-  to its totals. So do its months and termination pay.
-- The claim's three parts add up exactly to earnings, less proper deductions, confirmed payments and what
-  was received at home.
-- Asking for the claim in another currency changes nothing else in the account.
-- The claim is converted just when that's asked for, at the rate that a receipt would take. Each converted
-  figure is less than a cent from the original times the rate, and the parts add up exactly to what's
-  still owed. Each is the nearest cent, except perhaps one of the improper deductions and the transfers
-  that never arrived.
-
-Only tested:
-- Which spellings are the same rank, currency, reference or evidence, which are blank, and which are no
-  authority, evidence or source. The proofs take that from the code.
-- Whether a version that starts over 14 days after leaving extends this voyage. That can change the end
-  dates that are shown, but no money.
-- Whether the converted improper deductions or the transfers that never arrived make up an odd cent.
-- What the account says in explanation: the ranks that match nothing, the names of the papers behind a
-  day's terms, the end dates shown with termination pay, the papers whose signing date is to be checked,
-  why a deduction or a fee is improper, and which fault a refusal names.
-- Reading the records, which is where a third decimal is refused.
-- Printing the JSON and the statement, with its warnings and its subtotals of fees and losses.
-
-A slow model, which shares no logic with the library, also checks the periods, the unused versions, the
-months, the end dates and termination pay on generated voyages. Two others check how generated transfers
-are split, and how generated claims are converted.
-
-Overflow is checked at run time, and would stop the program before it gave a wrong figure. The proofs
-don't rule that out, or running out of memory.
+Three slow models, which share no logic with the library, also check generated voyages, transfers and
+converted claims. Overflow is checked at run time, and would stop the program before it gave a wrong
+figure. The proofs don't rule that out, or running out of memory.

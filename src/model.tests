@@ -1,5 +1,6 @@
-// Compares whole accounts with a slow model that's written from the rules in README.md. The model
-// counts days from 1 January 2028 and money in cents, and calls none of the library's logic.
+// Compares whole accounts with a slow model that's written from the rules in README.md and
+// NOTES.md. The model counts days from 1 January 2028 and money in cents, and calls none of the
+// library's logic.
 import time { Date }
 import ./account as wages { Account, rebuild }
 import ./contracts { Contract }

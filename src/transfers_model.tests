@@ -1,6 +1,6 @@
 // Compares what became of the sums sent home with a slow model that's written from the rules in
-// README.md. The model counts days from 1 February 2026 and money in cents, and calls none of the
-// library's logic.
+// README.md and NOTES.md. The model counts days from 1 February 2026 and money in cents, and calls
+// none of the library's logic.
 import time { Date }
 import ./account { rebuild }
 import ./conflict { Conflict }

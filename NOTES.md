@@ -66,11 +66,12 @@ Money sent home, and other currencies:
   5% isn't rounded. Just the net then counts as received.
 - A receipt's loss is what it's worth at the paid rate, less its value. A good rate on one receipt
   doesn't offset a poor one on another. A transfer loses no more than its net less what was received.
-- A fee that has no authority is said to lack one, even if nothing was received either.
-- If a transfer has a foreign receipt, the account lists all of its receipts, with the date and source of
-  each rate. Rates that weren't used aren't shown, but are checked like the others.
-- A `claim_in` takes the rate that a receipt in its currency on its date would take. If the converted parts
-  miss the total by a cent, the improper deductions or the transfers that never arrived make it up:
+- A transfer has a `fee_verdict` just if it has a fee: `proper`, `no_authority` or `nothing_received`. One
+  that fails both tests is said to have no authority.
+- If a transfer has a foreign receipt, its `exchange` lists all of its receipts, with the date and source
+  of each rate. Rates that weren't used aren't shown, but are checked like the others.
+- A `claim_in` takes the rate that a receipt in its currency on its date would take. If the `converted`
+  parts miss the total by a cent, the improper deductions or the transfers that never arrived make it up:
   whichever stays nearer its exact figure, and the deductions in a tie. The statement says that the claim
   is still owed in the account's currency, even if there's nothing to claim.
 

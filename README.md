@@ -33,8 +33,9 @@ names, with 2 if it can't read them, with 3 if it can't write, and with 141 if i
 
 ### What you enter
 Start from a copy of [examples/extended.json](examples/extended.json). A field marked `?` may be left
-out. A range of dates includes both ends, and no list has to be in order. Write an amount, `hours` or
-`leave_days` with at most two decimals. A third is refused, since `1.200` may mean twelve hundred.
+out. A range of dates includes both ends, and no list has to be in order. Amounts are in the account's
+`currency`. Write an amount, `hours` or `leave_days` with at most two decimals. A third is refused, since
+`1.200` may mean twelve hundred.
 
 | Field | What it holds |
 |-|-|
@@ -57,7 +58,8 @@ than 14 days before joining is set aside as an earlier voyage's, and the next vo
 
 **Each day gets the best of each term** among the governing versions and the minimums, both for the rank
 served and for the ranks that those versions name. It earns its share of that calendar month's wage and
-leave, and a day of leave is worth a thirtieth of the monthly wage.
+leave. All leave is valued in money, at a thirtieth of the monthly wage a day, so enter any leave pay that
+was handed over as a payment.
 
 **Termination pay** is a thirtieth of the last monthly wage for each termination day. It's due if service
 ended before the agreed end, and `ending` is `dismissed`, `ship_sold`, `ship_laid_up`, `ship_lost` or
@@ -94,7 +96,7 @@ It believes what you enter.
   of hyphen, or a braille blank.
 - The account's currency may be left blank, and the statement then has gaps where it should be named.
 
-Some slips in the papers bring no warning.
+Some trouble with the papers is easy to miss.
 - A minimum for "A.B." doesn't protect an "AB", and isn't pointed out if any version also says "A.B.", so
   spell each rank one way throughout.
 - A minimum with the wrong dates is never mentioned, so long as another covers those days.
@@ -104,8 +106,8 @@ Some slips in the papers bring no warning.
   paying after its end.
 - The next voyage's contract can earn termination pay on this one, if it was signed by the last day and
   starts within 14 days of it.
-- The next voyage's contract can also supply the end date on the statement, without being named, if it
-  starts before this one's agreed end or within 14 days of it.
+- The next voyage's contract can also supply the end date on the statement, which doesn't say so, if it
+  starts no more than 14 days after this one's agreed end.
 
 The statement can mislead even when its total is right.
 - A lost transfer that was sent again is still shown as never having arrived, and the underpayment is
@@ -181,8 +183,8 @@ These things are proved for all records:
   less than the minimums alone would give. The hours that are paid are the hours that were entered.
 - Termination pay is paid just when it's due, and is then at least what the minimums give. If it's due and
   some day's terms would give more, the account has the highest such sum.
-- A paper lowers no terms of a day before it was signed, nor any figure of a month that was already over.
-  One that's signed on the last day or afterward never lowers termination pay.
+- Adding a paper lowers no terms of a day before it was signed, nor any figure of a month that was already
+  over. One that's signed on the last day or afterward never lowers termination pay.
 - Adding a temporary version lowers nothing that was earned, and changes no terms outside its own dates.
 - Adding a contract changes no earnings and no part of the claim if it ended more than 14 days before
   joining, starts more than 14 days after leaving, or was both signed and started after leaving.
